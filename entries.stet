@@ -1,0 +1,78 @@
+// The handle table, which takes the first bytes of the region. The blocks come after it.
+//
+// Blocks have no headers. All that's known about one is in its entry, and the entries of the blocks
+// that have memory form a ring, in the order of their addresses. Free memory has no entries: each
+// hole belongs to the block before it, so two holes are never side by side.
+
+// Every block starts at a multiple of this, and takes up a multiple of it.
+pub const grain = 8
+
+pub const entry_size = 32
+
+// Names an entry by its offset in the region.
+pub type Slot = u32
+
+// This entry is never handed out. It stands for a pinned block of no bytes at the end of the table,
+// which starts the ring and owns the first hole.
+pub const origin: Slot = 0
+
+// No entry has this offset, since it isn't a multiple of entry_size.
+pub const no_slot: Slot = 0xffff_ffff
+
+// An entry's 32-bit fields.
+pub table Field | offset: Int {
+  address       | 0
+  size          | 4   // The bytes that the caller asked for.
+  hole          | 8   // The free bytes between this block and the next.
+  next          | 12  // In a vacant entry, this is the next vacant one.
+  previous      | 16
+}
+
+// A number that only this block has ever had, or 0 if the entry is vacant.
+const serial_offset = 24
+
+pub data Region { bytes: List<u8> }
+
+// The memory that a block of this size takes up. Even an empty block has an address of its own.
+pub fn footprint_of(size: Size) -> Int {
+  claim result % grain == 0 and result > 0 and size <= result <= size + grain
+
+  (max(size, 1) + grain - 1) & ~(grain - 1)
+}
+
+pub inline fn Region.get(self, slot: Slot, field: Field) -> u32 {
+  @bytes.load_le32(Int(slot) + field.offset)
+}
+
+pub inline fn Region.set(edit self, slot: Slot, field: Field, value: Int) {
+  @bytes.store_le32(Int(slot) + field.offset, u32(value))
+}
+
+pub fn Region.serial(self, slot: Slot) -> u64 { @bytes.load_le64(Int(slot) + serial_offset) }
+
+pub fn Region.set_serial(edit self, slot: Slot, serial: u64) {
+  @bytes.store_le64(Int(slot) + serial_offset, serial)
+}
+
+pub fn Region.footprint(self, slot: Slot) -> Int {
+  if slot == origin { 0 } else { footprint_of(@get(slot, :size)) }
+}
+
+// The address of the hole that follows a block.
+pub fn Region.end(self, slot: Slot) -> Int { Int(@get(slot, :address)) + @footprint(slot) }
+
+// Puts a block into the ring, just after another.
+pub fn Region.link(edit self, slot: Slot, after: Slot) {
+  next = @get(after, :next)
+  @set(slot, :previous, after)
+  @set(slot, :next, next)
+  @set(after, :next, slot)
+  @set(next, :previous, slot)
+}
+
+pub fn Region.unlink(edit self, slot: Slot) {
+  previous = @get(slot, :previous)
+  next = @get(slot, :next)
+  @set(previous, :next, next)
+  @set(next, :previous, previous)
+}

@@ -1,0 +1,72 @@
+// A heap with this many bytes for blocks.
+fn heap_with(room: Size, max_handles: Size = 15) -> HandleHeap {
+  HandleHeap.new((max_handles + 1) * 32 + room, max_handles)
+}
+
+fn HandleHeap.store(edit self, text: Str) -> Handle {
+  handle = @allocate(text.size)
+  if edit @bytes(handle) is some(bytes) { bytes.copy_from(text) }
+  handle
+}
+
+fn HandleHeap.text(self, handle: Handle) -> Str? { (try @bytes(handle)).utf8() }
+
+test "each block keeps what's written to it" {
+  var heap = heap_with(64)
+  gull = heap.store("gull")
+  cormorant = heap.store("cormorant")
+  expect heap.text(gull) == "gull" and heap.text(cormorant) == "cormorant"
+  expect heap.address(gull) == 512 and heap.address(cormorant) == 520 and heap.free_bytes == 40
+}
+
+test "a freed handle doesn't show the block that takes its entry and its memory" {
+  var heap = heap_with(8, max_handles: 1)
+  gull = heap.store("gull")
+  heap.free(gull)
+  tern = heap.store("tern")
+  expect heap.bytes(gull) is none and heap.address(gull) is none
+  expect heap.free(gull) fails :freed
+  expect heap.text(tern) == "tern"
+}
+
+test "a new block doesn't show what its memory last held" {
+  var heap = heap_with(8)
+  heap.free(heap.store("a secret"))
+  handle = heap.allocate(8)
+  expect heap.text(handle) == "\0\0\0\0\0\0\0\0"
+}
+
+test "holes merge, in whatever order blocks are freed" {
+  var heap = heap_with(24), handles = List<Handle>()
+  for _ in 0..3 { handles.push(heap.allocate(8)) }
+  heap.free(handles.remove(each(0..3)))
+  heap.free(handles.remove(each(0..2)))
+  heap.free(handles[0])
+  expect heap.allocate(24) succeeds
+}
+
+test "an empty block takes one grain" {
+  var heap = heap_with(8)
+  handle = heap.allocate(0)
+  expect heap.text(handle) == "" and heap.free_bytes == 0
+}
+
+test "a request is refused if there's no room or no handle for it" {
+  var heap = heap_with(23, max_handles: 1)
+  expect heap.allocate(each(17, 1 << 32, 1 << 56)) fails :no_room
+  expect heap.allocate(8) succeeds
+  expect heap.allocate(8) fails :no_handles
+}
+
+test "a region has to hold its table, and fit in 32 bits" {
+  expect HandleHeap.new(63, each(1, 1 << 56)) fails :table_does_not_fit
+  expect HandleHeap.new(64, 1) succeeds
+  expect HandleHeap.new(1 << 32, 1) fails :region_too_large
+}
+
+test "a handle that's past the table finds nothing" {
+  var large = heap_with(64)
+  _ = large.allocate(8)
+  second = large.allocate(8)
+  expect heap_with(0, max_handles: 1).bytes(second) is none
+}
