@@ -5,6 +5,7 @@
 pub module
 
 import ./entries { Region, Slot, entry_size, footprint_of, grain, no_slot, origin }
+import ./holes { Holes }
 
 // The table holds addresses in 32 bits.
 pub const max_region_size = 0xffff_ffff
@@ -17,6 +18,7 @@ Handle is Equal
 // It's unique because a copy would be a second region, which the same handles would fit.
 pub unique type HandleHeap {
   region: Region,
+  holes: Holes,
   table_size: Size,
   first_vacant: Slot,
   // The last block's serial. At a billion blocks a second, it would last for 500 years.
@@ -71,20 +73,17 @@ pub fn HandleHeap.new(region_size: Size, max_handles: Size) -> HandleHeap fails 
 
   free_bytes = (region_size - table_size) / grain * grain
   region.set(origin, :address, table_size)
-  region.set(origin, :hole, free_bytes)
-  HandleHeap { region, table_size, first_vacant, serial: 0, free_bytes }
+  var holes = Holes.new()
+  holes.add(edit region, origin, free_bytes)
+  HandleHeap { region, holes, table_size, first_vacant, serial: 0, free_bytes }
 }
 
 // Returns the handle of a new block, which is full of zeros.
 pub fn HandleHeap.allocate(edit self, size: Size) -> Handle fails AllocationError {
   if @first_vacant == no_slot { fail :no_handles }
   need = footprint_of(size)
-  var owner = origin
-  while @region.get(owner, :hole) < need {
-    owner = @region.get(owner, :next)
-    if owner == origin { fail :no_room }
-  }
-
+  if need > max_region_size { fail :no_room }
+  owner = @holes.find(@region, u32(need)) else fail :no_room
   @place(size, owner)
 }
 
@@ -96,11 +95,11 @@ fn HandleHeap.place(edit self, size: Size, owner: Slot) -> Handle {
 
   address = @region.end(owner)
   footprint = footprint_of(size)
+  hole = @holes.remove(edit @region, owner)
   @region.set_serial(slot, @serial)
   @region.set(slot, :address, address)
   @region.set(slot, :size, size)
-  @region.set(slot, :hole, Int(@region.get(owner, :hole)) - footprint)
-  @region.set(owner, :hole, 0)
+  @holes.add(edit @region, slot, hole - footprint)
   @region.link(slot, owner)
   @region.bytes[address..address + footprint].fill(0)
   @free_bytes -= footprint
@@ -120,8 +119,9 @@ pub fn HandleHeap.free(edit self, handle: Handle) fails HandleError {
 fn HandleHeap.release(edit self, slot: Slot) {
   previous = @region.get(slot, :previous)
   footprint = @region.footprint(slot)
-  merged = Int(@region.get(previous, :hole)) + footprint + @region.get(slot, :hole)
-  @region.set(previous, :hole, merged)
+  before = @holes.remove(edit @region, previous)
+  after = @holes.remove(edit @region, slot)
+  @holes.add(edit @region, previous, before + footprint + after)
   @region.unlink(slot)
   @free_bytes += footprint
 }

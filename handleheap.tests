@@ -70,3 +70,27 @@ test "a handle that's past the table finds nothing" {
   second = large.allocate(8)
   expect heap_with(0, max_handles: 1).bytes(second) is none
 }
+
+test "a small block goes in a small hole, and leaves the large one whole" {
+  var heap = heap_with(224)
+  large = heap.allocate(200)
+  _ = heap.allocate(8)
+  small = heap.allocate(16)
+  heap.free(small)
+  heap.free(large)
+  expect heap.allocate(16) succeeds
+  expect heap.allocate(200) succeeds
+}
+
+test "a hole that fits is found behind smaller ones of its class" {
+  var heap = heap_with(240), blocks = List<Handle>()
+  for size in [80, 64, 72] {
+    blocks.push(heap.allocate(size))
+    _ = heap.allocate(8)
+  }
+
+  address = heap.address(blocks[0])
+  for block in blocks { heap.free(block) }
+  handle = heap.allocate(80)
+  expect heap.address(handle) == address
+}
