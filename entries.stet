@@ -28,6 +28,8 @@ pub table Field | offset: Int {
   previous      | 16
 }
 
+const pins_offset = 20
+
 // A number that only this block has ever had, or 0 if the entry is vacant.
 const serial_offset = 24
 
@@ -47,6 +49,14 @@ pub inline fn Region.get(self, slot: Slot, field: Field) -> u32 {
 pub inline fn Region.set(edit self, slot: Slot, field: Field, value: Int) {
   @bytes.store_le32(Int(slot) + field.offset, u32(value))
 }
+
+pub fn Region.pins(self, slot: Slot) -> u16 { @bytes.load_le16(Int(slot) + pins_offset) }
+
+pub fn Region.set_pins(edit self, slot: Slot, pins: u16) {
+  @bytes.store_le16(Int(slot) + pins_offset, pins)
+}
+
+pub fn Region.is_pinned(self, slot: Slot) -> Bool { @pins(slot) > 0 }
 
 pub fn Region.serial(self, slot: Slot) -> u64 { @bytes.load_le64(Int(slot) + serial_offset) }
 

@@ -7,8 +7,9 @@ pub module
 import ./entries { Region, Slot, entry_size, footprint_of, grain, no_slot, origin }
 import ./holes { Holes }
 
-// The table holds addresses in 32 bits.
+// The table holds an address in 32 bits, and a count of pins in 16.
 pub const max_region_size = 0xffff_ffff
+pub const max_pins = 0xffff
 
 // Refers to a block. Nothing ties it to one heap, so use it only with the heap that it came from.
 pub type Handle { slot: Slot, serial: u64 }
@@ -29,7 +30,7 @@ pub unique type HandleHeap {
 
 pub type SetupError = region_too_large | table_does_not_fit
 pub type AllocationError = no_room | no_handles
-pub type HandleError = freed
+pub type HandleError = freed | pinned | not_pinned | too_many_pins
 
 SetupError is Shown {
   fn text(self) -> Text {
@@ -53,6 +54,9 @@ HandleError is Shown {
   fn text(self) -> Text {
     match self {
       :freed => "the block has been freed"
+      :pinned => "the block is pinned"
+      :not_pinned => "the block isn't pinned"
+      :too_many_pins => "the block already has {max_pins} pins"
     }
   }
 }
@@ -73,6 +77,7 @@ pub fn HandleHeap.new(region_size: Size, max_handles: Size) -> HandleHeap fails 
 
   free_bytes = (region_size - table_size) / grain * grain
   region.set(origin, :address, table_size)
+  region.set_pins(origin, 1)
   var holes = Holes.new()
   holes.add(edit region, origin, free_bytes)
   HandleHeap { region, holes, table_size, first_vacant, serial: 0, free_bytes }
@@ -106,9 +111,11 @@ fn HandleHeap.place(edit self, size: Size, owner: Slot) -> Handle {
   Handle { slot, serial: @serial }
 }
 
-// Gives back a block and its handle. The handle never finds anything again.
+// Gives back a block and its handle. The handle never finds anything again. A pinned block is
+// refused, since whoever pinned it may still be using its address.
 pub fn HandleHeap.free(edit self, handle: Handle) fails HandleError {
   slot = @slot_of(handle) else fail :freed
+  if @region.is_pinned(slot) { fail :pinned }
   @release(slot)
   @region.set_serial(slot, 0)
   @region.set(slot, :next, @first_vacant)
@@ -138,6 +145,27 @@ pub fn HandleHeap.bytes(self, handle: Handle) -> edit [u8]? {
 pub fn HandleHeap.address(self, handle: Handle) -> Int? {
   Int(@region.get(try @slot_of(handle), :address))
 }
+
+// Keeps a block where it is until it's unpinned, and returns its address. Pins are counted, so two
+// parts of a program can each pin the same block.
+pub fn HandleHeap.pin(edit self, handle: Handle) -> Int fails HandleError {
+  slot = @slot_of(handle) else fail :freed
+  pins = @region.pins(slot)
+  if pins == max_pins { fail :too_many_pins }
+  @region.set_pins(slot, pins + 1)
+  @region.get(slot, :address)
+}
+
+// Undoes one call of `pin`.
+pub fn HandleHeap.unpin(edit self, handle: Handle) fails HandleError {
+  slot = @slot_of(handle) else fail :freed
+  pins = @region.pins(slot)
+  if pins == 0 { fail :not_pinned }
+  @region.set_pins(slot, pins - 1)
+}
+
+// Returns the whole region to read, for code that knows a pinned block only by its address.
+pub fn HandleHeap.memory(self) -> [u8] { @region.bytes }
 
 // Returns the handle's entry, unless it has been freed. A larger heap's handle may be past the
 // table.

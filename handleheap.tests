@@ -94,3 +94,30 @@ test "a hole that fits is found behind smaller ones of its class" {
   handle = heap.allocate(80)
   expect heap.address(handle) == address
 }
+
+test "a pinned block can be read at its address" {
+  var heap = heap_with(64)
+  address = heap.pin(heap.store("gull"))
+  expect heap.memory()[address..address + 4].utf8() == "gull"
+}
+
+test "a block can't be freed until its last pin is gone" {
+  var heap = heap_with(64)
+  gull = heap.store("gull")
+  for _ in 0..2 { _ = heap.pin(gull) }
+  heap.unpin(gull)
+  expect heap.free(gull) fails :pinned
+  heap.unpin(gull)
+  expect heap.unpin(gull) fails :not_pinned
+  heap.free(gull)
+  expect heap.pin(gull) fails :freed
+  expect heap.unpin(gull) fails :freed
+}
+
+test "the count of pins doesn't wrap around to unpinned" {
+  var heap = heap_with(64)
+  gull = heap.store("gull")
+  for _ in 0..65_535 { _ = heap.pin(gull) }
+  expect heap.pin(gull) fails :too_many_pins
+  expect heap.free(gull) fails :pinned
+}
