@@ -1,11 +1,13 @@
 // A heap of movable blocks in one fixed region of memory.
 //
-// Callers hold handles, which name entries in a table at the start of the region.
+// Callers hold handles, which name entries in a table at the start of the region. When no hole fits
+// a request, the heap slides blocks together between the pinned ones.
 
 pub module
 
 import ./entries { Region, Slot, entry_size, footprint_of, grain, no_slot, origin }
 import ./holes { Holes }
+import ./plans { Run }
 
 // The table holds an address in 32 bits, and a count of pins in 16.
 pub const max_region_size = 0xffff_ffff
@@ -15,6 +17,12 @@ pub const max_pins = 0xffff
 pub type Handle { slot: Slot, serial: u64 }
 
 Handle is Equal
+
+// Something that an allocation did to another block.
+pub type Change = moved(Move)
+
+// The addresses are offsets in the region.
+pub data Move { handle: Handle, size: Int, from: Int, to: Int }
 
 // It's unique because a copy would be a second region, which the same handles would fit.
 pub unique type HandleHeap {
@@ -83,13 +91,46 @@ pub fn HandleHeap.new(region_size: Size, max_handles: Size) -> HandleHeap fails 
   HandleHeap { region, holes, table_size, first_vacant, serial: 0, free_bytes }
 }
 
-// Returns the handle of a new block, which is full of zeros.
-pub fn HandleHeap.allocate(edit self, size: Size) -> Handle fails AllocationError {
+// Returns the handle of a new block, which is full of zeros. Calls `report` for each block that it
+// moves to make room, in the order of their addresses. If it fails, nothing has changed.
+pub fn HandleHeap.allocate(edit self, size: Size, report: fn(Change) = ignore) -> Handle
+    fails AllocationError {
   if @first_vacant == no_slot { fail :no_handles }
   need = footprint_of(size)
-  if need > max_region_size { fail :no_room }
-  owner = @holes.find(@region, u32(need)) else fail :no_room
+  if need > @free_bytes { fail :no_room }
+  if @holes.find(@region, u32(need)) is some(owner) { return @place(size, owner) }
+
+  run = plans.cheapest_slide(@region, need) else fail :no_room
+  owner = @slide(run, report)
   @place(size, owner)
+}
+
+// The report for a caller who doesn't need one, since handles follow their blocks anyway.
+pub fn ignore(_change: Change) {}
+
+// Slides a run's blocks down to its anchor, and returns the owner of the hole that this leaves.
+fn HandleHeap.slide(edit self, run: Run, report: fn(Change)) -> Slot {
+  var slot = run.anchor, gap = @holes.remove(edit @region, run.anchor)
+  while slot != run.last {
+    slot = @region.get(slot, :next)
+    hole = @holes.remove(edit @region, slot)
+    report(:moved(@move_down(slot, gap)))
+    gap += hole
+  }
+
+  @holes.add(edit @region, slot, gap)
+  slot
+}
+
+fn HandleHeap.move_down(edit self, slot: Slot, distance: Int) -> Move {
+  require not @region.is_pinned(slot)
+
+  from = Int(@region.get(slot, :address))
+  to = from - distance
+  footprint = @region.footprint(slot)
+  @region.bytes.copy_items(from, to, footprint)
+  @region.set(slot, :address, to)
+  Move { handle: @handle_of(slot), size: @region.get(slot, :size), from, to }
 }
 
 // Makes a block at the start of the hole that follows owner.
@@ -166,6 +207,10 @@ pub fn HandleHeap.unpin(edit self, handle: Handle) fails HandleError {
 
 // Returns the whole region to read, for code that knows a pinned block only by its address.
 pub fn HandleHeap.memory(self) -> [u8] { @region.bytes }
+
+fn HandleHeap.handle_of(self, slot: Slot) -> Handle {
+  Handle { slot, serial: @region.serial(slot) }
+}
 
 // Returns the handle's entry, unless it has been freed. A larger heap's handle may be past the
 // table.

@@ -1,0 +1,60 @@
+import ./handleheap { Handle, HandleHeap }
+
+// Lays out a full heap from a picture, makes one request, and returns what it did. Each character
+// is eight bytes: a dot is free, and a run of one letter is a block, which is pinned if it's "P".
+fn after_request(picture: Str, size: Size) -> Text {
+  parts = picture.bytes.chunks_by(letter => letter)
+  var heap = HandleHeap.new(32 * (parts.size + 2) + 8 * picture.size, parts.size + 1)
+  var letters = Map<Handle, u8>()
+  for part in parts {
+    handle = heap.allocate(8 * part.size)
+    if edit heap.bytes(handle) is some(bytes) { bytes.fill(part[0]) }
+    letters[handle] = part[0]
+  }
+
+  for handle, letter in letters {
+    if letter == '.' { heap.free(handle) }
+    if letter == 'P' { _ = heap.pin(handle) }
+  }
+
+  var changes = ""
+  added = heap.allocate(size, change => match change {
+    :moved(move) => changes.add(", moved {Char(letters.get(move.handle) else '?')}")
+  }) catch e {
+    return "{e.name}{changes}"
+  }
+
+  if edit heap.bytes(added) is some(bytes) { bytes.fill('#') }
+  letters[added] = '#'
+  "{picture_of(heap, letters, picture.size)}{changes}"
+}
+
+fn picture_of(heap: HandleHeap, letters: Map<Handle, u8>, width: Size) -> Text {
+  var picture = List.filled(width, u8('.'))
+  for handle, letter in letters {
+    bytes = heap.bytes(handle) else continue
+    start = width - (heap.memory().size - (heap.address(handle) else continue)) / 8
+    picture[start..start + bytes.size / 8].fill(letter)
+    expect bytes.all(byte => byte == letter)
+  }
+
+  picture.utf8_lossy()
+}
+
+test after_request {
+  // A hole that fits needs no copying.
+  ".a.b..c", 16    => ".a.b##c"
+
+  // Only the blocks between the holes move, and a block may overlap its old place.
+  "a.bbb.c", 16    => "abbb##c, moved b"
+  ".ab.c.", 24     => "abc###, moved a, moved b, moved c"
+  ".aaa.b.cc.", 16 => ".aaab##cc., moved b"
+
+  // It's the bytes that count, and not the blocks.
+  ".aaa.P.bc.", 16 => ".aaa.Pbc##, moved b, moved c"
+  ".bc.P.aaa.", 16 => "bc##P.aaa., moved b, moved c"
+
+  // Holes on the two sides of a pin can't be joined.
+  ".P.aaa.", 16    => ".Paaa##, moved a"
+  ".a.P.b.", 24    => "no_room"
+}
