@@ -28,7 +28,12 @@ pub table Field | offset: Int {
   previous      | 16
 }
 
+// A block is condemned only during an allocation, which either drops it or makes it discardable
+// again. A dropped block's entry isn't in the ring, and waits for its handle to be freed.
+pub type State = kept | discardable | condemned | dropped
+
 const pins_offset = 20
+const state_offset = 22
 
 // A number that only this block has ever had, or 0 if the entry is vacant.
 const serial_offset = 24
@@ -57,6 +62,14 @@ pub fn Region.set_pins(edit self, slot: Slot, pins: u16) {
 }
 
 pub fn Region.is_pinned(self, slot: Slot) -> Bool { @pins(slot) > 0 }
+
+pub fn Region.has_state(self, slot: Slot, state: State) -> Bool {
+  @bytes[Int(slot) + state_offset] == Int(state)
+}
+
+pub fn Region.set_state(edit self, slot: Slot, state: State) {
+  @bytes[Int(slot) + state_offset] = u8(Int(state))
+}
 
 pub fn Region.serial(self, slot: Slot) -> u64 { @bytes.load_le64(Int(slot) + serial_offset) }
 

@@ -1,7 +1,8 @@
 // A heap of movable blocks in one fixed region of memory.
 //
 // Callers hold handles, which name entries in a table at the start of the region. When no hole fits
-// a request, the heap slides blocks together between the pinned ones.
+// a request, the heap slides blocks together between the pinned ones. Only if that isn't enough
+// does it drop blocks that are marked discardable.
 
 pub module
 
@@ -18,8 +19,11 @@ pub type Handle { slot: Slot, serial: u64 }
 
 Handle is Equal
 
+// A handle is empty once its block has been dropped, and stays so until it's freed.
+pub type Status = resident | empty | freed
+
 // Something that an allocation did to another block.
-pub type Change = moved(Move)
+pub type Change = moved(Move) | dropped(Handle)
 
 // The addresses are offsets in the region.
 pub data Move { handle: Handle, size: Int, from: Int, to: Int }
@@ -38,7 +42,7 @@ pub unique type HandleHeap {
 
 pub type SetupError = region_too_large | table_does_not_fit
 pub type AllocationError = no_room | no_handles
-pub type HandleError = freed | pinned | not_pinned | too_many_pins
+pub type HandleError = freed | empty | pinned | not_pinned | too_many_pins
 
 SetupError is Shown {
   fn text(self) -> Text {
@@ -62,6 +66,7 @@ HandleError is Shown {
   fn text(self) -> Text {
     match self {
       :freed => "the block has been freed"
+      :empty => "the block has been dropped"
       :pinned => "the block is pinned"
       :not_pinned => "the block isn't pinned"
       :too_many_pins => "the block already has {max_pins} pins"
@@ -92,15 +97,18 @@ pub fn HandleHeap.new(region_size: Size, max_handles: Size) -> HandleHeap fails 
 }
 
 // Returns the handle of a new block, which is full of zeros. Calls `report` for each block that it
-// moves to make room, in the order of their addresses. If it fails, nothing has changed.
+// moves or drops to make room, in the order of their addresses. If it fails, nothing has changed.
 pub fn HandleHeap.allocate(edit self, size: Size, report: fn(Change) = ignore) -> Handle
     fails AllocationError {
   if @first_vacant == no_slot { fail :no_handles }
   need = footprint_of(size)
-  if need > @free_bytes { fail :no_room }
-  if @holes.find(@region, u32(need)) is some(owner) { return @place(size, owner) }
+  var sliding: Run? = none
+  if need <= @free_bytes {
+    if @holes.find(@region, u32(need)) is some(owner) { return @place(size, owner) }
+    sliding = plans.cheapest_slide(@region, need)
+  }
 
-  run = plans.cheapest_slide(@region, need) else fail :no_room
+  run = sliding else plans.condemn_cheapest(edit @region, need) else fail :no_room
   owner = @slide(run, report)
   @place(size, owner)
 }
@@ -108,18 +116,37 @@ pub fn HandleHeap.allocate(edit self, size: Size, report: fn(Change) = ignore) -
 // The report for a caller who doesn't need one, since handles follow their blocks anyway.
 pub fn ignore(_change: Change) {}
 
-// Slides a run's blocks down to its anchor, and returns the owner of the hole that this leaves.
+// Drops a run's condemned blocks and slides the others down to its anchor. Returns the owner of the
+// hole that this leaves.
 fn HandleHeap.slide(edit self, run: Run, report: fn(Change)) -> Slot {
-  var slot = run.anchor, gap = @holes.remove(edit @region, run.anchor)
+  var owner = run.anchor, slot = run.anchor, gap = @holes.remove(edit @region, run.anchor)
   while slot != run.last {
-    slot = @region.get(slot, :next)
+    slot = @region.get(owner, :next)
     hole = @holes.remove(edit @region, slot)
-    report(:moved(@move_down(slot, gap)))
+    if @region.has_state(slot, :condemned) {
+      gap += @drop(slot)
+      report(:dropped(@handle_of(slot)))
+    } else {
+      report(:moved(@move_down(slot, gap)))
+      owner = slot
+    }
+
     gap += hole
   }
 
-  @holes.add(edit @region, slot, gap)
-  slot
+  @holes.add(edit @region, owner, gap)
+  owner
+}
+
+// Empties a block's handle, and returns the bytes that this frees.
+fn HandleHeap.drop(edit self, slot: Slot) -> Int {
+  require not @region.is_pinned(slot)
+
+  footprint = @region.footprint(slot)
+  @region.unlink(slot)
+  @region.set_state(slot, :dropped)
+  @free_bytes += footprint
+  footprint
 }
 
 fn HandleHeap.move_down(edit self, slot: Slot, distance: Int) -> Move {
@@ -145,6 +172,7 @@ fn HandleHeap.place(edit self, size: Size, owner: Slot) -> Handle {
   @region.set_serial(slot, @serial)
   @region.set(slot, :address, address)
   @region.set(slot, :size, size)
+  @region.set_state(slot, :kept)
   @holes.add(edit @region, slot, hole - footprint)
   @region.link(slot, owner)
   @region.bytes[address..address + footprint].fill(0)
@@ -152,12 +180,12 @@ fn HandleHeap.place(edit self, size: Size, owner: Slot) -> Handle {
   Handle { slot, serial: @serial }
 }
 
-// Gives back a block and its handle. The handle never finds anything again. A pinned block is
-// refused, since whoever pinned it may still be using its address.
+// Gives back a handle, and its block if it isn't empty. The handle never finds anything again. A
+// pinned block is refused, since whoever pinned it may still be using its address.
 pub fn HandleHeap.free(edit self, handle: Handle) fails HandleError {
   slot = @slot_of(handle) else fail :freed
   if @region.is_pinned(slot) { fail :pinned }
-  @release(slot)
+  if not @region.has_state(slot, :dropped) { @release(slot) }
   @region.set_serial(slot, 0)
   @region.set(slot, :next, @first_vacant)
   @first_vacant = slot
@@ -174,23 +202,29 @@ fn HandleHeap.release(edit self, slot: Slot) {
   @free_bytes += footprint
 }
 
+pub fn HandleHeap.status(self, handle: Handle) -> Status {
+  slot = @slot_of(handle) else return :freed
+  if @region.has_state(slot, :dropped) { :empty } else { :resident }
+}
+
 // Returns the block's own bytes, so "if edit heap.bytes(handle) is some(bytes)" can change them in
-// place. Returns none if the block has been freed.
+// place. Returns none if the block has been dropped or freed.
 pub fn HandleHeap.bytes(self, handle: Handle) -> edit [u8]? {
-  slot = try @slot_of(handle)
+  slot = @resident_slot(handle) catch _ { return none }
   address = Int(@region.get(slot, :address))
   @region.bytes[address..address + @region.get(slot, :size)]
 }
 
 // Returns where the block is now, as an offset in the region.
 pub fn HandleHeap.address(self, handle: Handle) -> Int? {
-  Int(@region.get(try @slot_of(handle), :address))
+  slot = @resident_slot(handle) catch _ { return none }
+  Int(@region.get(slot, :address))
 }
 
 // Keeps a block where it is until it's unpinned, and returns its address. Pins are counted, so two
 // parts of a program can each pin the same block.
 pub fn HandleHeap.pin(edit self, handle: Handle) -> Int fails HandleError {
-  slot = @slot_of(handle) else fail :freed
+  slot = @resident_slot(handle)
   pins = @region.pins(slot)
   if pins == max_pins { fail :too_many_pins }
   @region.set_pins(slot, pins + 1)
@@ -199,10 +233,17 @@ pub fn HandleHeap.pin(edit self, handle: Handle) -> Int fails HandleError {
 
 // Undoes one call of `pin`.
 pub fn HandleHeap.unpin(edit self, handle: Handle) fails HandleError {
-  slot = @slot_of(handle) else fail :freed
+  slot = @resident_slot(handle)
   pins = @region.pins(slot)
   if pins == 0 { fail :not_pinned }
   @region.set_pins(slot, pins - 1)
+}
+
+// Says whether the heap may drop a block to make room, at any time when it isn't pinned.
+pub fn HandleHeap.set_discardable(edit self, handle: Handle, is_discardable: Bool)
+    fails HandleError {
+  slot = @resident_slot(handle)
+  @region.set_state(slot, if is_discardable { :discardable } else { :kept })
 }
 
 // Returns the whole region to read, for code that knows a pinned block only by its address.
@@ -210,6 +251,12 @@ pub fn HandleHeap.memory(self) -> [u8] { @region.bytes }
 
 fn HandleHeap.handle_of(self, slot: Slot) -> Handle {
   Handle { slot, serial: @region.serial(slot) }
+}
+
+fn HandleHeap.resident_slot(self, handle: Handle) -> Slot fails HandleError {
+  slot = @slot_of(handle) else fail :freed
+  if @region.has_state(slot, :dropped) { fail :empty }
+  slot
 }
 
 // Returns the handle's entry, unless it has been freed. A larger heap's handle may be past the

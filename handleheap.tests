@@ -121,3 +121,49 @@ test "the count of pins doesn't wrap around to unpinned" {
   expect heap.pin(gull) fails :too_many_pins
   expect heap.free(gull) fails :pinned
 }
+
+test "a dropped block's handle is empty, and doesn't show the block that takes its memory" {
+  var heap = heap_with(8, max_handles: 2)
+  gull = heap.store("gull")
+  heap.set_discardable(gull, true)
+  tern = heap.store("tern")
+  expect heap.status(gull) == :empty and heap.bytes(gull) is none and heap.address(gull) is none
+  expect heap.pin(gull) fails :empty
+  expect heap.unpin(gull) fails :empty
+  expect heap.set_discardable(gull, each(false, true)) fails :empty
+
+  // It keeps its entry until it's freed.
+  expect heap.allocate(0) fails :no_handles
+  heap.free(gull)
+  expect heap.status(gull) == :freed and heap.text(tern) == "tern" and heap.free_bytes == 0
+}
+
+test "a discardable block is safe while it's pinned, or once its mark is taken off" {
+  var heap = heap_with(8)
+  gull = heap.store("gull")
+  heap.set_discardable(gull, true)
+  _ = heap.pin(gull)
+  expect heap.allocate(8) fails :no_room
+  heap.unpin(gull)
+  heap.set_discardable(gull, false)
+  expect heap.allocate(8) fails :no_room
+}
+
+test "a block doesn't inherit the mark of its entry's last block" {
+  var heap = heap_with(8)
+  gull = heap.store("gull")
+  heap.set_discardable(gull, true)
+  heap.free(gull)
+  _ = heap.store("tern")
+  expect heap.allocate(8) fails :no_room
+}
+
+test "a full cache of equal blocks drops the oldest" {
+  var heap = heap_with(32), handles = List<Handle>()
+  for count in 0..12 {
+    var changes = List<Change>()
+    handles.push(heap.allocate(8, change => changes.push(change)))
+    heap.set_discardable(handles[count], true)
+    if count >= 4 { expect changes == [Change.dropped(handles[count - 4])] }
+  }
+}

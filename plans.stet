@@ -1,51 +1,128 @@
-// Chooses which blocks to slide when no hole is large enough.
+// Chooses which blocks to slide, or else to drop, when no hole is large enough.
 //
 // A stretch is the blocks and holes from one pinned block up to the next. Sliding a run of its
 // blocks together joins the holes around and between them, so the cheapest slide is the cheapest
 // run whose holes are enough. That's seldom the whole stretch.
 
-import ./entries { Region, Slot, origin }
+import ./entries { Region, Slot, State, origin }
 
-// The blocks after `anchor`, up to and including `last`. The anchor stays, and they slide down to
-// it.
-pub data Run { anchor: Slot, last: Slot, copied: Int }
+// The blocks after `anchor`, up to and including `last`. The anchor stays, and those that aren't
+// dropped slide down to it. The two counts are of bytes.
+pub data Run { anchor: Slot, last: Slot, copied: Int, dropped: Int }
 
-data Survey { cheapest: Run?, next_pin: Slot }
+// `free` is the size of all of the stretch's holes.
+data Survey { cheapest: Run?, free: Int, next_pin: Slot }
 
-// Returns the run that makes a hole of this size with the least copying, in any stretch.
+// A way to make room by dropping. `condemn` picks its victims from the discardable blocks of
+// `candidates`, and `run` is what has to slide then.
+data Drop { candidates: Run, shortfall: Int, run: Run }
+
+// Returns the run that makes a hole of this size with the least copying, in any stretch, and drops
+// nothing.
 pub fn cheapest_slide(region: Region, need: Int) -> Run? {
   var best: Run? = none, pin = origin
   loop {
-    found = survey(region, pin, need)
-    if found.cheapest is some(run) and is_better(run, best) { best = run }
+    found = survey(region, pin, need, none)
+    if found.cheapest is some(run) and is_better(region, run, best) { best = run }
     pin = found.next_pin
     if pin == origin { return best }
   }
 }
 
-// Finds the cheapest run in the stretch that follows a pinned block. Both ends of the run only go
-// forward, so each block is looked at twice at most.
-fn survey(region: Region, pin: Slot, need: Int) -> Survey {
+// For when `cheapest_slide` has found nothing. Finds a way to drop in each stretch, and returns the
+// run of the one that copies least, with its victims condemned. If there's none, it changes
+// nothing.
+pub fn condemn_cheapest(edit region: Region, need: Int) -> Run? {
+  var best: Drop? = none, pin = origin
+  loop {
+    found = survey(region, pin, need, :discardable)
+
+    // Sparing some of the candidates can only add to the copying.
+    if found.cheapest is some(candidates)
+        and candidates.copied <= (best?.run.copied else candidates.copied) {
+      drop = try_drop(edit region, pin, need, candidates, need - found.free)
+      if is_better(region, drop.run, best?.run) { best = drop }
+    }
+
+    pin = found.next_pin
+    if pin == origin { break }
+  }
+
+  chosen = try best
+  _ = condemn(edit region, chosen.candidates, chosen.shortfall)
+  chosen.run
+}
+
+// Works out what dropping from these candidates would cost, and leaves the region as it was.
+fn try_drop(edit region: Region, pin: Slot, need: Int, candidates: Run, shortfall: Int) -> Drop {
+  run = if condemn(edit region, candidates, shortfall) == candidates.dropped {
+    candidates
+  } else {
+    survey(region, pin, need, :condemned).cheapest else panic("the victims cover the shortfall")
+  }
+
+  pardon(edit region, candidates)
+  Drop { candidates, shortfall, run }
+}
+
+// Condemns enough of a run's discardable blocks to cover the stretch's shortfall, and returns their
+// bytes. Each victim is larger than the surplus that's left, so none of them could have been kept.
+fn condemn(edit region: Region, candidates: Run, shortfall: Int) -> Int {
+  var surplus = candidates.dropped - shortfall, slot = candidates.anchor
+  while slot != candidates.last {
+    slot = region.get(slot, :next)
+    if not region.has_state(slot, :discardable) { continue }
+    footprint = region.footprint(slot)
+    if footprint <= surplus { surplus -= footprint } else { region.set_state(slot, :condemned) }
+  }
+
+  shortfall + surplus
+}
+
+fn pardon(edit region: Region, run: Run) {
+  var slot = run.anchor
+  while slot != run.last {
+    slot = region.get(slot, :next)
+    if region.has_state(slot, :condemned) { region.set_state(slot, :discardable) }
+  }
+}
+
+// Finds the cheapest run in the stretch that follows a pinned block, if it drops all of its blocks
+// that are in the state `victims`. Both ends of the run only go forward, so each block is looked at
+// twice at most.
+inline fn survey(region: Region, pin: Slot, need: Int, victims: State?) -> Survey {
   var cheapest: Run? = none, anchor = pin, last = pin
-  var holes = Int(region.get(pin, :hole)), copied = 0
+  var free = Int(region.get(pin, :hole))
+  var holes = free, blocks = 0, dropped = 0
   loop {
     last = region.get(last, :next)
-    if region.is_pinned(last) { return Survey { cheapest, next_pin: last } }
+    if region.is_pinned(last) { return Survey { cheapest, free, next_pin: last } }
+    free += region.get(last, :hole)
     holes += region.get(last, :hole)
-    copied += region.footprint(last)
+    blocks += region.footprint(last)
+    dropped += freed_by_dropping(region, last, victims)
 
-    // No one hole is enough, so the anchor never catches up with the last block.
-    while holes >= need {
-      run = Run { anchor, last, copied }
-      if is_better(run, cheapest) { cheapest = run }
+    // No one hole is enough, so the anchor never passes the last block.
+    while holes + dropped >= need {
+      run = Run { anchor, last, copied: blocks - dropped, dropped }
+      if is_better(region, run, cheapest) { cheapest = run }
       holes -= region.get(anchor, :hole)
       anchor = region.get(anchor, :next)
-      copied -= region.footprint(anchor)
+      blocks -= region.footprint(anchor)
+      dropped -= freed_by_dropping(region, anchor, victims)
     }
   }
 }
 
-fn is_better(run: Run, other: Run?) -> Bool {
+inline fn freed_by_dropping(region: Region, slot: Slot, victims: State?) -> Int {
+  if victims is some(state) and region.has_state(slot, state) { region.footprint(slot) } else { 0 }
+}
+
+// The last tie goes to the older block. If it went by address, a full cache of equal blocks would
+// always drop the one that it had just made.
+fn is_better(region: Region, run: Run, other: Run?) -> Bool {
   best = other else return true
-  run.copied < best.copied
+  if run.copied != best.copied { return run.copied < best.copied }
+  if run.dropped != best.dropped { return run.dropped < best.dropped }
+  region.serial(run.last) < region.serial(best.last)
 }

@@ -10,10 +10,21 @@ const max_handles = 24
 const start = 32 * (max_handles + 1)
 const end = start + 384
 
-data Block { handle: Handle, address: Int, contents: List<u8>, pins: Int = 0 }
+data Block {
+  handle: Handle,
+  address: Int,
+  contents: List<u8>,
+  pins: Int = 0,
+  is_discardable: Bool = false,
+}
 
 // The blocks are in the order of their addresses.
-data Model { blocks: List<Block> = [], freed: List<Handle> = [], bytes_written: Int = 0 }
+data Model {
+  blocks: List<Block> = [],
+  dropped: List<Handle> = [],
+  freed: List<Handle> = [],
+  bytes_written: Int = 0,
+}
 
 data Stretch { start: Int, end: Int, blocks: List<Block> }
 
@@ -64,33 +75,59 @@ fn least_copying(blocks: [Block], need: Int) -> Int? {
   ways.min()
 }
 
+fn Block.may_be_dropped(self) -> Bool { @is_discardable and @pins == 0 }
+
 fn Model.allocate(edit self, edit heap: HandleHeap, size: Size) {
-  least = least_copying(@blocks, rounded(size))
+  need = rounded(size)
   memory = copy heap.memory()
   var changes = List<Change>()
   handle = heap.allocate(size, change => changes.push(change)) catch e {
-    expect if @blocks.size == max_handles {
-      e == :no_handles
+    if @blocks.size + @dropped.size == max_handles {
+      expect e == :no_handles
     } else {
-      e == :no_room and least is none
+      expect e == :no_room
+      expect least_copying(@blocks.filter(block => not block.may_be_dropped()), need) is none
     }
 
     expect changes.is_empty() and heap.memory() == memory
     return
   }
 
-  var copied = 0
-  for change in changes {
-    :moved(move) = change
-    edit block = @blocks.first_where(each => each.handle == move.handle) else panic("no such block")
-    expect block.pins == 0 and move.size == block.contents.size
-    expect move.from == block.address and move.to != move.from
-    block.address = move.to
-    copied += block.footprint()
+  before = copy @blocks
+  victims = before.filter(block => changes.has(:dropped(block.handle)))
+  expect victims.all(victim => victim.may_be_dropped())
+  expect victims.is_empty() == (least_copying(before, need) is not none)
+  for spared in victims {
+    expect least_copying(before.filter(block => block == spared or not victims.has(block)), need)
+      is none
   }
 
-  expect least == copied
+  copied = @apply(changes)
+  expect least_copying(before.filter(block => not victims.has(block)), need) == copied
   @add(edit heap, handle, size)
+}
+
+// Follows a report, and returns the bytes that were copied.
+fn Model.apply(edit self, changes: [Change]) -> Int {
+  var copied = 0
+  for change in changes {
+    match change {
+      :moved(move) => {
+        edit block = @blocks[@position(move.handle)]
+        expect block.pins == 0 and move.size == block.contents.size
+        expect move.from == block.address and move.to != move.from
+        block.address = move.to
+        copied += block.footprint()
+      }
+      :dropped(handle) => @dropped.push(@blocks.remove(@position(handle)).handle)
+    }
+  }
+
+  copied
+}
+
+fn Model.position(self, handle: Handle) -> Int {
+  @blocks.find_where(block => block.handle == handle) else panic("the report names no block")
 }
 
 // Checks a new block, and fills it with bytes that aren't like its neighbors'.
@@ -107,7 +144,7 @@ fn Model.add(edit self, edit heap: HandleHeap, handle: Handle, size: Size) {
 fn Model.expect_agreement(self, heap: HandleHeap) {
   var floor = start
   for block in @blocks {
-    expect heap.address(block.handle) == block.address
+    expect heap.status(block.handle) == :resident and heap.address(block.handle) == block.address
     expect heap.bytes(block.handle) == block.contents[..]
     expect block.address >= floor and block.address % 8 == 0
     floor = block.address + block.footprint()
@@ -115,19 +152,24 @@ fn Model.expect_agreement(self, heap: HandleHeap) {
 
   expect floor <= end
   expect heap.free_bytes == end - start - @blocks.sum(block => block.footprint())
-  expect @freed.all(handle => heap.bytes(handle) is none)
+  expect @dropped.all(handle => heap.status(handle) == :empty and heap.bytes(handle) is none)
+  expect @freed.all(handle => heap.status(handle) == :freed and heap.bytes(handle) is none)
 }
 
-type Action = free | pin | unpin
+type Action = free | pin | unpin | mark | unmark
 
 // The number picks one of the blocks.
-type Step = allocate(u8) | act(Action, u8)
+type Step = allocate(u8) | act(Action, u8) | free_dropped
 
 fn Model.step(edit self, edit heap: HandleHeap, step: Step) {
   match step {
     :allocate(size) => @allocate(edit heap, size)
     :act(action, pick) => if not @blocks.is_empty() {
       @act(edit heap, action, Int(pick) % @blocks.size)
+    }
+    :free_dropped => if @dropped.pop() is some(handle) {
+      heap.free(handle)
+      @freed.push(handle)
     }
   }
 
@@ -152,6 +194,10 @@ fn Model.act(edit self, edit heap: HandleHeap, action: Action, at: Int) {
       heap.unpin(handle)
       @blocks[at].pins -= 1
     }
+    :mark | :unmark => {
+      heap.set_discardable(handle, action == :mark)
+      @blocks[at].is_discardable = action == :mark
+    }
   }
 }
 
@@ -166,12 +212,15 @@ test "a crowded heap keeps the rules" (seed: u64) {
   var heap = HandleHeap.new(end, max_handles), model = Model {}, rng = random.new(seed)
   for _ in 0..200 {
     pick = u8(rng.below(256))
-    model.step(edit heap, match rng.below(20) {
+    model.step(edit heap, match rng.below(30) {
       0..=5 => :allocate(pick % 25)
       6..=8 => :allocate(pick % 100)
-      9..=14 => :act(:free, pick)
-      15 => :act(:pin, pick)
-      else => :act(:unpin, pick)
+      9..=12 => :act(:free, pick)
+      13 => :act(:pin, pick)
+      14..=17 => :act(:unpin, pick)
+      18..=23 => :act(:mark, pick)
+      24 => :act(:unmark, pick)
+      else => :free_dropped
     })
   }
 }
