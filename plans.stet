@@ -40,7 +40,7 @@ pub fn condemn_cheapest(edit region: Region, need: Int) -> Run? {
     // Sparing some of the candidates can only add to the copying.
     if found.cheapest is some(candidates)
         and candidates.copied <= (best?.run.copied else candidates.copied) {
-      drop = try_drop(edit region, pin, need, candidates, need - found.free)
+      drop = plan_drop(edit region, pin, need, found.free, candidates)
       if is_better(region, drop.run, best?.run) { best = drop }
     }
 
@@ -53,14 +53,28 @@ pub fn condemn_cheapest(edit region: Region, need: Int) -> Run? {
   chosen.run
 }
 
+// Chooses one stretch's victims, given the run that's cheapest if all of its discardable blocks go.
+//
+// Finding the very cheapest set that has no needless victim is a knapsack problem, so this tries
+// two. If some of that run's blocks are spared, holes from far away have to make up for them, and
+// it may be cheaper to take the victims from among the holes.
+fn plan_drop(edit region: Region, pin: Slot, need: Int, free: Int, candidates: Run) -> Drop {
+  shortfall = need - free
+  dropped = condemn(edit region, candidates, shortfall)
+  pardon(edit region, candidates)
+  if dropped == candidates.dropped { return Drop { candidates, shortfall, run: candidates } }
+
+  among_holes = survey(region, pin, need, :discardable, min_holes: free).cheapest
+    else panic("the whole stretch is such a run")
+  first = try_drop(edit region, pin, need, candidates, shortfall)
+  second = try_drop(edit region, pin, need, among_holes, shortfall)
+  if is_better(region, second.run, first.run) { second } else { first }
+}
+
 // Works out what dropping from these candidates would cost, and leaves the region as it was.
 fn try_drop(edit region: Region, pin: Slot, need: Int, candidates: Run, shortfall: Int) -> Drop {
-  run = if condemn(edit region, candidates, shortfall) == candidates.dropped {
-    candidates
-  } else {
-    survey(region, pin, need, :condemned).cheapest else panic("the victims cover the shortfall")
-  }
-
+  _ = condemn(edit region, candidates, shortfall)
+  run = survey(region, pin, need, :condemned).cheapest else panic("the victims cover the shortfall")
   pardon(edit region, candidates)
   Drop { candidates, shortfall, run }
 }
@@ -88,9 +102,15 @@ fn pardon(edit region: Region, run: Run) {
 }
 
 // Finds the cheapest run in the stretch that follows a pinned block, if it drops all of its blocks
-// that are in the state `victims`. Both ends of the run only go forward, so each block is looked at
-// twice at most.
-inline fn survey(region: Region, pin: Slot, need: Int, victims: State?) -> Survey {
+// that are in the state `victims`, and takes in at least `min_holes` bytes of holes. Both ends of
+// the run only go forward, so each block is looked at twice at most.
+inline fn survey(
+  region: Region,
+  pin: Slot,
+  need: Int,
+  victims: State?,
+  min_holes: Int = 0,
+) -> Survey {
   var cheapest: Run? = none, anchor = pin, last = pin
   var free = Int(region.get(pin, :hole))
   var holes = free, blocks = 0, dropped = 0
@@ -103,7 +123,7 @@ inline fn survey(region: Region, pin: Slot, need: Int, victims: State?) -> Surve
     dropped += freed_by_dropping(region, last, victims)
 
     // No one hole is enough, so the anchor never passes the last block.
-    while holes + dropped >= need {
+    while holes + dropped >= need and holes >= min_holes {
       run = Run { anchor, last, copied: blocks - dropped, dropped }
       if is_better(region, run, cheapest) { cheapest = run }
       holes -= region.get(anchor, :hole)

@@ -46,35 +46,38 @@ fn picture_of(heap: HandleHeap, letters: Map<Handle, u8>, width: Size) -> Text {
 
 test after_request {
   // A hole that fits needs no copying.
-  ".a.b..c", 16     => ".a.b##c"
+  ".a.b..c", 16         => ".a.b##c"
 
   // Only the blocks between the holes move, and a block may overlap its old place.
-  "a.bbb.c", 16     => "abbb##c, moved b"
-  ".ab.c.", 24      => "abc###, moved a, moved b, moved c"
-  ".aaa.b.cc.", 16  => ".aaab##cc., moved b"
+  "a.bbb.c", 16         => "abbb##c, moved b"
+  ".ab.c.", 24          => "abc###, moved a, moved b, moved c"
+  ".aaa.b.cc.", 16      => ".aaab##cc., moved b"
 
   // It's the bytes that count, and not the blocks.
-  ".aaa.P.bc.", 16  => ".aaa.Pbc##, moved b, moved c"
-  ".bc.P.aaa.", 16  => "bc##P.aaa., moved b, moved c"
+  ".aaa.P.bc.", 16      => ".aaa.Pbc##, moved b, moved c"
+  ".bc.P.aaa.", 16      => "bc##P.aaa., moved b, moved c"
 
   // Holes on the two sides of a pin can't be joined.
-  ".P.aaa.", 16     => ".Paaa##, moved a"
-  ".a.P.b.", 24     => "no_room"
+  ".P.aaa.", 16         => ".Paaa##, moved a"
+  ".a.P.b.", 24         => "no_room"
 
   // Any slide is better than any drop, even in another stretch.
-  "11P.aaaa.", 16   => "11Paaaa##, moved a"
-  ".11.", 16        => "11##, moved 1"
+  "11P.aaaa.", 16       => "11Paaaa##, moved a"
+  ".11.", 16            => "11##, moved 1"
 
   // Nothing is dropped that sliding could make up for.
-  "1234a...", 32    => "123a####, dropped 4, moved a"
-  "..aa12", 24      => "aa###2, moved a, dropped 1"
-  "11233", 32       => "2####, dropped 1, moved 2, dropped 3"
+  "1234a...", 32        => "123a####, dropped 4, moved a"
+  "..aa12", 24          => "aa###2, moved a, dropped 1"
+  "11233", 32           => "2####, dropped 1, moved 2, dropped 3"
+
+  // The four blocks would need no copying if they all went, but one is enough.
+  "1234aaaaaa...b5", 32 => "1234aaaaaab####, moved b, dropped 5"
 
   // The stretch that copies least is chosen, and then the one that drops least.
-  "1aa.P2b.", 16    => "1aa.Pb##, dropped 2, moved b"
-  "12aa..P3b..", 24 => "12aa..Pb###, dropped 3, moved b"
-  "111P22", 16      => "111P##, dropped 2"
+  "1aa.P2b.", 16        => "1aa.Pb##, dropped 2, moved b"
+  "12aa..P3b..", 24     => "12aa..Pb###, dropped 3, moved b"
+  "111P22", 16          => "111P##, dropped 2"
 
   // Nothing is dropped for a request that fails anyway.
-  "1.P2a.", 24      => "no_room"
+  "1.P2a.", 24          => "no_room"
 }
