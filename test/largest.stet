@@ -1,0 +1,50 @@
+// Fills the largest region that there can be, where an address needs all of its 32 bits.
+import ../handleheap { Handle, HandleHeap, max_region_size }
+
+const count = 1 << 20
+const table_size = 32 * (count + 3)
+const block_size = 4056
+
+fn check(condition: Bool, what: Str) {
+  if not condition { panic("expected that {what}") }
+}
+
+// Writes a number at both ends of a block.
+fn stamp(edit heap: HandleHeap, handle: Handle, number: Int) {
+  edit bytes = heap.bytes(handle) else panic("a new block is resident")
+  bytes.store_le32(0, u32(number))
+  bytes.store_le32(block_size - 4, u32(number))
+}
+
+fn has_stamp(heap: HandleHeap, handle: Handle, number: Int) -> Bool {
+  bytes = heap.bytes(handle) else return false
+  bytes.load_le32(0) == number and bytes.load_le32(block_size - 4) == number
+}
+
+fn main() {
+  var heap = HandleHeap.new(max_region_size, count + 2), handles = List<Handle>()
+  for number in 0..count {
+    handles.push(heap.allocate(block_size))
+    stamp(edit heap, handles[number], number)
+  }
+
+  top = heap.allocate(heap.free_bytes)
+  top_address = heap.pin(top)
+  check(top_address == table_size + count * block_size, "no memory is wasted")
+
+  // Free every other block, and ask for all of that memory, so that all between the holes move.
+  for number in 0..count by 2 { heap.free(handles[number]) }
+  var moves = 0
+  half = heap.allocate(count / 2 * block_size, _ => { moves += 1 })
+  check(moves == count / 2 - 1, "every block moved but the last, which has no hole above it")
+  for number in 1..count by 2 {
+    check(has_stamp(heap, handles[number], number), "a moved block keeps its bytes")
+    heap.set_discardable(handles[number], true)
+  }
+
+  heap.free(half)
+  whole = heap.allocate(count * block_size)
+  check(heap.status(handles[count - 1]) == :empty, "the discardable blocks were dropped")
+  check(heap.address(whole) == table_size, "the new block starts where they did")
+  check(heap.address(top) == top_address, "the pinned block never moved")
+}
