@@ -100,6 +100,8 @@ pub fn HandleHeap.new(region_size: Size, max_handles: Size) -> HandleHeap fails 
 // moves or drops to make room, in the order of their addresses. If it fails, nothing has changed.
 pub fn HandleHeap.allocate(edit self, size: Size, report: fn(Change) = ignore) -> Handle
     fails AllocationError {
+  claim if fails { identical(self, old self) }
+
   if @first_vacant == no_slot { fail :no_handles }
   need = footprint_of(size)
   var sliding: Run? = none
@@ -149,15 +151,19 @@ fn HandleHeap.drop(edit self, slot: Slot) -> Int {
   footprint
 }
 
+// A block moves down, and never as far as its own entry.
 fn HandleHeap.move_down(edit self, slot: Slot, distance: Int) -> Move {
   require not @region.is_pinned(slot)
+  require 0 < distance <= Int(@region.get(slot, :address)) - (Int(slot) + entry_size)
+  claim @memory()[result.to..result.to + result.size]
+    == (old self).memory()[result.from..result.from + result.size]
 
   from = Int(@region.get(slot, :address))
   to = from - distance
-  footprint = @region.footprint(slot)
-  @region.bytes.copy_items(from, to, footprint)
+  size = @region.get(slot, :size)
+  @region.bytes.copy_items(from, to, footprint_of(size))
   @region.set(slot, :address, to)
-  Move { handle: @handle_of(slot), size: @region.get(slot, :size), from, to }
+  Move { handle: @handle_of(slot), size, from, to }
 }
 
 // Makes a block at the start of the hole that follows owner.
@@ -183,6 +189,9 @@ fn HandleHeap.place(edit self, size: Size, owner: Slot) -> Handle {
 // Gives back a handle, and its block if it isn't empty. The handle never finds anything again. A
 // pinned block is refused, since whoever pinned it may still be using its address.
 pub fn HandleHeap.free(edit self, handle: Handle) fails HandleError {
+  claim fails == ((old self).status(handle) == :freed or (old @region).is_pinned(handle.slot))
+  claim if fails { identical(self, old self) }
+
   slot = @slot_of(handle) else fail :freed
   if @region.is_pinned(slot) { fail :pinned }
   if not @region.has_state(slot, :dropped) { @release(slot) }
