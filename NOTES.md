@@ -4,7 +4,9 @@
 - **When something has to be dropped, does dropping less or copying less come first?** SPEC.md asks
   for the least copying, and for dropping as a last resort. Dropping four blocks may need no copying
   where dropping one needs some. A dropped block is gone for good, so the heap never drops one that
-  its stretch could do without, and only then looks for the least copying.
+  it could have kept by sliding more of that stretch, and only then looks for the least copying.
+  Finding the very cheapest such set of victims is a knapsack problem. So the heap tries up to two
+  sets in each stretch, and another set would sometimes have copied less.
 
 ## Rules that must always hold
 1. A pinned block stays where it is. It's never moved, dropped or freed.
@@ -12,6 +14,18 @@
 3. Nothing is dropped if sliding within one stretch would make room, and then only blocks that I
    marked discardable, and none that could have been kept.
 4. A handle never shows another block's contents. A dropped block's handle says that it's empty.
-5. The heap slides the stretch that needs the least copying, and copies nothing if a hole fits.
+5. The heap slides the stretch that needs the least copying, given what it would drop there, and
+   copies nothing if a hole fits.
 6. I'm told of every block that moved or was dropped, and of no others.
 7. A request is refused only if there's no way to meet it, and a refusal changes nothing.
+
+## Other rules
+- Copying is counted in the bytes that blocks take up, and not in blocks. A block never crosses a pin.
+- Of two ways that copy the same, the one that drops fewer bytes wins, and then the one whose last
+  block is older. So one large block may be dropped where a small one would have needed copying.
+  Reading a block doesn't make it any safer.
+- Nothing is dropped for want of a handle, since an empty handle keeps its entry.
+- An empty handle can't be filled again. `pin`, `unpin` and `set_discardable` fail on it with
+  `:empty`, and they and `free` fail on a freed one with `:freed`.
+- A block keeps its discardable mark through being pinned and unpinned.
+- The last few bytes of a region whose size isn't a multiple of 8 go unused.

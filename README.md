@@ -1,3 +1,85 @@
 # handleheap
 
-A heap of movable blocks that are reached through handles, as a Stet package. SPEC.md describes it.
+A heap for long-running programs in small memories, which end up with plenty of free bytes and no
+hole that's big enough. It hands out handles instead of addresses, so it can slide blocks together
+around the pinned ones. Only if that isn't enough does it drop blocks that you marked discardable.
+
+Add the package with `stet add PATH/TO/THIS/FOLDER mem/handleheap`, and then:
+
+```stet
+import mem/handleheap { HandleHeap }
+
+fn main() {
+  var heap = HandleHeap.new(region_size: 4096, max_handles: 16)
+
+  cover = heap.allocate(2000)
+  heap.set_discardable(cover, true)
+  title = heap.allocate(4)
+  if edit heap.bytes(title) is some(bytes) { bytes.copy_from("Tern") }
+
+  // This only fits if the cover goes and the title moves.
+  _ = heap.allocate(3000, change => match change {
+    :moved(move) => Console.print("moved {move.size} bytes from {move.from} to {move.to}")
+    :dropped(_) => Console.print("dropped a block")
+  })
+
+  if heap.status(cover) == :empty { heap.free(cover) }
+  if heap.bytes(title) is some(bytes) { Console.print(bytes.utf8_lossy()) }
+}
+```
+
+`stet run demo/main.stet` draws a heap as it slides and drops.
+
+| Call | What it does |
+|-|-|
+| `HandleHeap.new(region_size, max_handles)` | Makes a heap in one region, of less than 4 GiB. |
+| `allocate(size, report)` | Returns the handle of a block of zeros, or fails with `:no_room` or `:no_handles`. `report` is optional, and is called for each block that's moved or dropped. |
+| `bytes(handle)` | Returns the block's bytes, which you can change in place, or none if it was dropped or freed. |
+| `status(handle)` | Returns `:resident`, `:empty` if the block was dropped, or `:freed`. |
+| `free(handle)` | Gives back the block and the handle. An empty handle has to be freed too. A pinned block is refused. |
+| `pin(handle)`, `unpin(handle)` | Hold a block in place. `pin` returns its address. A block can have up to 65,535 pins. |
+| `set_discardable(handle, flag)` | Says whether the block may be dropped, which never happens while it's pinned. |
+| `address(handle)`, `memory()` | Return a block's offset in the region, and the whole region to read. |
+| `free_bytes` | The bytes that no block takes up. |
+
+The handle table takes 32 bytes of the region for each handle, and 32 more. A block has no header,
+and takes its size rounded up to a multiple of 8, and at least 8. Outside the region there are about
+300 bytes. A handle is only meant for the heap that it came from.
+
+## How it makes room
+A *stretch* is what lies between two pinned blocks, or one and an end of the heap.
+
+1. If any hole fits, nothing moves.
+2. Otherwise it slides the run of blocks that needs the least copying, in whichever stretch. That's
+   usually much less than the whole stretch.
+3. If no stretch has enough free bytes, it works out what it would drop in each, sparing every block
+   that sliding can make up for. It then takes the stretch that's left with the least to copy.
+4. If that wouldn't be enough either, it fails, and moves and drops nothing.
+
+## Speed
+Freeing takes constant time, and so does allocating from a hole, apart from zeroing it, unless the
+only holes that fit are of nearly the size asked for. Making room looks at every block.
+bench/main.stet frees and allocates blocks of 8 to 256 bytes. On one server core, each pair took:
+
+| Blocks | 60% full | 97% full, with sliding | Overfull, with dropping |
+|-:|-:|-:|-:|
+| 400 | 80 ns | 0.5 µs | 1.4 µs |
+| 8,000 | 80 ns | 9 µs | 36 µs |
+| 64,000 | 140 ns | 180 µs | 270 µs |
+
+## What's proved, and what's tested
+Proved, for calls that don't panic:
+- An `allocate` or a `free` that's refused changes nothing.
+- A handle whose status is `:empty` or `:freed` shows no bytes.
+- The step that moves one block leaves its bytes at the new address. That nothing else writes over
+  them is only tested.
+- Allocating, pinning, marking, reading and freeing take no memory from the system's allocator,
+  unless your `report` does.
+
+Checked on every move and drop, with a panic: the block isn't pinned. Most indexes and sums are also
+checked at run time.
+
+The rest is only tested. tests/model.tests runs generated steps beside a plain model that tries every
+way to make room, and checks each rule in NOTES.md: pins, contents, needless drops, old handles, the
+least copying, reports and refusals. tests/stretches.tests checks the choice of a stretch to drop
+from, and test/largest.stet runs a million blocks in a region of 4 GiB.
