@@ -4,11 +4,7 @@
 // each request by the rules in NOTES.md, trying every way in which the request could have been met.
 
 import random
-import ../handleheap { Change, Handle, HandleHeap }
-
-const max_handles = 24
-const start = 32 * (max_handles + 1)
-const end = start + 384
+import ../handleheap { Change, Handle, HandleError, HandleHeap }
 
 data Block {
   handle: Handle,
@@ -18,8 +14,11 @@ data Block {
   is_discardable: Bool = false,
 }
 
-// The blocks are in the order of their addresses.
+// The blocks are in the order of their addresses, from `start` up to `end`.
 data Model {
+  max_handles: Int,
+  start: Int,
+  end: Int,
   blocks: List<Block> = [],
   dropped: List<Handle> = [],
   freed: List<Handle> = [],
@@ -28,17 +27,24 @@ data Model {
 
 data Stretch { start: Int, end: Int, blocks: List<Block> }
 
+// `room` is what the region has besides its table.
+fn heap_and_model(room: Size, max_handles: Size) -> (HandleHeap, Model) {
+  start = 32 * (max_handles + 1)
+  model = Model { max_handles, start, end: start + room - room % 8 }
+  (HandleHeap.new(start + room, max_handles), model)
+}
+
 fn rounded(size: Int) -> Int { max(size.round_up(8), 8) }
 fn Block.footprint(self) -> Int { rounded(@contents.size) }
 
-fn stretches(blocks: [Block]) -> List<Stretch> {
-  var all: List<Stretch> = [Stretch { start, end, blocks: [] }]
+fn Model.stretches(self, blocks: [Block]) -> List<Stretch> {
+  var all: List<Stretch> = [Stretch { start: @start, end: @end, blocks: [] }]
   for block in blocks {
     if block.pins == 0 {
       all[all.size - 1].blocks.push(block)
     } else {
       all[all.size - 1].end = block.address
-      all.push(Stretch { start: block.address + block.footprint(), end, blocks: [] })
+      all.push(Stretch { start: block.address + block.footprint(), end: @end, blocks: [] })
     }
   }
 
@@ -61,12 +67,29 @@ fn Stretch.copying_for_gap(self, gap: Int, need: Int, below: Int) -> Int? {
   if @start <= low and high <= @end { copied } else { none }
 }
 
+// The places to try for a gap above the first few blocks. In a short stretch that's all of them. In
+// a long one it's those from which the gap can't go lower without pushing one more block.
+fn Stretch.gaps(self, need: Int, below: Int) -> List<Int> {
+  var gaps = List<Int>(), pushed = 0
+  if @end - @start < 512 {
+    for gap in @start..=@end - need by 8 { gaps.push(gap) }
+    return gaps
+  }
+
+  for block in reverse @blocks[..below] {
+    pushed += block.footprint()
+    gaps.push(block.address + pushed)
+  }
+
+  gaps + [@start + pushed]
+}
+
 // Returns none if no sliding makes room.
-fn least_copying(blocks: [Block], need: Int) -> Int? {
+fn Model.least_copying(self, blocks: [Block], need: Int) -> Int? {
   var ways = List<Int>()
-  for stretch in stretches(blocks) {
-    for gap in stretch.start..=stretch.end - need by 8 {
-      for below in 0..=stretch.blocks.size {
+  for stretch in @stretches(blocks) {
+    for below in 0..=stretch.blocks.size {
+      for gap in stretch.gaps(need, below) {
         if stretch.copying_for_gap(gap, need, below) is some(copied) { ways.push(copied) }
       }
     }
@@ -82,33 +105,42 @@ fn Model.allocate(edit self, edit heap: HandleHeap, size: Size) {
   memory = copy heap.memory()
   var changes = List<Change>()
   handle = heap.allocate(size, change => changes.push(change)) catch e {
-    if @blocks.size + @dropped.size == max_handles {
+    if @blocks.size + @dropped.size == @max_handles {
       expect e == :no_handles
     } else {
       expect e == :no_room
-      expect least_copying(@blocks.filter(block => not block.may_be_dropped()), need) is none
+      expect @least_copying(@blocks.filter(block => not block.may_be_dropped()), need) is none
     }
 
     expect changes.is_empty() and heap.memory() == memory
     return
   }
 
+  expect @blocks.size + @dropped.size < @max_handles
   before = copy @blocks
   victims = before.filter(block => changes.has(:dropped(block.handle)))
   expect victims.all(victim => victim.may_be_dropped())
-  expect victims.is_empty() == (least_copying(before, need) is not none)
+  expect victims.is_empty() == (@least_copying(before, need) is not none)
   for spared in victims {
-    expect least_copying(before.filter(block => block == spared or not victims.has(block)), need)
+    expect @least_copying(before.filter(block => block == spared or not victims.has(block)), need)
       is none
   }
 
   copied = @apply(changes)
-  expect least_copying(before.filter(block => not victims.has(block)), need) == copied
+  expect @least_copying(before.filter(block => not victims.has(block)), need) == copied
   @add(edit heap, handle, size)
 }
 
 // Follows a report, and returns the bytes that were copied.
 fn Model.apply(edit self, changes: [Change]) -> Int {
+  // It names each block once at most, in the order of their old addresses.
+  positions = changes.map(change => @position(match change {
+    :moved(move) => move.handle
+    :dropped(handle) => handle
+  }))
+
+  expect every i in 1..positions.size { positions[i - 1] < positions[i] }
+
   var copied = 0
   for change in changes {
     match change {
@@ -142,7 +174,7 @@ fn Model.add(edit self, edit heap: HandleHeap, handle: Handle, size: Size) {
 }
 
 fn Model.expect_agreement(self, heap: HandleHeap) {
-  var floor = start
+  var floor = @start
   for block in @blocks {
     expect heap.status(block.handle) == :resident and heap.address(block.handle) == block.address
     expect heap.bytes(block.handle) == block.contents[..]
@@ -150,22 +182,43 @@ fn Model.expect_agreement(self, heap: HandleHeap) {
     floor = block.address + block.footprint()
   }
 
-  expect floor <= end
-  expect heap.free_bytes == end - start - @blocks.sum(block => block.footprint())
+  expect floor <= @end
+  expect heap.memory()[@end..].all(byte => byte == 0)
+  expect heap.free_bytes == @end - @start - @blocks.sum(block => block.footprint())
   expect @dropped.all(handle => heap.status(handle) == :empty and heap.bytes(handle) is none)
   expect @freed.all(handle => heap.status(handle) == :freed and heap.bytes(handle) is none)
+  expect (@dropped + @freed).all(handle => heap.address(handle) is none)
 }
 
 type Action = free | pin | unpin | mark | unmark
 
-// The number picks one of the blocks.
-type Step = allocate(u8) | act(Action, u8) | free_dropped
+// An action's number picks one of the resident, empty or freed handles.
+type Step =
+  | allocate(u8)
+  | allocate_large(u16)
+  | act(Action, u8)
+  | act_on_empty(Action, u8)
+  | act_on_freed(Action, u8)
+  | free_dropped
 
 fn Model.step(edit self, edit heap: HandleHeap, step: Step) {
   match step {
     :allocate(size) => @allocate(edit heap, size)
+    :allocate_large(size) => @allocate(edit heap, size)
     :act(action, pick) => if not @blocks.is_empty() {
       @act(edit heap, action, Int(pick) % @blocks.size)
+    }
+    :act_on_empty(action, pick) => if not @dropped.is_empty() {
+      at = Int(pick) % @dropped.size
+      if action == :free {
+        heap.free(@dropped[at])
+        @freed.push(@dropped.remove(at))
+      } else {
+        expect_refusal(edit heap, action, @dropped[at], :empty)
+      }
+    }
+    :act_on_freed(action, pick) => if not @freed.is_empty() {
+      expect_refusal(edit heap, action, @freed[Int(pick) % @freed.size], :freed)
     }
     :free_dropped => if @dropped.pop() is some(handle) {
       heap.free(handle)
@@ -176,11 +229,24 @@ fn Model.step(edit self, edit heap: HandleHeap, step: Step) {
   @expect_agreement(heap)
 }
 
+// The table is in the region, so this would see a pin or a mark that went to another block.
+fn expect_refusal(edit heap: HandleHeap, action: Action, handle: Handle, reason: HandleError) {
+  memory = copy heap.memory()
+  match action {
+    :free => expect heap.free(handle) fails reason
+    :pin => expect heap.pin(handle) fails reason
+    :unpin => expect heap.unpin(handle) fails reason
+    :mark | :unmark => expect heap.set_discardable(handle, action == :mark) fails reason
+  }
+
+  expect heap.memory() == memory
+}
+
 fn Model.act(edit self, edit heap: HandleHeap, action: Action, at: Int) {
   handle = @blocks[at].handle
   is_pinned = @blocks[at].pins > 0
   match action {
-    :free if is_pinned => expect heap.free(handle) fails :pinned
+    :free if is_pinned => expect_refusal(edit heap, action, handle, :pinned)
     :free => {
       heap.free(handle)
       @freed.push(@blocks.remove(at).handle)
@@ -189,7 +255,7 @@ fn Model.act(edit self, edit heap: HandleHeap, action: Action, at: Int) {
       expect heap.pin(handle) == @blocks[at].address
       @blocks[at].pins += 1
     }
-    :unpin if not is_pinned => expect heap.unpin(handle) fails :not_pinned
+    :unpin if not is_pinned => expect_refusal(edit heap, action, handle, :not_pinned)
     :unpin => {
       heap.unpin(handle)
       @blocks[at].pins -= 1
@@ -201,26 +267,46 @@ fn Model.act(edit self, edit heap: HandleHeap, action: Action, at: Int) {
   }
 }
 
-test "any steps keep the rules" (steps: List<Step>) {
-  var heap = HandleHeap.new(end, max_handles), model = Model {}
+fn run(room: Size, max_handles: Size, steps: [Step]) {
+  var (heap, model) = heap_and_model(room, max_handles)
   for step in steps { model.step(edit heap, step) }
 }
 
-// Generated lists are seldom long enough to fill the heap and break it up.
-test "a crowded heap keeps the rules" (seed: u64) {
-  set_time_limit(120s)
-  var heap = HandleHeap.new(end, max_handles), model = Model {}, rng = random.new(seed)
-  for _ in 0..200 {
+test "any steps keep the rules" (steps: List<Step>) { run(384, 24, steps) }
+
+test "any steps keep the rules in a heap of any shape" (room: u16, handles: u8, steps: List<Step>) {
+  run(room, handles, steps)
+}
+
+// Generated lists are seldom long enough to fill a heap and break it up. These steps do that to one
+// that has 384 bytes for each unit of `scale`.
+fn crowding_steps(seed: u64, scale: Int) -> List<Step> {
+  var rng = random.new(seed)
+  List.filled_by(230, _ => {
     pick = u8(rng.below(256))
-    model.step(edit heap, match rng.below(30) {
-      0..=5 => :allocate(pick % 25)
-      6..=8 => :allocate(pick % 100)
+    match rng.below(34) {
+      0..=5 => :allocate_large(u16(rng.below(25 * scale)))
+      6..=8 => :allocate_large(u16(rng.below(100 * scale)))
       9..=12 => :act(:free, pick)
       13 => :act(:pin, pick)
       14..=17 => :act(:unpin, pick)
       18..=23 => :act(:mark, pick)
       24 => :act(:unmark, pick)
+      25..=26 => :act_on_empty(Action.all[rng.below(5)], pick)
+      27..=28 => :act_on_freed(Action.all[rng.below(5)], pick)
       else => :free_dropped
-    })
-  }
+    }
+  })
+}
+
+test "a crowded heap keeps the rules" (seed: u64) {
+  set_time_limit(120s)
+  run(384, 24, crowding_steps(seed, 1))
+}
+
+// Here the holes of one size class differ, and the region's size needn't be a multiple of 8.
+test "a crowded heap of large blocks keeps the rules" (seed: u64, doublings: u8, extra: u8) {
+  set_time_limit(120s)
+  scale = 2 << (doublings % 8)
+  run(384 * scale + extra, 24, crowding_steps(seed, scale))
 }
