@@ -24,6 +24,9 @@
 - Of two ways that copy the same, the one that drops fewer bytes wins, and then the one whose last
   block is older. So one large block may be dropped where a small one would have needed copying.
   Reading a block doesn't make it any safer.
+- A stretch's first set of victims comes from the run of blocks that would be cheapest if all its
+  discardable ones went. From the lowest address up, each is spared if the stretch has enough without
+  it. If any was, a second set comes likewise from the cheapest run that takes in all of the holes.
 - Nothing is dropped for want of a handle, since an empty handle keeps its entry.
 - An empty handle can't be filled again. `pin`, `unpin` and `set_discardable` fail on it with
   `:empty`, and they and `free` fail on a freed one with `:freed`.

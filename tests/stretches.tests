@@ -1,54 +1,170 @@
 // The model checks that a slide is the cheapest for the blocks that were dropped. This checks the
-// choice between stretches when each would have to drop blocks of its own.
+// choice between ways to make room, ties included, against a search through all of them.
 
 import random
 import ../handleheap { Handle, HandleHeap }
 
 type Kind = hole | kept | discardable
-data Piece { kind: Kind, size: Size }
 
-// Returns the bytes that a request copies in a full heap of these stretches, or none if it's
-// refused.
-fn copying(stretches: [List<Piece>], size: Size) -> Int? {
-  handles = stretches.sum(pieces => pieces.size + 1) + 1
-  room = stretches.sum(pieces => pieces.sum(piece => piece.size) + 8)
-  var heap = HandleHeap.new(32 * (handles + 1) + room, handles), holes = List<Handle>()
-  var discardable = List<Handle>()
-  for pieces in stretches {
-    for piece in pieces {
-      handle = heap.allocate(piece.size)
-      if piece.kind == :hole { holes.push(handle) }
-      if piece.kind == :discardable { discardable.push(handle) }
-    }
+// Pieces are numbered in the order of their addresses. A lower `born` is an older block.
+data Piece { number: Int, kind: Kind, size: Size, born: Int }
 
+type Fate = moved(Int) | dropped(Int)
+
+// The counts are of bytes, and `born` is that of the last block to be moved or dropped.
+data Way { fates: List<Fate> = [], copied: Int = 0, dropped: Int = 0, born: Int = 0 }
+
+// NOTES.md's order of preference.
+fn Way.rank(self) -> (Int, Int, Int) { (@copied, @dropped, @born) }
+
+fn Way.add(edit self, piece: Piece, is_dropped: Bool) {
+  @fates.push(if is_dropped { :dropped(piece.number) } else { :moved(piece.number) })
+  if is_dropped { @dropped += piece.size } else { @copied += piece.size }
+  @born = piece.born
+}
+
+// Returns what a request does in a full heap of these stretches, or none if it's refused.
+fn heaps_way(stretches: [List<Piece>], size: Size) -> Way? {
+  pieces = stretches.flat_map(stretch => stretch)
+  count = pieces.size + stretches.size + 1
+  room = pieces.sum(piece => piece.size) + 8 * stretches.size
+  var heap = HandleHeap.new(32 * (count + 1) + room, count), placeholders = Map<Int, Handle>()
+  for stretch in stretches {
+    for piece in stretch { placeholders[piece.number] = heap.allocate(piece.size) }
     _ = heap.pin(heap.allocate(8))
   }
 
-  for handle in holes { heap.free(handle) }
-  for handle in discardable { heap.set_discardable(handle, true) }
+  // The heap is full, so each block can only go where its placeholder was.
+  var blocks = Map<Handle, Piece>()
+  for piece in pieces.sorted_by(piece => piece.born) {
+    heap.free(try placeholders.get(piece.number))
+    blocks[heap.allocate(piece.size)] = piece
+  }
 
-  var copied = 0
-  _ = heap.allocate(size, change => if change is :moved(move) {
-    copied += move.size
+  for handle, piece in blocks {
+    if piece.kind == :hole { heap.free(handle) }
+    if piece.kind == :discardable { heap.set_discardable(handle, true) }
+  }
+
+  var way = Way {}
+  _ = heap.allocate(size, change => {
+    handle = match change {
+      :moved(move) => move.handle
+      :dropped(victim) => victim
+    }
+
+    way.add(blocks.get(handle) else panic("the report names no block"), change is :dropped(_))
   }) catch :no_room {
     return none
   }
 
-  copied
+  way
+}
+
+fn total(pieces: [Piece]) -> Int { pieces.sum(piece => piece.size) }
+
+fn of_kind(pieces: [Piece], kind: Kind) -> List<Piece> {
+  pieces.filter(piece => piece.kind == kind)
+}
+
+fn free(pieces: [Piece]) -> Int { total(of_kind(pieces, :hole)) }
+
+// Tries every run of pieces that has at least `min_free` bytes of holes, dropping the victims that
+// are in it.
+fn best_run(stretch: [Piece], need: Int, victims: [Piece], min_free: Int = 0) -> Way? {
+  var ways = List<Way>()
+  for first in 0..stretch.size {
+    var way = Way {}, holes = 0
+    for piece in stretch[first..] {
+      if piece.kind == :hole { holes += piece.size } else { way.add(piece, victims.has(piece)) }
+      if holes + way.dropped >= need and holes >= min_free { ways.push(way) }
+    }
+  }
+
+  try ways.min_by(way => way.rank())
+}
+
+// The best run for each set of victims that's enough, and has none that could be kept.
+fn fair_ways(stretch: [Piece], need: Int) -> List<Way> {
+  var sets: List<List<Piece>> = [[]]
+  for piece in of_kind(stretch, :discardable) { sets += sets.map(set => set + [piece]) }
+  sets
+    .filter(set => set.all(spared => free(stretch) + total(set) - spared.size < need))
+    .filter_map(set => best_run(stretch, need, set))
+}
+
+// Keeps each of a run's victims in turn, if the stretch has enough without it.
+fn after_sparing(stretch: [Piece], need: Int, run: Way) -> Way? {
+  var victims = stretch.filter(piece => run.fates.has(:dropped(piece.number)))
+  for piece in copy victims {
+    if free(stretch) + total(victims) - piece.size >= need { victims.retain(kept => kept != piece) }
+  }
+
+  best_run(stretch, need, victims)
+}
+
+// The better of the two sets of victims that NOTES.md describes.
+fn documented_way(stretch: [Piece], need: Int) -> Way? {
+  discardable = of_kind(stretch, :discardable)
+  cheapest = try best_run(stretch, need, discardable)
+  first = try after_sparing(stretch, need, cheapest)
+  if first == cheapest { return first }
+  second = try after_sparing(stretch, need, try best_run(stretch, need, discardable, free(stretch)))
+  if second.rank() < first.rank() { second } else { first }
+}
+
+// Small sizes make for many ties.
+fn random_stretches(edit rng: random.Rng, length: Size, max_grains: Int) -> List<List<Piece>> {
+  var births = List.filled_by(4 * length, at => Int(at))
+  rng.shuffle(edit births)
+  List.filled_by(4, stretch => List.filled_by(length, at => Piece {
+    number: stretch * length + at,
+    kind: Kind.all[rng.below(3)],
+    size: 8 * rng.between(1, max_grains),
+    born: births[stretch * length + at],
+  }))
+}
+
+fn most_free(stretches: [List<Piece>]) -> Int {
+  stretches.map(stretch => free(stretch)).max() else 0
+}
+
+test "the slide that copies least wins, and then the one whose last block is older" (seed: u64) {
+  var rng = random.new(seed)
+  stretches = random_stretches(edit rng, 10, each(1, 3))
+  need = 8 * rng.between(1, max(most_free(stretches) / 8, 1))
+  if need > most_free(stretches) { return }
+  best = stretches.filter_map(stretch => best_run(stretch, need, [])).min_by(way => way.rank())
+  expect heaps_way(stretches, need) == best
+}
+
+// This holds whichever sets of victims the heap tries. A short stretch often has only one.
+test "no stretch is better in every way than the one that's dropped from" (seed: u64) {
+  var rng = random.new(seed)
+  stretches = random_stretches(edit rng, each(3, 10), each(2, 5))
+  need = most_free(stretches) + 8 * rng.between(1, 4)
+  ways = stretches.map(stretch => fair_ways(stretch, need)).filter(list => not list.is_empty())
+  chosen = heaps_way(stretches, need) else {
+    expect ways.is_empty()
+    return
+  }
+
+  expect ways.any(list => list.has(chosen))
+  expect ways.all(list => list.any(way => chosen.rank() <= way.rank()))
+}
+
+test "the victims are the best of each stretch's two sets" (seed: u64) {
+  var rng = random.new(seed)
+  stretches = random_stretches(edit rng, 10, each(1, 2, 5))
+  need = most_free(stretches) + 8 * rng.between(1, 6)
+  best = stretches.filter_map(stretch => documented_way(stretch, need)).min_by(way => way.rank())
+  expect heaps_way(stretches, need) == best
 }
 
 test "no stretch would have copied less by itself" (seed: u64) {
-  var rng = random.new(seed), stretches = List<List<Piece>>()
-  for _ in 0..4 {
-    stretches.push(List.filled_by(10, _ => Piece {
-      kind: Kind.all[rng.below(3)],
-      size: 8 * rng.between(1, 5),
-    }))
-  }
-
-  // No stretch has this much in holes.
-  free =
-    stretches.map(pieces => pieces.sum(piece => if piece.kind == :hole { piece.size } else { 0 }))
-  size = (try free.max()) + rng.between(1, 48)
-  expect copying(stretches, size) == stretches.filter_map(pieces => copying([pieces], size)).min()
+  var rng = random.new(seed)
+  stretches = random_stretches(edit rng, 10, 5)
+  size = most_free(stretches) + rng.between(1, 48)
+  expect heaps_way(stretches, size)?.copied
+    == stretches.filter_map(stretch => heaps_way([stretch], size)?.copied).min()
 }
