@@ -4,6 +4,8 @@
 // that have memory form a ring, in the order of their addresses. Free memory has no entries: each
 // hole belongs to the block before it, so two holes are never side by side.
 
+part proofs/entries
+
 // Every block starts at a multiple of this, and takes up a multiple of it.
 pub const grain = 8
 
@@ -38,46 +40,90 @@ const state_offset = 22
 // A number that only this block has ever had, or 0 if the entry is vacant.
 const serial_offset = 24
 
-pub data Region { bytes: List<u8> }
+pub data Region { bytes: List<u8>, table_size: Size }
 
 // The memory that a block of this size takes up. Even an empty block has an address of its own.
 pub fn footprint_of(size: Size) -> Int {
   claim result % grain == 0 and result > 0 and size <= result <= size + grain
+  claim result == rounded(size)
 
   (max(size, 1) + grain - 1) & ~(grain - 1)
 }
 
 pub inline fn Region.get(self, slot: Slot, field: Field) -> u32 {
+  claim if is_slot(@entries(), slot) { result == @entries()[slot].get(field) }
+
+  proof decodes(self, slot)
   @bytes.load_le32(Int(slot) + field.offset)
 }
 
 pub inline fn Region.set(edit self, slot: Slot, field: Field, value: Int) {
+  claim if is_slot((old self).entries(), slot) {
+    @is_edit_of(old self, slot, (old self).entries()[slot].with_field(field, value))
+  }
+
+  spec before = self
   @bytes.store_le32(Int(slot) + field.offset, u32(value))
+  proof edits_one_entry(before, self, slot)
 }
 
-pub fn Region.pins(self, slot: Slot) -> u16 { @bytes.load_le16(Int(slot) + pins_offset) }
+pub fn Region.pins(self, slot: Slot) -> u16 {
+  claim if is_slot(@entries(), slot) { result == @entries()[slot].pins }
+
+  proof decodes(self, slot)
+  @bytes.load_le16(Int(slot) + pins_offset)
+}
 
 pub fn Region.set_pins(edit self, slot: Slot, pins: u16) {
+  claim if is_slot((old self).entries(), slot) {
+    @is_edit_of(old self, slot, Entry { ..(old self).entries()[slot], pins })
+  }
+
+  spec before = self
   @bytes.store_le16(Int(slot) + pins_offset, pins)
+  proof edits_one_entry(before, self, slot)
 }
 
 pub fn Region.is_pinned(self, slot: Slot) -> Bool { @pins(slot) > 0 }
 
 pub fn Region.has_state(self, slot: Slot, state: State) -> Bool {
+  claim if is_slot(@entries(), slot) { result == @entries()[slot].is_in(state) }
+
+  proof decodes(self, slot)
   @bytes[Int(slot) + state_offset] == Int(state)
 }
 
 pub fn Region.set_state(edit self, slot: Slot, state: State) {
+  claim if is_slot((old self).entries(), slot) {
+    @is_edit_of(old self, slot, Entry { ..(old self).entries()[slot], state: Int(state) })
+  }
+
+  spec before = self
   @bytes[Int(slot) + state_offset] = u8(Int(state))
+  proof edits_one_entry(before, self, slot)
 }
 
-pub fn Region.serial(self, slot: Slot) -> u64 { @bytes.load_le64(Int(slot) + serial_offset) }
+pub fn Region.serial(self, slot: Slot) -> u64 {
+  claim if is_slot(@entries(), slot) { result == @entries()[slot].serial }
+
+  proof decodes(self, slot)
+  @bytes.load_le64(Int(slot) + serial_offset)
+}
 
 pub fn Region.set_serial(edit self, slot: Slot, serial: u64) {
+  claim if is_slot((old self).entries(), slot) {
+    @is_edit_of(old self, slot, Entry { ..(old self).entries()[slot], serial })
+  }
+
+  spec before = self
   @bytes.store_le64(Int(slot) + serial_offset, serial)
+  proof edits_one_entry(before, self, slot)
 }
 
 pub fn Region.footprint(self, slot: Slot) -> Int {
+  claim if is_slot(@entries(), slot) { result == @entries()[slot].footprint() }
+
+  proof decodes(self, slot)
   if slot == origin { 0 } else { footprint_of(@get(slot, :size)) }
 }
 

@@ -32,7 +32,6 @@ pub data Move { handle: Handle, size: Int, from: Int, to: Int }
 pub unique type HandleHeap {
   region: Region,
   holes: Holes,
-  table_size: Size,
   first_vacant: Slot,
   // The last block's serial. At a billion blocks a second, it would last for 500 years.
   serial: u64,
@@ -81,7 +80,7 @@ pub fn HandleHeap.new(region_size: Size, max_handles: Size) -> HandleHeap fails 
   table_size = (max_handles + 1) * entry_size
   if table_size > region_size { fail :table_does_not_fit }
 
-  var region = Region { bytes: List.filled(region_size, u8(0)) }, first_vacant = no_slot
+  var region = Region { bytes: List.filled(region_size, u8(0)), table_size }, first_vacant = no_slot
   for number in reverse 1..max_handles + 1 {
     slot = u32(number * entry_size)
     region.set(slot, :next, first_vacant)
@@ -93,7 +92,7 @@ pub fn HandleHeap.new(region_size: Size, max_handles: Size) -> HandleHeap fails 
   region.set_pins(origin, 1)
   var holes = Holes.new()
   holes.add(edit region, origin, free_bytes)
-  HandleHeap { region, holes, table_size, first_vacant, serial: 0, free_bytes }
+  HandleHeap { region, holes, first_vacant, serial: 0, free_bytes }
 }
 
 // Returns the handle of a new block, which is full of zeros. Calls `report` for each block that it
@@ -271,6 +270,6 @@ fn HandleHeap.resident_slot(self, handle: Handle) -> Slot fails HandleError {
 // Returns the handle's entry, unless it has been freed. A larger heap's handle may be past the
 // table.
 fn HandleHeap.slot_of(self, handle: Handle) -> Slot? {
-  is_current = handle.slot < @table_size and @region.serial(handle.slot) == handle.serial
+  is_current = handle.slot < @region.table_size and @region.serial(handle.slot) == handle.serial
   if is_current { handle.slot } else { none }
 }
