@@ -130,6 +130,25 @@ pub fn Region.footprint(self, slot: Slot) -> Int {
 // The address of the hole that follows a block.
 pub fn Region.end(self, slot: Slot) -> Int { Int(@get(slot, :address)) + @footprint(slot) }
 
+// Reads four bytes from among the blocks.
+pub inline fn Region.word(self, at: Int) -> u32 {
+  claim if at >= @table_size { result == word_at(@arena(), at) }
+
+  proof arena_has_words(self, at)
+  @bytes.load_le32(at)
+}
+
+pub inline fn Region.set_word(edit self, at: Int, value: u32) {
+  claim if at >= @table_size {
+    @is_write_to(old self, at, at + 4) and word_at(@arena(), at) == value
+  }
+
+  spec before = self
+  @bytes.store_le32(at, value)
+  proof writes_past_table(before, self, at, at + 4)
+  proof arena_has_words(self, at)
+}
+
 // Puts a block into the ring, just after another.
 pub fn Region.link(edit self, slot: Slot, after: Slot) {
   next = @get(after, :next)

@@ -54,6 +54,18 @@ pub spec fn Entry.footprint(self) -> Int {
 
 pub spec fn Entry.end(self) -> Int { @address + @footprint() }
 
+// Whether it has memory. A vacant entry and a dropped block have none.
+pub spec fn Entry.is_resident(self) -> Bool {
+  @role == :origin or (@role == :handle and @serial != 0 and not @is_in(:dropped))
+}
+
+// Where the hole after the block ends.
+pub spec fn Entry.limit(self) -> Int { @end() + @hole }
+
+pub spec fn Entry.contents(self, arena: [u8]) -> [u8] {
+  span(arena, @address, if @role == :origin { 0 } else { @size })
+}
+
 pub spec fn is_slot(entries: [Entry], slot: Int) -> Bool {
   0 <= slot < entries.size and entries[slot].role != :padding
 }
@@ -109,6 +121,67 @@ pub spec fn Region.is_edit_of(self, before: Region, slot: Int, entry: Entry) -> 
 
 pub spec fn same_outside(a: [u8], b: [u8], from: Int, to: Int) -> Bool {
   a.size == b.size and every at in 0..a.size { from <= at < to or a[at] == b[at] }
+}
+
+pub spec fn Region.is_write_to(self, before: Region, from: Int, to: Int) -> Bool {
+  @entries() == before.entries() and same_outside(before.arena(), @arena(), from, to)
+}
+
+pub spec fn word_at(bytes: [u8], at: Int) -> Int {
+  opaque
+
+  if 0 <= at and at + 4 <= bytes.size { bytes.load_le32(at) } else { 0 }
+}
+
+pub spec fn span(bytes: [u8], at: Int, size: Int) -> [u8] {
+  opaque
+
+  if 0 <= at <= at + size <= bytes.size { bytes[at..at + size] } else { [] }
+}
+
+pub proof fn word_is_untouched(a: [u8], b: [u8], from: Int, to: Int, at: Int) {
+  claim if same_outside(a, b, from, to) and (at + 4 <= from or to <= at) {
+    word_at(a, at) == word_at(b, at)
+  }
+
+  unfold word_at(a, at)
+  unfold word_at(b, at)
+}
+
+pub proof fn span_is_untouched(a: [u8], b: [u8], from: Int, to: Int, at: Int, size: Int) {
+  claim if same_outside(a, b, from, to) and (at + size <= from or to <= at) {
+    span(a, at, size) == span(b, at, size)
+  }
+
+  unfold span(a, at, size)
+  unfold span(b, at, size)
+}
+
+proof fn arena_has_words(region: Region, at: Int) {
+  claim if region.table_size <= at and at + 4 <= region.bytes.size {
+    word_at(region.arena(), at) == region.bytes.load_le32(at)
+  }
+
+  unfold word_at(region.arena(), at)
+  unfold region.arena()
+}
+
+proof fn writes_past_table(before: Region, after: Region, from: Int, to: Int) {
+  require before.table_size == after.table_size, same_outside(before.bytes, after.bytes, from, to)
+  claim if from >= before.table_size { after.is_write_to(before, from, to) }
+
+  if from >= before.table_size {
+    prove every slot in 0..before.entries().size {
+      after.entries()[slot] == before.entries()[slot]
+    } by {
+      decodes(before, slot)
+      decodes(after, slot)
+      entry_is_its_bytes(before.bytes, after.bytes, slot, from, to)
+    }
+
+    unfold after.arena()
+    unfold before.arena()
+  }
 }
 
 proof fn decodes(region: Region, slot: Int) {
