@@ -159,6 +159,10 @@ pub fn Region.link(edit self, slot: Slot, after: Slot) {
 }
 
 pub fn Region.unlink(edit self, slot: Slot) {
+  claim if has_neighbors((old self).entries(), slot) {
+    @entries() == unlinked((old self).entries(), slot) and @arena() == (old self).arena()
+  }
+
   previous = @get(slot, :previous)
   next = @get(slot, :next)
   @set(previous, :next, next)

@@ -6,8 +6,18 @@
 
 pub module
 
-import ./entries { Region, Slot, entry_size, footprint_of, grain, no_slot, origin }
+part proofs/handleheap
+
+import ./entries {
+  Entry, Region, Slot, arena_has_spans, blank_entry, entry_size, footprint_of, grain, has_neighbors,
+  no_slot, origin, slots_are_aligned, zeros_are_blank,
+}
 import ./holes { Holes }
+import ./layout {
+  absorbed, absorbing_keeps_ring, emptied, emptying_keeps_apart, free_total, has_same_layout,
+  is_apart, is_in_ring, is_resident, is_ring, keeps_contents, lists_vacant, same_layout_keeps_ring,
+  vacating_keeps_list, with_hole,
+}
 import ./plans { Run }
 
 // The table holds an address in 32 bits, and a count of pins in 16.
@@ -15,7 +25,7 @@ pub const max_region_size = 0xffff_ffff
 pub const max_pins = 0xffff
 
 // Refers to a block. Nothing ties it to one heap, so use it only with the heap that it came from.
-pub type Handle { slot: Slot, serial: u64 }
+pub type Handle { slot: Slot, serial: u64 } where slot % entry_size == 0 and serial > 0
 
 Handle is Equal
 
@@ -38,6 +48,9 @@ pub unique type HandleHeap {
   // The bytes that no block takes up, whether or not they could be brought together.
   pub readonly free_bytes: Int,
 }
+  claim every pub method except [allocate, bytes] {
+    if (old self).is_valid() { @is_valid() }
+  }
 
 pub type SetupError = region_too_large | table_does_not_fit
 pub type AllocationError = no_room | no_handles
@@ -76,12 +89,22 @@ HandleError is Shown {
 // Makes a heap in a region of this many bytes. The table takes 32 of them for each handle, and 32
 // more, and the rest are for blocks.
 pub fn HandleHeap.new(region_size: Size, max_handles: Size) -> HandleHeap fails SetupError {
+  claim fails == (region_size >= 1 << 32 or region_size < 32 * (max_handles + 1))
+  claim if succeeds {
+    result.is_valid() and every handle: Handle { result.status(handle) == :freed }
+  }
+
   if region_size > max_region_size { fail :region_too_large }
   table_size = (max_handles + 1) * entry_size
   if table_size > region_size { fail :table_does_not_fit }
 
   var region = Region { bytes: List.filled(region_size, u8(0)), table_size }, first_vacant = no_slot
+  proof zeros_are_blank(region)
   for number in reverse 1..max_handles + 1 {
+    invariant region.entries().size == table_size and region.arena().size == region_size
+    invariant is_chained_from(region.entries(), number * entry_size)
+    invariant first_vacant == if number > max_handles { no_slot } else { number * entry_size }
+
     slot = u32(number * entry_size)
     region.set(slot, :next, first_vacant)
     first_vacant = slot
@@ -91,7 +114,11 @@ pub fn HandleHeap.new(region_size: Size, max_handles: Size) -> HandleHeap fails 
   region.set(origin, :address, table_size)
   region.set_pins(origin, 1)
   var holes = Holes.new()
+  proof holes.start_empty(region.entries(), region.arena())
+  prove is_ring(with_hole(region.entries(), origin, free_bytes), region_size)
+  prove free_total(region.entries()) == 0
   holes.add(edit region, origin, free_bytes)
+  prove lists_vacant(region.entries(), first_vacant)
   HandleHeap { region, holes, first_vacant, serial: 0, free_bytes }
 }
 
@@ -142,6 +169,12 @@ fn HandleHeap.slide(edit self, run: Run, report: fn(Change)) -> Slot {
 // Empties a block's handle, and returns the bytes that this frees.
 fn HandleHeap.drop(edit self, slot: Slot) -> Int {
   require not @region.is_pinned(slot)
+  claim if has_neighbors(old @entries(), slot) {
+    @entries() == emptied(old @entries(), slot)
+      and @arena() == old @arena()
+      and result == (old @entries())[slot].footprint()
+      and @free_bytes == old @free_bytes + result
+  }
 
   footprint = @region.footprint(slot)
   @region.unlink(slot)
@@ -190,24 +223,58 @@ fn HandleHeap.place(edit self, size: Size, owner: Slot) -> Handle {
 pub fn HandleHeap.free(edit self, handle: Handle) fails HandleError {
   claim fails == ((old self).status(handle) == :freed or (old @region).is_pinned(handle.slot))
   claim if fails { identical(self, old self) }
+  claim if succeeds and (old self).is_valid() {
+    @block(handle) == Block {} and @leaves_others(old self, handle)
+  }
 
+  spec before = self
   slot = @slot_of(handle) else fail :freed
   if @region.is_pinned(slot) { fail :pinned }
   if not @region.has_state(slot, :dropped) { @release(slot) }
+  spec released = self
   @region.set_serial(slot, 0)
   @region.set(slot, :next, @first_vacant)
   @first_vacant = slot
+  proof if before.is_valid() {
+    if is_resident(before.entries(), slot) {
+      absorbing_keeps_ring(before.entries(), before.arena().size, slot)
+    }
+
+    keeps_layout(released, self)
+    vacating_keeps_list(before.entries(), @entries(), before.first_vacant, slot)
+    others_are_left(before, self, handle)
+  }
 }
 
 // Adds a block's memory, and the hole after it, to the hole before it.
 fn HandleHeap.release(edit self, slot: Slot) {
+  spec entries = old @entries()
+  spec is_valid =
+    (old self).is_laid_out() and is_resident(entries, slot) and entries[slot].pins == 0
+
+  claim if is_valid {
+    @is_laid_out()
+      and @entries() == absorbed(entries, slot)
+      and keeps_contents(@entries(), old @arena(), @arena())
+  }
+
+  spec arena = @arena()
+  proof if is_valid { absorbing_keeps_ring(entries, arena.size, slot) }
   previous = @region.get(slot, :previous)
-  footprint = @region.footprint(slot)
   before = @holes.remove(edit @region, previous)
   after = @holes.remove(edit @region, slot)
+  spec without_holes = @entries()
+  spec unlisted = @arena()
+  footprint = @drop(slot)
+  proof if is_valid {
+    emptying_keeps_apart(without_holes, arena.size, slot)
+    @holes.ignore_edit(without_holes, @entries(), @arena())
+    prove with_hole(@entries(), previous, before + footprint + after) == absorbed(entries, slot)
+    prove keeps_contents(without_holes, arena, unlisted)
+    prove keeps_contents(absorbed(entries, slot), arena, unlisted)
+  }
+
   @holes.add(edit @region, previous, before + footprint + after)
-  @region.unlink(slot)
-  @free_bytes += footprint
 }
 
 pub fn HandleHeap.status(self, handle: Handle) -> Status {
@@ -232,26 +299,58 @@ pub fn HandleHeap.address(self, handle: Handle) -> Int? {
 // Keeps a block where it is until it's unpinned, and returns its address. Pins are counted, so two
 // parts of a program can each pin the same block.
 pub fn HandleHeap.pin(edit self, handle: Handle) -> Int fails HandleError {
+  spec was = (old self).block(handle)
+
+  claim if fails { identical(self, old self) }
+  claim if (old self).is_valid() { fails == (was.status != :resident or was.pins == 65_535) }
+
+  claim if succeeds and (old self).is_valid() {
+    was.address == result
+      and @block(handle) == Block { ..was, pins: was.pins + 1 }
+      and @leaves_others(old self, handle)
+  }
+
+  spec before = self
   slot = @resident_slot(handle)
   pins = @region.pins(slot)
   if pins == max_pins { fail :too_many_pins }
   @region.set_pins(slot, pins + 1)
+  proof if before.is_valid() { flags_change_nothing_else(before, self, handle) }
   @region.get(slot, :address)
 }
 
 // Undoes one call of `pin`.
 pub fn HandleHeap.unpin(edit self, handle: Handle) fails HandleError {
+  spec was = (old self).block(handle)
+
+  claim if fails { identical(self, old self) }
+  claim if (old self).is_valid() { fails == (was.pins == 0) }
+  claim if succeeds and (old self).is_valid() {
+    @block(handle) == Block { ..was, pins: was.pins - 1 } and @leaves_others(old self, handle)
+  }
+
+  spec before = self
   slot = @resident_slot(handle)
   pins = @region.pins(slot)
   if pins == 0 { fail :not_pinned }
   @region.set_pins(slot, pins - 1)
+  proof if before.is_valid() { flags_change_nothing_else(before, self, handle) }
 }
 
 // Says whether the heap may drop a block to make room, at any time when it isn't pinned.
 pub fn HandleHeap.set_discardable(edit self, handle: Handle, is_discardable: Bool)
     fails HandleError {
+  claim fails == ((old self).status(handle) != :resident)
+  claim if fails { identical(self, old self) }
+  claim if succeeds and (old self).is_valid() {
+    @block(handle) == Block { ..(old self).block(handle), is_discardable }
+      and @leaves_others(old self, handle)
+  }
+
+  spec before = self
   slot = @resident_slot(handle)
   @region.set_state(slot, if is_discardable { :discardable } else { :kept })
+  proof if before.is_valid() { flags_change_nothing_else(before, self, handle) }
 }
 
 // Returns the whole region to read, for code that knows a pinned block only by its address.
@@ -270,6 +369,77 @@ fn HandleHeap.resident_slot(self, handle: Handle) -> Slot fails HandleError {
 // Returns the handle's entry, unless it has been freed. A larger heap's handle may be past the
 // table.
 fn HandleHeap.slot_of(self, handle: Handle) -> Slot? {
+  claim if @region.has_table() {
+    result == if @is_current(handle) { some(handle.slot) } else { none }
+  }
+
+  proof slots_are_aligned(@region, handle.slot)
   is_current = handle.slot < @region.table_size and @region.serial(handle.slot) == handle.serial
   if is_current { handle.slot } else { none }
+}
+
+// The claims above are in terms of these definitions, which are never compiled.
+
+// A new heap is valid, and every call leaves it so. This isn't a claim on the type, because each
+// program that writes to a block through `bytes` would have to prove that again.
+pub spec fn HandleHeap.is_valid(self) -> Bool {
+  @is_laid_out()
+    and lists_vacant(@entries(), @first_vacant)
+    and every entry in @entries() { entry.serial <= @serial and not entry.is_in(:condemned) }
+}
+
+spec fn HandleHeap.is_laid_out(self) -> Bool {
+  is_ring(@entries(), @arena().size)
+    and @holes.lists_all(@entries(), @arena())
+    and @free_bytes == free_total(@entries())
+}
+
+spec fn HandleHeap.entries(self) -> [Entry] { @region.entries() }
+spec fn HandleHeap.arena(self) -> [u8] { @region.arena() }
+
+spec fn HandleHeap.is_current(self, handle: Handle) -> Bool {
+  handle.slot < @entries().size
+    and @entries()[handle.slot].role != :padding
+    and @entries()[handle.slot].serial == handle.serial
+}
+
+// All that there is to know about a handle.
+pub spec data Block {
+  status: Status = :freed,
+  address: Int? = none,
+  bytes: List<u8>? = none,
+  pins: Int = 0,
+  is_discardable: Bool = false,
+}
+
+pub spec fn HandleHeap.block(self, handle: Handle) -> Block {
+  if not @is_current(handle) { return Block {} }
+  entry = @entries()[handle.slot]
+  if entry.is_in(:dropped) { return Block { status: :empty } }
+  Block {
+    status: :resident,
+    address: entry.address,
+    bytes: entry.contents(@arena()),
+    pins: entry.pins,
+    is_discardable: entry.is_in(:discardable),
+  }
+}
+
+// So a claim about `block` is a claim about what a caller sees.
+pub proof fn HandleHeap.shows_block(self, handle: Handle) {
+  claim if @is_valid() {
+    @status(handle) == @block(handle).status
+      and @address(handle) == @block(handle).address
+      and @bytes(handle) == @block(handle).bytes
+  }
+
+  if @is_current(handle) {
+    arena_has_spans(@region, @entries()[handle.slot].address, @entries()[handle.slot].size)
+  }
+}
+
+// Nothing has changed for any handle but this one.
+pub spec fn HandleHeap.leaves_others(self, before: HandleHeap, handle: Handle) -> Bool {
+  @serial == before.serial
+    and every other: Handle { other == handle or @block(other) == before.block(other) }
 }

@@ -70,6 +70,27 @@ pub spec fn is_slot(entries: [Entry], slot: Int) -> Bool {
   0 <= slot < entries.size and entries[slot].role != :padding
 }
 
+pub spec fn with_field(entries: [Entry], slot: Int, field: Field, value: Int) -> [Entry] {
+  if not (0 <= slot < entries.size) { return entries }
+  entries.with_item_at(slot, entries[slot].with_field(field, value))
+}
+
+pub spec fn has_neighbors(entries: [Entry], slot: Int) -> Bool {
+  is_slot(entries, slot)
+    and is_slot(entries, entries[slot].previous)
+    and is_slot(entries, entries[slot].next)
+}
+
+pub spec fn unlinked(entries: [Entry], slot: Int) -> [Entry] {
+  entry = entries.get(slot) else return entries
+  with_field(
+    with_field(entries, entry.previous, :next, entry.next),
+    entry.next,
+    :previous,
+    entry.previous,
+  )
+}
+
 spec fn entry_at(bytes: [u8], slot: Int) -> Entry {
   opaque
 
@@ -190,6 +211,43 @@ proof fn decodes(region: Region, slot: Int) {
   }
 
   unfold region.entries()
+}
+
+pub proof fn slots_are_aligned(region: Region, slot: Int) {
+  claim is_slot(region.entries(), slot)
+    == (0 <= slot < region.entries().size and slot % entry_size == 0)
+
+  decodes(region, slot)
+  unfold entry_at(region.bytes, slot)
+}
+
+pub spec fn blank_entry(slot: Int) -> Entry {
+  Entry {
+    role: if slot == origin {
+      :origin
+    } else if slot % entry_size == 0 {
+      :handle
+    } else {
+      :padding
+    },
+  }
+}
+
+pub proof fn zeros_are_blank(region: Region) {
+  require every byte in region.bytes { byte == 0 }
+  claim every slot, entry in region.entries() { entry == blank_entry(slot) } by {
+    decodes(region, slot)
+    unfold entry_at(region.bytes, slot)
+  }
+}
+
+pub proof fn arena_has_spans(region: Region, at: Int, size: Int) {
+  claim if region.table_size <= at <= at + size <= region.bytes.size {
+    span(region.arena(), at, size) == region.bytes[at..at + size]
+  }
+
+  unfold span(region.arena(), at, size)
+  unfold region.arena()
 }
 
 proof fn entry_is_its_bytes(a: [u8], b: [u8], slot: Int, from: Int, to: Int) {

@@ -32,6 +32,10 @@ pub spec fn Holes.is_empty(self) -> Bool {
 
 // The lists are sound, each hole is in the right one, and the region has its links.
 pub spec fn Holes.lists_all(self, entries: [Entry], arena: [u8]) -> Bool {
+  opaque
+
+  claim if result { is_apart(entries, arena.size) }
+
   is_apart(entries, arena.size)
     and @is_linked()
     and @links.size == no_slot
@@ -153,6 +157,27 @@ spec fn changes_one_link(
           })
     }
   }
+}
+
+pub proof fn Holes.start_empty(self, entries: [Entry], arena: [u8]) {
+  require @is_empty(), is_apart(entries, arena.size), every entry in entries { entry.hole == 0 }
+  claim @lists_all(entries, arena)
+
+  unfold @is_linked()
+  unfold @lists_all(entries, arena)
+}
+
+// The lists don't care about an edit to the table that leaves each hole where it is.
+pub proof fn Holes.ignore_edit(self, before: [Entry], after: [Entry], arena: [u8]) {
+  require @lists_all(before, arena), is_apart(after, arena.size), before.size == after.size
+  require every slot, entry in before {
+    after[slot].hole == entry.hole and (entry.hole == 0 or after[slot].end() == entry.end())
+  }
+
+  claim @lists_all(after, arena)
+
+  unfold @lists_all(before, arena)
+  unfold @lists_all(after, arena)
 }
 
 proof fn link_is_apart(

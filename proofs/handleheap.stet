@@ -1,0 +1,67 @@
+// Lemmas that tie what a handle shows to the table's entries.
+
+part of handleheap
+
+// A new table, whose entries from this slot on are in the vacant list.
+spec fn is_chained_from(entries: [Entry], first: Int) -> Bool {
+  every slot, entry in entries {
+    entry == Entry {
+      ..blank_entry(slot),
+      next: if slot < first or slot % entry_size != 0 {
+        0
+      } else if slot + entry_size < entries.size {
+        slot + entry_size
+      } else {
+        no_slot
+      },
+    }
+  }
+}
+
+proof fn keeps_layout(before: HandleHeap, after: HandleHeap) {
+  require before.is_laid_out(), has_same_layout(before.entries(), after.entries())
+  require after.entries()[origin].pins > 0, after.entries()[origin].serial == 0
+  require after.arena() == before.arena(),
+    identical(after.holes, before.holes),
+    after.free_bytes == before.free_bytes
+  claim after.is_laid_out()
+
+  same_layout_keeps_ring(before.entries(), after.entries(), before.arena().size)
+  after.holes.ignore_edit(before.entries(), after.entries(), after.arena())
+}
+
+proof fn others_are_left(before: HandleHeap, after: HandleHeap, handle: Handle) {
+  require before.is_laid_out(), after.is_laid_out(), before.entries().size == after.entries().size
+  require before.serial == after.serial, before.is_current(handle)
+  require after.entries()[handle.slot].serial == 0 or after.is_current(handle)
+  require every slot, was in before.entries() {
+    if slot != handle.slot {
+      now = after.entries()[slot]
+      now == Entry { ..was, hole: now.hole, next: now.next, previous: now.previous }
+        and (not was.is_resident() or was.contents(after.arena()) == was.contents(before.arena()))
+    }
+  }
+
+  claim after.leaves_others(before, handle)
+}
+
+proof fn flags_change_nothing_else(before: HandleHeap, after: HandleHeap, handle: Handle) {
+  require before.is_valid(), before.is_current(handle), is_resident(before.entries(), handle.slot)
+  require identical(after, HandleHeap { ..before, region: after.region }),
+    after.entries().size == before.entries().size
+
+  now = after.entries()[handle.slot]
+
+  require after.region.is_edit_of(before.region, handle.slot, Entry {
+    ..before.entries()[handle.slot],
+    pins: now.pins,
+    state: now.state,
+  })
+
+  require now.pins >= 0, not now.is_in(:condemned), not now.is_in(:dropped)
+
+  claim after.is_valid(), after.leaves_others(before, handle)
+
+  keeps_layout(before, after)
+  others_are_left(before, after, handle)
+}
