@@ -46,6 +46,8 @@ pub spec fn with_hole(entries: [Entry], slot: Int, hole: Int) -> [Entry] {
 
 // Besides being apart, the blocks and holes leave no gaps, and the ring has them in address order.
 pub spec fn is_ring(entries: [Entry], region_size: Int) -> Bool {
+  opaque
+
   is_apart(entries, region_size)
     and entries[origin].address == entries.size
     and entries[origin].pins > 0

@@ -4,7 +4,13 @@
 // blocks together joins the holes around and between them, so the cheapest slide is the cheapest
 // run whose holes are enough. That's seldom the whole stretch.
 
-import ./entries { Region, Slot, State, origin }
+part proofs/plans
+
+import ./entries { Entry, Region, Slot, State, origin }
+import ./layout { is_resident, is_ring }
+import ./stretches {
+  has_no_hole, is_run, is_stretch, lacks_room, lacks_room_below, room_in, total_in,
+}
 
 // The blocks after `anchor`, up to and including `last`. The anchor stays, and those that aren't
 // dropped slide down to it. The two counts are of bytes.
@@ -20,10 +26,27 @@ data Drop { candidates: Run, shortfall: Int, run: Run }
 // Returns the run that makes a hole of this size with the least copying, in any stretch, and drops
 // nothing.
 pub fn cheapest_slide(region: Region, need: Int) -> Run? {
+  spec entries = region.entries()
+  spec is_valid = is_crowded(region, need)
+
+  claim if is_valid and result is some(run) { is_run(entries, run.anchor, run.last) }
+  claim if is_valid and result is none { lacks_room(entries, need, none) }
+
+  proof if is_valid { stretches.origin_is_first(entries, region.arena().size) }
   var best: Run? = none, pin = origin
   loop {
+    invariant if is_valid { is_pin(entries, pin) }
+    invariant if is_valid and best is some(run) { is_run(entries, run.anchor, run.last) }
+    invariant if is_valid and best is none {
+      lacks_room_below(entries, need, none, entries[pin].end())
+    }
+
     found = survey(region, pin, need, none)
     if found.cheapest is some(run) and is_better(region, run, best) { best = run }
+    proof if is_valid and best is none {
+      stretches.passes_a_stretch(entries, region.arena().size, need, none, pin, found.next_pin)
+    }
+
     pin = found.next_pin
     if pin == origin { return best }
   }
@@ -111,10 +134,44 @@ inline fn survey(
   victims: State?,
   min_holes: Int = 0,
 ) -> Survey {
+  spec entries = region.entries()
+  spec is_valid = is_crowded(region, need) and is_pin(entries, pin)
+
+  claim if is_valid { is_stretch(entries, pin, result.next_pin) }
+  claim if is_valid {
+    result.free == room_in(entries, pin, entries[result.next_pin].previous, none)
+  }
+
+  claim if is_valid and result.cheapest is some(run) {
+    makes_room(entries, run, need, victims)
+      and is_between(entries, run, pin, entries[result.next_pin].previous)
+  }
+
+  claim if is_valid and result.cheapest is none and min_holes == 0 {
+    room_in(entries, pin, entries[result.next_pin].previous, victims) < need
+  }
+
+  proof if is_valid { stretches.origin_is_first(entries, region.arena().size) }
   var cheapest: Run? = none, anchor = pin, last = pin
   var free = Int(region.get(pin, :hole))
   var holes = free, blocks = 0, dropped = 0
   loop {
+    invariant if is_valid {
+      is_window(entries, pin, anchor, last, victims, free, holes, dropped)
+    }
+
+    invariant if is_valid and cheapest is some(run) {
+      makes_room(entries, run, need, victims) and is_between(entries, run, pin, last)
+    }
+
+    invariant if is_valid and cheapest is none and min_holes == 0 {
+      anchor == pin and holes + dropped < need
+    }
+
+    proof if is_valid {
+      window_grows(entries, region.arena().size, pin, anchor, last, victims, free, holes, dropped)
+    }
+
     last = region.get(last, :next)
     if region.is_pinned(last) { return Survey { cheapest, free, next_pin: last } }
     free += region.get(last, :hole)
@@ -124,6 +181,31 @@ inline fn survey(
 
     // No one hole is enough, so the anchor never passes the last block.
     while holes + dropped >= need and holes >= min_holes {
+      invariant if is_valid {
+        is_window(entries, pin, anchor, last, victims, free, holes, dropped)
+      }
+
+      invariant if is_valid and cheapest is some(run) {
+        makes_room(entries, run, need, victims) and is_between(entries, run, pin, last)
+      }
+
+      invariant if is_valid and cheapest is none and min_holes == 0 { anchor == pin }
+
+      proof if is_valid {
+        window_shrinks(
+          entries,
+          region.arena().size,
+          need,
+          pin,
+          anchor,
+          last,
+          victims,
+          free,
+          holes,
+          dropped,
+        )
+      }
+
       run = Run { anchor, last, copied: blocks - dropped, dropped }
       if is_better(region, run, cheapest) { cheapest = run }
       holes -= region.get(anchor, :hole)
@@ -135,14 +217,25 @@ inline fn survey(
 }
 
 inline fn freed_by_dropping(region: Region, slot: Slot, victims: State?) -> Int {
+  claim if is_resident(region.entries(), slot) {
+    result == stretches.weight(region.entries()[slot], :victims(victims))
+  }
+
   if victims is some(state) and region.has_state(slot, state) { region.footprint(slot) } else { 0 }
 }
 
 // The last tie goes to the older block. If it went by address, a full cache of equal blocks would
 // always drop the one that it had just made.
 fn is_better(region: Region, run: Run, other: Run?) -> Bool {
+  claim result or other is not none
+
   best = other else return true
   if run.copied != best.copied { return run.copied < best.copied }
   if run.dropped != best.dropped { return run.dropped < best.dropped }
   region.serial(run.last) < region.serial(best.last)
+}
+
+// The blocks are in order, and no one hole is enough.
+pub spec fn is_crowded(region: Region, need: Int) -> Bool {
+  is_ring(region.entries(), region.arena().size) and has_no_hole(region.entries(), need)
 }

@@ -1,0 +1,119 @@
+// Why the planner misses no way to make room.
+
+part of plans
+
+spec fn is_pin(entries: [Entry], slot: Int) -> Bool {
+  is_resident(entries, slot) and entries[slot].pins > 0
+}
+
+spec fn makes_room(entries: [Entry], run: Run, need: Int, victims: State?) -> Bool {
+  is_run(entries, run.anchor, run.last)
+    and run.dropped == total_in(entries, :victims(victims), run.anchor, run.last)
+    and room_in(entries, run.anchor, run.last, victims) >= need
+}
+
+spec fn is_between(entries: [Entry], run: Run, first: Int, last: Int) -> Bool {
+  is_resident(entries, first)
+    and is_resident(entries, last)
+    and is_resident(entries, run.anchor)
+    and is_resident(entries, run.last)
+    and entries[first].end() <= entries[run.anchor].end()
+    and entries[run.last].end() <= entries[last].end()
+}
+
+// What `survey`'s variables stand for.
+spec fn is_window(
+  entries: [Entry],
+  pin: Int,
+  anchor: Int,
+  last: Int,
+  victims: State?,
+  free: Int,
+  holes: Int,
+  dropped: Int,
+) -> Bool {
+  is_run(entries, pin, last)
+    and is_resident(entries, anchor)
+    and entries[pin].end() <= entries[anchor].end() <= entries[last].end()
+    and free == entries[pin].hole + total_in(entries, :holes, pin, last)
+    and holes == entries[anchor].hole + total_in(entries, :holes, anchor, last)
+    and dropped == total_in(entries, :victims(victims), anchor, last)
+}
+
+proof fn window_grows(
+  entries: [Entry],
+  region_size: Int,
+  pin: Int,
+  anchor: Int,
+  last: Int,
+  victims: State?,
+  free: Int,
+  holes: Int,
+  dropped: Int,
+) {
+  require is_ring(entries, region_size),
+    is_window(entries, pin, anchor, last, victims, free, holes, dropped)
+
+  next = entries[last].next
+  claim is_resident(entries, next),
+    entries[next].previous == last,
+    free == room_in(entries, pin, last, none)
+  claim if entries[next].pins > 0 {
+    is_stretch(entries, pin, next)
+  } else {
+    entries[last].end() < entries[next].end()
+      and is_window(
+        entries,
+        pin,
+        anchor,
+        next,
+        victims,
+        free + entries[next].hole,
+        holes + entries[next].hole,
+        dropped + stretches.weight(entries[next], :victims(victims)),
+      )
+  }
+
+  stretches.origin_is_first(entries, region_size)
+  stretches.next_is_nearest(entries, region_size, last)
+  stretches.totals_take_in_next(entries, region_size, last, :holes)
+  stretches.totals_take_in_next(entries, region_size, last, :victims(victims))
+  stretches.totals_grow(entries, :holes, entries[anchor].end(), entries[last].end())
+  stretches.no_victims_add_nothing(entries, entries[pin].end())
+  stretches.no_victims_add_nothing(entries, entries[last].end())
+}
+
+proof fn window_shrinks(
+  entries: [Entry],
+  region_size: Int,
+  need: Int,
+  pin: Int,
+  anchor: Int,
+  last: Int,
+  victims: State?,
+  free: Int,
+  holes: Int,
+  dropped: Int,
+) {
+  require is_ring(entries, region_size),
+    is_window(entries, pin, anchor, last, victims, free, holes, dropped)
+  require has_no_hole(entries, need), holes + dropped >= need
+
+  next = entries[anchor].next
+  claim is_resident(entries, next), is_run(entries, anchor, last)
+  claim is_window(
+    entries,
+    pin,
+    next,
+    last,
+    victims,
+    free,
+    holes - entries[anchor].hole,
+    dropped - stretches.weight(entries[next], :victims(victims)),
+  )
+
+  stretches.origin_is_first(entries, region_size)
+  stretches.next_is_nearest(entries, region_size, anchor)
+  stretches.totals_take_in_next(entries, region_size, anchor, :holes)
+  stretches.totals_take_in_next(entries, region_size, anchor, :victims(victims))
+}
