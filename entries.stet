@@ -95,7 +95,7 @@ pub fn Region.has_state(self, slot: Slot, state: State) -> Bool {
 
 pub fn Region.set_state(edit self, slot: Slot, state: State) {
   claim if is_slot((old self).entries(), slot) {
-    @is_edit_of(old self, slot, Entry { ..(old self).entries()[slot], state: Int(state) })
+    @is_edit_of(old self, slot, (old self).entries()[slot].with_state(state))
   }
 
   spec before = self

@@ -109,7 +109,7 @@ pub spec fn free_total(entries: [Entry]) -> Int { entries.sum(entry => entry.hol
 pub spec fn emptied(entries: [Entry], slot: Int) -> [Entry] {
   if not (0 <= slot < entries.size) { return entries }
   rest = unlinked(entries, slot)
-  rest.with_item_at(slot, Entry { ..rest[slot], state: Int(State.dropped) })
+  rest.with_item_at(slot, rest[slot].with_state(:dropped))
 }
 
 // The table once a block is dropped, and its memory and hole have gone to the hole before it.

@@ -4,12 +4,13 @@
 // blocks together joins the holes around and between them, so the cheapest slide is the cheapest
 // run whose holes are enough. That's seldom the whole stretch.
 
-part proofs/plans
+part proofs/plans, proofs/victims
 
-import ./entries { Entry, Region, Slot, State, origin }
-import ./layout { is_resident, is_ring }
+import ./entries { Entry, Region, Slot, State, no_slot, origin }
+import ./layout { has_same_layout, is_resident, is_ring, same_layout_keeps_ring }
 import ./stretches {
-  has_no_hole, is_run, is_stretch, lacks_room, lacks_room_below, room_in, total_in,
+  has_no_hole, is_in_run, is_run, is_stretch, lacks_room, lacks_room_below, room_in, total_in,
+  total_up_to,
 }
 
 // The blocks after `anchor`, up to and including `last`. The anchor stays, and those that aren't
@@ -56,9 +57,32 @@ pub fn cheapest_slide(region: Region, need: Int) -> Run? {
 // run of the one that copies least, with its victims condemned. If there's none, it changes
 // nothing.
 pub fn condemn_cheapest(edit region: Region, need: Int) -> Run? {
+  spec before = old region
+  spec entries = before.entries()
+  spec is_valid = is_crowded(before, need) and has_no_victims(entries)
+
+  claim if result is none { identical(region, before) }
+  claim if is_valid and result is none { lacks_room(entries, need, :discardable) }
+  claim if is_valid and result is some(run) {
+    region.arena() == before.arena()
+      and only_condemns(entries, region.entries())
+      and holds_victims(region.entries(), run)
+  }
+
+  proof if is_valid { stretches.origin_is_first(entries, region.arena().size) }
   var best: Drop? = none, pin = origin
   loop {
+    invariant if best is none { identical(region, before) }
+    invariant if is_valid { is_same(region, before) and is_pin(entries, pin) }
+    invariant if is_valid and best is some(drop) { is_sound(entries, drop) }
+    invariant if is_valid and best is none {
+      lacks_room_below(entries, need, :discardable, entries[pin].end())
+    }
+
     found = survey(region, pin, need, :discardable)
+    proof if is_valid {
+      stretch_is_longest(entries, before.arena().size, pin, found.next_pin, found.free)
+    }
 
     // Sparing some of the candidates can only add to the copying.
     if found.cheapest is some(candidates)
@@ -67,12 +91,27 @@ pub fn condemn_cheapest(edit region: Region, need: Int) -> Run? {
       if is_better(region, drop.run, best?.run) { best = drop }
     }
 
+    proof if is_valid and best is none {
+      stretches.passes_a_stretch(
+        entries,
+        before.arena().size,
+        need,
+        :discardable,
+        pin,
+        found.next_pin,
+      )
+    }
+
     pin = found.next_pin
     if pin == origin { break }
   }
 
   chosen = try best
   _ = condemn(edit region, chosen.candidates, chosen.shortfall)
+  proof if is_valid {
+    condemning_keeps_runs(entries, region.entries(), before.arena().size)
+  }
+
   chosen.run
 }
 
@@ -82,9 +121,19 @@ pub fn condemn_cheapest(edit region: Region, need: Int) -> Run? {
 // two. If some of that run's blocks are spared, holes from far away have to make up for them, and
 // it may be cheaper to take the victims from among the holes.
 fn plan_drop(edit region: Region, pin: Slot, need: Int, free: Int, candidates: Run) -> Drop {
+  spec entries = (old region).entries()
+  spec is_valid = may_try(old region, pin, need, candidates, free)
+
+  claim if is_valid { is_same(region, old region) and is_sound(entries, result) }
+
   shortfall = need - free
   dropped = condemn(edit region, candidates, shortfall)
+  proof if is_valid {
+    condemning_keeps_runs(entries, region.entries(), region.arena().size)
+  }
+
   pardon(edit region, candidates)
+  prove if is_valid { is_same(region, old region) }
   if dropped == candidates.dropped { return Drop { candidates, shortfall, run: candidates } }
 
   among_holes = survey(region, pin, need, :discardable, min_holes: free).cheapest
@@ -96,8 +145,30 @@ fn plan_drop(edit region: Region, pin: Slot, need: Int, free: Int, candidates: R
 
 // Works out what dropping from these candidates would cost, and leaves the region as it was.
 fn try_drop(edit region: Region, pin: Slot, need: Int, candidates: Run, shortfall: Int) -> Drop {
-  _ = condemn(edit region, candidates, shortfall)
+  spec entries = (old region).entries()
+  spec is_valid = may_try(old region, pin, need, candidates, need - shortfall)
+
+  claim if is_valid { is_same(region, old region) and is_sound(entries, result) }
+
+  _total = condemn(edit region, candidates, shortfall)
+  proof if is_valid {
+    condemning_keeps_runs(entries, region.entries(), region.arena().size)
+  }
+
   run = survey(region, pin, need, :condemned).cheapest else panic("the victims cover the shortfall")
+  proof if is_valid {
+    run_needs_every_victim(
+      entries,
+      region.entries(),
+      region.arena().size,
+      pin,
+      need,
+      run,
+      shortfall,
+      _total,
+    )
+  }
+
   pardon(edit region, candidates)
   Drop { candidates, shortfall, run }
 }
@@ -105,8 +176,43 @@ fn try_drop(edit region: Region, pin: Slot, need: Int, candidates: Run, shortfal
 // Condemns enough of a run's discardable blocks to cover the stretch's shortfall, and returns their
 // bytes. Each victim is larger than the surplus that's left, so none of them could have been kept.
 fn condemn(edit region: Region, candidates: Run, shortfall: Int) -> Int {
+  spec before = old region
+  spec entries = before.entries()
+  spec is_valid = is_ring(entries, before.arena().size)
+    and has_no_victims(entries)
+    and counts_victims(entries, candidates, :discardable)
+
+  claim if is_valid {
+    region.arena() == before.arena()
+      and only_condemns(entries, region.entries())
+      and is_condemned_up_to(entries, region.entries(), candidates, shortfall, candidates.last)
+      and result == total_up_to(region.entries(), :victims(:condemned), no_slot)
+      and are_victims_larger(region.entries(), result - shortfall)
+  }
+
+  proof if is_valid {
+    stretches.no_state_adds_nothing(entries, :condemned, no_slot)
+  }
+
   var surplus = candidates.dropped - shortfall, slot = candidates.anchor
   while slot != candidates.last {
+    invariant if is_valid {
+      region.arena() == before.arena()
+        and has_condemned(entries, region.entries(), candidates, shortfall, slot, surplus)
+    }
+
+    proof if is_valid {
+      condemning_goes_on(
+        entries,
+        region.entries(),
+        before.arena().size,
+        candidates,
+        shortfall,
+        slot,
+        surplus,
+      )
+    }
+
     slot = region.get(slot, :next)
     if not region.has_state(slot, :discardable) { continue }
     footprint = region.footprint(slot)
@@ -117,8 +223,27 @@ fn condemn(edit region: Region, candidates: Run, shortfall: Int) -> Int {
 }
 
 fn pardon(edit region: Region, run: Run) {
+  spec before = old region
+  spec entries = before.entries()
+  spec is_valid = is_ring(entries, before.arena().size) and is_run(entries, run.anchor, run.last)
+
+  claim if is_valid {
+    region.arena() == before.arena()
+      and is_pardoned(entries, region.entries(), run.anchor, run.last)
+  }
+
   var slot = run.anchor
   while slot != run.last {
+    invariant if is_valid {
+      region.arena() == before.arena()
+        and is_reached(entries, run, slot)
+        and is_pardoned(entries, region.entries(), run.anchor, slot)
+    }
+
+    proof if is_valid {
+      stretches.next_is_nearest(entries, before.arena().size, slot)
+    }
+
     slot = region.get(slot, :next)
     if region.has_state(slot, :condemned) { region.set_state(slot, :discardable) }
   }
@@ -238,4 +363,26 @@ fn is_better(region: Region, run: Run, other: Run?) -> Bool {
 // The blocks are in order, and no one hole is enough.
 pub spec fn is_crowded(region: Region, need: Int) -> Bool {
   is_ring(region.entries(), region.arena().size) and has_no_hole(region.entries(), need)
+}
+
+pub spec fn has_no_victims(entries: [Entry]) -> Bool {
+  every entry in entries { not entry.is_in(:condemned) }
+}
+
+// Nothing has changed, except that some blocks that were discardable and not pinned are condemned.
+pub spec fn only_condemns(before: [Entry], after: [Entry]) -> Bool {
+  before.size == after.size and every slot, was in before {
+    after[slot] == was
+      or (after[slot] == was.with_state(:condemned)
+        and was.is_resident()
+        and was.is_in(:discardable)
+        and was.pins == 0)
+  }
+}
+
+// So sliding the run leaves no block condemned.
+pub spec fn holds_victims(entries: [Entry], run: Run) -> Bool {
+  is_run(entries, run.anchor, run.last) and every slot, entry in entries {
+    if entry.is_in(:condemned) { is_in_run(entries, run.anchor, run.last, slot) }
+  }
 }

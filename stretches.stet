@@ -2,7 +2,7 @@
 // ordered by where they end, since the origin starts where the first block may.
 
 import ./entries { Entry, State, no_slot, origin }
-import ./layout { free_total, is_apart, is_in_ring, is_resident, is_ring }
+import ./layout { free_total, has_same_layout, is_apart, is_in_ring, is_resident, is_ring }
 
 pub spec fn is_in_run(entries: [Entry], anchor: Int, last: Int, slot: Int) -> Bool {
   is_resident(entries, anchor)
@@ -231,6 +231,35 @@ proof fn holes_are_free(entries: [Entry], end: Int) {
   claim total_up_to(entries, :holes, end) <= free_total(entries)
 
   unfold total_up_to(entries, :holes, end)
+}
+
+pub proof fn no_state_adds_nothing(entries: [Entry], state: State, end: Int) {
+  require every entry in entries { not entry.is_in(state) }
+  claim total_up_to(entries, :victims(state), end) == 0
+
+  unfold total_up_to(entries, :victims(state), end)
+}
+
+pub proof fn marking_adds_one(entries: [Entry], slot: Int, state: State, end: Int) {
+  require is_resident(entries, slot),
+    not entries[slot].is_in(state),
+    state != :dropped,
+    entries[slot].end() <= end
+
+  after = entries.with_item_at(slot, entries[slot].with_state(state))
+  claim total_up_to(after, :victims(state), end)
+    == total_up_to(entries, :victims(state), end) + entries[slot].footprint()
+
+  unfold total_up_to(entries, :victims(state), end)
+  unfold total_up_to(after, :victims(state), end)
+}
+
+pub proof fn same_holes_add_up(a: [Entry], b: [Entry], end: Int) {
+  require has_same_layout(a, b)
+  claim total_up_to(a, :holes, end) == total_up_to(b, :holes, end)
+
+  unfold total_up_to(a, :holes, end)
+  unfold total_up_to(b, :holes, end)
 }
 
 // A stretch is a run from one pin up to the next.

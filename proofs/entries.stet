@@ -46,6 +46,7 @@ pub spec fn Entry.with_field(self, field: Field, value: Int) -> Entry {
   }
 }
 
+pub spec fn Entry.with_state(self, state: State) -> Entry { Entry { ..self, state: Int(state) } }
 pub spec fn Entry.is_in(self, state: State) -> Bool { @state == Int(state) }
 
 pub spec fn Entry.footprint(self) -> Int {

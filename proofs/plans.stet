@@ -6,10 +6,13 @@ spec fn is_pin(entries: [Entry], slot: Int) -> Bool {
   is_resident(entries, slot) and entries[slot].pins > 0
 }
 
-spec fn makes_room(entries: [Entry], run: Run, need: Int, victims: State?) -> Bool {
+spec fn counts_victims(entries: [Entry], run: Run, victims: State?) -> Bool {
   is_run(entries, run.anchor, run.last)
     and run.dropped == total_in(entries, :victims(victims), run.anchor, run.last)
-    and room_in(entries, run.anchor, run.last, victims) >= need
+}
+
+spec fn makes_room(entries: [Entry], run: Run, need: Int, victims: State?) -> Bool {
+  counts_victims(entries, run, victims) and room_in(entries, run.anchor, run.last, victims) >= need
 }
 
 spec fn is_between(entries: [Entry], run: Run, first: Int, last: Int) -> Bool {
