@@ -149,8 +149,23 @@ pub inline fn Region.set_word(edit self, at: Int, value: u32) {
   proof arena_has_words(self, at)
 }
 
+pub inline fn Region.clear(edit self, at: Int, size: Int) {
+  claim if at >= @table_size {
+    @is_write_to(old self, at, at + size) and is_zero(@arena(), at, at + size)
+  }
+
+  spec before = self
+  @bytes[at..at + size].fill(0)
+  proof writes_past_table(before, self, at, at + size)
+  proof unfold @arena()
+}
+
 // Puts a block into the ring, just after another.
 pub fn Region.link(edit self, slot: Slot, after: Slot) {
+  claim if is_slot(old @entries(), slot) and has_neighbors(old @entries(), after) {
+    @entries() == linked(old @entries(), slot, after) and @arena() == old @arena()
+  }
+
   next = @get(after, :next)
   @set(slot, :previous, after)
   @set(slot, :next, next)

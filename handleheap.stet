@@ -10,13 +10,13 @@ part proofs/handleheap
 
 import ./entries {
   Entry, Region, Slot, arena_has_spans, blank_entry, entry_size, footprint_of, grain, has_neighbors,
-  no_slot, origin, slots_are_aligned, zeros_are_blank,
+  no_slot, origin, slots_are_aligned, span_is_zero, zeros_are_blank,
 }
 import ./holes { Holes }
 import ./layout {
   absorbed, absorbing_keeps_ring, emptied, emptying_keeps_apart, free_total, has_same_layout,
-  is_apart, is_in_ring, is_resident, is_ring, keeps_contents, lists_vacant, same_layout_keeps_ring,
-  vacating_keeps_list, with_hole,
+  is_apart, is_in_ring, is_resident, is_ring, is_vacant, keeps_contents, lists_vacant, only_adds,
+  same_layout_keeps_ring, vacating_keeps_list, with_block, with_hole,
 }
 import ./plans { Run }
 
@@ -200,9 +200,24 @@ fn HandleHeap.move_down(edit self, slot: Slot, distance: Int) -> Move {
 
 // Makes a block at the start of the hole that follows owner.
 fn HandleHeap.place(edit self, size: Size, owner: Slot) -> Handle {
+  spec before = old self
+  spec entries = before.entries()
+  spec is_valid =
+    before.is_valid() and is_resident(entries, owner) and before.first_vacant != no_slot
+
+  require @region.get(owner, :hole) >= footprint_of(size)
+  claim if is_valid { @is_valid() and @has_new_block(before, result, size) }
+  claim if is_valid {
+    every other: Handle { other == result or @block(other) == before.block(other) }
+  }
+
   slot = @first_vacant
+  prove if is_valid { is_vacant(entries, slot) }
   @first_vacant = @region.get(slot, :next)
   @serial += 1
+  proof if is_valid {
+    layout.adding_keeps_ring(entries, @arena().size, slot, owner, size, @serial)
+  }
 
   address = @region.end(owner)
   footprint = footprint_of(size)
@@ -211,10 +226,28 @@ fn HandleHeap.place(edit self, size: Size, owner: Slot) -> Handle {
   @region.set(slot, :address, address)
   @region.set(slot, :size, size)
   @region.set_state(slot, :kept)
+  proof if is_valid {
+    prove @entries() == with_block(entries, slot, owner, size, @serial)
+    @holes.ignore_edit(with_hole(entries, owner, 0), @entries(), @arena())
+  }
+
+  spec unlisted = @arena()
   @holes.add(edit @region, slot, hole - footprint)
+  spec listed = self
   @region.link(slot, owner)
-  @region.bytes[address..address + footprint].fill(0)
+  @region.clear(address, footprint)
   @free_bytes -= footprint
+  proof if is_valid {
+    @holes.ignore_edit(listed.entries(), @entries(), listed.arena())
+    @holes.ignore_write(@entries(), slot, listed.arena(), @arena())
+    layout.write_spares_other_blocks(@entries(), slot, listed.arena(), @arena())
+    layout.filling_keeps_list(entries, @entries(), slot)
+    span_is_zero(@arena(), address, size)
+    prove keeps_contents(entries, before.arena(), unlisted)
+    prove keeps_contents(entries, unlisted, listed.arena())
+    prove keeps_contents(entries, listed.arena(), @arena())
+  }
+
   Handle { slot, serial: @serial }
 }
 
@@ -442,4 +475,17 @@ pub proof fn HandleHeap.shows_block(self, handle: Handle) {
 pub spec fn HandleHeap.leaves_others(self, before: HandleHeap, handle: Handle) -> Bool {
   @serial == before.serial
     and every other: Handle { other == handle or @block(other) == before.block(other) }
+}
+
+// Whether this heap has given out the handle, which it may have taken back since.
+pub spec fn HandleHeap.has_issued(self, handle: Handle) -> Bool { handle.serial <= @serial }
+
+// The handle is one that nobody has had before, and its block is all zeros.
+pub spec fn HandleHeap.has_new_block(self, before: HandleHeap, handle: Handle, size: Int) -> Bool {
+  @serial > before.serial
+    and @has_issued(handle)
+    and not before.has_issued(handle)
+    and size >= 0
+    and @block(handle)
+      == Block { status: :resident, address: @block(handle).address, bytes: repeated_byte(0, size) }
 }

@@ -9,7 +9,9 @@ part proofs/holes
 import ./entries {
   Entry, Region, Slot, grain, no_slot, same_outside, span_is_untouched, word_at, word_is_untouched,
 }
-import ./layout { is_apart, is_resident, keeps_contents, with_hole }
+import ./layout {
+  has_same_holes, is_apart, is_resident, is_write_to_block, keeps_contents, with_hole,
+}
 
 const next_link = 0
 const previous_link = 4

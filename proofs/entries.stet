@@ -82,6 +82,13 @@ pub spec fn has_neighbors(entries: [Entry], slot: Int) -> Bool {
     and is_slot(entries, entries[slot].next)
 }
 
+pub spec fn linked(entries: [Entry], slot: Int, after: Int) -> [Entry] {
+  previous = entries.get(after) else return entries
+  next = previous.next
+  own = with_field(with_field(entries, slot, :previous, after), slot, :next, next)
+  with_field(with_field(own, after, :next, slot), next, :previous, slot)
+}
+
 pub spec fn unlinked(entries: [Entry], slot: Int) -> [Entry] {
   entry = entries.get(slot) else return entries
   with_field(
@@ -159,6 +166,19 @@ pub spec fn span(bytes: [u8], at: Int, size: Int) -> [u8] {
   opaque
 
   if 0 <= at <= at + size <= bytes.size { bytes[at..at + size] } else { [] }
+}
+
+pub spec fn is_zero(bytes: [u8], from: Int, to: Int) -> Bool {
+  every at, byte in bytes {
+    if from <= at < to { byte == 0 }
+  }
+}
+
+pub proof fn span_is_zero(bytes: [u8], at: Int, size: Int) {
+  require 0 <= at <= at + size <= bytes.size, is_zero(bytes, at, at + size)
+  claim span(bytes, at, size) == repeated_byte(0, size)
+
+  unfold span(bytes, at, size)
 }
 
 pub proof fn word_is_untouched(a: [u8], b: [u8], from: Int, to: Int, at: Int) {

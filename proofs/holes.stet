@@ -169,15 +169,29 @@ pub proof fn Holes.start_empty(self, entries: [Entry], arena: [u8]) {
 
 // The lists don't care about an edit to the table that leaves each hole where it is.
 pub proof fn Holes.ignore_edit(self, before: [Entry], after: [Entry], arena: [u8]) {
-  require @lists_all(before, arena), is_apart(after, arena.size), before.size == after.size
-  require every slot, entry in before {
-    after[slot].hole == entry.hole and (entry.hole == 0 or after[slot].end() == entry.end())
-  }
-
+  require @lists_all(before, arena), is_apart(after, arena.size), has_same_holes(before, after)
   claim @lists_all(after, arena)
 
   unfold @lists_all(before, arena)
   unfold @lists_all(after, arena)
+}
+
+pub proof fn Holes.ignore_write(self, entries: [Entry], slot: Int, before: [u8], after: [u8]) {
+  require @lists_all(entries, before), is_write_to_block(entries, slot, before, after)
+  claim @lists_all(entries, after)
+
+  prove every entry in entries {
+    if entry.hole > 0 {
+      word_at(after, entry.end()) == word_at(before, entry.end())
+        and word_at(after, entry.end() + 4) == word_at(before, entry.end() + 4)
+    }
+  } by {
+    word_is_untouched(before, after, entries[slot].address, entries[slot].end(), entry.end())
+    word_is_untouched(before, after, entries[slot].address, entries[slot].end(), entry.end() + 4)
+  }
+
+  unfold @lists_all(entries, before)
+  unfold @lists_all(entries, after)
 }
 
 proof fn link_is_apart(
