@@ -149,6 +149,21 @@ pub inline fn Region.set_word(edit self, at: Int, value: u32) {
   proof arena_has_words(self, at)
 }
 
+// The two ranges may overlap.
+pub inline fn Region.copy_bytes(edit self, from: Int, to: Int, size: Int) {
+  claim if from >= @table_size and to >= @table_size {
+    @is_write_to(old self, to, to + size) and is_copy(old @arena(), from, @arena(), to, size)
+  }
+
+  spec before = self
+  @bytes.copy_items(from, to, size)
+  proof {
+    writes_past_table(before, self, to, to + size)
+    unfold before.arena()
+    unfold @arena()
+  }
+}
+
 pub inline fn Region.clear(edit self, at: Int, size: Int) {
   claim if at >= @table_size {
     @is_write_to(old self, at, at + size) and is_zero(@arena(), at, at + size)

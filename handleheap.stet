@@ -6,19 +6,22 @@
 
 pub module
 
-part proofs/handleheap
+part proofs/handleheap, proofs/sliding
 
 import ./entries {
   Entry, Region, Slot, arena_has_spans, blank_entry, entry_size, footprint_of, grain, has_neighbors,
-  no_slot, origin, slots_are_aligned, span_is_zero, zeros_are_blank,
+  is_copy, is_slot, no_slot, origin, slots_are_aligned, span_is_copied, span_is_zero, with_field,
+  zeros_are_blank,
 }
 import ./holes { Holes }
 import ./layout {
   absorbed, absorbing_keeps_ring, emptied, emptying_keeps_apart, free_total, has_same_layout,
-  is_apart, is_in_ring, is_resident, is_ring, is_vacant, keeps_contents, lists_vacant, only_adds,
-  same_layout_keeps_ring, vacating_keeps_list, with_block, with_hole,
+  is_apart, is_in_ring, is_relinked, is_resident, is_ring, is_vacant, is_write_to_block,
+  keeps_contents, lists_vacant, lowered, only_adds, same_layout_keeps_ring, vacating_keeps_list,
+  with_block, with_hole,
 }
-import ./plans { Run }
+import ./plans { Run, holds_victims }
+import ./stretches { is_in_run, is_run }
 
 // The table holds an address in 32 bits, and a count of pins in 16.
 pub const max_region_size = 0xffff_ffff
@@ -147,22 +150,47 @@ pub fn ignore(_change: Change) {}
 // Drops a run's condemned blocks and slides the others down to its anchor. Returns the owner of the
 // hole that this leaves.
 fn HandleHeap.slide(edit self, run: Run, report: fn(Change)) -> Slot {
+  spec before = old self
+  spec is_valid = before.is_laid_out() and is_run(before.entries(), run.anchor, run.last)
+
+  claim if is_valid {
+    @is_laid_out() and is_resident(@entries(), result) and @has_slid(before, run)
+  }
+
   var owner = run.anchor, slot = run.anchor, gap = @holes.remove(edit @region, run.anchor)
+  proof if is_valid { slide_starts(before, self, run, gap) }
   while slot != run.last {
+    invariant if is_valid { @is_sliding(before, run, slot, owner, gap) }
+
+    spec start = self
+    spec passed = slot
+    proof if is_valid { slide_has_next(before, start, run, passed, owner, gap) }
     slot = @region.get(owner, :next)
     hole = @holes.remove(edit @region, slot)
+    spec unlisted = self
     if @region.has_state(slot, :condemned) {
+      spec old_gap = gap
       gap += @drop(slot)
+      proof if is_valid {
+        slide_drops(before, start, unlisted, self, run, passed, owner, old_gap)
+      }
+
       report(:dropped(@handle_of(slot)))
     } else {
       report(:moved(@move_down(slot, gap)))
+      proof if is_valid {
+        slide_moves(before, start, unlisted, self, run, passed, owner, gap)
+      }
+
       owner = slot
     }
 
     gap += hole
   }
 
+  spec slid = self
   @holes.add(edit @region, owner, gap)
+  proof if is_valid { slide_ends(before, slid, self, run, owner, gap) }
   owner
 }
 
@@ -189,11 +217,16 @@ fn HandleHeap.move_down(edit self, slot: Slot, distance: Int) -> Move {
   require 0 < distance <= Int(@region.get(slot, :address)) - (Int(slot) + entry_size)
   claim @memory()[result.to..result.to + result.size]
     == (old self).memory()[result.from..result.from + result.size]
+  claim if is_resident(old @entries(), slot)
+      and slot != origin
+      and (old @entries())[slot].address - distance >= @entries().size {
+    @has_moved(old self, slot, distance)
+  }
 
   from = Int(@region.get(slot, :address))
   to = from - distance
   size = @region.get(slot, :size)
-  @region.bytes.copy_items(from, to, footprint_of(size))
+  @region.copy_bytes(from, to, footprint_of(size))
   @region.set(slot, :address, to)
   Move { handle: @handle_of(slot), size, from, to }
 }

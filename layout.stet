@@ -2,7 +2,7 @@
 
 import ./entries {
   Entry, State, grain, has_neighbors, linked, no_slot, origin, rounded, same_outside,
-  span_is_untouched, unlinked,
+  span_is_untouched, unlinked, with_field,
 }
 
 pub spec fn is_resident(entries: [Entry], slot: Int) -> Bool {
@@ -344,6 +344,40 @@ pub proof fn write_spares_other_blocks(entries: [Entry], slot: Int, before: [u8]
       if entry.role == :origin { 0 } else { entry.size },
     )
   }
+}
+
+// The table once a block has moved down to the one before it, and has taken over that one's hole.
+pub spec fn lowered(entries: [Entry], slot: Int) -> [Entry] {
+  entry = entries.get(slot) else return entries
+  previous = entries.get(entry.previous) else return entries
+  moved = Entry {
+    ..entry,
+    address: entry.address - previous.hole,
+    hole: entry.hole + previous.hole,
+  }
+
+  with_hole(entries, entry.previous, 0).with_item_at(slot, moved)
+}
+
+pub proof fn lowering_keeps_ring(entries: [Entry], region_size: Int, slot: Int) {
+  require is_ring(entries, region_size), is_resident(entries, slot), slot != origin
+
+  after = lowered(entries, slot)
+  claim is_ring(after, region_size),
+    is_apart(after, region_size),
+    free_total(after) == free_total(entries)
+
+  unfold is_ring(entries, region_size)
+  prove is_in_ring(entries, region_size, slot)
+  prove is_in_ring(entries, region_size, entries[slot].previous)
+  prove is_apart(after, region_size)
+  prove every other, entry in after {
+    if entry.is_resident() { is_in_ring(after, region_size, other) }
+  } by {
+    prove is_in_ring(entries, region_size, other)
+  }
+
+  unfold is_ring(after, region_size)
 }
 
 // Whether two tables differ in nothing that the ring or the lists of holes depend on.

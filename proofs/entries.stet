@@ -174,6 +174,20 @@ pub spec fn is_zero(bytes: [u8], from: Int, to: Int) -> Bool {
   }
 }
 
+pub spec fn is_copy(a: [u8], from: Int, b: [u8], to: Int, size: Int) -> Bool {
+  0 <= from <= from + size <= a.size
+    and 0 <= to <= to + size <= b.size
+    and a[from..from + size] == b[to..to + size]
+}
+
+pub proof fn span_is_copied(a: [u8], from: Int, b: [u8], to: Int, size: Int, part: Int) {
+  require is_copy(a, from, b, to, size), part <= size
+  claim span(a, from, part) == span(b, to, part)
+
+  unfold span(a, from, part)
+  unfold span(b, to, part)
+}
+
 pub proof fn span_is_zero(bytes: [u8], at: Int, size: Int) {
   require 0 <= at <= at + size <= bytes.size, is_zero(bytes, at, at + size)
   claim span(bytes, at, size) == repeated_byte(0, size)

@@ -1,0 +1,291 @@
+// Why a slide keeps the heap valid, and each block's bytes.
+//
+// While it goes on, the hole after `owner` is in the variable `gap` and in no list. So these lemmas
+// are about the table as it would be if that hole were put back.
+
+part of handleheap
+
+// The blocks after `anchor` and up to `last` have been dropped if they were condemned, and may have
+// moved. No other block has changed.
+spec fn is_slid(before: [Entry], after: [Entry], anchor: Int, last: Int) -> Bool {
+  before.size == after.size and every slot, was in before {
+    if is_in_run(before, anchor, last, slot) {
+      expected = if was.is_in(:condemned) { was.with_state(:dropped) } else { was }
+      after[slot] == Entry {
+        ..expected,
+        address: after[slot].address,
+        hole: after[slot].hole,
+        next: after[slot].next,
+        previous: after[slot].previous,
+      }
+    } else {
+      is_relinked(was, after[slot])
+    }
+  }
+}
+
+spec fn HandleHeap.has_contents_of(self, before: HandleHeap) -> Bool {
+  @entries().size == before.entries().size
+    and @arena().size == before.arena().size
+    and every slot, entry in @entries() {
+      if entry.is_resident() {
+        entry.contents(@arena()) == before.entries()[slot].contents(before.arena())
+      }
+    }
+}
+
+spec fn HandleHeap.has_slid(self, before: HandleHeap, run: Run) -> Bool {
+  is_slid(before.entries(), @entries(), run.anchor, run.last) and @has_contents_of(before)
+}
+
+// The slide has dealt with the blocks up to `slot`, and `owner` is the last of them that's left.
+spec fn has_passed(before: [Entry], after: [Entry], run: Run, slot: Int, owner: Int) -> Bool {
+  opaque
+
+  is_run(before, run.anchor, run.last)
+    and (slot == run.anchor or is_in_run(before, run.anchor, run.last, slot))
+    and is_slid(before, after, run.anchor, slot)
+    and is_resident(before, owner)
+    and before[owner].end() <= before[slot].end()
+    and after[owner].next == before[slot].next
+    and every other, was in before {
+      was.end() <= before[slot].end() or after[other].next == was.next
+    }
+}
+
+spec fn HandleHeap.is_sliding(
+  self,
+  before: HandleHeap,
+  run: Run,
+  slot: Int,
+  owner: Int,
+  gap: Int,
+) -> Bool {
+  whole = with_hole(@entries(), owner, gap)
+  is_ring(before.entries(), before.arena().size)
+    and is_ring(whole, @arena().size)
+    and is_apart(whole, @arena().size)
+    and is_resident(@entries(), owner)
+    and @entries()[owner].hole == 0
+    and @holes.lists_all(@entries(), @arena())
+    and @free_bytes == free_total(whole)
+    and has_passed(before.entries(), whole, run, slot, owner)
+    and @has_contents_of(before)
+}
+
+// What `Holes.remove` does.
+spec fn HandleHeap.has_unlisted(self, before: HandleHeap, slot: Int) -> Bool {
+  @entries() == with_hole(before.entries(), slot, 0)
+    and @holes.lists_all(@entries(), @arena())
+    and keeps_contents(@entries(), before.arena(), @arena())
+    and @free_bytes == before.free_bytes
+}
+
+// What `move_down` does.
+spec fn HandleHeap.has_moved(self, before: HandleHeap, slot: Int, distance: Int) -> Bool {
+  entry = before.entries().get(slot) else return false
+  @entries() == with_field(before.entries(), slot, :address, entry.address - distance)
+    and is_write_to_block(@entries(), slot, before.arena(), @arena())
+    and is_copy(
+      before.arena(),
+      entry.address,
+      @arena(),
+      entry.address - distance,
+      entry.footprint(),
+    )
+}
+
+proof fn slide_starts(before: HandleHeap, after: HandleHeap, run: Run, gap: Int) {
+  require before.is_laid_out(), is_run(before.entries(), run.anchor, run.last)
+  require after.has_unlisted(before, run.anchor), gap == before.entries()[run.anchor].hole
+  claim after.is_sliding(before, run, run.anchor, run.anchor, gap)
+
+  prove with_hole(after.entries(), run.anchor, gap) == before.entries()
+
+  unfold has_passed(before.entries(), before.entries(), run, run.anchor, run.anchor)
+}
+
+proof fn passing_goes_on(
+  before: [Entry],
+  after: [Entry],
+  region_size: Int,
+  run: Run,
+  slot: Int,
+  owner: Int,
+) {
+  require is_ring(before, region_size), is_ring(after, region_size), is_resident(after, owner)
+  require has_passed(before, after, run, slot, owner), slot != run.last
+
+  next = after[owner].next
+  claim is_resident(after, next),
+    next != origin,
+    next != owner,
+    after[next].pins == 0,
+    after[next].previous == owner
+  claim after[next].address == after[owner].limit()
+  claim has_passed(before, absorbed(after, next), run, next, owner)
+    or not after[next].is_in(:condemned)
+  claim has_passed(before, lowered(after, next), run, next, next) or after[next].is_in(:condemned)
+
+  unfold has_passed(before, after, run, slot, owner)
+  stretches.next_is_nearest(before, region_size, slot)
+  prove is_in_run(before, run.anchor, run.last, next), next != origin
+  prove is_in_ring(after, region_size, owner), is_in_ring(after, region_size, next) by {
+    unfold is_ring(after, region_size)
+  }
+
+  prove every other in 0..before.size {
+    is_in_run(before, run.anchor, next, other)
+      == (other == next or is_in_run(before, run.anchor, slot, other))
+  }
+
+  if after[next].is_in(:condemned) {
+    prove is_slid(before, absorbed(after, next), run.anchor, next)
+    unfold has_passed(before, absorbed(after, next), run, next, owner)
+  } else {
+    prove is_slid(before, lowered(after, next), run.anchor, next)
+    unfold has_passed(before, lowered(after, next), run, next, next)
+  }
+}
+
+proof fn slide_has_next(
+  before: HandleHeap,
+  heap: HandleHeap,
+  run: Run,
+  slot: Int,
+  owner: Int,
+  gap: Int,
+) {
+  require heap.is_sliding(before, run, slot, owner, gap), slot != run.last
+
+  entries = heap.entries()
+  next = entries[owner].next
+  claim is_resident(entries, next), next != origin, has_neighbors(entries, next)
+  claim entries[next].address - gap >= entries.size
+
+  whole = with_hole(entries, owner, gap)
+  passing_goes_on(before.entries(), whole, heap.arena().size, run, slot, owner)
+  stretches.next_is_nearest(whole, heap.arena().size, next)
+}
+
+proof fn gap_takes_in_victim(entries: [Entry], owner: Int, gap: Int, slot: Int) {
+  require is_resident(entries, slot),
+    is_resident(entries, owner),
+    slot != owner,
+    entries[slot].previous == owner
+
+  require entries[slot].role == :handle
+
+  entry = entries[slot]
+  after = emptied(with_hole(entries, slot, 0), slot)
+  claim with_hole(after, owner, gap + entry.footprint() + entry.hole)
+    == absorbed(with_hole(entries, owner, gap), slot)
+  claim after.size == entries.size,
+    not after[slot].is_resident(),
+    after[owner].hole == entries[owner].hole
+  claim every other, was in entries {
+    other == slot or is_relinked(was, after[other]) or not was.is_resident()
+  }
+
+  claim every other, was in entries { was.is_resident() or not after[other].is_resident() }
+}
+
+proof fn slide_drops(
+  before: HandleHeap,
+  start: HandleHeap,
+  unlisted: HandleHeap,
+  after: HandleHeap,
+  run: Run,
+  slot: Int,
+  owner: Int,
+  gap: Int,
+) {
+  require start.is_sliding(before, run, slot, owner, gap), slot != run.last
+
+  next = start.entries()[owner].next
+
+  require is_resident(start.entries(), next),
+    start.entries()[next].is_in(:condemned),
+    unlisted.has_unlisted(start, next)
+
+  entry = start.entries()[next]
+
+  require after.entries() == emptied(unlisted.entries(), next), after.arena() == unlisted.arena()
+  require identical(after.holes, unlisted.holes),
+    after.free_bytes == start.free_bytes + entry.footprint()
+
+  claim after.is_sliding(before, run, next, owner, gap + entry.footprint() + entry.hole)
+
+  whole = with_hole(start.entries(), owner, gap)
+  size = start.arena().size
+  passing_goes_on(before.entries(), whole, size, run, slot, owner)
+  absorbing_keeps_ring(whole, size, next)
+  unfold is_ring(absorbed(whole, next), size)
+  emptying_keeps_apart(unlisted.entries(), size, next)
+  after.holes.ignore_edit(unlisted.entries(), after.entries(), after.arena())
+  gap_takes_in_victim(start.entries(), owner, gap, next)
+  prove unlisted.has_contents_of(before)
+  prove after.has_contents_of(before)
+}
+
+proof fn slide_moves(
+  before: HandleHeap,
+  start: HandleHeap,
+  unlisted: HandleHeap,
+  after: HandleHeap,
+  run: Run,
+  slot: Int,
+  owner: Int,
+  gap: Int,
+) {
+  require start.is_sliding(before, run, slot, owner, gap), slot != run.last
+
+  next = start.entries()[owner].next
+
+  require is_resident(start.entries(), next),
+    not start.entries()[next].is_in(:condemned),
+    unlisted.has_unlisted(start, next)
+
+  entry = start.entries()[next]
+
+  require after.has_moved(unlisted, next, gap)
+  require identical(after.holes, unlisted.holes), after.free_bytes == start.free_bytes
+
+  claim after.is_sliding(before, run, next, next, gap + entry.hole)
+
+  whole = with_hole(start.entries(), owner, gap)
+  size = start.arena().size
+  passing_goes_on(before.entries(), whole, size, run, slot, owner)
+  layout.lowering_keeps_ring(whole, size, next)
+  prove with_hole(after.entries(), next, gap + entry.hole) == lowered(whole, next)
+  layout.inner_is_apart(after.entries(), lowered(whole, next), size)
+  after.holes.ignore_edit(unlisted.entries(), after.entries(), unlisted.arena())
+  after.holes.ignore_write(after.entries(), next, unlisted.arena(), after.arena())
+  layout.write_spares_other_blocks(after.entries(), next, unlisted.arena(), after.arena())
+  span_is_copied(
+    unlisted.arena(),
+    entry.address,
+    after.arena(),
+    entry.address - gap,
+    entry.footprint(),
+    entry.size,
+  )
+  prove unlisted.has_contents_of(before)
+  prove after.has_contents_of(before)
+}
+
+proof fn slide_ends(
+  before: HandleHeap,
+  slid: HandleHeap,
+  after: HandleHeap,
+  run: Run,
+  owner: Int,
+  gap: Int,
+) {
+  require slid.is_sliding(before, run, run.last, owner, gap)
+  require after.entries() == with_hole(slid.entries(), owner, gap),
+    keeps_contents(after.entries(), slid.arena(), after.arena())
+  claim after.has_slid(before, run)
+
+  unfold has_passed(before.entries(), after.entries(), run, run.last, owner)
+}
