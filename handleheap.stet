@@ -10,8 +10,8 @@ part proofs/handleheap, proofs/sliding
 
 import ./entries {
   Entry, Region, Slot, arena_has_spans, blank_entry, entry_size, footprint_of, grain, has_neighbors,
-  is_copy, is_slot, no_slot, origin, slots_are_aligned, span_is_copied, span_is_zero, with_field,
-  zeros_are_blank,
+  is_copy, is_slot, no_slot, origin, rounded, slots_are_aligned, span_is_copied, span_is_zero,
+  with_field, zeros_are_blank,
 }
 import ./holes { Holes }
 import ./layout {
@@ -20,8 +20,8 @@ import ./layout {
   keeps_contents, lists_vacant, lowered, only_adds, same_layout_keeps_ring, vacating_keeps_list,
   with_block, with_hole,
 }
-import ./plans { Run, holds_victims }
-import ./stretches { is_in_run, is_run }
+import ./plans { Run, has_no_victims, holds_victims, only_condemns }
+import ./stretches { has_no_hole, is_in_run, is_run, lacks_room }
 
 // The table holds an address in 32 bits, and a count of pins in 16.
 pub const max_region_size = 0xffff_ffff
@@ -51,7 +51,7 @@ pub unique type HandleHeap {
   // The bytes that no block takes up, whether or not they could be brought together.
   pub readonly free_bytes: Int,
 }
-  claim every pub method except [allocate, bytes] {
+  claim every pub method except [bytes] {
     if (old self).is_valid() { @is_valid() }
   }
 
@@ -129,7 +129,40 @@ pub fn HandleHeap.new(region_size: Size, max_handles: Size) -> HandleHeap fails 
 // moves or drops to make room, in the order of their addresses. If it fails, nothing has changed.
 pub fn HandleHeap.allocate(edit self, size: Size, report: fn(Change) = ignore) -> Handle
     fails AllocationError {
-  claim if fails { identical(self, old self) }
+  spec before = old self
+  spec is_valid = before.is_valid()
+
+  claim if fails { identical(self, before) }
+  claim if is_valid and succeeds { @has_new_block(before, result, size) }
+
+  // Pinned blocks never move.
+  claim if is_valid {
+    every handle: Handle {
+      before.block(handle).pins == 0 or @block(handle) == before.block(handle)
+    }
+  }
+
+  // Every other handle has the bytes that it had, or else was discardable and is now empty.
+  claim if is_valid and succeeds {
+    every other: Handle {
+      other == result or @block(other).follows(before.block(other))
+    }
+  }
+
+  // Nothing is dropped if sliding within one stretch would do.
+  claim if is_valid and succeeds and before.can_slide_for(size) {
+    every other: Handle {
+      other == result or @block(other).status == before.block(other).status
+    }
+  }
+
+  // Nothing moves if a hole fits.
+  claim if is_valid and succeeds and before.has_hole(size) {
+    every other: Handle { other == result or @block(other) == before.block(other) }
+  }
+
+  // It's only refused if there's no way to meet it.
+  claim if is_valid and fails :no_room { not before.can_drop_for(size) }
 
   if @first_vacant == no_slot { fail :no_handles }
   need = footprint_of(size)
@@ -139,8 +172,15 @@ pub fn HandleHeap.allocate(edit self, size: Size, report: fn(Change) = ignore) -
     sliding = plans.cheapest_slide(@region, need)
   }
 
+  proof if is_valid and need > @free_bytes {
+    stretches.room_is_free(@entries(), @arena().size, need)
+  }
+
   run = sliding else plans.condemn_cheapest(edit @region, need) else fail :no_room
+  spec planned = self
+  proof if is_valid { plan_keeps_layout(before, planned) }
   owner = @slide(run, report)
+  proof if is_valid { slide_keeps_blocks(before, planned, self, run) }
   @place(size, owner)
 }
 
@@ -478,6 +518,12 @@ pub spec data Block {
   is_discardable: Bool = false,
 }
 
+// What making room may do to a block: move it, or drop it if it's discardable and not pinned.
+pub spec fn Block.follows(self, was: Block) -> Bool {
+  self == Block { ..was, address: @address }
+    or (self == Block { status: :empty } and was.is_discardable and was.pins == 0)
+}
+
 pub spec fn HandleHeap.block(self, handle: Handle) -> Block {
   if not @is_current(handle) { return Block {} }
   entry = @entries()[handle.slot]
@@ -521,4 +567,18 @@ pub spec fn HandleHeap.has_new_block(self, before: HandleHeap, handle: Handle, s
     and size >= 0
     and @block(handle)
       == Block { status: :resident, address: @block(handle).address, bytes: repeated_byte(0, size) }
+}
+
+pub spec fn HandleHeap.has_hole(self, size: Int) -> Bool {
+  not has_no_hole(@entries(), rounded(size))
+}
+
+// Whether some run of blocks with no pin in it has enough in the holes around and between them.
+pub spec fn HandleHeap.can_slide_for(self, size: Int) -> Bool {
+  not lacks_room(@entries(), rounded(size), none)
+}
+
+// The same, if the run's discardable blocks are counted too.
+pub spec fn HandleHeap.can_drop_for(self, size: Int) -> Bool {
+  not lacks_room(@entries(), rounded(size), :discardable)
 }

@@ -160,6 +160,16 @@ pub proof fn vacating_keeps_list(before: [Entry], after: [Entry], first: Int, sl
   claim lists_vacant(after, slot)
 }
 
+pub proof fn vacant_list_stays(before: [Entry], after: [Entry], first: Int) {
+  require lists_vacant(before, first), before.size == after.size
+  require every slot, entry in before {
+    is_vacant(after, slot) == is_vacant(before, slot)
+      and (not is_vacant(before, slot) or after[slot].next == entry.next)
+  }
+
+  claim lists_vacant(after, first)
+}
+
 pub proof fn filling_keeps_list(before: [Entry], after: [Entry], first: Int) {
   require lists_vacant(before, first), 0 <= first < before.size <= no_slot
   require only_adds(before, after, first), not is_vacant(after, first)

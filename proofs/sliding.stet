@@ -289,3 +289,34 @@ proof fn slide_ends(
 
   unfold has_passed(before.entries(), after.entries(), run, run.last, owner)
 }
+
+proof fn plan_keeps_layout(before: HandleHeap, planned: HandleHeap) {
+  require before.is_valid(),
+    only_condemns(before.entries(), planned.entries()),
+    planned.arena() == before.arena()
+  require identical(planned.holes, before.holes), planned.free_bytes == before.free_bytes
+  claim planned.is_laid_out()
+
+  plans.condemning_keeps_runs(before.entries(), planned.entries(), before.arena().size)
+  keeps_layout(before, planned)
+}
+
+// A plan and its slide together, as the handles see them.
+proof fn slide_keeps_blocks(before: HandleHeap, planned: HandleHeap, after: HandleHeap, run: Run) {
+  require before.is_valid(),
+    only_condemns(before.entries(), planned.entries()),
+    planned.arena() == before.arena()
+  require holds_victims(planned.entries(), run), after.is_laid_out(), after.has_slid(planned, run)
+  require after.first_vacant == before.first_vacant, after.serial == before.serial
+  claim after.is_valid()
+  claim every handle: Handle { after.block(handle).follows(before.block(handle)) }
+  claim every handle: Handle {
+    before.block(handle).pins == 0 or after.block(handle) == before.block(handle)
+  }
+
+  claim if has_no_victims(planned.entries()) {
+    every handle: Handle { after.block(handle).status == before.block(handle).status }
+  }
+
+  layout.vacant_list_stays(before.entries(), after.entries(), before.first_vacant)
+}
