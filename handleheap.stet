@@ -11,7 +11,7 @@ part proofs/handleheap, proofs/sliding
 import ./entries {
   Entry, Region, Slot, arena_has_spans, blank_entry, entry_size, footprint_of, grain, has_neighbors,
   is_copy, is_slot, no_slot, origin, rounded, slots_are_aligned, span_is_copied, span_is_zero,
-  with_field, zeros_are_blank,
+  with_field, writes_past_table, zeros_are_blank,
 }
 import ./holes { Holes }
 import ./layout {
@@ -581,4 +581,9 @@ pub spec fn HandleHeap.can_slide_for(self, size: Int) -> Bool {
 // The same, if the run's discardable blocks are counted too.
 pub spec fn HandleHeap.can_drop_for(self, size: Int) -> Bool {
   not lacks_room(@entries(), rounded(size), :discardable)
+}
+
+// A handle that's still in use has been issued, so `allocate` won't return it again.
+pub proof fn HandleHeap.knows_its_handles(self, handle: Handle) {
+  claim if @is_valid() and @block(handle).status != :freed { @has_issued(handle) }
 }

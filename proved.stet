@@ -19,3 +19,69 @@ pub fn use_a_block(edit heap: HandleHeap, size: Size) {
   heap.unpin(handle)
   heap.free(handle)
 }
+
+// Each call that can change a heap.
+pub type Call =
+  | allocate(Size)
+  | free(Handle)
+  | pin(Handle)
+  | unpin(Handle)
+  | set_discardable(Handle, Bool)
+  | write(Handle, List<u8>)
+
+spec fn Call.names(self, handle: Handle) -> Bool {
+  match self {
+    :allocate(_) => false
+    :free(it) | :pin(it) | :unpin(it) | :set_discardable(it, _) | :write(it, _) => it == handle
+  }
+}
+
+fn make(edit heap: HandleHeap, call: Call) {
+  match call {
+    :allocate(size) => _ = heap.allocate(size) catch _ { return }
+    :free(handle) => heap.free(handle) catch _ {}
+    :pin(handle) => _ = heap.pin(handle) catch _ { return }
+    :unpin(handle) => heap.unpin(handle) catch _ {}
+    :set_discardable(handle, flag) => heap.set_discardable(handle, flag) catch _ {}
+    :write(handle, contents) => heap.overwrite(handle, contents)
+  }
+}
+
+// Whatever is done with other handles, and for however long, mine shows the bytes that it did,
+// unless I let it be dropped. If it's pinned, they're at the same address.
+pub fn use_other_handles(edit heap: HandleHeap, mine: Handle, calls: [Call]) {
+  spec was = (old heap).block(mine)
+
+  proved require heap.is_valid() and heap.block(mine).status == :resident
+  proved require every call in calls { not call.names(mine) }
+  claim heap.bytes(mine) == was.bytes
+    or (heap.bytes(mine) is none
+      and heap.status(mine) == :empty
+      and was.is_discardable
+      and was.pins == 0)
+  claim was.pins == 0 or heap.address(mine) == was.address
+
+  proof heap.knows_its_handles(mine)
+  for call in calls {
+    invariant heap.is_valid() and heap.has_issued(mine) and heap.block(mine).follows(was)
+    invariant was.pins == 0 or heap.block(mine) == was
+
+    make(edit heap, call)
+  }
+
+  proof heap.shows_block(mine)
+}
+
+// Once a block has been dropped or freed, no calls at all make its handle show anything.
+pub fn use_any_handles(edit heap: HandleHeap, gone: Handle, calls: [Call]) {
+  proved require heap.is_valid() and heap.has_issued(gone) and heap.block(gone).status != :resident
+  claim heap.bytes(gone) is none and heap.address(gone) is none
+
+  for call in calls {
+    invariant heap.is_valid() and heap.has_issued(gone) and heap.block(gone).status != :resident
+
+    make(edit heap, call)
+  }
+
+  proof heap.shows_block(gone)
+}

@@ -222,7 +222,7 @@ proof fn arena_has_words(region: Region, at: Int) {
   unfold region.arena()
 }
 
-proof fn writes_past_table(before: Region, after: Region, from: Int, to: Int) {
+pub proof fn writes_past_table(before: Region, after: Region, from: Int, to: Int) {
   require before.table_size == after.table_size, same_outside(before.bytes, after.bytes, from, to)
   claim if from >= before.table_size { after.is_write_to(before, from, to) }
 

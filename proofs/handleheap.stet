@@ -65,3 +65,25 @@ proof fn flags_change_nothing_else(before: HandleHeap, after: HandleHeap, handle
   keeps_layout(before, after)
   others_are_left(before, after, handle)
 }
+
+// Whatever a caller does with what `bytes` lends, it comes to this. `bytes` returns a place, so it
+// can't have these claims itself.
+internal fn HandleHeap.overwrite(edit self, handle: Handle, contents: [u8]) {
+  spec was = (old self).block(handle)
+
+  claim if (old self).is_valid() { @is_valid() and @leaves_others(old self, handle) }
+  claim if (old self).is_valid() {
+    @block(handle) == if was.status == :resident { Block { ..was, bytes: contents } } else { was }
+  }
+
+  spec before = self
+  if edit @bytes(handle) is some(bytes) { bytes.copy_from(contents) }
+  proof if before.is_valid() and before.block(handle).status == :resident {
+    unfold is_ring(before.entries(), before.arena().size)
+    entry = before.entries()[handle.slot]
+    writes_past_table(before.region, @region, entry.address, entry.address + entry.size)
+    @holes.ignore_write(@entries(), handle.slot, before.arena(), @arena())
+    layout.write_spares_other_blocks(@entries(), handle.slot, before.arena(), @arena())
+    arena_has_spans(@region, entry.address, entry.size)
+  }
+}
