@@ -46,6 +46,8 @@ pub unique type HandleHeap {
   region: Region,
   holes: Holes,
   first_vacant: Slot,
+  // The vacant entries, ending with the first. It takes no memory.
+  vacant: ProofOnly<List<Int>>,
   // The last block's serial. At a billion blocks a second, it would last for 500 years.
   serial: u64,
   // The bytes that no block takes up, whether or not they could be brought together.
@@ -121,8 +123,15 @@ pub fn HandleHeap.new(region_size: Size, max_handles: Size) -> HandleHeap fails 
   prove is_ring(with_hole(region.entries(), origin, free_bytes), region_size)
   prove free_total(region.entries()) == 0
   holes.add(edit region, origin, free_bytes)
-  prove lists_vacant(region.entries(), first_vacant)
-  HandleHeap { region, holes, first_vacant, serial: 0, free_bytes }
+  proof new_table_is_listed(region.entries(), max_handles)
+  HandleHeap {
+    region,
+    holes,
+    first_vacant,
+    vacant: proof_only(new_stack(max_handles)),
+    serial: 0,
+    free_bytes,
+  }
 }
 
 // Returns the handle of a new block, which is full of zeros. Calls `report` for each block that it
@@ -163,6 +172,7 @@ pub fn HandleHeap.allocate(edit self, size: Size, report: fn(Change) = ignore) -
 
   // It's only refused if there's no way to meet it.
   claim if is_valid and fails :no_room { not before.can_drop_for(size) }
+  claim if is_valid { (fails :no_handles) == not before.has_vacant_entry() }
 
   if @first_vacant == no_slot { fail :no_handles }
   need = footprint_of(size)
@@ -287,6 +297,7 @@ fn HandleHeap.place(edit self, size: Size, owner: Slot) -> Handle {
   slot = @first_vacant
   prove if is_valid { is_vacant(entries, slot) }
   @first_vacant = @region.get(slot, :next)
+  @vacant = proof_only(@vacant[..max(@vacant.size - 1, 0)])
   @serial += 1
   proof if is_valid {
     layout.adding_keeps_ring(entries, @arena().size, slot, owner, size, @serial)
@@ -314,7 +325,7 @@ fn HandleHeap.place(edit self, size: Size, owner: Slot) -> Handle {
     @holes.ignore_edit(listed.entries(), @entries(), listed.arena())
     @holes.ignore_write(@entries(), slot, listed.arena(), @arena())
     layout.write_spares_other_blocks(@entries(), slot, listed.arena(), @arena())
-    layout.filling_keeps_list(entries, @entries(), slot)
+    layout.filling_keeps_list(entries, @entries(), slot, before.vacant)
     span_is_zero(@arena(), address, size)
     prove keeps_contents(entries, before.arena(), unlisted)
     prove keeps_contents(entries, unlisted, listed.arena())
@@ -341,13 +352,14 @@ pub fn HandleHeap.free(edit self, handle: Handle) fails HandleError {
   @region.set_serial(slot, 0)
   @region.set(slot, :next, @first_vacant)
   @first_vacant = slot
+  @vacant = proof_only(@vacant + [Int(slot)])
   proof if before.is_valid() {
     if is_resident(before.entries(), slot) {
       absorbing_keeps_ring(before.entries(), before.arena().size, slot)
     }
 
     keeps_layout(released, self)
-    vacating_keeps_list(before.entries(), @entries(), before.first_vacant, slot)
+    vacating_keeps_list(before.entries(), @entries(), before.first_vacant, before.vacant, slot)
     others_are_left(before, self, handle)
   }
 }
@@ -490,7 +502,7 @@ fn HandleHeap.slot_of(self, handle: Handle) -> Slot? {
 // program that writes to a block through `bytes` would have to prove that again.
 pub spec fn HandleHeap.is_valid(self) -> Bool {
   @is_laid_out()
-    and lists_vacant(@entries(), @first_vacant)
+    and lists_vacant(@entries(), @first_vacant, @vacant)
     and every entry in @entries() { entry.serial <= @serial and not entry.is_in(:condemned) }
 }
 
@@ -569,6 +581,10 @@ pub spec fn HandleHeap.has_new_block(self, before: HandleHeap, handle: Handle, s
       == Block { status: :resident, address: @block(handle).address, bytes: repeated_byte(0, size) }
 }
 
+pub spec fn HandleHeap.has_vacant_entry(self) -> Bool {
+  any slot in 0..@entries().size { is_vacant(@entries(), slot) }
+}
+
 pub spec fn HandleHeap.has_hole(self, size: Int) -> Bool {
   not has_no_hole(@entries(), rounded(size))
 }
@@ -586,4 +602,17 @@ pub spec fn HandleHeap.can_drop_for(self, size: Int) -> Bool {
 // A handle that's still in use has been issued, so `allocate` won't return it again.
 pub proof fn HandleHeap.knows_its_handles(self, handle: Handle) {
   claim if @is_valid() and @block(handle).status != :freed { @has_issued(handle) }
+}
+
+// With no pins, sliding can bring all of the free bytes together.
+pub proof fn HandleHeap.can_slide_all(self, size: Int) {
+  claim if @is_valid() and @has_no_pins() { @can_slide_for(size) == (@free_bytes >= rounded(size)) }
+
+  if @is_valid() and @has_no_pins() {
+    stretches.one_stretch_has_all(@entries(), @arena().size, rounded(size))
+  }
+}
+
+pub spec fn HandleHeap.has_no_pins(self) -> Bool {
+  every slot, entry in @entries() { slot == origin or entry.pins == 0 }
 }

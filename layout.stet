@@ -85,25 +85,29 @@ pub spec fn is_vacant(entries: [Entry], slot: Int) -> Bool {
   0 <= slot < entries.size and entries[slot].role == :handle and entries[slot].serial == 0
 }
 
-// The list that starts at `first` has only vacant entries, and has none twice.
-pub spec fn lists_vacant(entries: [Entry], first: Int) -> Bool {
+// The list that starts at `first` has each vacant entry once, and no others. `stack` has them in
+// the opposite order.
+pub spec fn lists_vacant(entries: [Entry], first: Int, stack: [Int]) -> Bool {
   opaque
 
-  (first == no_slot or is_vacant(entries, first))
-    and (every slot, entry in entries {
-      if is_vacant(entries, slot) and entry.next != no_slot {
-        is_vacant(entries, entry.next) and entry.next != first
-      }
+  claim if result {
+    if first == no_slot {
+      every slot in 0..entries.size { not is_vacant(entries, slot) }
+    } else {
+      is_vacant(entries, first)
+    }
+  }
+
+  entries.size <= no_slot
+    and first == (stack.last() else no_slot)
+    and (every i, slot in stack {
+      is_vacant(entries, slot) and entries[slot].next == if i == 0 { no_slot } else { stack[i - 1] }
     })
-    and every i, a in entries {
-      every j, b in entries {
-        if is_vacant(entries, i)
-            and is_vacant(entries, j)
-            and a.next == b.next
-            and a.next != no_slot {
-          i == j
-        }
-      }
+    and (every j in 0..stack.size {
+      every i in 0..j { stack[i] != stack[j] }
+    })
+    and every slot in 0..entries.size {
+      if is_vacant(entries, slot) { stack.has(slot) }
     }
 }
 
@@ -148,8 +152,14 @@ pub proof fn emptying_keeps_apart(entries: [Entry], region_size: Int, slot: Int)
   claim has_same_holes(entries, emptied(entries, slot))
 }
 
-pub proof fn vacating_keeps_list(before: [Entry], after: [Entry], first: Int, slot: Int) {
-  require lists_vacant(before, first), before.size == after.size <= no_slot
+pub proof fn vacating_keeps_list(
+  before: [Entry],
+  after: [Entry],
+  first: Int,
+  stack: [Int],
+  slot: Int,
+) {
+  require lists_vacant(before, first, stack), before.size == after.size <= no_slot
   require is_vacant(after, slot), not is_vacant(before, slot), after[slot].next == first
   require every other, entry in before {
     other == slot
@@ -157,23 +167,23 @@ pub proof fn vacating_keeps_list(before: [Entry], after: [Entry], first: Int, sl
         and (not is_vacant(before, other) or after[other].next == entry.next))
   }
 
-  claim lists_vacant(after, slot)
+  claim lists_vacant(after, slot, stack + [slot])
 }
 
-pub proof fn vacant_list_stays(before: [Entry], after: [Entry], first: Int) {
-  require lists_vacant(before, first), before.size == after.size
+pub proof fn vacant_list_stays(before: [Entry], after: [Entry], first: Int, stack: [Int]) {
+  require lists_vacant(before, first, stack), before.size == after.size
   require every slot, entry in before {
     is_vacant(after, slot) == is_vacant(before, slot)
       and (not is_vacant(before, slot) or after[slot].next == entry.next)
   }
 
-  claim lists_vacant(after, first)
+  claim lists_vacant(after, first, stack)
 }
 
-pub proof fn filling_keeps_list(before: [Entry], after: [Entry], first: Int) {
-  require lists_vacant(before, first), 0 <= first < before.size <= no_slot
+pub proof fn filling_keeps_list(before: [Entry], after: [Entry], first: Int, stack: [Int]) {
+  require lists_vacant(before, first, stack), 0 <= first < before.size <= no_slot
   require only_adds(before, after, first), not is_vacant(after, first)
-  claim lists_vacant(after, before[first].next)
+  claim lists_vacant(after, before[first].next, stack[..max(stack.size - 1, 0)])
 }
 
 pub proof fn absorbing_keeps_ring(entries: [Entry], region_size: Int, slot: Int) {

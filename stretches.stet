@@ -226,6 +226,37 @@ pub proof fn room_is_free(entries: [Entry], region_size: Int, need: Int) {
   unfold lacks_room(entries, need, none)
 }
 
+pub proof fn one_stretch_has_all(entries: [Entry], region_size: Int, need: Int) {
+  require is_ring(entries, region_size),
+    every slot, entry in entries { slot == origin or entry.pins == 0 }
+  claim lacks_room(entries, need, none) == (free_total(entries) < need)
+
+  unfold is_ring(entries, region_size)
+  if free_total(entries) < need {
+    room_is_free(entries, region_size, need)
+  } else {
+    tail = entries[origin].previous
+    prove is_in_ring(entries, region_size, origin)
+    next_is_nearest(entries, region_size, tail)
+    next_is_nearest(entries, region_size, origin)
+    origin_is_first(entries, region_size)
+    prove is_run(entries, origin, tail)
+    adds_one(entries, :holes, entries.size - 1, entries.size, origin)
+    prove total_up_to(entries, :holes, entries.size - 1) == 0 by {
+      unfold total_up_to(entries, :holes, entries.size - 1)
+    }
+
+    prove total_up_to(entries, :holes, entries[tail].end()) == free_total(entries) by {
+      unfold total_up_to(entries, :holes, entries[tail].end())
+    }
+
+    no_victims_add_nothing(entries, entries.size)
+    no_victims_add_nothing(entries, entries[tail].end())
+    prove room_in(entries, origin, tail, none) >= need
+    unfold lacks_room(entries, need, none)
+  }
+}
+
 proof fn holes_are_free(entries: [Entry], end: Int) {
   require every entry in entries { entry.hole >= 0 }
   claim total_up_to(entries, :holes, end) <= free_total(entries)

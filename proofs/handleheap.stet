@@ -18,6 +18,28 @@ spec fn is_chained_from(entries: [Entry], first: Int) -> Bool {
   }
 }
 
+spec fn new_stack(max_handles: Int) -> [Int] {
+  range_list(0, max(max_handles, 0)).map(i => (max_handles - i) * entry_size)
+}
+
+proof fn new_table_is_listed(entries: [Entry], max_handles: Int) {
+  require max_handles >= 0, entries.size == (max_handles + 1) * entry_size, entries.size <= no_slot
+  require every slot, entry in entries {
+    is_vacant(entries, slot) == (slot > 0 and slot % entry_size == 0)
+      and (not is_vacant(entries, slot)
+        or entry.next == if slot + entry_size < entries.size { slot + entry_size } else { no_slot })
+  }
+
+  stack = new_stack(max_handles)
+  claim lists_vacant(entries, if max_handles > 0 { entry_size } else { no_slot }, stack)
+
+  prove every slot in 0..entries.size {
+    if is_vacant(entries, slot) { stack.has(slot) }
+  } by {
+    prove stack[max_handles - slot / entry_size] == slot
+  }
+}
+
 proof fn keeps_layout(before: HandleHeap, after: HandleHeap) {
   require before.is_laid_out(), has_same_layout(before.entries(), after.entries())
   require after.entries()[origin].pins > 0, after.entries()[origin].serial == 0

@@ -307,7 +307,9 @@ proof fn slide_keeps_blocks(before: HandleHeap, planned: HandleHeap, after: Hand
     only_condemns(before.entries(), planned.entries()),
     planned.arena() == before.arena()
   require holds_victims(planned.entries(), run), after.is_laid_out(), after.has_slid(planned, run)
-  require after.first_vacant == before.first_vacant, after.serial == before.serial
+  require after.first_vacant == before.first_vacant,
+    after.vacant == before.vacant,
+    after.serial == before.serial
   claim after.is_valid()
   claim every handle: Handle { after.block(handle).follows(before.block(handle)) }
   claim every handle: Handle {
@@ -318,5 +320,5 @@ proof fn slide_keeps_blocks(before: HandleHeap, planned: HandleHeap, after: Hand
     every handle: Handle { after.block(handle).status == before.block(handle).status }
   }
 
-  layout.vacant_list_stays(before.entries(), after.entries(), before.first_vacant)
+  layout.vacant_list_stays(before.entries(), after.entries(), before.first_vacant, before.vacant)
 }
