@@ -53,7 +53,6 @@ pub fn footprint_of(size: Size) -> Int {
 pub inline fn Region.get(self, slot: Slot, field: Field) -> u32 {
   claim if is_slot(@entries(), slot) { result == @entries()[slot].get(field) }
 
-  proof decodes(self, slot)
   @bytes.load_le32(Int(slot) + field.offset)
 }
 
@@ -70,7 +69,6 @@ pub inline fn Region.set(edit self, slot: Slot, field: Field, value: Int) {
 pub fn Region.pins(self, slot: Slot) -> u16 {
   claim if is_slot(@entries(), slot) { result == @entries()[slot].pins }
 
-  proof decodes(self, slot)
   @bytes.load_le16(Int(slot) + pins_offset)
 }
 
@@ -89,7 +87,6 @@ pub fn Region.is_pinned(self, slot: Slot) -> Bool { @pins(slot) > 0 }
 pub fn Region.has_state(self, slot: Slot, state: State) -> Bool {
   claim if is_slot(@entries(), slot) { result == @entries()[slot].is_in(state) }
 
-  proof decodes(self, slot)
   @bytes[Int(slot) + state_offset] == Int(state)
 }
 
@@ -98,15 +95,12 @@ pub fn Region.set_state(edit self, slot: Slot, state: State) {
     @is_edit_of(old self, slot, (old self).entries()[slot].with_state(state))
   }
 
-  spec before = self
   @bytes[Int(slot) + state_offset] = u8(Int(state))
-  proof edits_one_entry(before, self, slot)
 }
 
 pub fn Region.serial(self, slot: Slot) -> u64 {
   claim if is_slot(@entries(), slot) { result == @entries()[slot].serial }
 
-  proof decodes(self, slot)
   @bytes.load_le64(Int(slot) + serial_offset)
 }
 
@@ -123,7 +117,6 @@ pub fn Region.set_serial(edit self, slot: Slot, serial: u64) {
 pub fn Region.footprint(self, slot: Slot) -> Int {
   claim if is_slot(@entries(), slot) { result == @entries()[slot].footprint() }
 
-  proof decodes(self, slot)
   if slot == origin { 0 } else { footprint_of(@get(slot, :size)) }
 }
 
@@ -134,7 +127,6 @@ pub fn Region.end(self, slot: Slot) -> Int { Int(@get(slot, :address)) + @footpr
 pub inline fn Region.word(self, at: Int) -> u32 {
   claim if at >= @table_size { result == word_at(@arena(), at) }
 
-  proof arena_has_words(self, at)
   @bytes.load_le32(at)
 }
 
@@ -143,10 +135,7 @@ pub inline fn Region.set_word(edit self, at: Int, value: u32) {
     @is_write_to(old self, at, at + 4) and word_at(@arena(), at) == value
   }
 
-  spec before = self
   @bytes.store_le32(at, value)
-  proof writes_past_table(before, self, at, at + 4)
-  proof arena_has_words(self, at)
 }
 
 // The two ranges may overlap.
@@ -155,13 +144,7 @@ pub inline fn Region.copy_bytes(edit self, from: Int, to: Int, size: Int) {
     @is_write_to(old self, to, to + size) and is_copy(old @arena(), from, @arena(), to, size)
   }
 
-  spec before = self
   @bytes.copy_items(from, to, size)
-  proof {
-    writes_past_table(before, self, to, to + size)
-    unfold before.arena()
-    unfold @arena()
-  }
 }
 
 pub inline fn Region.clear(edit self, at: Int, size: Int) {
@@ -169,10 +152,7 @@ pub inline fn Region.clear(edit self, at: Int, size: Int) {
     @is_write_to(old self, at, at + size) and is_zero(@arena(), at, at + size)
   }
 
-  spec before = self
   @bytes[at..at + size].fill(0)
-  proof writes_past_table(before, self, at, at + size)
-  proof unfold @arena()
 }
 
 // Puts a block into the ring, just after another.

@@ -10,15 +10,15 @@ part proofs/handleheap, proofs/sliding
 
 import ./entries {
   Entry, Region, Slot, arena_has_spans, blank_entry, entry_size, footprint_of, grain, has_neighbors,
-  is_copy, is_slot, no_slot, origin, rounded, slots_are_aligned, span_is_copied, span_is_zero,
-  with_field, writes_past_table, zeros_are_blank,
+  is_copy, no_slot, origin, rounded, span_is_copied, span_is_zero, with_field, writes_past_table,
+  zeros_are_blank,
 }
 import ./holes { Holes }
 import ./layout {
   absorbed, absorbing_keeps_ring, emptied, emptying_keeps_apart, free_total, has_same_layout,
   is_apart, is_in_ring, is_relinked, is_resident, is_ring, is_vacant, is_write_to_block,
-  keeps_contents, lists_vacant, lowered, only_adds, same_layout_keeps_ring, vacating_keeps_list,
-  with_block, with_hole,
+  keeps_contents, lists_vacant, lowered, same_layout_keeps_ring, vacating_keeps_list, with_block,
+  with_hole,
 }
 import ./plans { Run, has_no_victims, holds_victims, only_condemns }
 import ./stretches { has_no_hole, is_in_run, is_run, lacks_room }
@@ -360,7 +360,6 @@ pub fn HandleHeap.free(edit self, handle: Handle) fails HandleError {
 
     keeps_layout(released, self)
     vacating_keeps_list(before.entries(), @entries(), before.first_vacant, before.vacant, slot)
-    others_are_left(before, self, handle)
   }
 }
 
@@ -491,7 +490,6 @@ fn HandleHeap.slot_of(self, handle: Handle) -> Slot? {
     result == if @is_current(handle) { some(handle.slot) } else { none }
   }
 
-  proof slots_are_aligned(@region, handle.slot)
   is_current = handle.slot < @region.table_size and @region.serial(handle.slot) == handle.serial
   if is_current { handle.slot } else { none }
 }

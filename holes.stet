@@ -6,9 +6,7 @@
 
 part proofs/holes
 
-import ./entries {
-  Entry, Region, Slot, grain, no_slot, same_outside, span_is_untouched, word_at, word_is_untouched,
-}
+import ./entries { Entry, Region, Slot, grain, no_slot, word_at }
 import ./layout {
   has_same_holes, is_apart, is_resident, is_write_to_block, keeps_contents, with_hole,
 }
@@ -26,7 +24,6 @@ pub type Holes {
 pub fn Holes.new() -> Holes {
   claim result.is_empty()
 
-  proof no_bits()
   Holes {}
 }
 
@@ -157,7 +154,4 @@ fn set_link(edit region: Region, owner: Slot, link: Int, target: Slot) {
 
   at = region.end(owner) + link
   region.set_word(at, target)
-  proof if is_valid {
-    link_is_apart(entries, (old region).arena(), region.arena(), owner, link, target)
-  }
 }

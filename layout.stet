@@ -1,8 +1,7 @@
 // What has to be true of the table's entries. This is all for proofs, and none of it is compiled.
 
 import ./entries {
-  Entry, State, grain, has_neighbors, linked, no_slot, origin, rounded, same_outside,
-  span_is_untouched, unlinked, with_field,
+  Entry, State, grain, has_neighbors, linked, no_slot, origin, rounded, same_outside, unlinked,
 }
 
 pub spec fn is_resident(entries: [Entry], slot: Int) -> Bool {
@@ -275,8 +274,6 @@ proof fn addition_is_ring(
   } by {
     prove other == slot or is_in_ring(before, region_size, other)
   }
-
-  unfold is_ring(after, region_size)
 }
 
 // Whether `inner` is `outer` with no more than some blocks gone and some holes made smaller.
@@ -324,13 +321,8 @@ pub proof fn adding_keeps_ring(
 
   claim has_same_holes(unlinked, after), has_same_holes(with_hole(entries, owner, 0), bare)
 
-  prove is_in_ring(entries, region_size, owner),
-      entries[slot].hole == 0,
-      entries[slot].pins == 0 by {
-    unfold is_ring(entries, region_size)
-  }
+  prove is_in_ring(entries, region_size, owner), entries[slot].hole == 0, entries[slot].pins == 0
 
-  prove is_addition(entries, after, slot, owner, size, serial)
   addition_is_ring(entries, after, region_size, slot, owner, size, serial)
   inner_is_apart(unlinked, after, region_size)
   inner_is_apart(bare, unlinked, region_size)
@@ -354,15 +346,6 @@ pub proof fn write_spares_other_blocks(entries: [Entry], slot: Int, before: [u8]
   require is_apart(entries, before.size), is_write_to_block(entries, slot, before, after)
   claim every other, entry in entries {
     if other != slot and entry.is_resident() { entry.contents(after) == entry.contents(before) }
-  } by {
-    span_is_untouched(
-      before,
-      after,
-      entries[slot].address,
-      entries[slot].end(),
-      entry.address,
-      if entry.role == :origin { 0 } else { entry.size },
-    )
   }
 }
 
@@ -387,7 +370,6 @@ pub proof fn lowering_keeps_ring(entries: [Entry], region_size: Int, slot: Int) 
     is_apart(after, region_size),
     free_total(after) == free_total(entries)
 
-  unfold is_ring(entries, region_size)
   prove is_in_ring(entries, region_size, slot)
   prove is_in_ring(entries, region_size, entries[slot].previous)
   prove is_apart(after, region_size)
@@ -396,8 +378,6 @@ pub proof fn lowering_keeps_ring(entries: [Entry], region_size: Int, slot: Int) 
   } by {
     prove is_in_ring(entries, region_size, other)
   }
-
-  unfold is_ring(after, region_size)
 }
 
 // Whether two tables differ in nothing that the ring or the lists of holes depend on.

@@ -9,8 +9,8 @@ part proofs/plans, proofs/victims
 import ./entries { Entry, Region, Slot, State, no_slot, origin }
 import ./layout { has_same_layout, is_resident, is_ring, same_layout_keeps_ring }
 import ./stretches {
-  has_no_hole, is_in_run, is_run, is_stretch, lacks_room, lacks_room_below, room_in, total_in,
-  total_up_to,
+  has_no_hole, is_in_run, is_run, is_stretch, lacks_room, lacks_room_below, passes_a_stretch,
+  room_in, total_in, total_up_to,
 }
 
 // The blocks after `anchor`, up to and including `last`. The anchor stays, and those that aren't
@@ -33,7 +33,6 @@ pub fn cheapest_slide(region: Region, need: Int) -> Run? {
   claim if is_valid and result is some(run) { is_run(entries, run.anchor, run.last) }
   claim if is_valid and result is none { lacks_room(entries, need, none) }
 
-  proof if is_valid { stretches.origin_is_first(entries, region.arena().size) }
   var best: Run? = none, pin = origin
   loop {
     invariant if is_valid { is_pin(entries, pin) }
@@ -45,7 +44,7 @@ pub fn cheapest_slide(region: Region, need: Int) -> Run? {
     found = survey(region, pin, need, none)
     if found.cheapest is some(run) and is_better(region, run, best) { best = run }
     proof if is_valid and best is none {
-      stretches.passes_a_stretch(entries, region.arena().size, need, none, pin, found.next_pin)
+      passes_a_stretch(entries, region.arena().size, need, none, pin, found.next_pin)
     }
 
     pin = found.next_pin
@@ -92,14 +91,7 @@ pub fn condemn_cheapest(edit region: Region, need: Int) -> Run? {
     }
 
     proof if is_valid and best is none {
-      stretches.passes_a_stretch(
-        entries,
-        before.arena().size,
-        need,
-        :discardable,
-        pin,
-        found.next_pin,
-      )
+      passes_a_stretch(entries, before.arena().size, need, :discardable, pin, found.next_pin)
     }
 
     pin = found.next_pin
@@ -150,23 +142,12 @@ fn try_drop(edit region: Region, pin: Slot, need: Int, candidates: Run, shortfal
 
   claim if is_valid { is_same(region, old region) and is_sound(entries, result) }
 
+  spec size = region.arena().size
   _total = condemn(edit region, candidates, shortfall)
-  proof if is_valid {
-    condemning_keeps_runs(entries, region.entries(), region.arena().size)
-  }
-
+  proof if is_valid { condemning_keeps_runs(entries, region.entries(), size) }
   run = survey(region, pin, need, :condemned).cheapest else panic("the victims cover the shortfall")
   proof if is_valid {
-    run_needs_every_victim(
-      entries,
-      region.entries(),
-      region.arena().size,
-      pin,
-      need,
-      run,
-      shortfall,
-      _total,
-    )
+    run_needs_every_victim(entries, region.entries(), size, pin, need, run, shortfall, _total)
   }
 
   pardon(edit region, candidates)
@@ -194,6 +175,7 @@ fn condemn(edit region: Region, candidates: Run, shortfall: Int) -> Int {
     stretches.no_state_adds_nothing(entries, :condemned, no_slot)
   }
 
+  spec size = region.arena().size
   var surplus = candidates.dropped - shortfall, slot = candidates.anchor
   while slot != candidates.last {
     invariant if is_valid {
@@ -202,15 +184,7 @@ fn condemn(edit region: Region, candidates: Run, shortfall: Int) -> Int {
     }
 
     proof if is_valid {
-      condemning_goes_on(
-        entries,
-        region.entries(),
-        before.arena().size,
-        candidates,
-        shortfall,
-        slot,
-        surplus,
-      )
+      condemning_goes_on(entries, region.entries(), size, candidates, shortfall, slot, surplus)
     }
 
     slot = region.get(slot, :next)
@@ -276,7 +250,8 @@ inline fn survey(
     room_in(entries, pin, entries[result.next_pin].previous, victims) < need
   }
 
-  proof if is_valid { stretches.origin_is_first(entries, region.arena().size) }
+  spec size = region.arena().size
+  proof if is_valid { stretches.origin_is_first(entries, size) }
   var cheapest: Run? = none, anchor = pin, last = pin
   var free = Int(region.get(pin, :hole))
   var holes = free, blocks = 0, dropped = 0
@@ -289,12 +264,8 @@ inline fn survey(
       makes_room(entries, run, need, victims) and is_between(entries, run, pin, last)
     }
 
-    invariant if is_valid and cheapest is none and min_holes == 0 {
-      anchor == pin and holes + dropped < need
-    }
-
     proof if is_valid {
-      window_grows(entries, region.arena().size, pin, anchor, last, victims, free, holes, dropped)
+      window_grows(entries, size, pin, anchor, last, victims, free, holes, dropped)
     }
 
     last = region.get(last, :next)
@@ -317,18 +288,7 @@ inline fn survey(
       invariant if is_valid and cheapest is none and min_holes == 0 { anchor == pin }
 
       proof if is_valid {
-        window_shrinks(
-          entries,
-          region.arena().size,
-          need,
-          pin,
-          anchor,
-          last,
-          victims,
-          free,
-          holes,
-          dropped,
-        )
+        window_shrinks(entries, size, need, pin, anchor, last, victims, free, holes, dropped)
       }
 
       run = Run { anchor, last, copied: blocks - dropped, dropped }

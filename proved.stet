@@ -61,7 +61,6 @@ pub fn use_other_handles(edit heap: HandleHeap, mine: Handle, calls: [Call]) {
       and was.pins == 0)
   claim was.pins == 0 or heap.address(mine) == was.address
 
-  proof heap.knows_its_handles(mine)
   for call in calls {
     invariant heap.is_valid() and heap.has_issued(mine) and heap.block(mine).follows(was)
     invariant was.pins == 0 or heap.block(mine) == was

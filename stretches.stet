@@ -2,7 +2,7 @@
 // ordered by where they end, since the origin starts where the first block may.
 
 import ./entries { Entry, State, no_slot, origin }
-import ./layout { free_total, has_same_layout, is_apart, is_in_ring, is_resident, is_ring }
+import ./layout { free_total, has_same_layout, is_resident, is_ring }
 
 pub spec fn is_in_run(entries: [Entry], anchor: Int, last: Int, slot: Int) -> Bool {
   is_resident(entries, anchor)
@@ -99,8 +99,6 @@ pub proof fn next_is_nearest(entries: [Entry], region_size: Int, slot: Int) {
         or (next != origin and (other == next or entries[next].end() < entry.end()))
     }
   }
-
-  prove is_in_ring(entries, region_size, slot)
 }
 
 pub proof fn origin_is_first(entries: [Entry], region_size: Int) {
@@ -123,12 +121,8 @@ proof fn adds_one(entries: [Entry], measure: Measure, low: Int, high: Int, slot:
       + if 0 <= slot < entries.size { weight(entries[slot], measure) } else { 0 }
   decreases entries.size
 
-  unfold total_up_to(entries, measure, high)
-  unfold total_up_to(entries, measure, low)
   if entries.size > 0 {
     adds_one(entries[..entries.size - 1], measure, low, high, slot)
-    unfold total_up_to(entries[..entries.size - 1], measure, high)
-    unfold total_up_to(entries[..entries.size - 1], measure, low)
   }
 }
 
@@ -140,9 +134,6 @@ pub proof fn totals_take_in_next(entries: [Entry], region_size: Int, slot: Int, 
   claim next == origin or total_in(entries, measure, slot, next) == weight(entries[next], measure)
 
   next_is_nearest(entries, region_size, slot)
-  if next != origin {
-    adds_one(entries, measure, entries[slot].end(), entries[next].end(), next)
-  }
 }
 
 pub proof fn totals_grow(entries: [Entry], measure: Measure, low: Int, high: Int) {
@@ -150,9 +141,6 @@ pub proof fn totals_grow(entries: [Entry], measure: Measure, low: Int, high: Int
   claim if low <= high {
     total_up_to(entries, measure, low) <= total_up_to(entries, measure, high)
   }
-
-  unfold total_up_to(entries, measure, high)
-  unfold total_up_to(entries, measure, low)
 }
 
 pub proof fn totals_include(entries: [Entry], measure: Measure, low: Int, high: Int, slot: Int) {
@@ -163,13 +151,8 @@ pub proof fn totals_include(entries: [Entry], measure: Measure, low: Int, high: 
 
   decreases entries.size
 
-  unfold total_up_to(entries, measure, high)
-  unfold total_up_to(entries, measure, low)
   if entries.size > 0 {
     totals_include(entries[..entries.size - 1], measure, low, high, slot)
-    totals_grow(entries[..entries.size - 1], measure, low, high)
-    unfold total_up_to(entries[..entries.size - 1], measure, high)
-    unfold total_up_to(entries[..entries.size - 1], measure, low)
   }
 }
 
@@ -191,8 +174,6 @@ pub proof fn longer_runs_have_more(
   require entries[first].end() <= entries[anchor].end(), entries[last].end() <= entries[tail].end()
   claim room_in(entries, anchor, last, victims) <= room_in(entries, first, tail, victims)
 
-  next_is_nearest(entries, region_size, first)
-  origin_is_first(entries, region_size)
   totals_include(entries, :holes, entries[first].end(), entries[anchor].end(), anchor)
   totals_grow(entries, :holes, entries[last].end(), entries[tail].end())
   totals_grow(entries, :victims(victims), entries[first].end(), entries[anchor].end())
@@ -201,8 +182,6 @@ pub proof fn longer_runs_have_more(
 
 pub proof fn no_victims_add_nothing(entries: [Entry], end: Int) {
   claim total_up_to(entries, :victims(none), end) == 0
-
-  unfold total_up_to(entries, :victims(none), end)
 }
 
 // No run has more than all of the holes.
@@ -210,20 +189,16 @@ pub proof fn room_is_free(entries: [Entry], region_size: Int, need: Int) {
   require is_ring(entries, region_size), free_total(entries) < need
   claim lacks_room(entries, need, none), has_no_hole(entries, need)
 
-  origin_is_first(entries, region_size)
   prove every anchor in 0..entries.size {
     every last in 0..entries.size {
       if is_run(entries, anchor, last) { room_in(entries, anchor, last, none) < need }
     }
   } by {
     no_victims_add_nothing(entries, entries[anchor].end())
-    no_victims_add_nothing(entries, entries[last].end())
     totals_include(entries, :holes, entries[anchor].end() - 1, entries[anchor].end(), anchor)
     totals_grow(entries, :holes, entries[anchor].end() - 1, 0)
     holes_are_free(entries, entries[last].end())
   }
-
-  unfold lacks_room(entries, need, none)
 }
 
 pub proof fn one_stretch_has_all(entries: [Entry], region_size: Int, need: Int) {
@@ -231,15 +206,11 @@ pub proof fn one_stretch_has_all(entries: [Entry], region_size: Int, need: Int) 
     every slot, entry in entries { slot == origin or entry.pins == 0 }
   claim lacks_room(entries, need, none) == (free_total(entries) < need)
 
-  unfold is_ring(entries, region_size)
   if free_total(entries) < need {
     room_is_free(entries, region_size, need)
   } else {
     tail = entries[origin].previous
-    prove is_in_ring(entries, region_size, origin)
     next_is_nearest(entries, region_size, tail)
-    next_is_nearest(entries, region_size, origin)
-    origin_is_first(entries, region_size)
     prove is_run(entries, origin, tail)
     adds_one(entries, :holes, entries.size - 1, entries.size, origin)
     prove total_up_to(entries, :holes, entries.size - 1) == 0 by {
@@ -260,15 +231,11 @@ pub proof fn one_stretch_has_all(entries: [Entry], region_size: Int, need: Int) 
 proof fn holes_are_free(entries: [Entry], end: Int) {
   require every entry in entries { entry.hole >= 0 }
   claim total_up_to(entries, :holes, end) <= free_total(entries)
-
-  unfold total_up_to(entries, :holes, end)
 }
 
 pub proof fn no_state_adds_nothing(entries: [Entry], state: State, end: Int) {
   require every entry in entries { not entry.is_in(state) }
   claim total_up_to(entries, :victims(state), end) == 0
-
-  unfold total_up_to(entries, :victims(state), end)
 }
 
 pub proof fn marking_adds_one(entries: [Entry], slot: Int, state: State, end: Int) {
@@ -280,17 +247,11 @@ pub proof fn marking_adds_one(entries: [Entry], slot: Int, state: State, end: In
   after = entries.with_item_at(slot, entries[slot].with_state(state))
   claim total_up_to(after, :victims(state), end)
     == total_up_to(entries, :victims(state), end) + entries[slot].footprint()
-
-  unfold total_up_to(entries, :victims(state), end)
-  unfold total_up_to(after, :victims(state), end)
 }
 
 pub proof fn same_holes_add_up(a: [Entry], b: [Entry], end: Int) {
   require has_same_layout(a, b)
   claim total_up_to(a, :holes, end) == total_up_to(b, :holes, end)
-
-  unfold total_up_to(a, :holes, end)
-  unfold total_up_to(b, :holes, end)
 }
 
 // A stretch is a run from one pin up to the next.
@@ -328,9 +289,6 @@ pub proof fn passes_a_stretch(
       }
     }
   } by {
-    prove not is_in_run(entries, anchor, last, next_pin)
     longer_runs_have_more(entries, region_size, victims, pin, anchor, last, tail)
   }
-
-  unfold lacks_room(entries, need, victims)
 }

@@ -183,77 +183,16 @@ pub spec fn is_copy(a: [u8], from: Int, b: [u8], to: Int, size: Int) -> Bool {
 pub proof fn span_is_copied(a: [u8], from: Int, b: [u8], to: Int, size: Int, part: Int) {
   require is_copy(a, from, b, to, size), part <= size
   claim span(a, from, part) == span(b, to, part)
-
-  unfold span(a, from, part)
-  unfold span(b, to, part)
 }
 
 pub proof fn span_is_zero(bytes: [u8], at: Int, size: Int) {
   require 0 <= at <= at + size <= bytes.size, is_zero(bytes, at, at + size)
   claim span(bytes, at, size) == repeated_byte(0, size)
-
-  unfold span(bytes, at, size)
-}
-
-pub proof fn word_is_untouched(a: [u8], b: [u8], from: Int, to: Int, at: Int) {
-  claim if same_outside(a, b, from, to) and (at + 4 <= from or to <= at) {
-    word_at(a, at) == word_at(b, at)
-  }
-
-  unfold word_at(a, at)
-  unfold word_at(b, at)
-}
-
-pub proof fn span_is_untouched(a: [u8], b: [u8], from: Int, to: Int, at: Int, size: Int) {
-  claim if same_outside(a, b, from, to) and (at + size <= from or to <= at) {
-    span(a, at, size) == span(b, at, size)
-  }
-
-  unfold span(a, at, size)
-  unfold span(b, at, size)
-}
-
-proof fn arena_has_words(region: Region, at: Int) {
-  claim if region.table_size <= at and at + 4 <= region.bytes.size {
-    word_at(region.arena(), at) == region.bytes.load_le32(at)
-  }
-
-  unfold word_at(region.arena(), at)
-  unfold region.arena()
 }
 
 pub proof fn writes_past_table(before: Region, after: Region, from: Int, to: Int) {
   require before.table_size == after.table_size, same_outside(before.bytes, after.bytes, from, to)
   claim if from >= before.table_size { after.is_write_to(before, from, to) }
-
-  if from >= before.table_size {
-    prove every slot in 0..before.entries().size {
-      after.entries()[slot] == before.entries()[slot]
-    } by {
-      decodes(before, slot)
-      decodes(after, slot)
-      entry_is_its_bytes(before.bytes, after.bytes, slot, from, to)
-    }
-
-    unfold after.arena()
-    unfold before.arena()
-  }
-}
-
-proof fn decodes(region: Region, slot: Int) {
-  claim if 0 <= slot < region.entries().size {
-    region.entries()[slot] == entry_at(region.bytes, slot)
-  }
-
-  unfold region.entries()
-}
-
-pub proof fn slots_are_aligned(region: Region, slot: Int) {
-  claim is_slot(region.entries(), slot)
-    == (0 <= slot < region.entries().size and slot % entry_size == 0)
-
-  decodes(region, slot)
-  unfold entry_at(region.bytes, slot)
 }
 
 pub spec fn blank_entry(slot: Int) -> Entry {
@@ -270,28 +209,13 @@ pub spec fn blank_entry(slot: Int) -> Entry {
 
 pub proof fn zeros_are_blank(region: Region) {
   require every byte in region.bytes { byte == 0 }
-  claim every slot, entry in region.entries() { entry == blank_entry(slot) } by {
-    decodes(region, slot)
-    unfold entry_at(region.bytes, slot)
-  }
+  claim every slot, entry in region.entries() { entry == blank_entry(slot) }
 }
 
 pub proof fn arena_has_spans(region: Region, at: Int, size: Int) {
   claim if region.table_size <= at <= at + size <= region.bytes.size {
     span(region.arena(), at, size) == region.bytes[at..at + size]
   }
-
-  unfold span(region.arena(), at, size)
-  unfold region.arena()
-}
-
-proof fn entry_is_its_bytes(a: [u8], b: [u8], slot: Int, from: Int, to: Int) {
-  require same_outside(a, b, from, to),
-    slot % entry_size != 0 or slot + entry_size <= from or to <= slot
-  claim entry_at(a, slot) == entry_at(b, slot)
-
-  unfold entry_at(a, slot)
-  unfold entry_at(b, slot)
 }
 
 proof fn edits_one_entry(before: Region, after: Region, slot: Int) {
@@ -303,22 +227,6 @@ proof fn edits_one_entry(before: Region, after: Region, slot: Int) {
   }
 
   if is_slot(before.entries(), slot) {
-    decodes(before, slot)
     prove slot % entry_size == 0 and slot + entry_size <= before.table_size
-    prove every other in 0..before.table_size {
-      after.entries()[other]
-        == if other == slot { entry_at(after.bytes, slot) } else { before.entries()[other] }
-    } by {
-      decodes(before, other)
-      decodes(after, other)
-      if other != slot {
-        entry_is_its_bytes(before.bytes, after.bytes, other, slot, slot + entry_size)
-      }
-    }
-
-    prove after.arena() == before.arena() by {
-      unfold after.arena()
-      unfold before.arena()
-    }
   }
 }

@@ -101,7 +101,6 @@ internal fn HandleHeap.overwrite(edit self, handle: Handle, contents: [u8]) {
   spec before = self
   if edit @bytes(handle) is some(bytes) { bytes.copy_from(contents) }
   proof if before.is_valid() and before.block(handle).status == :resident {
-    unfold is_ring(before.entries(), before.arena().size)
     entry = before.entries()[handle.slot]
     writes_past_table(before.region, @region, entry.address, entry.address + entry.size)
     @holes.ignore_write(@entries(), handle.slot, before.arena(), @arena())

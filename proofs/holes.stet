@@ -162,92 +162,17 @@ spec fn changes_one_link(
 pub proof fn Holes.start_empty(self, entries: [Entry], arena: [u8]) {
   require @is_empty(), is_apart(entries, arena.size), every entry in entries { entry.hole == 0 }
   claim @lists_all(entries, arena)
-
-  unfold @is_linked()
-  unfold @lists_all(entries, arena)
 }
 
 // The lists don't care about an edit to the table that leaves each hole where it is.
 pub proof fn Holes.ignore_edit(self, before: [Entry], after: [Entry], arena: [u8]) {
   require @lists_all(before, arena), is_apart(after, arena.size), has_same_holes(before, after)
   claim @lists_all(after, arena)
-
-  unfold @lists_all(before, arena)
-  unfold @lists_all(after, arena)
 }
 
 pub proof fn Holes.ignore_write(self, entries: [Entry], slot: Int, before: [u8], after: [u8]) {
   require @lists_all(entries, before), is_write_to_block(entries, slot, before, after)
   claim @lists_all(entries, after)
-
-  prove every entry in entries {
-    if entry.hole > 0 {
-      word_at(after, entry.end()) == word_at(before, entry.end())
-        and word_at(after, entry.end() + 4) == word_at(before, entry.end() + 4)
-    }
-  } by {
-    word_is_untouched(before, after, entries[slot].address, entries[slot].end(), entry.end())
-    word_is_untouched(before, after, entries[slot].address, entries[slot].end(), entry.end() + 4)
-  }
-
-  unfold @lists_all(entries, before)
-  unfold @lists_all(entries, after)
-}
-
-proof fn link_is_apart(
-  entries: [Entry],
-  before: [u8],
-  after: [u8],
-  owner: Int,
-  link: Int,
-  target: Int,
-) {
-  require is_apart(entries, before.size), 0 <= owner < entries.size, entries[owner].hole > 0
-  require link == next_link or link == previous_link
-  require same_outside(before, after, entries[owner].end() + link, entries[owner].end() + link + 4)
-  require word_at(after, entries[owner].end() + link) == target
-  claim keeps_contents(entries, before, after)
-  claim changes_one_link(entries, before, after, owner, link, target)
-
-  at = entries[owner].end() + link
-  prove every entry in entries {
-    if entry.is_resident() { entry.contents(after) == entry.contents(before) }
-  } by {
-    span_is_untouched(
-      before,
-      after,
-      at,
-      at + 4,
-      entry.address,
-      if entry.role == :origin { 0 } else { entry.size },
-    )
-  }
-
-  prove every slot, entry in entries {
-    if entry.hole > 0 and (slot != owner or link != next_link) {
-      word_at(after, entry.end() + next_link) == word_at(before, entry.end() + next_link)
-    }
-  } by {
-    word_is_untouched(before, after, at, at + 4, entry.end() + next_link)
-  }
-
-  prove every slot, entry in entries {
-    if entry.hole > 0 and (slot != owner or link != previous_link) {
-      word_at(after, entry.end() + previous_link) == word_at(before, entry.end() + previous_link)
-    }
-  } by {
-    word_is_untouched(before, after, at, at + 4, entry.end() + previous_link)
-  }
-}
-
-proof fn no_bits() {
-  claim every bit in 0..64 { not has_bit(0, bit) }
-}
-
-proof fn changes_one_bit(bits: u64, class: Int, bit: Int) {
-  require 0 <= class < 64, 0 <= bit < 64
-  claim has_bit(bits | (u64(1) << class), bit) == (bit == class or has_bit(bits, bit)) by bits
-  claim has_bit(bits & ~(u64(1) << class), bit) == (bit != class and has_bit(bits, bit)) by bits
 }
 
 proof fn finds_higher_class(bits: u64, class: Int) {
@@ -269,7 +194,6 @@ proof fn classes_are_in_order(need: u32) {
         and (class_of(hole) >= class_of(need) or hole < need)
     }
   } by {
-    higher_classes_are_larger(hole, need)
     higher_classes_are_larger(need, hole)
   }
 }
@@ -284,17 +208,7 @@ proof fn adding_keeps_lists(before: Holes, after: Holes, owner: Slot, class: Int
   require after.occupied == before.occupied | (u64(1) << class)
   claim after.is_linked()
 
-  unfold before.is_linked()
-  prove every bit in 0..64 {
-    has_bit(after.occupied, bit) == (bit == class or has_bit(before.occupied, bit))
-  } by {
-    changes_one_bit(before.occupied, class, bit)
-  }
-
   prove after.has_heads()
-  prove after.has_neighbors()
-  prove after.is_ranked()
-  unfold after.is_linked()
 }
 
 proof fn removing_keeps_lists(before: Holes, after: Holes, owner: Slot) {
@@ -321,16 +235,8 @@ proof fn removing_keeps_lists(before: Holes, after: Holes, owner: Slot) {
 
   claim after.is_linked()
 
-  unfold before.is_linked()
   prove before.is_in_place(owner)
-  prove every bit in 0..64 {
-    has_bit(after.occupied, bit) == (after.first[bit] != no_slot)
-  } by {
-    changes_one_bit(before.occupied, link.class, bit)
-  }
 
-  prove after.has_heads()
   prove after.has_neighbors()
   prove after.is_ranked()
-  unfold after.is_linked()
 }

@@ -77,13 +77,9 @@ proof fn window_grows(
       )
   }
 
-  stretches.origin_is_first(entries, region_size)
-  stretches.next_is_nearest(entries, region_size, last)
   stretches.totals_take_in_next(entries, region_size, last, :holes)
   stretches.totals_take_in_next(entries, region_size, last, :victims(victims))
-  stretches.totals_grow(entries, :holes, entries[anchor].end(), entries[last].end())
   stretches.no_victims_add_nothing(entries, entries[pin].end())
-  stretches.no_victims_add_nothing(entries, entries[last].end())
 }
 
 proof fn window_shrinks(
@@ -115,8 +111,6 @@ proof fn window_shrinks(
     dropped - stretches.weight(entries[next], :victims(victims)),
   )
 
-  stretches.origin_is_first(entries, region_size)
-  stretches.next_is_nearest(entries, region_size, anchor)
   stretches.totals_take_in_next(entries, region_size, anchor, :holes)
   stretches.totals_take_in_next(entries, region_size, anchor, :victims(victims))
 }

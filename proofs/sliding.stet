@@ -99,10 +99,6 @@ proof fn slide_starts(before: HandleHeap, after: HandleHeap, run: Run, gap: Int)
   require before.is_laid_out(), is_run(before.entries(), run.anchor, run.last)
   require after.has_unlisted(before, run.anchor), gap == before.entries()[run.anchor].hole
   claim after.is_sliding(before, run, run.anchor, run.anchor, gap)
-
-  prove with_hole(after.entries(), run.anchor, gap) == before.entries()
-
-  unfold has_passed(before.entries(), before.entries(), run, run.anchor, run.anchor)
 }
 
 proof fn passing_goes_on(
@@ -127,12 +123,9 @@ proof fn passing_goes_on(
     or not after[next].is_in(:condemned)
   claim has_passed(before, lowered(after, next), run, next, next) or after[next].is_in(:condemned)
 
-  unfold has_passed(before, after, run, slot, owner)
   stretches.next_is_nearest(before, region_size, slot)
   prove is_in_run(before, run.anchor, run.last, next), next != origin
-  prove is_in_ring(after, region_size, owner), is_in_ring(after, region_size, next) by {
-    unfold is_ring(after, region_size)
-  }
+  prove is_in_ring(after, region_size, owner), is_in_ring(after, region_size, next)
 
   prove every other in 0..before.size {
     is_in_run(before, run.anchor, next, other)
@@ -141,10 +134,6 @@ proof fn passing_goes_on(
 
   if after[next].is_in(:condemned) {
     prove is_slid(before, absorbed(after, next), run.anchor, next)
-    unfold has_passed(before, absorbed(after, next), run, next, owner)
-  } else {
-    prove is_slid(before, lowered(after, next), run.anchor, next)
-    unfold has_passed(before, lowered(after, next), run, next, next)
   }
 }
 
@@ -165,7 +154,6 @@ proof fn slide_has_next(
 
   whole = with_hole(entries, owner, gap)
   passing_goes_on(before.entries(), whole, heap.arena().size, run, slot, owner)
-  stretches.next_is_nearest(whole, heap.arena().size, next)
 }
 
 proof fn gap_takes_in_victim(entries: [Entry], owner: Int, gap: Int, slot: Int) {
@@ -220,7 +208,6 @@ proof fn slide_drops(
   size = start.arena().size
   passing_goes_on(before.entries(), whole, size, run, slot, owner)
   absorbing_keeps_ring(whole, size, next)
-  unfold is_ring(absorbed(whole, next), size)
   emptying_keeps_apart(unlisted.entries(), size, next)
   after.holes.ignore_edit(unlisted.entries(), after.entries(), after.arena())
   gap_takes_in_victim(start.entries(), owner, gap, next)
@@ -286,8 +273,6 @@ proof fn slide_ends(
   require after.entries() == with_hole(slid.entries(), owner, gap),
     keeps_contents(after.entries(), slid.arena(), after.arena())
   claim after.has_slid(before, run)
-
-  unfold has_passed(before.entries(), after.entries(), run, run.last, owner)
 }
 
 proof fn plan_keeps_layout(before: HandleHeap, planned: HandleHeap) {
@@ -297,7 +282,6 @@ proof fn plan_keeps_layout(before: HandleHeap, planned: HandleHeap) {
   require identical(planned.holes, before.holes), planned.free_bytes == before.free_bytes
   claim planned.is_laid_out()
 
-  plans.condemning_keeps_runs(before.entries(), planned.entries(), before.arena().size)
   keeps_layout(before, planned)
 }
 

@@ -150,7 +150,6 @@ proof fn condemning_goes_on(
   stretches.next_is_nearest(before, region_size, slot)
   stretches.totals_take_in_next(before, region_size, slot, :victims(:discardable))
   prove is_in_run(before, candidates.anchor, candidates.last, next), after[next] == before[next]
-  unfold surplus_after(before, candidates, shortfall, next)
   stretches.marking_adds_one(after, next, :condemned, no_slot)
 }
 
@@ -161,7 +160,6 @@ pub proof fn condemning_keeps_runs(before: [Entry], after: [Entry], region_size:
     every last in 0..before.size { is_run(after, anchor, last) == is_run(before, anchor, last) }
   }
 
-  unfold is_ring(before, region_size)
   same_layout_keeps_ring(before, after, region_size)
 }
 
@@ -180,11 +178,9 @@ proof fn stretch_is_longest(
 
   claim has_at_most(entries, pin, free)
 
-  stretches.next_is_nearest(entries, region_size, tail)
   prove every last in 0..entries.size {
     if is_run(entries, pin, last) { room_in(entries, pin, last, none) <= free }
   } by {
-    prove not is_in_run(entries, pin, last, next_pin)
     stretches.longer_runs_have_more(entries, region_size, none, pin, pin, last, tail)
   }
 }
@@ -213,7 +209,6 @@ proof fn run_needs_every_victim(
 
   low = after[run.anchor].end()
   high = after[run.last].end()
-  stretches.origin_is_first(after, region_size)
   prove run.dropped >= shortfall by {
     stretches.longer_runs_have_more(before, region_size, none, pin, run.anchor, run.last, run.last)
     stretches.same_holes_add_up(before, after, low)
