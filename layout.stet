@@ -1,5 +1,7 @@
 // What has to be true of the table's entries. This is all for proofs, and none of it is compiled.
 
+part proofs/layout
+
 import ./entries {
   Entry, State, grain, has_neighbors, linked, no_slot, origin, rounded, same_outside, unlinked,
 }
@@ -29,21 +31,6 @@ pub spec fn is_apart(entries: [Entry], region_size: Int) -> Bool {
         }
       }
     }
-}
-
-// Every block has the same bytes in both arenas.
-pub spec fn keeps_contents(entries: [Entry], before: [u8], after: [u8]) -> Bool {
-  before.size == after.size and every entry in entries {
-    if entry.is_resident() { entry.contents(after) == entry.contents(before) }
-  }
-}
-
-pub spec fn with_hole(entries: [Entry], slot: Int, hole: Int) -> [Entry] {
-  if 0 <= slot < entries.size {
-    entries.with_item_at(slot, Entry { ..entries[slot], hole })
-  } else {
-    entries
-  }
 }
 
 // Besides being apart, the blocks and holes leave no gaps, and the ring has them in address order.
@@ -112,293 +99,9 @@ pub spec fn lists_vacant(entries: [Entry], first: Int, stack: [Int]) -> Bool {
 
 pub spec fn free_total(entries: [Entry]) -> Int { entries.sum(entry => entry.hole) }
 
-pub spec fn emptied(entries: [Entry], slot: Int) -> [Entry] {
-  if not (0 <= slot < entries.size) { return entries }
-  rest = unlinked(entries, slot)
-  rest.with_item_at(slot, rest[slot].with_state(:dropped))
-}
-
-// The table once a block is dropped, and its memory and hole have gone to the hole before it.
-pub spec fn absorbed(entries: [Entry], slot: Int) -> [Entry] {
-  entry = entries.get(slot) else return entries
-  previous = entries.get(entry.previous) else return entries
-  with_hole(
-    emptied(with_hole(entries, slot, 0), slot),
-    entry.previous,
-    previous.hole + entry.footprint() + entry.hole,
-  )
-}
-
-pub spec fn only_drops(before: [Entry], after: [Entry], victim: Int) -> Bool {
-  before.size == after.size and every slot, now in after {
-    if not before[slot].is_resident() {
-      now == before[slot]
-    } else {
-      now == Entry {
-        ..before[slot],
-        hole: now.hole,
-        next: now.next,
-        previous: now.previous,
-        state: if slot == victim { Int(State.dropped) } else { before[slot].state },
-      }
-    }
+// Every block has the same bytes in both arenas.
+pub spec fn keeps_contents(entries: [Entry], before: [u8], after: [u8]) -> Bool {
+  before.size == after.size and every entry in entries {
+    if entry.is_resident() { entry.contents(after) == entry.contents(before) }
   }
-}
-
-pub proof fn emptying_keeps_apart(entries: [Entry], region_size: Int, slot: Int) {
-  require is_apart(entries, region_size), origin < slot < entries.size, entries[slot].hole == 0
-  claim is_apart(emptied(entries, slot), region_size)
-  claim has_same_holes(entries, emptied(entries, slot))
-}
-
-pub proof fn vacating_keeps_list(
-  before: [Entry],
-  after: [Entry],
-  first: Int,
-  stack: [Int],
-  slot: Int,
-) {
-  require lists_vacant(before, first, stack), before.size == after.size <= no_slot
-  require is_vacant(after, slot), not is_vacant(before, slot), after[slot].next == first
-  require every other, entry in before {
-    other == slot
-      or (is_vacant(after, other) == is_vacant(before, other)
-        and (not is_vacant(before, other) or after[other].next == entry.next))
-  }
-
-  claim lists_vacant(after, slot, stack + [slot])
-}
-
-pub proof fn vacant_list_stays(before: [Entry], after: [Entry], first: Int, stack: [Int]) {
-  require lists_vacant(before, first, stack), before.size == after.size
-  require every slot, entry in before {
-    is_vacant(after, slot) == is_vacant(before, slot)
-      and (not is_vacant(before, slot) or after[slot].next == entry.next)
-  }
-
-  claim lists_vacant(after, first, stack)
-}
-
-pub proof fn filling_keeps_list(before: [Entry], after: [Entry], first: Int, stack: [Int]) {
-  require lists_vacant(before, first, stack), 0 <= first < before.size <= no_slot
-  require only_adds(before, after, first), not is_vacant(after, first)
-  claim lists_vacant(after, before[first].next, stack[..max(stack.size - 1, 0)])
-}
-
-pub proof fn absorbing_keeps_ring(entries: [Entry], region_size: Int, slot: Int) {
-  require is_ring(entries, region_size), is_resident(entries, slot), entries[slot].pins == 0
-  claim is_ring(absorbed(entries, slot), region_size)
-  claim free_total(absorbed(entries, slot)) == free_total(entries) + entries[slot].footprint()
-  claim only_drops(entries, absorbed(entries, slot), slot)
-  claim is_in_ring(entries, region_size, slot), entries[slot].previous != slot
-
-  prove is_in_ring(entries, region_size, slot)
-  prove is_in_ring(entries, region_size, entries[slot].previous)
-  prove is_in_ring(entries, region_size, entries[slot].next)
-  prove is_apart(absorbed(entries, slot), region_size)
-}
-
-// A table with a new block, that's yet to get its hole and its place in the ring.
-pub spec fn with_block(entries: [Entry], slot: Int, owner: Int, size: Int, serial: Int) -> [Entry] {
-  if not (0 <= slot < entries.size and 0 <= owner < entries.size) { return entries }
-  block = Entry { ..entries[slot].with_state(:kept), address: entries[owner].end(), size, serial }
-  with_hole(entries, owner, 0).with_item_at(slot, block)
-}
-
-pub spec fn only_adds(before: [Entry], after: [Entry], added: Int) -> Bool {
-  before.size == after.size
-    and every slot, now in after { slot == added or is_relinked(before[slot], now) }
-}
-
-pub spec fn is_relinked(was: Entry, now: Entry) -> Bool {
-  if was.is_resident() {
-    now == Entry { ..was, hole: now.hole, next: now.next, previous: now.previous }
-  } else {
-    now == was
-  }
-}
-
-// A new block takes the start of `owner`'s hole, and gets the rest of that hole as its own.
-pub spec fn is_addition(
-  before: [Entry],
-  after: [Entry],
-  slot: Int,
-  owner: Int,
-  size: Int,
-  serial: Int,
-) -> Bool {
-  is_resident(before, owner) and before.size == after.size and every other, was in before {
-    after[other]
-      == if other == slot {
-        Entry {
-          role: :handle,
-          address: before[owner].end(),
-          size,
-          hole: before[owner].hole - rounded(size),
-          next: before[owner].next,
-          previous: owner,
-          serial,
-        }
-      } else {
-        Entry {
-          ..was,
-          hole: if other == owner { 0 } else { was.hole },
-          next: if other == owner { slot } else { was.next },
-          previous: if other == before[owner].next { slot } else { was.previous },
-        }
-      }
-  }
-}
-
-proof fn addition_is_ring(
-  before: [Entry],
-  after: [Entry],
-  region_size: Int,
-  slot: Int,
-  owner: Int,
-  size: Int,
-  serial: Int,
-) {
-  require is_ring(before, region_size),
-    is_vacant(before, slot),
-    is_addition(before, after, slot, owner, size, serial)
-  require size >= 0, serial > 0, rounded(size) <= before[owner].hole
-  claim is_apart(after, region_size), is_ring(after, region_size), only_adds(before, after, slot)
-
-  unfold is_ring(before, region_size)
-  prove is_in_ring(before, region_size, owner)
-  prove is_in_ring(before, region_size, before[owner].next)
-  prove is_apart(after, region_size)
-  prove every other, entry in after {
-    if entry.is_resident() { is_in_ring(after, region_size, other) }
-  } by {
-    prove other == slot or is_in_ring(before, region_size, other)
-  }
-}
-
-// Whether `inner` is `outer` with no more than some blocks gone and some holes made smaller.
-pub spec fn fits_inside(inner: [Entry], outer: [Entry]) -> Bool {
-  inner.size == outer.size and every slot, entry in inner {
-    entry.role == outer[slot].role
-      and entry.size == outer[slot].size
-      and entry.address == outer[slot].address
-      and (entry.hole == 0 or (entry.hole == outer[slot].hole and entry.is_resident()))
-      and (outer[slot].is_resident() or not entry.is_resident())
-  }
-}
-
-pub proof fn inner_is_apart(inner: [Entry], outer: [Entry], region_size: Int) {
-  require is_apart(outer, region_size), fits_inside(inner, outer)
-  claim is_apart(inner, region_size)
-}
-
-pub proof fn adding_keeps_ring(
-  entries: [Entry],
-  region_size: Int,
-  slot: Int,
-  owner: Int,
-  size: Int,
-  serial: Int,
-) {
-  require is_ring(entries, region_size), is_vacant(entries, slot), is_resident(entries, owner)
-  require size >= 0, serial > 0, rounded(size) <= entries[owner].hole
-
-  bare = with_block(entries, slot, owner, size, serial)
-  unlinked = with_hole(bare, slot, entries[owner].hole - rounded(size))
-  after = linked(unlinked, slot, owner)
-  claim is_apart(bare, region_size), is_apart(unlinked, region_size), is_apart(after, region_size)
-  claim is_ring(after, region_size), free_total(after) == free_total(entries) - rounded(size)
-  claim only_adds(entries, after, slot), has_neighbors(unlinked, owner), entries[slot].hole == 0
-  claim after[slot] == Entry {
-    role: :handle,
-    address: entries[owner].end(),
-    size,
-    hole: unlinked[slot].hole,
-    next: entries[owner].next,
-    previous: owner,
-    serial,
-  }
-
-  claim has_same_holes(unlinked, after), has_same_holes(with_hole(entries, owner, 0), bare)
-
-  prove is_in_ring(entries, region_size, owner), entries[slot].hole == 0, entries[slot].pins == 0
-
-  addition_is_ring(entries, after, region_size, slot, owner, size, serial)
-  inner_is_apart(unlinked, after, region_size)
-  inner_is_apart(bare, unlinked, region_size)
-  prove free_total(unlinked) == free_total(entries) - rounded(size)
-  prove free_total(after) == free_total(unlinked)
-}
-
-pub spec fn has_same_holes(a: [Entry], b: [Entry]) -> Bool {
-  a.size == b.size and every slot, entry in a {
-    b[slot].hole == entry.hole and (entry.hole == 0 or b[slot].end() == entry.end())
-  }
-}
-
-// No byte differs outside this block.
-pub spec fn is_write_to_block(entries: [Entry], slot: Int, before: [u8], after: [u8]) -> Bool {
-  is_resident(entries, slot)
-    and same_outside(before, after, entries[slot].address, entries[slot].end())
-}
-
-pub proof fn write_spares_other_blocks(entries: [Entry], slot: Int, before: [u8], after: [u8]) {
-  require is_apart(entries, before.size), is_write_to_block(entries, slot, before, after)
-  claim every other, entry in entries {
-    if other != slot and entry.is_resident() { entry.contents(after) == entry.contents(before) }
-  }
-}
-
-// The table once a block has moved down to the one before it, and has taken over that one's hole.
-pub spec fn lowered(entries: [Entry], slot: Int) -> [Entry] {
-  entry = entries.get(slot) else return entries
-  previous = entries.get(entry.previous) else return entries
-  moved = Entry {
-    ..entry,
-    address: entry.address - previous.hole,
-    hole: entry.hole + previous.hole,
-  }
-
-  with_hole(entries, entry.previous, 0).with_item_at(slot, moved)
-}
-
-pub proof fn lowering_keeps_ring(entries: [Entry], region_size: Int, slot: Int) {
-  require is_ring(entries, region_size), is_resident(entries, slot), slot != origin
-
-  after = lowered(entries, slot)
-  claim is_ring(after, region_size),
-    is_apart(after, region_size),
-    free_total(after) == free_total(entries)
-
-  prove is_in_ring(entries, region_size, slot)
-  prove is_in_ring(entries, region_size, entries[slot].previous)
-  prove is_apart(after, region_size)
-  prove every other, entry in after {
-    if entry.is_resident() { is_in_ring(after, region_size, other) }
-  } by {
-    prove is_in_ring(entries, region_size, other)
-  }
-}
-
-// Whether two tables differ in nothing that the ring or the lists of holes depend on.
-pub spec fn has_same_layout(a: [Entry], b: [Entry]) -> Bool {
-  a.size == b.size and every slot in 0..a.size {
-    a[slot].role == b[slot].role
-      and a[slot].hole == b[slot].hole
-      and a[slot].size == b[slot].size
-      and a[slot].is_resident() == b[slot].is_resident()
-      and if a[slot].is_resident() {
-        a[slot].address == b[slot].address
-          and a[slot].next == b[slot].next
-          and a[slot].previous == b[slot].previous
-      } else {
-        b[slot].pins == 0
-      }
-      and b[slot].pins >= 0
-  }
-}
-
-pub proof fn same_layout_keeps_ring(a: [Entry], b: [Entry], region_size: Int) {
-  require is_ring(a, region_size), has_same_layout(a, b), b[origin].pins > 0, b[origin].serial == 0
-  claim is_ring(b, region_size), free_total(a) == free_total(b)
 }
