@@ -16,11 +16,13 @@
 4. A handle never shows another block's contents. A dropped block's handle says that it's empty.
 5. The heap slides the stretch that needs the least copying, given what it would drop there, and
    copies nothing if a hole fits.
-6. I'm told of every block that moved or was dropped, and of no others.
+6. I'm told of every block that moved or was dropped, in the order of their old addresses, and of no
+   others.
 7. A request is refused only if there's no way to meet it, and a refusal changes nothing.
 
 ## Other rules
-- Copying is counted in the bytes that blocks take up, and not in blocks. A block never crosses a pin.
+- Copying is counted in the bytes that blocks take up, and not in blocks. A block never crosses a
+  pin.
 - Of two ways that copy the same, the one that drops fewer bytes wins, and then the one whose last
   block is older. So one large block may be dropped where a small one would have needed copying.
   Reading a block doesn't make it any safer.

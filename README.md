@@ -68,18 +68,41 @@ bench/main.stet frees and allocates blocks of 8 to 256 bytes. On one server core
 | 64,000 | 140 ns | 180 µs | 270 µs |
 
 ## What's proved, and what's tested
-Proved, for calls that don't panic:
-- An `allocate` or a `free` that's refused changes nothing.
-- A handle whose status is `:empty` or `:freed` shows no bytes.
-- The step that moves one block leaves its bytes at the new address. That nothing else writes over
-  them is only tested.
+**Proved,** of the real bytes of a region of any size, after any calls since `HandleHeap.new`:
+- A pinned block is never moved, dropped or freed, and no allocation changes its bytes.
+- A block keeps every byte, however often it moves and whatever is done with other handles, writes
+  included. The one exception is a block that's discardable and not pinned, which may be dropped.
+- Nothing is dropped if sliding within one stretch would make room. With no pins, that's whenever
+  `free_bytes` is enough. Nothing moves if a hole fits.
+- A handle never shows another block's contents. Once its block is dropped or freed it shows no
+  bytes, for good. A new block is all zeros, and its handle is one that nobody has had.
+- No block or hole overlaps another or the table, and the holes' links never land on a block.
+- `allocate` fails with `:no_room` only if no stretch would have room with all of its discardable
+  blocks gone, and with `:no_handles` just when the table has no vacant entry.
+- A call that's refused changes nothing. `pin`, `unpin` and `set_discardable` change only that
+  block's pins or mark.
 - Allocating, pinning, marking, reading and freeing take no memory from the system's allocator,
   unless your `report` does.
 
-Checked on every move and drop, with a panic: the block isn't pinned. Most indexes and sums are also
-checked at run time.
+The claims are on the functions in handleheap.stet, and those about a series of calls are in
+proved.stet. layout.stet and stretches.stet define their terms, and proofs/ has the lemmas.
 
-The rest is only tested. tests/model.tests runs generated steps beside a plain model that tries every
-way to make room, and checks each rule in NOTES.md: pins, contents, needless drops, old handles, the
-least copying, reports and refusals. tests/stretches.tests checks the choice of a stretch to drop
-from, and test/largest.stet runs a million blocks in a region of 4 GiB.
+**Where the proofs stop:**
+- They're about calls that return. It isn't proved that no call panics or loops forever.
+- They take it that you use a handle only with the heap that it came from.
+- `allocate` is proved with each `report` that this repository's programs pass, and with none. Yours
+  can't reach the heap during the call.
+
+**Checked at run time,** with a panic: the hole that was found or made is large enough for the new
+block. The proof that blocks don't overlap relies on that check. Most indexes and sums are checked
+too, and so is that a block isn't pinned as it's moved or dropped, though that's also proved.
+
+**Only tested:**
+- That a slide copies the least, and that no block is dropped which could have been kept once others
+  had to go. tests/model.tests runs generated steps beside a plain model that tries every way to
+  make room, in heaps of up to about 100 KB, with empty and freed handles among them.
+- The choice of stretch and victims, and both tie rules. tests/stretches.tests compares the heap
+  with a search through every run and every set of victims.
+- That `report` names just the blocks that moved or were dropped, in order of address; which error a
+  refused handle gets; and that there are `max_handles` handles. The model checks these too.
+- That calls end without a panic. test/largest.stet runs a million blocks in a region of 4 GiB.
