@@ -78,6 +78,10 @@ test after_request {
   "12aa..P3b..", 24     => "12aa..Pb###, dropped 3, moved b"
   "111P22", 16          => "111P##, dropped 2"
 
+  // One block is enough and needs no copying, though an older pair looks as cheap.
+  "12aaa.bbb33", 16     => "12aaa.bbb##, dropped 3"
+  "12aaa.bbb33P4c5", 16 => "12aaa.bbb##P4c5, dropped 3"
+
   // Nothing is dropped for a request that fails anyway.
   "1.P2a.", 24          => "no_room"
 }
