@@ -93,6 +93,11 @@ fn fair_ways(stretch: [Piece], need: Int) -> List<Way> {
     .filter_map(set => best_run(stretch, need, set))
 }
 
+// The best run for each block that would be enough as the only victim.
+fn lone_ways(stretch: [Piece], need: Int) -> List<Way> {
+  of_kind(stretch, :discardable).filter_map(victim => best_run(stretch, need, [victim]))
+}
+
 // Keeps each of a run's victims in turn, if the stretch has enough without it.
 fn after_sparing(stretch: [Piece], need: Int, run: Way) -> Way? {
   var victims = stretch.filter(piece => run.fates.has(:dropped(piece.number)))
@@ -151,6 +156,18 @@ test "no stretch is better in every way than the one that's dropped from" (seed:
 
   expect ways.any(list => list.has(chosen))
   expect ways.all(list => list.any(way => chosen.rank() <= way.rank()))
+}
+
+test "no way that drops just one block is better than the heap's" (seed: u64) {
+  var rng = random.new(seed)
+  stretches = random_stretches(edit rng, each(10, 30), each(2, 5, 32))
+  for grains in 1..=6 {
+    need = most_free(stretches) + 8 * grains
+    chosen = heaps_way(stretches, need)
+    for way in stretches.flat_map(stretch => lone_ways(stretch, need)) {
+      expect chosen is some(it) and it.rank() <= way.rank()
+    }
+  }
 }
 
 test "the victims are the best of each stretch's two sets" (seed: u64) {
