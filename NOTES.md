@@ -5,8 +5,8 @@
   for the least copying, and for dropping as a last resort. Dropping four blocks may need no copying
   where dropping one needs some. A dropped block is gone for good, so the heap never drops one that
   it could have kept by sliding more of that stretch, and only then looks for the least copying.
-  Finding the very cheapest such set of victims is a knapsack problem. So the heap tries up to two
-  sets in each stretch, and another set would sometimes have copied less.
+  Finding the very cheapest such set of victims is a knapsack problem. So the heap tries up to three
+  sets in each stretch, and another set of several blocks would sometimes have copied less.
 
 ## Rules that must always hold
 1. A pinned block stays where it is. It's never moved, dropped or freed.
@@ -15,7 +15,8 @@
    marked discardable, and none that could have been kept.
 4. A handle never shows another block's contents. A dropped block's handle says that it's empty.
 5. The heap slides the stretch that needs the least copying, given what it would drop there, and
-   copies nothing if a hole fits.
+   copies nothing if a hole fits. When it drops, it never copies more than dropping any one block
+   would have needed.
 6. I'm told of every block that moved or was dropped, in the order of their old addresses, and of no
    others.
 7. A request is refused only if there's no way to meet it, and a refusal changes nothing.
@@ -29,6 +30,7 @@
 - A stretch's first set of victims comes from the run of blocks that would be cheapest if all its
   discardable ones went. From the lowest address up, each is spared if the stretch has enough without
   it. If any was, a second set comes likewise from the cheapest run that takes in all of the holes.
+  The third is the best single block, and of two equal blocks in one run, that's the higher.
 - Nothing is dropped for want of a handle, since an empty handle keeps its entry.
 - An empty handle can't be filled again. `pin`, `unpin` and `set_discardable` fail on it with
   `:empty`, and they and `free` fail on a freed one with `:freed`.

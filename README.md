@@ -53,7 +53,8 @@ A *stretch* is what lies between two pinned blocks, or one and an end of the hea
 2. Otherwise it slides the run of blocks that needs the least copying, in whichever stretch. That's
    usually much less than the whole stretch.
 3. If no stretch has enough free bytes, it works out what it would drop in each, sparing every block
-   that sliding can make up for. It then takes the stretch that's left with the least to copy.
+   that sliding can make up for. It then takes the stretch that's left with the least to copy. That's
+   never more than dropping any one block would need, but it doesn't try every set of several.
 4. If that wouldn't be enough either, it fails, and moves and drops nothing.
 
 ## Speed
@@ -102,7 +103,7 @@ too, and so is that a block isn't pinned as it's moved or dropped, though that's
   had to go. tests/model.tests runs generated steps beside a plain model that tries every way to
   make room, in heaps of up to about 100 KB, with empty and freed handles among them.
 - The choice of stretch and victims, and both tie rules. tests/stretches.tests compares the heap
-  with a search through every run and every set of victims.
+  with a search through every run, for each single victim and for the sets that NOTES.md describes.
 - That `report` names just the blocks that moved or were dropped, in order of address; which error a
   refused handle gets; and that there are `max_handles` handles. The model checks these too.
 - That calls end without a panic. test/largest.stet runs a million blocks in a region of 4 GiB.

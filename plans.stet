@@ -110,8 +110,8 @@ pub fn condemn_cheapest(edit region: Region, need: Int) -> Run? {
 // Chooses one stretch's victims, given the run that's cheapest if all of its discardable blocks go.
 //
 // Finding the very cheapest set that has no needless victim is a knapsack problem, so this tries
-// two. If some of that run's blocks are spared, holes from far away have to make up for them, and
-// it may be cheaper to take the victims from among the holes.
+// three. If some of that run's blocks are spared, holes from far away have to make up for them. It
+// may then be cheaper to take the victims from among the holes, or to drop one block elsewhere.
 fn plan_drop(edit region: Region, pin: Slot, need: Int, free: Int, candidates: Run) -> Drop {
   spec entries = (old region).entries()
   spec is_valid = may_try(old region, pin, need, candidates, free)
@@ -132,7 +132,99 @@ fn plan_drop(edit region: Region, pin: Slot, need: Int, free: Int, candidates: R
     else panic("the whole stretch is such a run")
   first = try_drop(edit region, pin, need, candidates, shortfall)
   second = try_drop(edit region, pin, need, among_holes, shortfall)
-  if is_better(region, second.run, first.run) { second } else { first }
+  better = if is_better(region, second.run, first.run) { second } else { first }
+
+  victim = best_lone_victim(region, pin, need) else return better
+  proof if is_valid { one_block_is_a_run(entries, region.arena().size, victim) }
+  anchor = region.get(victim, :previous)
+  alone = Run { anchor, last: victim, copied: 0, dropped: region.footprint(victim) }
+  third = try_drop(edit region, pin, need, alone, shortfall)
+  if is_better(region, third.run, better.run) { third } else { better }
+}
+
+// Returns the block that's best to drop as a stretch's only victim, if any one is enough. It goes
+// through the runs as `survey` does, but counts just the largest discardable block of each.
+fn best_lone_victim(region: Region, pin: Slot, need: Int) -> Slot? {
+  spec entries = region.entries()
+  spec is_valid = is_ring(entries, region.arena().size) and is_pin(entries, pin)
+
+  claim if is_valid { may_drop(entries, result) }
+
+  var best: Run? = none, victim: Slot? = none, largest: Slot? = none, anchor = pin, last = pin
+  var holes = Int(region.get(pin, :hole)), blocks = 0
+  loop {
+    invariant if is_valid {
+      is_run(entries, anchor, last) and is_pick(entries, anchor, last, largest)
+    }
+
+    invariant if is_valid { may_drop(entries, victim) }
+
+    proof if is_valid {
+      stretches.next_is_nearest(entries, region.arena().size, last)
+    }
+
+    last = region.get(last, :next)
+    if region.is_pinned(last) { return victim }
+    holes += region.get(last, :hole)
+    blocks += region.footprint(last)
+    largest = larger_victim(region, largest, last)
+
+    while largest is some(slot) and holes + region.footprint(slot) >= need {
+      invariant if is_valid {
+        is_run(entries, anchor, last) and is_pick(entries, anchor, last, largest)
+      }
+
+      invariant if is_valid { may_drop(entries, victim) }
+
+      proof if is_valid {
+        stretches.next_is_nearest(entries, region.arena().size, anchor)
+      }
+
+      dropped = region.footprint(slot)
+      run = Run { anchor, last, copied: blocks - dropped, dropped }
+      if is_better(region, run, best) { (best, victim) = (run, slot) }
+      holes -= region.get(anchor, :hole)
+      anchor = region.get(anchor, :next)
+      blocks -= region.footprint(anchor)
+      if anchor == slot { largest = largest_victim(region, anchor, last) }
+    }
+  }
+}
+
+// Returns the largest discardable block after `anchor`, up to and including `last`.
+fn largest_victim(region: Region, anchor: Slot, last: Slot) -> Slot? {
+  spec entries = region.entries()
+  spec is_valid = is_ring(entries, region.arena().size) and is_run(entries, anchor, last)
+
+  claim if is_valid { is_pick(entries, anchor, last, result) }
+
+  var largest: Slot? = none, slot = anchor
+  while slot != last {
+    invariant if is_valid {
+      (slot == anchor or is_in_run(entries, anchor, last, slot))
+        and is_pick(entries, anchor, last, largest)
+    }
+
+    proof if is_valid {
+      stretches.next_is_nearest(entries, region.arena().size, slot)
+    }
+
+    slot = region.get(slot, :next)
+    largest = larger_victim(region, largest, slot)
+  }
+
+  largest
+}
+
+// A tie goes to `later`, which stays in the run for longer. So a block is only searched again when
+// the largest size goes down, and not once for each of many equal blocks.
+inline fn larger_victim(region: Region, earlier: Slot?, later: Slot) -> Slot? {
+  if not region.has_state(later, :discardable) { return earlier }
+  if earlier is some(slot) and region.footprint(slot) > region.footprint(later) {
+    slot
+  } else {
+    later
+  }
 }
 
 // Works out what dropping from these candidates would cost, and leaves the region as it was.

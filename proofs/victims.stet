@@ -229,3 +229,26 @@ proof fn run_needs_every_victim(
     stretches.totals_include(after, :victims(:condemned), high, no_slot, slot)
   }
 }
+
+spec fn may_drop(entries: [Entry], victim: Slot?) -> Bool {
+  slot = victim else return true
+  is_resident(entries, slot) and entries[slot].pins == 0 and entries[slot].is_in(:discardable)
+}
+
+// If there's a victim, it's one of this run's discardable blocks.
+spec fn is_pick(entries: [Entry], anchor: Int, last: Int, victim: Slot?) -> Bool {
+  slot = victim else return true
+  is_in_run(entries, anchor, last, slot) and entries[slot].is_in(:discardable)
+}
+
+proof fn one_block_is_a_run(entries: [Entry], region_size: Int, slot: Slot) {
+  require is_ring(entries, region_size), may_drop(entries, slot)
+
+  anchor = entries[slot].previous
+  claim is_run(entries, anchor, slot)
+  claim total_in(entries, :victims(:discardable), anchor, slot) == entries[slot].footprint()
+
+  prove is_resident(entries, anchor) and entries[anchor].next == slot and slot != origin
+  stretches.next_is_nearest(entries, region_size, anchor)
+  stretches.totals_take_in_next(entries, region_size, anchor, :victims(:discardable))
+}

@@ -108,14 +108,15 @@ fn after_sparing(stretch: [Piece], need: Int, run: Way) -> Way? {
   best_run(stretch, need, victims)
 }
 
-// The better of the two sets of victims that NOTES.md describes.
+// The best of the three sets of victims that NOTES.md describes.
 fn documented_way(stretch: [Piece], need: Int) -> Way? {
   discardable = of_kind(stretch, :discardable)
   cheapest = try best_run(stretch, need, discardable)
   first = try after_sparing(stretch, need, cheapest)
   if first == cheapest { return first }
   second = try after_sparing(stretch, need, try best_run(stretch, need, discardable, free(stretch)))
-  if second.rank() < first.rank() { second } else { first }
+  ways: List<Way> = [first, second]
+  try (ways + lone_ways(stretch, need).reversed()).min_by(way => way.rank())
 }
 
 // Small sizes make for many ties.
@@ -170,7 +171,7 @@ test "no way that drops just one block is better than the heap's" (seed: u64) {
   }
 }
 
-test "the victims are the best of each stretch's two sets" (seed: u64) {
+test "the victims are the best of each stretch's three sets" (seed: u64) {
   var rng = random.new(seed)
   stretches = random_stretches(edit rng, 10, each(1, 2, 5))
   need = most_free(stretches) + 8 * rng.between(1, 6)
