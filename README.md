@@ -70,6 +70,8 @@ bench/main.stet frees and allocates blocks of 8 to 256 bytes. On one server core
 
 ## What's proved, and what's tested
 **Proved,** of the real bytes of a region of any size, after any calls since `HandleHeap.new`:
+- A new heap's region is of the size that you asked for, and all of it is free but the table and up
+  to 7 bytes at the end.
 - A pinned block is never moved, dropped or freed, and no allocation changes its bytes.
 - A block keeps every byte, however often it moves and whatever is done with other handles, writes
   included. The one exception is a block that's discardable and not pinned, which may be dropped.

@@ -99,6 +99,12 @@ pub fn HandleHeap.new(region_size: Size, max_handles: Size) -> HandleHeap fails 
     result.is_valid() and every handle: Handle { result.status(handle) == :freed }
   }
 
+  // The region is of the size that was asked for, and all but the table is free.
+  claim if succeeds {
+    result.memory().size == region_size
+      and result.free_bytes == (region_size - 32 * (max_handles + 1)) / 8 * 8
+  }
+
   if region_size > max_region_size { fail :region_too_large }
   table_size = (max_handles + 1) * entry_size
   if table_size > region_size { fail :table_does_not_fit }
