@@ -157,6 +157,7 @@ fn best_lone_victim(region: Region, pin: Slot, need: Int) -> Slot? {
       is_run(entries, anchor, last) and is_pick(entries, anchor, last, largest)
     }
 
+    // The victim may be behind the run by now, but it was once in it.
     invariant if is_valid { may_drop(entries, victim) }
 
     proof if is_valid {

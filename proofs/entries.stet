@@ -225,8 +225,4 @@ proof fn edits_one_entry(before: Region, after: Region, slot: Int) {
     before.entries()[slot] == entry_at(before.bytes, slot)
       and after.is_edit_of(before, slot, entry_at(after.bytes, slot))
   }
-
-  if is_slot(before.entries(), slot) {
-    prove slot % entry_size == 0 and slot + entry_size <= before.table_size
-  }
 }

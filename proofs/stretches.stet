@@ -117,7 +117,6 @@ pub proof fn room_is_free(entries: [Entry], region_size: Int, need: Int) {
   } by {
     no_victims_add_nothing(entries, entries[anchor].end())
     totals_include(entries, :holes, entries[anchor].end() - 1, entries[anchor].end(), anchor)
-    totals_grow(entries, :holes, entries[anchor].end() - 1, 0)
     holes_are_free(entries, entries[last].end())
   }
 }
@@ -134,18 +133,10 @@ pub proof fn one_stretch_has_all(entries: [Entry], region_size: Int, need: Int) 
     next_is_nearest(entries, region_size, tail)
     prove is_run(entries, origin, tail)
     adds_one(entries, :holes, entries.size - 1, entries.size, origin)
-    prove total_up_to(entries, :holes, entries.size - 1) == 0 by {
-      unfold total_up_to(entries, :holes, entries.size - 1)
-    }
-
-    prove total_up_to(entries, :holes, entries[tail].end()) == free_total(entries) by {
-      unfold total_up_to(entries, :holes, entries[tail].end())
-    }
-
+    prove total_up_to(entries, :holes, entries.size - 1) == 0
+    prove total_up_to(entries, :holes, entries[tail].end()) == free_total(entries)
     no_victims_add_nothing(entries, entries.size)
     no_victims_add_nothing(entries, entries[tail].end())
-    prove room_in(entries, origin, tail, none) >= need
-    unfold lacks_room(entries, need, none)
   }
 }
 

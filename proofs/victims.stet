@@ -250,5 +250,4 @@ proof fn one_block_is_a_run(entries: [Entry], region_size: Int, slot: Slot) {
 
   prove is_resident(entries, anchor) and entries[anchor].next == slot and slot != origin
   stretches.next_is_nearest(entries, region_size, anchor)
-  stretches.totals_take_in_next(entries, region_size, anchor, :victims(:discardable))
 }
