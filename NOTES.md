@@ -5,8 +5,23 @@
   for the least copying, and for dropping as a last resort. Dropping four blocks may need no copying
   where dropping one needs some. A dropped block is gone for good, so the heap never drops one that
   it could have kept by sliding more of that stretch, and only then looks for the least copying.
-  Finding the very cheapest such set of victims is a knapsack problem. So the heap tries up to three
-  sets in each stretch, and another set of several blocks would sometimes have copied less.
+  That has two costs:
+  - Finding the very cheapest such set of victims is a knapsack problem. The heap tries up to three
+    sets in each stretch, so where the best set has several blocks, it can copy far more than the
+    least. Say that a stretch has four discardable blocks of 8 bytes, a kept one of 1 MB, a hole of
+    8, another 1 MB and two discardable blocks of 16. A request for 32 drops three of the four and
+    copies 1 MB, though dropping the last two would copy nothing. If the heap could drop every
+    discardable block of the run that it slides, it would always copy the least, but drop more.
+  - Copying still outranks the size of what's dropped. The heap drops a block of 1 MB, where
+    dropping one of 8 bytes would have meant copying 8.
+- **Should a heap refuse another heap's handle?** SPEC.md says that a dropped block's handle never
+  shows another block's contents, and that holds only within one heap. Given to a second heap, or
+  to a new one that replaced the first, it can read or free an unrelated block, with no error. To
+  refuse it, each heap needs an id, so `new` would have to take one or use `Random`.
+- **How many blocks does a heap have to be quick for?** SPEC.md speaks of small memories, and making
+  room looks at every block. So replacing all of a full cache takes 20 ms for 1,000 blocks, but
+  about 30 s for 40,000. It's as slow to refill 40,000 holes of 80 bytes behind as many of 64. An
+  index would take more of the region for each handle, and slow the other calls.
 
 ## Rules that must always hold
 1. A pinned block stays where it is. It's never moved, dropped or freed.

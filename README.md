@@ -44,7 +44,10 @@ fn main() {
 
 The handle table takes 32 bytes of the region for each handle, and 32 more. A block has no header,
 and takes its size rounded up to a multiple of 8, and at least 8. Outside the region there are about
-300 bytes. A handle is only meant for the heap that it came from.
+300 bytes.
+
+Use a handle only with the heap that it came from. Any other heap, even one that replaces it, may
+take it for one of its own blocks, and read or free that block with no error.
 
 ## How it makes room
 A *stretch* is what lies between two pinned blocks, or one and an end of the heap.
@@ -59,14 +62,16 @@ A *stretch* is what lies between two pinned blocks, or one and an end of the hea
 
 ## Speed
 Freeing takes constant time, and so does allocating from a hole, apart from zeroing it, unless the
-only holes that fit are of nearly the size asked for. Making room looks at every block.
+only holes that fit are of nearly the size asked for. Making room looks at every block, so
+in a heap that stays full, twice as many blocks take four times as long to replace.
+
 bench/main.stet frees and allocates blocks of 8 to 256 bytes. On one server core, each pair took:
 
 | Blocks | 60% full | 97% full, with sliding | Overfull, with dropping |
 |-:|-:|-:|-:|
-| 400 | 80 ns | 0.5 µs | 1.4 µs |
-| 8,000 | 80 ns | 9 µs | 36 µs |
-| 64,000 | 140 ns | 180 µs | 270 µs |
+| 400 | 140 ns | 0.9 µs | 3.6 µs |
+| 8,000 | 170 ns | 16 µs | 67 µs |
+| 64,000 | 660 ns | 390 µs | 480 µs |
 
 ## What's proved, and what's tested
 **Proved,** of the real bytes of a region of any size, after any calls since `HandleHeap.new`:
@@ -101,9 +106,10 @@ block. The proof that blocks don't overlap relies on that check. Most indexes an
 too, and so is that a block isn't pinned as it's moved or dropped, though that's also proved.
 
 **Only tested:**
-- That a slide copies the least, and that no block is dropped which could have been kept once others
-  had to go. tests/model.tests runs generated steps beside a plain model that tries every way to
-  make room, in heaps of up to about 100 KB, with empty and freed handles among them.
+- That a slide copies the least for the blocks that were dropped, and that none was dropped which
+  could have been kept once others had to go. tests/model.tests runs generated steps beside a plain
+  model that tries every way to make room, in heaps of up to about 100 KB, with empty and freed
+  handles among them.
 - The choice of stretch and victims, and both tie rules. tests/stretches.tests compares the heap
   with a search through every run, for each single victim and for the sets that NOTES.md describes.
 - That `report` names just the blocks that moved or were dropped, in order of address; which error a
