@@ -123,6 +123,9 @@ pub fn Region.footprint(self, slot: Slot) -> Int {
 // The address of the hole that follows a block.
 pub fn Region.end(self, slot: Slot) -> Int { Int(@get(slot, :address)) + @footprint(slot) }
 
+// How large a block can get if nothing moves: its own space and the hole after it.
+pub fn Region.capacity(self, slot: Slot) -> Int { @footprint(slot) + @get(slot, :hole) }
+
 // Reads four bytes from among the blocks.
 pub inline fn Region.word(self, at: Int) -> u32 {
   claim if at >= @table_size { result == word_at(@arena(), at) }

@@ -59,6 +59,7 @@ pub unique type HandleHeap {
 
 pub type SetupError = region_too_large | table_does_not_fit
 pub type AllocationError = no_room | no_handles
+pub type ResizeError = no_room | freed | empty
 pub type HandleError = freed | empty | pinned | not_pinned | too_many_pins
 
 SetupError is Shown {
@@ -75,6 +76,16 @@ AllocationError is Shown {
     match self {
       :no_room => "the heap can't make room for a block of that size"
       :no_handles => "all of the heap's max_handles handles are in use"
+    }
+  }
+}
+
+ResizeError is Shown {
+  fn text(self) -> Text {
+    match self {
+      :no_room => AllocationError.no_room.text()
+      :freed => HandleError.freed.text()
+      :empty => HandleError.empty.text()
     }
   }
 }
@@ -339,6 +350,32 @@ fn HandleHeap.place(edit self, size: Size, owner: Slot) -> Handle {
   }
 
   Handle { slot, serial: @serial }
+}
+
+// Changes a block's size. It keeps its handle, its pins, its mark and as many of its bytes as fit,
+// and any new ones are zeros. If it fails, nothing has changed.
+pub fn HandleHeap.resize(edit self, handle: Handle, size: Size) fails ResizeError {
+  slot = @slot_of(handle) else fail :freed
+  if @region.has_state(slot, :dropped) { fail :empty }
+  if footprint_of(size) > @region.capacity(slot) { fail :no_room }
+  @set_size(slot, size)
+}
+
+// Resizes a block where it is.
+fn HandleHeap.set_size(edit self, slot: Slot, size: Size) {
+  require footprint_of(size) <= @region.capacity(slot)
+
+  old_size = Int(@region.get(slot, :size))
+  extra = footprint_of(size) - @region.footprint(slot)
+  hole = @holes.remove(edit @region, slot)
+  @region.set(slot, :size, size)
+  @holes.add(edit @region, slot, hole - extra)
+  @free_bytes -= extra
+
+  // This takes in the old padding, which may have bytes from before the block shrank.
+  if size > old_size {
+    @region.clear(@region.get(slot, :address) + old_size, size - old_size)
+  }
 }
 
 // Gives back a handle, and its block if it isn't empty. The handle never finds anything again. A
