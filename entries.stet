@@ -123,6 +123,11 @@ pub fn Region.footprint(self, slot: Slot) -> Int {
 // The address of the hole that follows a block.
 pub fn Region.end(self, slot: Slot) -> Int { Int(@get(slot, :address)) + @footprint(slot) }
 
+// Whether a block's hole is one of those from `anchor`'s up to `last`'s.
+pub fn Region.is_among(self, slot: Slot, anchor: Slot, last: Slot) -> Bool {
+  @end(anchor) <= @end(slot) <= @end(last)
+}
+
 // How large a block can get if nothing moves: its own space and the hole after it.
 pub fn Region.capacity(self, slot: Slot) -> Int { @footprint(slot) + @get(slot, :hole) }
 

@@ -13,6 +13,7 @@ import ./entries {
   is_copy, no_slot, origin, rounded, span_is_copied, span_is_zero, with_field, writes_past_table,
   zeros_are_blank,
 }
+import ./growth
 import ./holes { Holes }
 import ./layout {
   absorbed, absorbing_keeps_ring, emptied, emptying_keeps_apart, free_total, has_same_layout,
@@ -20,7 +21,7 @@ import ./layout {
   keeps_contents, lists_vacant, lowered, same_layout_keeps_ring, vacating_keeps_list, with_block,
   with_hole,
 }
-import ./plans { Run, has_no_victims, holds_victims, only_condemns }
+import ./plans { Request, Run, has_no_victims, holds_victims, only_condemns }
 import ./stretches { has_no_hole, is_in_run, is_run, lacks_room }
 
 // The table holds an address in 32 bits, and a count of pins in 16.
@@ -35,7 +36,7 @@ Handle is Equal
 // A handle is empty once its block has been dropped, and stays so until it's freed.
 pub type Status = resident | empty | freed
 
-// Something that an allocation did to another block.
+// Something that was done to a block to make room.
 pub type Change = moved(Move) | dropped(Handle)
 
 // The addresses are offsets in the region.
@@ -196,14 +197,14 @@ pub fn HandleHeap.allocate(edit self, size: Size, report: fn(Change) = ignore) -
   var sliding: Run? = none
   if need <= @free_bytes {
     if @holes.find(@region, u32(need)) is some(owner) { return @place(size, owner) }
-    sliding = plans.cheapest_slide(@region, need)
+    sliding = plans.cheapest_slide(@region, Request { need })
   }
 
   proof if is_valid and need > @free_bytes {
     stretches.room_is_free(@entries(), @arena().size, need)
   }
 
-  run = sliding else plans.condemn_cheapest(edit @region, need) else fail :no_room
+  run = sliding else plans.condemn_cheapest(edit @region, Request { need }) else fail :no_room
   spec planned = self
   proof if is_valid { plan_keeps_layout(before, planned) }
   owner = @slide(run, report)
@@ -353,12 +354,112 @@ fn HandleHeap.place(edit self, size: Size, owner: Slot) -> Handle {
 }
 
 // Changes a block's size. It keeps its handle, its pins, its mark and as many of its bytes as fit,
-// and any new ones are zeros. If it fails, nothing has changed.
-pub fn HandleHeap.resize(edit self, handle: Handle, size: Size) fails ResizeError {
+// and any new ones are zeros. Calls `report` for each block that it moves or drops, this one
+// included, in the order of their old addresses. If it fails, nothing has changed.
+pub fn HandleHeap.resize(edit self, handle: Handle, size: Size, report: fn(Change) = ignore)
+    fails ResizeError {
   slot = @slot_of(handle) else fail :freed
   if @region.has_state(slot, :dropped) { fail :empty }
-  if footprint_of(size) > @region.capacity(slot) { fail :no_room }
+  need = footprint_of(size)
+  if need > @region.capacity(slot) {
+    run = growth.plan(edit @region, @holes, slot, need) else fail :no_room
+    @report_growth(slot, run, report)
+    @make_room_after(slot, run)
+  }
+
   @set_size(slot, size)
+}
+
+// Reports what `make_room_after` is about to do. That can't report as it goes, since it doesn't
+// move the blocks in the order of their addresses.
+fn HandleHeap.report_growth(self, growing: Slot, run: Run, report: fn(Change)) {
+  start = @region.end(run.anchor)
+
+  // If the growing block is outside the run, it's the last to be copied into it.
+  arrival = start + run.copied - @region.footprint(growing)
+  if @region.end(growing) < start { report(:moved(@move_of(growing, arrival))) }
+
+  var slot = run.anchor, to = start
+  while slot != run.last {
+    // All of the run's free bytes end up just after the growing block.
+    if slot == growing {
+      to += @region.end(run.last) + @region.get(run.last, :hole) - start - run.copied
+    }
+
+    slot = @region.get(slot, :next)
+    report(:moved(@move_of(slot, to)))
+    to += @region.footprint(slot)
+  }
+
+  if @region.end(growing) > @region.end(run.last) { report(:moved(@move_of(growing, arrival))) }
+}
+
+fn HandleHeap.move_of(self, slot: Slot, to: Int) -> Move {
+  Move {
+    handle: @handle_of(slot),
+    size: @region.get(slot, :size),
+    from: @region.get(slot, :address),
+    to,
+  }
+}
+
+// Joins a run's holes into one that's just after the growing block.
+fn HandleHeap.make_room_after(edit self, growing: Slot, run: Run) {
+  if @region.is_among(growing, run.anchor, run.last) {
+    @slide_up(growing, run.last)
+    _ = @slide(Run { ..run, last: growing }, ignore)
+  } else {
+    owner = @slide(run, ignore)
+    @move_to_hole(growing, owner)
+  }
+}
+
+// Slides the blocks after `anchor` up to the end of `last`'s hole.
+fn HandleHeap.slide_up(edit self, anchor: Slot, last: Slot) {
+  var slot = last
+  while slot != anchor {
+    previous = @region.get(slot, :previous)
+    @move_up(slot)
+    slot = previous
+  }
+}
+
+// Moves a block to the end of its hole, which joins the hole before it.
+fn HandleHeap.move_up(edit self, slot: Slot) {
+  previous = @region.get(slot, :previous)
+  below = @holes.remove(edit @region, previous)
+  distance = @holes.remove(edit @region, slot)
+  @copy_block(slot, @region.get(slot, :address) + distance)
+  @holes.add(edit @region, previous, below + distance)
+}
+
+// Moves a block to the start of the hole that follows owner, wherever that is.
+fn HandleHeap.move_to_hole(edit self, slot: Slot, owner: Slot) {
+  require owner != slot and @region.get(owner, :hole) >= @region.footprint(slot)
+
+  previous = @region.get(slot, :previous)
+  footprint = @region.footprint(slot)
+  if owner == previous {
+    _ = @slide(Run { anchor: owner, last: slot, copied: footprint, dropped: 0 }, ignore)
+    return
+  }
+
+  below = @holes.remove(edit @region, previous)
+  above = @holes.remove(edit @region, slot)
+  hole = @holes.remove(edit @region, owner)
+  @copy_block(slot, @region.end(owner))
+  @region.unlink(slot)
+  @region.link(slot, owner)
+  @holes.add(edit @region, previous, below + footprint + above)
+  @holes.add(edit @region, slot, hole - footprint)
+}
+
+// Gives a block a new address, which mustn't be in any hole that's still listed.
+fn HandleHeap.copy_block(edit self, slot: Slot, to: Int) {
+  require not @region.is_pinned(slot)
+
+  @region.copy_bytes(@region.get(slot, :address), to, @region.footprint(slot))
+  @region.set(slot, :address, to)
 }
 
 // Resizes a block where it is.

@@ -17,6 +17,32 @@ import ./stretches {
 // dropped slide down to it. The two counts are of bytes.
 pub data Run { anchor: Slot, last: Slot, copied: Int, dropped: Int }
 
+// A hole of `need` bytes is wanted, for a new block or else for one that's growing. If that's
+// pinned, a run is only any use if it starts there.
+pub data Request { need: Int, growing: Slot? = none, only_anchor: Slot? = none }
+
+inline fn Request.allows(self, anchor: Slot) -> Bool {
+  @only_anchor is none or @only_anchor == anchor
+}
+
+// `blocks` is the bytes of all of the run's blocks. A growing block that's elsewhere has to be
+// copied too.
+inline fn Request.run(
+  self,
+  region: Region,
+  anchor: Slot,
+  last: Slot,
+  blocks: Int,
+  dropped: Int,
+) -> Run {
+  var copied = blocks - dropped
+  if @growing is some(slot) and not region.is_among(slot, anchor, last) {
+    copied += region.footprint(slot)
+  }
+
+  Run { anchor, last, copied, dropped }
+}
+
 // `free` is the size of all of the stretch's holes.
 data Survey { cheapest: Run?, free: Int, next_pin: Slot }
 
@@ -24,27 +50,26 @@ data Survey { cheapest: Run?, free: Int, next_pin: Slot }
 // `candidates`, and `run` is what has to slide then.
 data Drop { candidates: Run, shortfall: Int, run: Run }
 
-// Returns the run that makes a hole of this size with the least copying, in any stretch, and drops
-// nothing.
-pub fn cheapest_slide(region: Region, need: Int) -> Run? {
+// Returns the run that meets a request with the least copying, in any stretch, and drops nothing.
+pub fn cheapest_slide(region: Region, request: Request) -> Run? {
   spec entries = region.entries()
-  spec is_valid = is_crowded(region, need)
+  spec is_valid = is_crowded(region, request)
 
   claim if is_valid and result is some(run) { is_run(entries, run.anchor, run.last) }
-  claim if is_valid and result is none { lacks_room(entries, need, none) }
+  claim if is_valid and result is none { lacks_room(entries, request.need, none) }
 
   var best: Run? = none, pin = origin
   loop {
     invariant if is_valid { is_pin(entries, pin) }
     invariant if is_valid and best is some(run) { is_run(entries, run.anchor, run.last) }
     invariant if is_valid and best is none {
-      lacks_room_below(entries, need, none, entries[pin].end())
+      lacks_room_below(entries, request.need, none, entries[pin].end())
     }
 
-    found = survey(region, pin, need, none)
-    if found.cheapest is some(run) and is_better(region, run, best) { best = run }
+    found = survey(region, pin, request, none)
+    if found.cheapest is some(run) and is_better(region, request, run, best) { best = run }
     proof if is_valid and best is none {
-      passes_a_stretch(entries, region.arena().size, need, none, pin, found.next_pin)
+      passes_a_stretch(entries, region.arena().size, request.need, none, pin, found.next_pin)
     }
 
     pin = found.next_pin
@@ -55,13 +80,13 @@ pub fn cheapest_slide(region: Region, need: Int) -> Run? {
 // For when `cheapest_slide` has found nothing. Finds a way to drop in each stretch, and returns the
 // run of the one that copies least, with its victims condemned. If there's none, it changes
 // nothing.
-pub fn condemn_cheapest(edit region: Region, need: Int) -> Run? {
+pub fn condemn_cheapest(edit region: Region, request: Request) -> Run? {
   spec before = old region
   spec entries = before.entries()
-  spec is_valid = is_crowded(before, need) and has_no_victims(entries)
+  spec is_valid = is_crowded(before, request) and has_no_victims(entries)
 
   claim if result is none { identical(region, before) }
-  claim if is_valid and result is none { lacks_room(entries, need, :discardable) }
+  claim if is_valid and result is none { lacks_room(entries, request.need, :discardable) }
   claim if is_valid and result is some(run) {
     region.arena() == before.arena()
       and only_condemns(entries, region.entries())
@@ -75,10 +100,10 @@ pub fn condemn_cheapest(edit region: Region, need: Int) -> Run? {
     invariant if is_valid { is_same(region, before) and is_pin(entries, pin) }
     invariant if is_valid and best is some(drop) { is_sound(entries, drop) }
     invariant if is_valid and best is none {
-      lacks_room_below(entries, need, :discardable, entries[pin].end())
+      lacks_room_below(entries, request.need, :discardable, entries[pin].end())
     }
 
-    found = survey(region, pin, need, :discardable)
+    found = survey(region, pin, request, :discardable)
     proof if is_valid {
       stretch_is_longest(entries, before.arena().size, pin, found.next_pin, found.free)
     }
@@ -86,12 +111,19 @@ pub fn condemn_cheapest(edit region: Region, need: Int) -> Run? {
     // Sparing some of the candidates can only add to the copying.
     if found.cheapest is some(candidates)
         and candidates.copied <= (best?.run.copied else candidates.copied) {
-      drop = plan_drop(edit region, pin, need, found.free, candidates)
-      if is_better(region, drop.run, best?.run) { best = drop }
+      drop = plan_drop(edit region, pin, request, found.free, candidates)
+      if is_better(region, request, drop.run, best?.run) { best = drop }
     }
 
     proof if is_valid and best is none {
-      passes_a_stretch(entries, before.arena().size, need, :discardable, pin, found.next_pin)
+      passes_a_stretch(
+        entries,
+        before.arena().size,
+        request.need,
+        :discardable,
+        pin,
+        found.next_pin,
+      )
     }
 
     pin = found.next_pin
@@ -112,13 +144,13 @@ pub fn condemn_cheapest(edit region: Region, need: Int) -> Run? {
 // Finding the very cheapest set that has no needless victim is a knapsack problem, so this tries
 // three. If some of that run's blocks are spared, holes from far away have to make up for them. It
 // may then be cheaper to take the victims from among the holes, or to drop one block elsewhere.
-fn plan_drop(edit region: Region, pin: Slot, need: Int, free: Int, candidates: Run) -> Drop {
+fn plan_drop(edit region: Region, pin: Slot, request: Request, free: Int, candidates: Run) -> Drop {
   spec entries = (old region).entries()
-  spec is_valid = may_try(old region, pin, need, candidates, free)
+  spec is_valid = may_try(old region, pin, request, candidates, free)
 
   claim if is_valid { is_same(region, old region) and is_sound(entries, result) }
 
-  shortfall = need - free
+  shortfall = request.need - free
   dropped = condemn(edit region, candidates, shortfall)
   proof if is_valid {
     condemning_keeps_runs(entries, region.entries(), region.arena().size)
@@ -128,23 +160,23 @@ fn plan_drop(edit region: Region, pin: Slot, need: Int, free: Int, candidates: R
   prove if is_valid { is_same(region, old region) }
   if dropped == candidates.dropped { return Drop { candidates, shortfall, run: candidates } }
 
-  among_holes = survey(region, pin, need, :discardable, min_holes: free).cheapest
+  among_holes = survey(region, pin, request, :discardable, min_holes: free).cheapest
     else panic("the whole stretch is such a run")
-  first = try_drop(edit region, pin, need, candidates, shortfall)
-  second = try_drop(edit region, pin, need, among_holes, shortfall)
-  better = if is_better(region, second.run, first.run) { second } else { first }
+  first = try_drop(edit region, pin, request, candidates, shortfall)
+  second = try_drop(edit region, pin, request, among_holes, shortfall)
+  better = if is_better(region, request, second.run, first.run) { second } else { first }
 
-  victim = best_lone_victim(region, pin, need) else return better
+  victim = best_lone_victim(region, pin, request) else return better
   proof if is_valid { one_block_is_a_run(entries, region.arena().size, victim) }
   anchor = region.get(victim, :previous)
   alone = Run { anchor, last: victim, copied: 0, dropped: region.footprint(victim) }
-  third = try_drop(edit region, pin, need, alone, shortfall)
-  if is_better(region, third.run, better.run) { third } else { better }
+  third = try_drop(edit region, pin, request, alone, shortfall)
+  if is_better(region, request, third.run, better.run) { third } else { better }
 }
 
 // Returns the block that's best to drop as a stretch's only victim, if any one is enough. It goes
 // through the runs as `survey` does, but counts just the largest discardable block of each.
-fn best_lone_victim(region: Region, pin: Slot, need: Int) -> Slot? {
+fn best_lone_victim(region: Region, pin: Slot, request: Request) -> Slot? {
   spec entries = region.entries()
   spec is_valid = is_ring(entries, region.arena().size) and is_pin(entries, pin)
 
@@ -170,7 +202,9 @@ fn best_lone_victim(region: Region, pin: Slot, need: Int) -> Slot? {
     blocks += region.footprint(last)
     largest = larger_victim(region, largest, last)
 
-    while largest is some(slot) and holes + region.footprint(slot) >= need {
+    while largest is some(slot)
+        and holes + region.footprint(slot) >= request.need
+        and request.allows(anchor) {
       invariant if is_valid {
         is_run(entries, anchor, last) and is_pick(entries, anchor, last, largest)
       }
@@ -182,8 +216,8 @@ fn best_lone_victim(region: Region, pin: Slot, need: Int) -> Slot? {
       }
 
       dropped = region.footprint(slot)
-      run = Run { anchor, last, copied: blocks - dropped, dropped }
-      if is_better(region, run, best) { (best, victim) = (run, slot) }
+      run = request.run(region, anchor, last, blocks, dropped)
+      if is_better(region, request, run, best) { (best, victim) = (run, slot) }
       holes -= region.get(anchor, :hole)
       anchor = region.get(anchor, :next)
       blocks -= region.footprint(anchor)
@@ -229,18 +263,34 @@ inline fn larger_victim(region: Region, earlier: Slot?, later: Slot) -> Slot? {
 }
 
 // Works out what dropping from these candidates would cost, and leaves the region as it was.
-fn try_drop(edit region: Region, pin: Slot, need: Int, candidates: Run, shortfall: Int) -> Drop {
+fn try_drop(
+  edit region: Region,
+  pin: Slot,
+  request: Request,
+  candidates: Run,
+  shortfall: Int,
+) -> Drop {
   spec entries = (old region).entries()
-  spec is_valid = may_try(old region, pin, need, candidates, need - shortfall)
+  spec is_valid = may_try(old region, pin, request, candidates, request.need - shortfall)
 
   claim if is_valid { is_same(region, old region) and is_sound(entries, result) }
 
   spec size = region.arena().size
   _total = condemn(edit region, candidates, shortfall)
   proof if is_valid { condemning_keeps_runs(entries, region.entries(), size) }
-  run = survey(region, pin, need, :condemned).cheapest else panic("the victims cover the shortfall")
+  run = survey(region, pin, request, :condemned).cheapest
+    else panic("the victims cover the shortfall")
   proof if is_valid {
-    run_needs_every_victim(entries, region.entries(), size, pin, need, run, shortfall, _total)
+    run_needs_every_victim(
+      entries,
+      region.entries(),
+      size,
+      pin,
+      request.need,
+      run,
+      shortfall,
+      _total,
+    )
   }
 
   pardon(edit region, candidates)
@@ -322,12 +372,12 @@ fn pardon(edit region: Region, run: Run) {
 inline fn survey(
   region: Region,
   pin: Slot,
-  need: Int,
+  request: Request,
   victims: State?,
   min_holes: Int = 0,
 ) -> Survey {
   spec entries = region.entries()
-  spec is_valid = is_crowded(region, need) and is_pin(entries, pin)
+  spec is_valid = is_crowded(region, request) and is_pin(entries, pin)
 
   claim if is_valid { is_stretch(entries, pin, result.next_pin) }
   claim if is_valid {
@@ -335,12 +385,12 @@ inline fn survey(
   }
 
   claim if is_valid and result.cheapest is some(run) {
-    makes_room(entries, run, need, victims)
+    makes_room(entries, run, request.need, victims)
       and is_between(entries, run, pin, entries[result.next_pin].previous)
   }
 
   claim if is_valid and result.cheapest is none and min_holes == 0 {
-    room_in(entries, pin, entries[result.next_pin].previous, victims) < need
+    room_in(entries, pin, entries[result.next_pin].previous, victims) < request.need
   }
 
   spec size = region.arena().size
@@ -354,7 +404,7 @@ inline fn survey(
     }
 
     invariant if is_valid and cheapest is some(run) {
-      makes_room(entries, run, need, victims) and is_between(entries, run, pin, last)
+      makes_room(entries, run, request.need, victims) and is_between(entries, run, pin, last)
     }
 
     proof if is_valid {
@@ -369,23 +419,25 @@ inline fn survey(
     dropped += freed_by_dropping(region, last, victims)
 
     // No one hole is enough, so the anchor never passes the last block.
-    while holes + dropped >= need and holes >= min_holes {
+    while holes + dropped >= request.need and holes >= min_holes and request.allows(anchor) {
       invariant if is_valid {
         is_window(entries, pin, anchor, last, victims, free, holes, dropped)
       }
 
       invariant if is_valid and cheapest is some(run) {
-        makes_room(entries, run, need, victims) and is_between(entries, run, pin, last)
+        makes_room(entries, run, request.need, victims) and is_between(entries, run, pin, last)
       }
 
       invariant if is_valid and cheapest is none and min_holes == 0 { anchor == pin }
 
       proof if is_valid {
-        window_shrinks(entries, size, need, pin, anchor, last, victims, free, holes, dropped)
+        window_shrinks(
+          entries, size, request.need, pin, anchor, last, victims, free, holes, dropped,
+        )
       }
 
-      run = Run { anchor, last, copied: blocks - dropped, dropped }
-      if is_better(region, run, cheapest) { cheapest = run }
+      run = request.run(region, anchor, last, blocks, dropped)
+      if is_better(region, request, run, cheapest) { cheapest = run }
       holes -= region.get(anchor, :hole)
       anchor = region.get(anchor, :next)
       blocks -= region.footprint(anchor)
@@ -404,18 +456,22 @@ inline fn freed_by_dropping(region: Region, slot: Slot, victims: State?) -> Int 
 
 // The last tie goes to the older block. If it went by address, a full cache of equal blocks would
 // always drop the one that it had just made.
-fn is_better(region: Region, run: Run, other: Run?) -> Bool {
+fn is_better(region: Region, request: Request, run: Run, other: Run?) -> Bool {
   claim result or other is not none
 
   best = other else return true
   if run.copied != best.copied { return run.copied < best.copied }
   if run.dropped != best.dropped { return run.dropped < best.dropped }
+
+  // A growing block stays at its address only if it's the anchor.
+  stays = request.growing == run.anchor
+  if stays != (request.growing == best.anchor) { return stays }
   region.serial(run.last) < region.serial(best.last)
 }
 
 // The blocks are in order, and no one hole is enough.
-pub spec fn is_crowded(region: Region, need: Int) -> Bool {
-  is_ring(region.entries(), region.arena().size) and has_no_hole(region.entries(), need)
+pub spec fn is_crowded(region: Region, request: Request) -> Bool {
+  is_ring(region.entries(), region.arena().size) and has_no_hole(region.entries(), request.need)
 }
 
 pub spec fn has_no_victims(entries: [Entry]) -> Bool {

@@ -1,6 +1,6 @@
 // Examples of resizing, in heaps that are laid out by hand.
 
-import ../handleheap { Handle, HandleHeap }
+import ../handleheap { Change, Handle, HandleHeap }
 
 // `contents` is what the block should have.
 data Block { name: Text, handle: Handle, contents: List<u8> }
@@ -39,12 +39,24 @@ fn Scene.handle(self, name: Str) -> Handle {
 
 fn Scene.address(self, name: Str) -> Int? { (try @heap.address(@handle(name))) - @start }
 
-// Returns the failure if there's one, and checks every block's bytes.
+fn Scene.name(self, handle: Handle) -> Text {
+  @blocks.first_where(block => block.handle == handle)?.name else panic("the report names no block")
+}
+
+fn Scene.describe(self, change: Change) -> Text {
+  match change {
+    :moved(it) => "{@name(it.handle)} {it.size} from {it.from - @start} to {it.to - @start}"
+    :dropped(handle) => "{@name(handle)} dropped"
+  }
+}
+
+// Returns the report or the failure, and checks every block's bytes.
 fn Scene.resize(edit self, name: Str, size: Size) -> Text {
   handle = @handle(name)
   memory = copy @heap.memory()
-  @heap.resize(handle, size) catch e {
-    expect @heap.memory() == memory
+  var changes = List<Change>()
+  @heap.resize(handle, size, change => changes.push(change)) catch e {
+    expect changes.is_empty() and @heap.memory() == memory
     return e.name
   }
 
@@ -57,7 +69,7 @@ fn Scene.resize(edit self, name: Str, size: Size) -> Text {
     if @heap.bytes(block.handle) is some(bytes) { expect bytes == block.contents }
   }
 
-  ""
+  changes.map(change => @describe(change)).join(", ")
 }
 
 test "a block that's alone can take the whole heap, with no spare handle" {
@@ -89,4 +101,70 @@ test "an empty or freed handle can't be resized" {
   expect scene.resize("A", size) == "empty"
   scene.heap.free(scene.handle("A"))
   expect scene.resize("A", size) == "freed"
+}
+
+// Resizes the block that's called A.
+fn resized(layout: Str, size: Size) -> Text {
+  var scene = Scene(layout)
+  scene.resize("A", size)
+}
+
+test "the blocks after a block slide up, unless they're pinned" {
+  expect resized("A 400, B 16, hole 32", 432) == "B 16 from 400 to 432"
+  expect resized("pinned A 400, B 16, hole 32", 432) == "B 16 from 400 to 432"
+  expect resized("A 400, pinned B 16, hole 32", 432) == "no_room"
+}
+
+test "blocks slide both ways, and keep their marks" {
+  var scene = Scene("hole 16, discardable A 24, discardable B 64, discardable C 8, hole 16")
+  expect scene.resize("B", 96) == "A 24 from 16 to 0, B 64 from 40 to 24, C 8 from 104 to 120"
+  _ = scene.heap.allocate(96)
+  expect scene.heap.status(scene.handle("B")) == :empty
+}
+
+test "a block moves to a hole if that copies less, even across a pin" {
+  var scene = Scene(each("A 16, B 200, hole 48", "A 16, pinned B 200, hole 48"))
+  expect scene.resize("A", 40) == "A 16 from 0 to 216" and scene.heap.free_bytes == 24
+  expect resized("hole 48, pinned B 200, A 13", 40) == "A 13 from 248 to 0"
+}
+
+test "a pinned block grows only where it is, and keeps its pins" {
+  var scene = Scene("pinned A 16, B 200, hole 48")
+  expect scene.resize("A", 40) == "B 200 from 16 to 64"
+  scene.heap.unpin(scene.handle("A"))
+  expect scene.heap.unpin(scene.handle("A")) fails :not_pinned
+  expect resized("hole 64, pinned A 8, hole 8, pinned P 8, hole 64", 24) == "no_room"
+}
+
+test "a block moves to a hole that's made in another stretch, and is reported in its turn" {
+  expect resized("A 16, discardable D 16, pinned P 8, hole 16, B 24, hole 16", 32)
+    == "A 16 from 0 to 64, B 24 from 56 to 40"
+  expect resized("hole 16, B 24, hole 16, pinned P 8, A 16", 32)
+    == "B 24 from 16 to 0, A 16 from 64 to 24"
+}
+
+test "a tie leaves the block at its address" {
+  expect resized("hole 16, A 32, B 32, hole 16", 48) == "B 32 from 48 to 64"
+  expect resized("hole 48, pinned P 8, A 32, B 32, hole 16", 48) == "B 32 from 88 to 104"
+}
+
+test "of two ways that move the block, a hole that's there wins, and then the older last block" {
+  expect resized("hole 16, A 32, pinned P 8, hole 48", 48) == "A 32 from 16 to 56"
+  expect resized("hole 8, A 8, B 8, hole 8, pinned P 8, hole 8, C 8, hole 16", 24)
+    == "A 8 from 8 to 0, B 8 from 16 to 24"
+  expect resized("hole 8, C 8, hole 16, pinned P 8, hole 8, A 8, B 8, hole 8", 24)
+    == "C 8 from 8 to 0, A 8 from 48 to 8"
+}
+
+test "what's left of the holes lies just after the block" {
+  var scene = Scene(
+    each(
+      "A 8, B 8, hole 72",
+      "hole 64, A 8, hole 8",
+      "hole 32, B 8, hole 32, A 8, hole 8",
+      "hole 32, A 8, B 8, hole 40",
+    )
+  )
+  expect scene.resize("A", 56).contains("from")
+  expect scene.resize("A", 80) == ""
 }
