@@ -30,7 +30,7 @@ pub table Field | offset: Int {
   previous      | 16
 }
 
-// A block is condemned only during an allocation, which either drops it or makes it discardable
+// A block is condemned only while a call makes room, which either drops it or makes it discardable
 // again. A dropped block's entry isn't in the ring, and waits for its handle to be freed.
 pub type State = kept | discardable | condemned | dropped
 

@@ -7,8 +7,8 @@ import ./entries { Region, Slot }
 import ./holes { Holes }
 import ./plans { Request, Run }
 
-// Returns the run that gives a block `need` bytes with the least copying. If there's none, it
-// changes nothing.
+// Returns the run that gives a block `need` bytes with the least copying, with its victims
+// condemned if it needs any. If there's none, it changes nothing.
 pub fn plan(edit region: Region, holes: Holes, slot: Slot, need: Int) -> Run? {
   is_pinned = region.is_pinned(slot)
   if not is_pinned and u32.of(need) is some(size) and holes.find(region, size) is some(owner) {
@@ -17,11 +17,15 @@ pub fn plan(edit region: Region, holes: Holes, slot: Slot, need: Int) -> Run? {
       else Run { anchor: owner, last: owner, copied, dropped: 0 }
   }
 
-  // The search is an allocation's, in a table where the block's own space is part of its hole.
+  // The search is an allocation's, in a table where the block's own space is part of its hole,
+  // and the block can't be dropped.
   request = Request { need, growing: slot, only_anchor: if is_pinned { slot } else { none } }
   hole = region.get(slot, :hole)
+  is_discardable = region.has_state(slot, :discardable)
   region.set(slot, :hole, region.capacity(slot))
-  run = plans.cheapest_slide(region, request)
+  if is_discardable { region.set_state(slot, :kept) }
+  run = plans.cheapest_slide(region, request) else plans.condemn_cheapest(edit region, request)
+  if is_discardable { region.set_state(slot, :discardable) }
   region.set(slot, :hole, hole)
   run
 }

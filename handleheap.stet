@@ -387,8 +387,12 @@ fn HandleHeap.report_growth(self, growing: Slot, run: Run, report: fn(Change)) {
     }
 
     slot = @region.get(slot, :next)
-    report(:moved(@move_of(slot, to)))
-    to += @region.footprint(slot)
+    if @region.has_state(slot, :condemned) {
+      report(:dropped(@handle_of(slot)))
+    } else {
+      report(:moved(@move_of(slot, to)))
+      to += @region.footprint(slot)
+    }
   }
 
   if @region.end(growing) > @region.end(run.last) { report(:moved(@move_of(growing, arrival))) }
@@ -403,7 +407,7 @@ fn HandleHeap.move_of(self, slot: Slot, to: Int) -> Move {
   }
 }
 
-// Joins a run's holes into one that's just after the growing block.
+// Drops a run's condemned blocks, and joins its holes into one that's just after the growing block.
 fn HandleHeap.make_room_after(edit self, growing: Slot, run: Run) {
   if @region.is_among(growing, run.anchor, run.last) {
     @slide_up(growing, run.last)
@@ -414,12 +418,12 @@ fn HandleHeap.make_room_after(edit self, growing: Slot, run: Run) {
   }
 }
 
-// Slides the blocks after `anchor` up to the end of `last`'s hole.
+// Drops the condemned blocks after `anchor`, and slides the others up to the end of `last`'s hole.
 fn HandleHeap.slide_up(edit self, anchor: Slot, last: Slot) {
   var slot = last
   while slot != anchor {
     previous = @region.get(slot, :previous)
-    @move_up(slot)
+    if @region.has_state(slot, :condemned) { @release(slot) } else { @move_up(slot) }
     slot = previous
   }
 }

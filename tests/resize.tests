@@ -168,3 +168,33 @@ test "what's left of the holes lies just after the block" {
   expect scene.resize("A", 56).contains("from")
   expect scene.resize("A", 80) == ""
 }
+
+test "blocks are dropped only if that meets the request" {
+  var scene = Scene("discardable A 64, discardable B 32, C 16, hole 8")
+  expect scene.resize("A", 112) == "no_room"
+  expect scene.resize("A", 104) == "B dropped, C 16 from 96 to 104"
+  expect scene.resize("B", 8) == "empty"
+  scene.heap.free(scene.handle("B"))
+  expect scene.resize("B", 8) == "freed"
+}
+
+test resized {
+  // The block's own space doesn't count twice.
+  "discardable A 64, hole 8", 80                                   => "no_room"
+
+  // Moving would copy less, but would drop a block that can be kept.
+  "A 8, B 800, discardable C 8, discardable D 8", 16               => "B 800 from 8 to 16, C dropped"
+
+  // A victim that's needed anyway may be large enough to move to, and so may two.
+  "A 8, B 800, discardable C 16", 16                               => "A 8 from 0 to 808, C dropped"
+  "A 8, B 80, discardable C 16, discardable D 16", 32              => "A 8 from 0 to 88, C dropped, D dropped"
+
+  // Dropping fewer bytes comes before staying at the address.
+  "discardable C 8, A 8, B 8, discardable D 16", 16                => "C dropped, A 8 from 8 to 0"
+  "discardable C 8, A 8, B 8, discardable D 8", 16                 => "B 8 from 16 to 24, D dropped"
+
+  // A pinned block only drops what's above it, as far as the next pin.
+  "discardable C 16, pinned A 8, B 8, discardable D 8", 16         => "B 8 from 24 to 32, D dropped"
+  "discardable C 16, pinned A 8, pinned P 8, discardable D 16", 16 => "no_room"
+  "A 8, pinned discardable D 16", 16                               => "no_room"
+}
