@@ -131,6 +131,100 @@ fn Model.allocate(edit self, edit heap: HandleHeap, size: Size) {
   @add(edit heap, handle, size)
 }
 
+// What a resize costs, in NOTES.md's order of preference: the bytes that are copied, those that are
+// dropped, and whether the block itself moves.
+type Cost = (Int, Int, Bool)
+
+// Tries each address that a block could have among its neighbors.
+fn Stretch.costs_of_growing(self, at: Int, need: Int, dropped: Int) -> List<Cost> {
+  block = @blocks[at]
+  others = Stretch { ..self, blocks: @blocks[..at] + @blocks[at + 1..] }
+  (others.gaps(need, at) + [block.address]).filter_map(address => {
+    moves = address != block.address
+    copied = try others.copying_for_gap(address, need, at)
+    (copied + if moves { block.footprint() } else { 0 }, dropped, moves)
+  })
+}
+
+// Returns none if a block can't get this much room with these victims gone.
+fn Model.least_cost(self, block: Block, need: Int, victims: [Block]) -> Cost? {
+  left = @blocks.filter(other => not victims.has(other))
+  dropped = victims.sum(victim => victim.footprint())
+  var costs = List<Cost>()
+  for stretch in @stretches(left) {
+    if stretch.blocks.find(block) is some(at) {
+      costs += stretch.costs_of_growing(at, need, dropped)
+    }
+
+    if block.pins > 0
+        and stretch.start == block.address + block.footprint()
+        and stretch.copying_for_gap(stretch.start, need - block.footprint(), 0) is some(copied) {
+      costs.push((copied, dropped, false))
+    }
+  }
+
+  if block.pins == 0 and @least_copying(left, need) is some(copied) {
+    costs.push((copied + block.footprint(), dropped, true))
+  }
+
+  costs.min()
+}
+
+fn Model.resize(edit self, edit heap: HandleHeap, handle: Handle, size: Size) {
+  need = rounded(size)
+  block = @blocks[@position(handle)]
+  candidates = @blocks.filter(other => other.may_be_dropped() and other.handle != handle)
+  memory = copy heap.memory()
+  var changes = List<Change>()
+  heap.resize(handle, size, change => changes.push(change)) catch e {
+    expect e == :no_room and @least_cost(block, need, candidates) is none
+    expect changes.is_empty() and heap.memory() == memory
+    return
+  }
+
+  victims = @blocks.filter(other => changes.has(:dropped(other.handle)))
+  for spared in victims {
+    expect candidates.has(spared)
+    expect @least_cost(block, need, victims.filter(victim => victim != spared)) is none
+  }
+
+  least = @least_cost(block, need, victims) else panic("the victims aren't enough")
+  if not victims.is_empty() {
+    for victim in candidates {
+      expect least <= (@least_cost(block, need, [victim]) else least)
+    }
+  }
+
+  copied = @apply(changes)
+  expect (copied, least.1, heap.address(handle) != block.address) == least
+  @blocks.sort_by(other => other.address)
+  @expect_one_hole(handle, changes)
+  @refill(edit heap, handle, size)
+}
+
+// Each block that slid is packed away from the resized one, so that has what's left of the holes.
+fn Model.expect_one_hole(self, resized: Handle, changes: [Change]) {
+  for change in changes {
+    :moved(move) = change else continue
+    at = @position(move.handle)
+    if at > @position(resized) {
+      expect move.to + rounded(move.size) == (@blocks.get(at + 1)?.address else @end)
+    } else {
+      expect move.to == (@blocks.get(at - 1).map(it => it.address + it.footprint()) else @start)
+    }
+  }
+}
+
+// Checks a block at its new size, and fills what's new with bytes that aren't like its neighbors'.
+fn Model.refill(edit self, edit heap: HandleHeap, handle: Handle, size: Size) {
+  kept = copy @blocks[@position(handle)].contents.first_items(size)
+  expect heap.bytes(handle) == (kept + List.filled(size - kept.size, u8(0)))[..]
+  contents = kept + List.filled_by(size - kept.size, at => u8((@bytes_written + at) % 251 + 1))
+  @bytes_written += size
+  if edit heap.bytes(handle) is some(bytes) { bytes.copy_from(contents) }
+  @blocks[@position(handle)].contents = contents
+}
+
 // Follows a report, and returns the bytes that were copied.
 fn Model.apply(edit self, changes: [Change]) -> Int {
   // It names each block once at most, in the order of their old addresses.
@@ -162,15 +256,11 @@ fn Model.position(self, handle: Handle) -> Int {
   @blocks.find_where(block => block.handle == handle) else panic("the report names no block")
 }
 
-// Checks a new block, and fills it with bytes that aren't like its neighbors'.
 fn Model.add(edit self, edit heap: HandleHeap, handle: Handle, size: Size) {
-  expect heap.bytes(handle) == List.filled(size, u8(0))[..]
-  contents = List.filled_by(size, at => u8((@bytes_written + at) % 251 + 1))
-  @bytes_written += size
-  if edit heap.bytes(handle) is some(bytes) { bytes.copy_from(contents) }
   address = heap.address(handle) else panic("a new block has no address")
-  @blocks.push(Block { handle, address, contents })
+  @blocks.push(Block { handle, address, contents: [] })
   @blocks.sort_by(block => block.address)
+  @refill(edit heap, handle, size)
 }
 
 fn Model.expect_agreement(self, heap: HandleHeap) {
@@ -192,10 +282,12 @@ fn Model.expect_agreement(self, heap: HandleHeap) {
 
 type Action = free | pin | unpin | mark | unmark
 
-// An action's number picks one of the resident, empty or freed handles.
+// An action's number, and a resize's first, picks one of the resident, empty or freed handles.
 type Step =
   | allocate(u8)
   | allocate_large(u16)
+  | resize(u8, u16)
+  | grow(u8, u8)
   | act(Action, u8)
   | act_on_empty(Action, u8)
   | act_on_freed(Action, u8)
@@ -205,6 +297,13 @@ fn Model.step(edit self, edit heap: HandleHeap, step: Step) {
   match step {
     :allocate(size) => @allocate(edit heap, size)
     :allocate_large(size) => @allocate(edit heap, size)
+    :resize(pick, size) => if not @blocks.is_empty() {
+      @resize(edit heap, @blocks[Int(pick) % @blocks.size].handle, size)
+    }
+    :grow(pick, extra) => if not @blocks.is_empty() {
+      block = @blocks[Int(pick) % @blocks.size]
+      @resize(edit heap, block.handle, block.contents.size + extra)
+    }
     :act(action, pick) => if not @blocks.is_empty() {
       @act(edit heap, action, Int(pick) % @blocks.size)
     }
@@ -309,4 +408,38 @@ test "a crowded heap of large blocks keeps the rules" (seed: u64, doublings: u8,
   set_time_limit(120s)
   scale = 2 << (doublings % 8)
   run(384 * scale + extra, 24, crowding_steps(seed, scale))
+}
+
+test "a crowded heap keeps the rules while its blocks are resized" (seed: u64, doublings: u8) {
+  set_time_limit(120s)
+  scale = 1 << (doublings % 6)
+  var rng = random.new(~seed), steps = List<Step>()
+  for step in crowding_steps(seed, scale) {
+    steps.push(step)
+    if rng.below(3) == 0 {
+      steps.push(:resize(u8(rng.below(256)), u16(rng.below(80 * scale))))
+    }
+  }
+
+  run(384 * scale, 24, steps)
+}
+
+// A few sizes make for many ties, and few holes for many victims.
+test "a resize in a full heap of small blocks takes the best way" (seed: u64) {
+  set_time_limit(120s)
+  var rng = random.new(seed)
+  max_grains = each(1, 2, 5)
+  for _ in 0..10 {
+    sizes = List.filled_by(14, _ => 8 * rng.between(1, max_grains))
+    var steps = sizes.map(size => Step.allocate(u8(size)))
+    for (action, most) in [(Action.mark, 14), (Action.pin, 3), (Action.free, 6)] {
+      for _ in 0..rng.between(0, most) { steps.push(:act(action, u8(rng.below(256)))) }
+    }
+
+    for _ in 0..3 {
+      steps.push(:grow(u8(rng.below(256)), u8(rng.below(32 * max_grains))))
+    }
+
+    run(sizes.sum(), sizes.size, steps)
+  }
 }
