@@ -1,4 +1,5 @@
 // Times allocation when a hole fits, when blocks have to slide, and when they have to be dropped.
+// It times resizing too.
 import random
 import ../handleheap { Handle, HandleHeap }
 
@@ -48,9 +49,28 @@ fn churn(count: Size, percent: Int, rounds: Int) {
   Console.print("  {totals.copied} bytes were copied, and {totals.dropped} blocks dropped")
 }
 
+// Keeps resizing one of `count` blocks, chosen at random, in a heap that they'd fill to `percent`.
+fn churn_sizes(count: Size, percent: Int, rounds: Int) {
+  var heap = HandleHeap.new(32 * (count + 1) + count * mean_footprint * 100 / percent, count)
+  var handles = List<Handle>(), rng = random.new(1), start = Clock.monotonic(), refused = 0
+  for _ in 0..count { handles.push(heap.allocate(mean_footprint)) }
+  warm_up = 2 * count
+  for round in 0..warm_up + rounds {
+    if round == warm_up { (start, refused) = (Clock.monotonic(), 0) }
+    handle = handles[rng.below(count)]
+    heap.resize(handle, rng.between(8, 256)) catch :no_room { refused += 1 }
+  }
+
+  nanoseconds = (Clock.monotonic() - start).micros() * 1000 / rounds
+  Console.print("{count} blocks, {percent}% full: {nanoseconds} ns to resize")
+  Console.print("  of {rounds} requests, {refused} were refused")
+}
+
 fn main() {
   for count in [400, 8_000, 64_000] {
     churn(count, 60, 5_000_000)
     for percent in [97, 120] { churn(count, percent, 100_000_000 / count) }
+    churn_sizes(count, 60, 5_000_000)
+    churn_sizes(count, 97, 100_000_000 / count)
   }
 }

@@ -42,9 +42,21 @@ fn main() {
     heap.set_discardable(handles[number], true)
   }
 
+  // The lowest block takes all of that memory instead, so the others slide back up.
   heap.free(half)
+  heap.resize(handles[1], block_size + heap.free_bytes)
+  for number in 1..count by 2 {
+    check(has_stamp(heap, handles[number], number), "a resize keeps every block's bytes")
+  }
+
   whole = heap.allocate(count * block_size)
   check(heap.status(handles[count - 1]) == :empty, "the discardable blocks were dropped")
   check(heap.address(whole) == table_size, "the new block starts where they did")
   check(heap.address(top) == top_address, "the pinned block never moved")
+
+  stamp(edit heap, top, count)
+  heap.resize(whole, 0)
+  heap.unpin(top)
+  heap.resize(top, max_region_size / 8 * 8 - table_size - 8)
+  check(has_stamp(heap, top, count) and heap.free_bytes == 0, "a block can grow to fill the heap")
 }
