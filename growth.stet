@@ -7,6 +7,16 @@ import ./entries { Region, Slot }
 import ./holes { Holes }
 import ./plans { Request, Run }
 
+data Growth { slot: Slot, footprint: Int, is_pinned: Bool }
+
+Growth is Request {
+  fn need(self) -> Int { @footprint }
+  fn growing(self) -> Slot? { @slot }
+  fn only_anchor(self) -> Slot? {
+    if @is_pinned { @slot } else { none }
+  }
+}
+
 // Returns the run that gives a block `need` bytes with the least copying, with its victims
 // condemned if it needs any. If there's none, it changes nothing.
 pub fn plan(edit region: Region, holes: Holes, slot: Slot, need: Int) -> Run? {
@@ -19,7 +29,7 @@ pub fn plan(edit region: Region, holes: Holes, slot: Slot, need: Int) -> Run? {
 
   // The search is an allocation's, in a table where the block's own space is part of its hole,
   // and the block can't be dropped.
-  request = Request { need, growing: slot, only_anchor: if is_pinned { slot } else { none } }
+  request = Growth { slot, footprint: need, is_pinned }
   hole = region.get(slot, :hole)
   is_discardable = region.has_state(slot, :discardable)
   region.set(slot, :hole, region.capacity(slot))

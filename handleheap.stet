@@ -21,7 +21,7 @@ import ./layout {
   keeps_contents, lists_vacant, lowered, same_layout_keeps_ring, vacating_keeps_list, with_block,
   with_hole,
 }
-import ./plans { Request, Run, has_no_victims, holds_victims, only_condemns }
+import ./plans { NewBlock, Run, has_no_victims, holds_victims, only_condemns }
 import ./stretches { has_no_hole, is_in_run, is_run, lacks_room }
 
 // The table holds an address in 32 bits, and a count of pins in 16.
@@ -194,17 +194,18 @@ pub fn HandleHeap.allocate(edit self, size: Size, report: fn(Change) = ignore) -
 
   if @first_vacant == no_slot { fail :no_handles }
   need = footprint_of(size)
+  request = NewBlock { footprint: need }
   var sliding: Run? = none
   if need <= @free_bytes {
     if @holes.find(@region, u32(need)) is some(owner) { return @place(size, owner) }
-    sliding = plans.cheapest_slide(@region, Request { need })
+    sliding = plans.cheapest_slide(@region, request)
   }
 
   proof if is_valid and need > @free_bytes {
     stretches.room_is_free(@entries(), @arena().size, need)
   }
 
-  run = sliding else plans.condemn_cheapest(edit @region, Request { need }) else fail :no_room
+  run = sliding else plans.condemn_cheapest(edit @region, request) else fail :no_room
   spec planned = self
   proof if is_valid { plan_keeps_layout(before, planned) }
   owner = @slide(run, report)

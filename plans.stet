@@ -17,26 +17,37 @@ import ./stretches {
 // dropped slide down to it. The two counts are of bytes.
 pub data Run { anchor: Slot, last: Slot, copied: Int, dropped: Int }
 
-// A hole of `need` bytes is wanted, for a new block or else for one that's growing. If that's
-// pinned, a run is only any use if it starts there.
-pub data Request { need: Int, growing: Slot? = none, only_anchor: Slot? = none }
-
-inline fn Request.allows(self, anchor: Slot) -> Bool {
-  @only_anchor is none or @only_anchor == anchor
+// Asks for a hole of `need` bytes, for a new block or else for one that's growing. If that's
+// pinned, it's the only anchor that's any use. This is a trait so that an allocation's search is
+// compiled without the tests for a growing block, which would slow it by a fifth.
+pub trait Request {
+  need(self) -> Int
+  growing(self) -> Slot?
+  only_anchor(self) -> Slot?
 }
+
+pub data NewBlock { footprint: Int }
+
+pub NewBlock is Request {
+  fn need(self) -> Int { @footprint }
+  fn growing(self) -> Slot? { none }
+  fn only_anchor(self) -> Slot? { none }
+}
+
+inline fn may_anchor(only: Slot?, anchor: Slot) -> Bool { only is none or only == anchor }
 
 // `blocks` is the bytes of all of the run's blocks. A growing block that's elsewhere has to be
 // copied too.
-inline fn Request.run(
-  self,
+inline fn run_for(
   region: Region,
+  request: any Request,
   anchor: Slot,
   last: Slot,
   blocks: Int,
   dropped: Int,
 ) -> Run {
   var copied = blocks - dropped
-  if @growing is some(slot) and not region.is_among(slot, anchor, last) {
+  if request.growing() is some(slot) and not region.is_among(slot, anchor, last) {
     copied += region.footprint(slot)
   }
 
@@ -51,25 +62,25 @@ data Survey { cheapest: Run?, free: Int, next_pin: Slot }
 data Drop { candidates: Run, shortfall: Int, run: Run }
 
 // Returns the run that meets a request with the least copying, in any stretch, and drops nothing.
-pub fn cheapest_slide(region: Region, request: Request) -> Run? {
+pub fn cheapest_slide(region: Region, request: any Request) -> Run? {
   spec entries = region.entries()
-  spec is_valid = is_crowded(region, request)
+  spec is_valid = is_crowded(region, request.need())
 
   claim if is_valid and result is some(run) { is_run(entries, run.anchor, run.last) }
-  claim if is_valid and result is none { lacks_room(entries, request.need, none) }
+  claim if is_valid and result is none { lacks_room(entries, request.need(), none) }
 
   var best: Run? = none, pin = origin
   loop {
     invariant if is_valid { is_pin(entries, pin) }
     invariant if is_valid and best is some(run) { is_run(entries, run.anchor, run.last) }
     invariant if is_valid and best is none {
-      lacks_room_below(entries, request.need, none, entries[pin].end())
+      lacks_room_below(entries, request.need(), none, entries[pin].end())
     }
 
     found = survey(region, pin, request, none)
     if found.cheapest is some(run) and is_better(region, request, run, best) { best = run }
     proof if is_valid and best is none {
-      passes_a_stretch(entries, region.arena().size, request.need, none, pin, found.next_pin)
+      passes_a_stretch(entries, region.arena().size, request.need(), none, pin, found.next_pin)
     }
 
     pin = found.next_pin
@@ -80,13 +91,13 @@ pub fn cheapest_slide(region: Region, request: Request) -> Run? {
 // For when `cheapest_slide` has found nothing. Finds a way to drop in each stretch, and returns the
 // run of the one that copies least, with its victims condemned. If there's none, it changes
 // nothing.
-pub fn condemn_cheapest(edit region: Region, request: Request) -> Run? {
+pub fn condemn_cheapest(edit region: Region, request: any Request) -> Run? {
   spec before = old region
   spec entries = before.entries()
-  spec is_valid = is_crowded(before, request) and has_no_victims(entries)
+  spec is_valid = is_crowded(before, request.need()) and has_no_victims(entries)
 
   claim if result is none { identical(region, before) }
-  claim if is_valid and result is none { lacks_room(entries, request.need, :discardable) }
+  claim if is_valid and result is none { lacks_room(entries, request.need(), :discardable) }
   claim if is_valid and result is some(run) {
     region.arena() == before.arena()
       and only_condemns(entries, region.entries())
@@ -100,7 +111,7 @@ pub fn condemn_cheapest(edit region: Region, request: Request) -> Run? {
     invariant if is_valid { is_same(region, before) and is_pin(entries, pin) }
     invariant if is_valid and best is some(drop) { is_sound(entries, drop) }
     invariant if is_valid and best is none {
-      lacks_room_below(entries, request.need, :discardable, entries[pin].end())
+      lacks_room_below(entries, request.need(), :discardable, entries[pin].end())
     }
 
     found = survey(region, pin, request, :discardable)
@@ -119,7 +130,7 @@ pub fn condemn_cheapest(edit region: Region, request: Request) -> Run? {
       passes_a_stretch(
         entries,
         before.arena().size,
-        request.need,
+        request.need(),
         :discardable,
         pin,
         found.next_pin,
@@ -144,13 +155,19 @@ pub fn condemn_cheapest(edit region: Region, request: Request) -> Run? {
 // Finding the very cheapest set that has no needless victim is a knapsack problem, so this tries
 // three. If some of that run's blocks are spared, holes from far away have to make up for them. It
 // may then be cheaper to take the victims from among the holes, or to drop one block elsewhere.
-fn plan_drop(edit region: Region, pin: Slot, request: Request, free: Int, candidates: Run) -> Drop {
+fn plan_drop(
+  edit region: Region,
+  pin: Slot,
+  request: any Request,
+  free: Int,
+  candidates: Run,
+) -> Drop {
   spec entries = (old region).entries()
-  spec is_valid = may_try(old region, pin, request, candidates, free)
+  spec is_valid = may_try(old region, pin, request.need(), candidates, free)
 
   claim if is_valid { is_same(region, old region) and is_sound(entries, result) }
 
-  shortfall = request.need - free
+  shortfall = request.need() - free
   dropped = condemn(edit region, candidates, shortfall)
   proof if is_valid {
     condemning_keeps_runs(entries, region.entries(), region.arena().size)
@@ -176,7 +193,7 @@ fn plan_drop(edit region: Region, pin: Slot, request: Request, free: Int, candid
 
 // Returns the block that's best to drop as a stretch's only victim, if any one is enough. It goes
 // through the runs as `survey` does, but counts just the largest discardable block of each.
-fn best_lone_victim(region: Region, pin: Slot, request: Request) -> Slot? {
+fn best_lone_victim(region: Region, pin: Slot, request: any Request) -> Slot? {
   spec entries = region.entries()
   spec is_valid = is_ring(entries, region.arena().size) and is_pin(entries, pin)
 
@@ -203,8 +220,8 @@ fn best_lone_victim(region: Region, pin: Slot, request: Request) -> Slot? {
     largest = larger_victim(region, largest, last)
 
     while largest is some(slot)
-        and holes + region.footprint(slot) >= request.need
-        and request.allows(anchor) {
+        and holes + region.footprint(slot) >= request.need()
+        and may_anchor(request.only_anchor(), anchor) {
       invariant if is_valid {
         is_run(entries, anchor, last) and is_pick(entries, anchor, last, largest)
       }
@@ -216,7 +233,7 @@ fn best_lone_victim(region: Region, pin: Slot, request: Request) -> Slot? {
       }
 
       dropped = region.footprint(slot)
-      run = request.run(region, anchor, last, blocks, dropped)
+      run = run_for(region, request, anchor, last, blocks, dropped)
       if is_better(region, request, run, best) { (best, victim) = (run, slot) }
       holes -= region.get(anchor, :hole)
       anchor = region.get(anchor, :next)
@@ -266,12 +283,12 @@ inline fn larger_victim(region: Region, earlier: Slot?, later: Slot) -> Slot? {
 fn try_drop(
   edit region: Region,
   pin: Slot,
-  request: Request,
+  request: any Request,
   candidates: Run,
   shortfall: Int,
 ) -> Drop {
   spec entries = (old region).entries()
-  spec is_valid = may_try(old region, pin, request, candidates, request.need - shortfall)
+  spec is_valid = may_try(old region, pin, request.need(), candidates, request.need() - shortfall)
 
   claim if is_valid { is_same(region, old region) and is_sound(entries, result) }
 
@@ -286,7 +303,7 @@ fn try_drop(
       region.entries(),
       size,
       pin,
-      request.need,
+      request.need(),
       run,
       shortfall,
       _total,
@@ -372,12 +389,12 @@ fn pardon(edit region: Region, run: Run) {
 inline fn survey(
   region: Region,
   pin: Slot,
-  request: Request,
+  request: any Request,
   victims: State?,
   min_holes: Int = 0,
 ) -> Survey {
   spec entries = region.entries()
-  spec is_valid = is_crowded(region, request) and is_pin(entries, pin)
+  spec is_valid = is_crowded(region, request.need()) and is_pin(entries, pin)
 
   claim if is_valid { is_stretch(entries, pin, result.next_pin) }
   claim if is_valid {
@@ -385,12 +402,12 @@ inline fn survey(
   }
 
   claim if is_valid and result.cheapest is some(run) {
-    makes_room(entries, run, request.need, victims)
+    makes_room(entries, run, request.need(), victims)
       and is_between(entries, run, pin, entries[result.next_pin].previous)
   }
 
   claim if is_valid and result.cheapest is none and min_holes == 0 {
-    room_in(entries, pin, entries[result.next_pin].previous, victims) < request.need
+    room_in(entries, pin, entries[result.next_pin].previous, victims) < request.need()
   }
 
   spec size = region.arena().size
@@ -404,7 +421,7 @@ inline fn survey(
     }
 
     invariant if is_valid and cheapest is some(run) {
-      makes_room(entries, run, request.need, victims) and is_between(entries, run, pin, last)
+      makes_room(entries, run, request.need(), victims) and is_between(entries, run, pin, last)
     }
 
     proof if is_valid {
@@ -419,24 +436,35 @@ inline fn survey(
     dropped += freed_by_dropping(region, last, victims)
 
     // No one hole is enough, so the anchor never passes the last block.
-    while holes + dropped >= request.need and holes >= min_holes and request.allows(anchor) {
+    while holes + dropped >= request.need()
+        and holes >= min_holes
+        and may_anchor(request.only_anchor(), anchor) {
       invariant if is_valid {
         is_window(entries, pin, anchor, last, victims, free, holes, dropped)
       }
 
       invariant if is_valid and cheapest is some(run) {
-        makes_room(entries, run, request.need, victims) and is_between(entries, run, pin, last)
+        makes_room(entries, run, request.need(), victims) and is_between(entries, run, pin, last)
       }
 
       invariant if is_valid and cheapest is none and min_holes == 0 { anchor == pin }
 
       proof if is_valid {
         window_shrinks(
-          entries, size, request.need, pin, anchor, last, victims, free, holes, dropped,
+          entries,
+          size,
+          request.need(),
+          pin,
+          anchor,
+          last,
+          victims,
+          free,
+          holes,
+          dropped,
         )
       }
 
-      run = request.run(region, anchor, last, blocks, dropped)
+      run = run_for(region, request, anchor, last, blocks, dropped)
       if is_better(region, request, run, cheapest) { cheapest = run }
       holes -= region.get(anchor, :hole)
       anchor = region.get(anchor, :next)
@@ -456,7 +484,7 @@ inline fn freed_by_dropping(region: Region, slot: Slot, victims: State?) -> Int 
 
 // The last tie goes to the older block. If it went by address, a full cache of equal blocks would
 // always drop the one that it had just made.
-fn is_better(region: Region, request: Request, run: Run, other: Run?) -> Bool {
+fn is_better(region: Region, request: any Request, run: Run, other: Run?) -> Bool {
   claim result or other is not none
 
   best = other else return true
@@ -464,14 +492,14 @@ fn is_better(region: Region, request: Request, run: Run, other: Run?) -> Bool {
   if run.dropped != best.dropped { return run.dropped < best.dropped }
 
   // A growing block stays at its address only if it's the anchor.
-  stays = request.growing == run.anchor
-  if stays != (request.growing == best.anchor) { return stays }
+  stays = request.growing() == run.anchor
+  if stays != (request.growing() == best.anchor) { return stays }
   region.serial(run.last) < region.serial(best.last)
 }
 
 // The blocks are in order, and no one hole is enough.
-pub spec fn is_crowded(region: Region, request: Request) -> Bool {
-  is_ring(region.entries(), region.arena().size) and has_no_hole(region.entries(), request.need)
+pub spec fn is_crowded(region: Region, need: Int) -> Bool {
+  is_ring(region.entries(), region.arena().size) and has_no_hole(region.entries(), need)
 }
 
 pub spec fn has_no_victims(entries: [Entry]) -> Bool {

@@ -20,8 +20,8 @@ spec fn has_at_most(entries: [Entry], pin: Int, free: Int) -> Bool {
   }
 }
 
-spec fn may_try(region: Region, pin: Int, request: Request, candidates: Run, free: Int) -> Bool {
-  is_crowded(region, request)
+spec fn may_try(region: Region, pin: Int, need: Int, candidates: Run, free: Int) -> Bool {
+  is_crowded(region, need)
     and has_no_victims(region.entries())
     and is_pin(region.entries(), pin)
     and counts_victims(region.entries(), candidates, :discardable)
