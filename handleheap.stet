@@ -22,7 +22,7 @@ import ./layout {
   with_hole,
 }
 import ./plans { NewBlock, Run, has_no_victims, holds_victims, only_condemns }
-import ./stretches { has_no_hole, is_in_run, is_run, lacks_room }
+import ./stretches { has_no_hole, is_in_run, is_run, lacks_room, ring_is_in_order }
 
 // The table holds an address in 32 bits, and a count of pins in 16.
 pub const max_region_size = 0xffff_ffff
@@ -195,15 +195,14 @@ pub fn HandleHeap.allocate(edit self, size: Size, report: fn(Change) = ignore) -
   if @first_vacant == no_slot { fail :no_handles }
   need = footprint_of(size)
   request = NewBlock { footprint: need }
+  proof if is_valid { ring_is_in_order(@entries(), @arena().size) }
   var sliding: Run? = none
   if need <= @free_bytes {
     if @holes.find(@region, u32(need)) is some(owner) { return @place(size, owner) }
     sliding = plans.cheapest_slide(@region, request)
   }
 
-  proof if is_valid and need > @free_bytes {
-    stretches.room_is_free(@entries(), @arena().size, need)
-  }
+  proof if is_valid and need > @free_bytes { stretches.room_is_free(@entries(), need) }
 
   run = sliding else plans.condemn_cheapest(edit @region, request) else fail :no_room
   spec planned = self
@@ -733,17 +732,17 @@ pub spec fn HandleHeap.has_vacant_entry(self) -> Bool {
 }
 
 pub spec fn HandleHeap.has_hole(self, size: Int) -> Bool {
-  not has_no_hole(@entries(), rounded(size))
+  not has_no_hole(@entries(), rounded(size), only: none)
 }
 
 // Whether some run of blocks with no pin in it has enough in the holes around and between them.
 pub spec fn HandleHeap.can_slide_for(self, size: Int) -> Bool {
-  not lacks_room(@entries(), rounded(size), none)
+  not lacks_room(@entries(), rounded(size), none, only: none)
 }
 
 // The same, if the run's discardable blocks are counted too.
 pub spec fn HandleHeap.can_drop_for(self, size: Int) -> Bool {
-  not lacks_room(@entries(), rounded(size), :discardable)
+  not lacks_room(@entries(), rounded(size), :discardable, only: none)
 }
 
 // A handle that's still in use has been issued, so `allocate` won't return it again.
@@ -756,7 +755,8 @@ pub proof fn HandleHeap.can_slide_all(self, size: Int) {
   claim if @is_valid() and @has_no_pins() { @can_slide_for(size) == (@free_bytes >= rounded(size)) }
 
   if @is_valid() and @has_no_pins() {
-    stretches.one_stretch_has_all(@entries(), @arena().size, rounded(size))
+    ring_is_in_order(@entries(), @arena().size)
+    stretches.one_stretch_has_all(@entries(), rounded(size))
   }
 }
 

@@ -7,10 +7,10 @@
 part proofs/plans, proofs/victims
 
 import ./entries { Entry, Region, Slot, State, no_slot, origin }
-import ./layout { has_same_layout, is_resident, is_ring, same_layout_keeps_ring }
+import ./layout { has_same_layout, is_resident }
 import ./stretches {
-  has_no_hole, is_in_run, is_run, is_stretch, lacks_room, lacks_room_below, passes_a_stretch,
-  room_in, total_in, total_up_to,
+  has_no_hole, is_allowed, is_in_order, is_in_run, is_run, is_stretch, lacks_room, lacks_room_below,
+  passes_a_stretch, room_in, total_in, total_up_to,
 }
 
 // The blocks after `anchor`, up to and including `last`. The anchor stays, and those that aren't
@@ -64,23 +64,30 @@ data Drop { candidates: Run, shortfall: Int, run: Run }
 // Returns the run that meets a request with the least copying, in any stretch, and drops nothing.
 pub fn cheapest_slide(region: Region, request: any Request) -> Run? {
   spec entries = region.entries()
-  spec is_valid = is_crowded(region, request.need())
+  spec only = request.only_anchor()
+  spec is_valid = is_crowded(region, request.need(), only)
 
-  claim if is_valid and result is some(run) { is_run(entries, run.anchor, run.last) }
-  claim if is_valid and result is none { lacks_room(entries, request.need(), none) }
+  claim if is_valid and result is some(run) {
+    is_run(entries, run.anchor, run.last) and is_allowed(only, run.anchor)
+  }
+
+  claim if is_valid and result is none { lacks_room(entries, request.need(), none, only) }
 
   var best: Run? = none, pin = origin
   loop {
     invariant if is_valid { is_pin(entries, pin) }
-    invariant if is_valid and best is some(run) { is_run(entries, run.anchor, run.last) }
+    invariant if is_valid and best is some(run) {
+      is_run(entries, run.anchor, run.last) and is_allowed(only, run.anchor)
+    }
+
     invariant if is_valid and best is none {
-      lacks_room_below(entries, request.need(), none, entries[pin].end())
+      lacks_room_below(entries, request.need(), none, only, entries[pin].end())
     }
 
     found = survey(region, pin, request, none)
     if found.cheapest is some(run) and is_better(region, request, run, best) { best = run }
     proof if is_valid and best is none {
-      passes_a_stretch(entries, region.arena().size, request.need(), none, pin, found.next_pin)
+      passes_a_stretch(entries, request.need(), none, only, pin, found.next_pin)
     }
 
     pin = found.next_pin
@@ -94,30 +101,29 @@ pub fn cheapest_slide(region: Region, request: any Request) -> Run? {
 pub fn condemn_cheapest(edit region: Region, request: any Request) -> Run? {
   spec before = old region
   spec entries = before.entries()
-  spec is_valid = is_crowded(before, request.need()) and has_no_victims(entries)
+  spec only = request.only_anchor()
+  spec is_valid = is_crowded(before, request.need(), only) and has_no_victims(entries)
 
   claim if result is none { identical(region, before) }
-  claim if is_valid and result is none { lacks_room(entries, request.need(), :discardable) }
+  claim if is_valid and result is none { lacks_room(entries, request.need(), :discardable, only) }
   claim if is_valid and result is some(run) {
     region.arena() == before.arena()
       and only_condemns(entries, region.entries())
       and holds_victims(region.entries(), run)
   }
 
-  proof if is_valid { stretches.origin_is_first(entries, region.arena().size) }
+  proof if is_valid { stretches.origin_is_first(entries) }
   var best: Drop? = none, pin = origin
   loop {
     invariant if best is none { identical(region, before) }
     invariant if is_valid { is_same(region, before) and is_pin(entries, pin) }
-    invariant if is_valid and best is some(drop) { is_sound(entries, drop) }
+    invariant if is_valid and best is some(drop) { is_sound(entries, only, drop) }
     invariant if is_valid and best is none {
-      lacks_room_below(entries, request.need(), :discardable, entries[pin].end())
+      lacks_room_below(entries, request.need(), :discardable, only, entries[pin].end())
     }
 
     found = survey(region, pin, request, :discardable)
-    proof if is_valid {
-      stretch_is_longest(entries, before.arena().size, pin, found.next_pin, found.free)
-    }
+    proof if is_valid { stretch_is_longest(entries, pin, found.next_pin, found.free) }
 
     // Sparing some of the candidates can only add to the copying.
     if found.cheapest is some(candidates)
@@ -127,14 +133,7 @@ pub fn condemn_cheapest(edit region: Region, request: any Request) -> Run? {
     }
 
     proof if is_valid and best is none {
-      passes_a_stretch(
-        entries,
-        before.arena().size,
-        request.need(),
-        :discardable,
-        pin,
-        found.next_pin,
-      )
+      passes_a_stretch(entries, request.need(), :discardable, only, pin, found.next_pin)
     }
 
     pin = found.next_pin
@@ -143,9 +142,7 @@ pub fn condemn_cheapest(edit region: Region, request: any Request) -> Run? {
 
   chosen = try best
   _ = condemn(edit region, chosen.candidates, chosen.shortfall)
-  proof if is_valid {
-    condemning_keeps_runs(entries, region.entries(), before.arena().size)
-  }
+  proof if is_valid { condemning_keeps_runs(entries, region.entries()) }
 
   chosen.run
 }
@@ -163,15 +160,17 @@ fn plan_drop(
   candidates: Run,
 ) -> Drop {
   spec entries = (old region).entries()
-  spec is_valid = may_try(old region, pin, request.need(), candidates, free)
+  spec only = request.only_anchor()
+  spec is_valid = may_try(old region, pin, request.need(), only, candidates, free)
+    and is_allowed(only, candidates.anchor)
 
-  claim if is_valid { is_same(region, old region) and is_sound(entries, result) }
+  claim if is_valid {
+    is_same(region, old region) and is_sound(entries, only, result)
+  }
 
   shortfall = request.need() - free
   dropped = condemn(edit region, candidates, shortfall)
-  proof if is_valid {
-    condemning_keeps_runs(entries, region.entries(), region.arena().size)
-  }
+  proof if is_valid { condemning_keeps_runs(entries, region.entries()) }
 
   pardon(edit region, candidates)
   prove if is_valid { is_same(region, old region) }
@@ -184,7 +183,7 @@ fn plan_drop(
   better = if is_better(region, request, second.run, first.run) { second } else { first }
 
   victim = best_lone_victim(region, pin, request) else return better
-  proof if is_valid { one_block_is_a_run(entries, region.arena().size, victim) }
+  proof if is_valid { one_block_is_a_run(entries, victim) }
   anchor = region.get(victim, :previous)
   alone = Run { anchor, last: victim, copied: 0, dropped: region.footprint(victim) }
   third = try_drop(edit region, pin, request, alone, shortfall)
@@ -195,7 +194,7 @@ fn plan_drop(
 // through the runs as `survey` does, but counts just the largest discardable block of each.
 fn best_lone_victim(region: Region, pin: Slot, request: any Request) -> Slot? {
   spec entries = region.entries()
-  spec is_valid = is_ring(entries, region.arena().size) and is_pin(entries, pin)
+  spec is_valid = is_in_order(entries) and is_pin(entries, pin)
 
   claim if is_valid { may_drop(entries, result) }
 
@@ -209,9 +208,7 @@ fn best_lone_victim(region: Region, pin: Slot, request: any Request) -> Slot? {
     // The victim may be behind the run by now, but it was once in it.
     invariant if is_valid { may_drop(entries, victim) }
 
-    proof if is_valid {
-      stretches.next_is_nearest(entries, region.arena().size, last)
-    }
+    proof if is_valid { stretches.next_is_nearest(entries, last) }
 
     last = region.get(last, :next)
     if region.is_pinned(last) { return victim }
@@ -228,9 +225,7 @@ fn best_lone_victim(region: Region, pin: Slot, request: any Request) -> Slot? {
 
       invariant if is_valid { may_drop(entries, victim) }
 
-      proof if is_valid {
-        stretches.next_is_nearest(entries, region.arena().size, anchor)
-      }
+      proof if is_valid { stretches.next_is_nearest(entries, anchor) }
 
       dropped = region.footprint(slot)
       run = run_for(region, request, anchor, last, blocks, dropped)
@@ -246,7 +241,7 @@ fn best_lone_victim(region: Region, pin: Slot, request: any Request) -> Slot? {
 // Returns the largest discardable block after `anchor`, up to and including `last`.
 fn largest_victim(region: Region, anchor: Slot, last: Slot) -> Slot? {
   spec entries = region.entries()
-  spec is_valid = is_ring(entries, region.arena().size) and is_run(entries, anchor, last)
+  spec is_valid = is_in_order(entries) and is_run(entries, anchor, last)
 
   claim if is_valid { is_pick(entries, anchor, last, result) }
 
@@ -257,9 +252,7 @@ fn largest_victim(region: Region, anchor: Slot, last: Slot) -> Slot? {
         and is_pick(entries, anchor, last, largest)
     }
 
-    proof if is_valid {
-      stretches.next_is_nearest(entries, region.arena().size, slot)
-    }
+    proof if is_valid { stretches.next_is_nearest(entries, slot) }
 
     slot = region.get(slot, :next)
     largest = larger_victim(region, largest, slot)
@@ -288,26 +281,20 @@ fn try_drop(
   shortfall: Int,
 ) -> Drop {
   spec entries = (old region).entries()
-  spec is_valid = may_try(old region, pin, request.need(), candidates, request.need() - shortfall)
+  spec only = request.only_anchor()
+  spec is_valid =
+    may_try(old region, pin, request.need(), only, candidates, request.need() - shortfall)
 
-  claim if is_valid { is_same(region, old region) and is_sound(entries, result) }
+  claim if is_valid {
+    is_same(region, old region) and is_sound(entries, only, result)
+  }
 
-  spec size = region.arena().size
   _total = condemn(edit region, candidates, shortfall)
-  proof if is_valid { condemning_keeps_runs(entries, region.entries(), size) }
+  proof if is_valid { condemning_keeps_runs(entries, region.entries()) }
   run = survey(region, pin, request, :condemned).cheapest
     else panic("the victims cover the shortfall")
   proof if is_valid {
-    run_needs_every_victim(
-      entries,
-      region.entries(),
-      size,
-      pin,
-      request.need(),
-      run,
-      shortfall,
-      _total,
-    )
+    run_needs_every_victim(entries, region.entries(), pin, request.need(), run, shortfall, _total)
   }
 
   pardon(edit region, candidates)
@@ -319,7 +306,7 @@ fn try_drop(
 fn condemn(edit region: Region, candidates: Run, shortfall: Int) -> Int {
   spec before = old region
   spec entries = before.entries()
-  spec is_valid = is_ring(entries, before.arena().size)
+  spec is_valid = is_in_order(entries)
     and has_no_victims(entries)
     and counts_victims(entries, candidates, :discardable)
 
@@ -335,7 +322,6 @@ fn condemn(edit region: Region, candidates: Run, shortfall: Int) -> Int {
     stretches.no_state_adds_nothing(entries, :condemned, no_slot)
   }
 
-  spec size = region.arena().size
   var surplus = candidates.dropped - shortfall, slot = candidates.anchor
   while slot != candidates.last {
     invariant if is_valid {
@@ -344,7 +330,7 @@ fn condemn(edit region: Region, candidates: Run, shortfall: Int) -> Int {
     }
 
     proof if is_valid {
-      condemning_goes_on(entries, region.entries(), size, candidates, shortfall, slot, surplus)
+      condemning_goes_on(entries, region.entries(), candidates, shortfall, slot, surplus)
     }
 
     slot = region.get(slot, :next)
@@ -359,7 +345,7 @@ fn condemn(edit region: Region, candidates: Run, shortfall: Int) -> Int {
 fn pardon(edit region: Region, run: Run) {
   spec before = old region
   spec entries = before.entries()
-  spec is_valid = is_ring(entries, before.arena().size) and is_run(entries, run.anchor, run.last)
+  spec is_valid = is_in_order(entries) and is_run(entries, run.anchor, run.last)
 
   claim if is_valid {
     region.arena() == before.arena()
@@ -374,9 +360,7 @@ fn pardon(edit region: Region, run: Run) {
         and is_pardoned(entries, region.entries(), run.anchor, slot)
     }
 
-    proof if is_valid {
-      stretches.next_is_nearest(entries, before.arena().size, slot)
-    }
+    proof if is_valid { stretches.next_is_nearest(entries, slot) }
 
     slot = region.get(slot, :next)
     if region.has_state(slot, :condemned) { region.set_state(slot, :discardable) }
@@ -394,7 +378,8 @@ inline fn survey(
   min_holes: Int = 0,
 ) -> Survey {
   spec entries = region.entries()
-  spec is_valid = is_crowded(region, request.need()) and is_pin(entries, pin)
+  spec only = request.only_anchor()
+  spec is_valid = is_crowded(region, request.need(), only) and is_pin(entries, pin)
 
   claim if is_valid { is_stretch(entries, pin, result.next_pin) }
   claim if is_valid {
@@ -403,15 +388,15 @@ inline fn survey(
 
   claim if is_valid and result.cheapest is some(run) {
     makes_room(entries, run, request.need(), victims)
+      and is_allowed(only, run.anchor)
       and is_between(entries, run, pin, entries[result.next_pin].previous)
   }
 
-  claim if is_valid and result.cheapest is none and min_holes == 0 {
+  claim if is_valid and result.cheapest is none and min_holes == 0 and is_allowed(only, pin) {
     room_in(entries, pin, entries[result.next_pin].previous, victims) < request.need()
   }
 
-  spec size = region.arena().size
-  proof if is_valid { stretches.origin_is_first(entries, size) }
+  proof if is_valid { stretches.origin_is_first(entries) }
   var cheapest: Run? = none, anchor = pin, last = pin
   var free = Int(region.get(pin, :hole))
   var holes = free, blocks = 0, dropped = 0
@@ -421,11 +406,17 @@ inline fn survey(
     }
 
     invariant if is_valid and cheapest is some(run) {
-      makes_room(entries, run, request.need(), victims) and is_between(entries, run, pin, last)
+      makes_room(entries, run, request.need(), victims)
+        and is_allowed(only, run.anchor)
+        and is_between(entries, run, pin, last)
+    }
+
+    invariant if is_valid and cheapest is none and min_holes == 0 and is_allowed(only, pin) {
+      anchor == pin and holes + dropped < request.need()
     }
 
     proof if is_valid {
-      window_grows(entries, size, pin, anchor, last, victims, free, holes, dropped)
+      window_grows(entries, pin, anchor, last, victims, free, holes, dropped)
     }
 
     last = region.get(last, :next)
@@ -444,24 +435,15 @@ inline fn survey(
       }
 
       invariant if is_valid and cheapest is some(run) {
-        makes_room(entries, run, request.need(), victims) and is_between(entries, run, pin, last)
+        makes_room(entries, run, request.need(), victims)
+          and is_allowed(only, run.anchor)
+          and is_between(entries, run, pin, last)
       }
 
       invariant if is_valid and cheapest is none and min_holes == 0 { anchor == pin }
 
       proof if is_valid {
-        window_shrinks(
-          entries,
-          size,
-          request.need(),
-          pin,
-          anchor,
-          last,
-          victims,
-          free,
-          holes,
-          dropped,
-        )
+        window_shrinks(entries, request.need(), pin, anchor, last, victims, free, holes, dropped)
       }
 
       run = run_for(region, request, anchor, last, blocks, dropped)
@@ -497,9 +479,11 @@ fn is_better(region: Region, request: any Request, run: Run, other: Run?) -> Boo
   region.serial(run.last) < region.serial(best.last)
 }
 
-// The blocks are in order, and no one hole is enough.
-pub spec fn is_crowded(region: Region, need: Int) -> Bool {
-  is_ring(region.entries(), region.arena().size) and has_no_hole(region.entries(), need)
+// The blocks are in order, and no one hole that may be used is enough.
+pub spec fn is_crowded(region: Region, need: Int, only: Slot?) -> Bool {
+  is_in_order(region.entries())
+    and has_no_hole(region.entries(), need, only)
+    and is_pin(region.entries(), only else origin)
 }
 
 pub spec fn has_no_victims(entries: [Entry]) -> Bool {

@@ -3,8 +3,43 @@
 
 part proofs/stretches
 
-import ./entries { Entry, State, no_slot, origin }
+import ./entries { Entry, Slot, State, no_slot, origin }
 import ./layout { free_total, has_same_layout, is_resident, is_ring }
+
+// The ring has the blocks in the order of their addresses. That's all that a search relies on, so
+// it can be given a table in which a hole is larger than it really is.
+pub spec fn is_in_order(entries: [Entry]) -> Bool {
+  opaque
+
+  is_resident(entries, origin) and entries[origin].pins > 0 and every slot, entry in entries {
+    entry.pins >= 0
+      and entry.hole >= 0
+      and if entry.is_resident() {
+        is_in_line(entries, slot)
+      } else {
+        entry.hole == 0 and entry.pins == 0
+      }
+  }
+}
+
+spec fn is_in_line(entries: [Entry], slot: Int) -> Bool {
+  require 0 <= slot < entries.size
+
+  entry = entries[slot]
+  0 <= entries[origin].end() <= entry.end() <= no_slot
+    and is_resident(entries, entry.next)
+    and is_resident(entries, entry.previous)
+    and entries[entry.next].previous == slot
+    and entries[entry.previous].next == slot
+    and (entry.next == origin or entry.end() < entries[entry.next].end())
+    and every other, it in entries {
+      if it.is_resident() and other != slot {
+        it.end() < entry.end()
+          or (entry.next != origin
+            and (other == entry.next or entries[entry.next].end() < it.end()))
+      }
+    }
+}
 
 pub spec fn is_in_run(entries: [Entry], anchor: Int, last: Int, slot: Int) -> Bool {
   is_resident(entries, anchor)
@@ -58,27 +93,43 @@ pub spec fn room_in(entries: [Entry], anchor: Int, last: Int, victims: State?) -
     + total_in(entries, :victims(victims), anchor, last)
 }
 
+// `only` is the one anchor that will do, if there's such a limit.
+pub spec fn is_allowed(only: Slot?, anchor: Int) -> Bool {
+  slot = only else return true
+  slot == anchor
+}
+
 // No run whose anchor ends below `end` makes a hole of this size.
-pub spec fn lacks_room_below(entries: [Entry], need: Int, victims: State?, end: Int) -> Bool {
+pub spec fn lacks_room_below(
+  entries: [Entry],
+  need: Int,
+  victims: State?,
+  only: Slot?,
+  end: Int,
+) -> Bool {
   every anchor in 0..entries.size {
     every last in 0..entries.size {
-      if is_run(entries, anchor, last) and entries[anchor].end() < end {
+      if is_run(entries, anchor, last)
+          and is_allowed(only, anchor)
+          and entries[anchor].end() < end {
         room_in(entries, anchor, last, victims) < need
       }
     }
   }
 }
 
-pub spec fn lacks_room(entries: [Entry], need: Int, victims: State?) -> Bool {
+pub spec fn lacks_room(entries: [Entry], need: Int, victims: State?, only: Slot?) -> Bool {
   opaque
 
   every anchor in 0..entries.size {
     every last in 0..entries.size {
-      if is_run(entries, anchor, last) { room_in(entries, anchor, last, victims) < need }
+      if is_run(entries, anchor, last) and is_allowed(only, anchor) {
+        room_in(entries, anchor, last, victims) < need
+      }
     }
   }
 }
 
-pub spec fn has_no_hole(entries: [Entry], need: Int) -> Bool {
-  every entry in entries { entry.hole < need }
+pub spec fn has_no_hole(entries: [Entry], need: Int, only: Slot?) -> Bool {
+  every slot, entry in entries { entry.hole < need or not is_allowed(only, slot) }
 }

@@ -45,7 +45,6 @@ spec fn is_window(
 
 proof fn window_grows(
   entries: [Entry],
-  region_size: Int,
   pin: Int,
   anchor: Int,
   last: Int,
@@ -54,8 +53,7 @@ proof fn window_grows(
   holes: Int,
   dropped: Int,
 ) {
-  require is_ring(entries, region_size),
-    is_window(entries, pin, anchor, last, victims, free, holes, dropped)
+  require is_in_order(entries), is_window(entries, pin, anchor, last, victims, free, holes, dropped)
 
   next = entries[last].next
   claim is_resident(entries, next),
@@ -77,14 +75,13 @@ proof fn window_grows(
       )
   }
 
-  stretches.totals_take_in_next(entries, region_size, last, :holes)
-  stretches.totals_take_in_next(entries, region_size, last, :victims(victims))
+  stretches.totals_take_in_next(entries, last, :holes)
+  stretches.totals_take_in_next(entries, last, :victims(victims))
   stretches.no_victims_add_nothing(entries, entries[pin].end())
 }
 
 proof fn window_shrinks(
   entries: [Entry],
-  region_size: Int,
   need: Int,
   pin: Int,
   anchor: Int,
@@ -94,9 +91,8 @@ proof fn window_shrinks(
   holes: Int,
   dropped: Int,
 ) {
-  require is_ring(entries, region_size),
-    is_window(entries, pin, anchor, last, victims, free, holes, dropped)
-  require has_no_hole(entries, need), holes + dropped >= need
+  require is_in_order(entries), is_window(entries, pin, anchor, last, victims, free, holes, dropped)
+  require entries[anchor].hole < need, holes + dropped >= need
 
   next = entries[anchor].next
   claim is_resident(entries, next), is_run(entries, anchor, last)
@@ -111,6 +107,6 @@ proof fn window_shrinks(
     dropped - stretches.weight(entries[next], :victims(victims)),
   )
 
-  stretches.totals_take_in_next(entries, region_size, anchor, :holes)
-  stretches.totals_take_in_next(entries, region_size, anchor, :victims(victims))
+  stretches.totals_take_in_next(entries, anchor, :holes)
+  stretches.totals_take_in_next(entries, anchor, :victims(victims))
 }

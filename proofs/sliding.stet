@@ -123,7 +123,8 @@ proof fn passing_goes_on(
     or not after[next].is_in(:condemned)
   claim has_passed(before, lowered(after, next), run, next, next) or after[next].is_in(:condemned)
 
-  stretches.next_is_nearest(before, region_size, slot)
+  ring_is_in_order(before, region_size)
+  stretches.next_is_nearest(before, slot)
   prove is_in_run(before, run.anchor, run.last, next), next != origin
   prove is_in_ring(after, region_size, owner), is_in_ring(after, region_size, next)
 

@@ -2,9 +2,31 @@
 
 part of stretches
 
+pub proof fn ring_is_in_order(entries: [Entry], region_size: Int) {
+  require is_ring(entries, region_size)
+  claim is_in_order(entries)
+
+  prove every slot, entry in entries {
+    if entry.is_resident() { is_in_line(entries, slot) }
+  } by {
+    prove layout.is_in_ring(entries, region_size, slot)
+  }
+}
+
+pub proof fn same_layout_keeps_order(a: [Entry], b: [Entry]) {
+  require is_in_order(a), has_same_layout(a, b), b[origin].pins > 0
+  claim is_in_order(b)
+
+  prove every slot, entry in b {
+    if entry.is_resident() { is_in_line(b, slot) }
+  } by {
+    prove is_in_line(a, slot)
+  }
+}
+
 // The ring goes from each block to the one that ends next.
-pub proof fn next_is_nearest(entries: [Entry], region_size: Int, slot: Int) {
-  require is_ring(entries, region_size), is_resident(entries, slot)
+pub proof fn next_is_nearest(entries: [Entry], slot: Int) {
+  require is_in_order(entries), is_resident(entries, slot)
 
   next = entries[slot].next
   claim is_resident(entries, next), entries[next].previous == slot
@@ -22,8 +44,8 @@ pub proof fn next_is_nearest(entries: [Entry], region_size: Int, slot: Int) {
   }
 }
 
-pub proof fn origin_is_first(entries: [Entry], region_size: Int) {
-  require is_ring(entries, region_size)
+pub proof fn origin_is_first(entries: [Entry]) {
+  require is_in_order(entries)
   claim is_resident(entries, origin), entries[origin].pins > 0
   claim every entry in entries { entry.pins >= 0 and entry.hole >= 0 }
   claim every entry in entries {
@@ -47,14 +69,14 @@ proof fn adds_one(entries: [Entry], measure: Measure, low: Int, high: Int, slot:
   }
 }
 
-pub proof fn totals_take_in_next(entries: [Entry], region_size: Int, slot: Int, measure: Measure) {
-  require is_ring(entries, region_size), is_resident(entries, slot)
+pub proof fn totals_take_in_next(entries: [Entry], slot: Int, measure: Measure) {
+  require is_in_order(entries), is_resident(entries, slot)
 
   next = entries[slot].next
   claim is_resident(entries, next)
   claim next == origin or total_in(entries, measure, slot, next) == weight(entries[next], measure)
 
-  next_is_nearest(entries, region_size, slot)
+  next_is_nearest(entries, slot)
 }
 
 pub proof fn totals_grow(entries: [Entry], measure: Measure, low: Int, high: Int) {
@@ -80,14 +102,13 @@ pub proof fn totals_include(entries: [Entry], measure: Measure, low: Int, high: 
 // A run makes no more room than one that it's part of.
 pub proof fn longer_runs_have_more(
   entries: [Entry],
-  region_size: Int,
   victims: State?,
   first: Int,
   anchor: Int,
   last: Int,
   tail: Int,
 ) {
-  require is_ring(entries, region_size),
+  require is_in_order(entries),
     is_resident(entries, first),
     is_resident(entries, anchor),
     is_resident(entries, last),
@@ -106,9 +127,9 @@ pub proof fn no_victims_add_nothing(entries: [Entry], end: Int) {
 }
 
 // No run has more than all of the holes.
-pub proof fn room_is_free(entries: [Entry], region_size: Int, need: Int) {
-  require is_ring(entries, region_size), free_total(entries) < need
-  claim lacks_room(entries, need, none), has_no_hole(entries, need)
+pub proof fn room_is_free(entries: [Entry], need: Int) {
+  require is_in_order(entries), free_total(entries) < need
+  claim lacks_room(entries, need, none, only: none), has_no_hole(entries, need, only: none)
 
   prove every anchor in 0..entries.size {
     every last in 0..entries.size {
@@ -121,21 +142,21 @@ pub proof fn room_is_free(entries: [Entry], region_size: Int, need: Int) {
   }
 }
 
-pub proof fn one_stretch_has_all(entries: [Entry], region_size: Int, need: Int) {
-  require is_ring(entries, region_size),
-    every slot, entry in entries { slot == origin or entry.pins == 0 }
-  claim lacks_room(entries, need, none) == (free_total(entries) < need)
+pub proof fn one_stretch_has_all(entries: [Entry], need: Int) {
+  require is_in_order(entries), every slot, entry in entries { slot == origin or entry.pins == 0 }
+  claim lacks_room(entries, need, none, only: none) == (free_total(entries) < need)
 
   if free_total(entries) < need {
-    room_is_free(entries, region_size, need)
+    room_is_free(entries, need)
   } else {
     tail = entries[origin].previous
-    next_is_nearest(entries, region_size, tail)
+    next_is_nearest(entries, tail)
     prove is_run(entries, origin, tail)
-    adds_one(entries, :holes, entries.size - 1, entries.size, origin)
-    prove total_up_to(entries, :holes, entries.size - 1) == 0
+    start = entries[origin].end()
+    adds_one(entries, :holes, start - 1, start, origin)
+    prove total_up_to(entries, :holes, start - 1) == 0
     prove total_up_to(entries, :holes, entries[tail].end()) == free_total(entries)
-    no_victims_add_nothing(entries, entries.size)
+    no_victims_add_nothing(entries, start)
     no_victims_add_nothing(entries, entries[tail].end())
   }
 }
@@ -176,31 +197,34 @@ pub spec fn is_stretch(entries: [Entry], pin: Int, next_pin: Int) -> Bool {
 
 pub proof fn passes_a_stretch(
   entries: [Entry],
-  region_size: Int,
   need: Int,
   victims: State?,
+  only: Slot?,
   pin: Int,
   next_pin: Int,
 ) {
-  require is_ring(entries, region_size), is_stretch(entries, pin, next_pin)
-  require lacks_room_below(entries, need, victims, entries[pin].end())
-  require room_in(entries, pin, entries[next_pin].previous, victims) < need
+  require is_in_order(entries), is_stretch(entries, pin, next_pin)
+  require is_resident(entries, only else origin), entries[only else origin].pins > 0
+  require lacks_room_below(entries, need, victims, only, entries[pin].end())
+  require not is_allowed(only, pin)
+    or room_in(entries, pin, entries[next_pin].previous, victims) < need
   claim if next_pin == origin {
-    lacks_room(entries, need, victims)
+    lacks_room(entries, need, victims, only)
   } else {
-    lacks_room_below(entries, need, victims, entries[next_pin].end())
+    lacks_room_below(entries, need, victims, only, entries[next_pin].end())
   }
 
   tail = entries[next_pin].previous
-  next_is_nearest(entries, region_size, tail)
+  next_is_nearest(entries, tail)
   prove every anchor in 0..entries.size {
     every last in 0..entries.size {
       if is_run(entries, anchor, last)
+          and is_allowed(only, anchor)
           and entries[pin].end() <= entries[anchor].end() <= entries[tail].end() {
         room_in(entries, anchor, last, victims) < need
       }
     }
   } by {
-    longer_runs_have_more(entries, region_size, victims, pin, anchor, last, tail)
+    longer_runs_have_more(entries, victims, pin, anchor, last, tail)
   }
 }

@@ -20,8 +20,15 @@ spec fn has_at_most(entries: [Entry], pin: Int, free: Int) -> Bool {
   }
 }
 
-spec fn may_try(region: Region, pin: Int, need: Int, candidates: Run, free: Int) -> Bool {
-  is_crowded(region, need)
+spec fn may_try(
+  region: Region,
+  pin: Int,
+  need: Int,
+  only: Slot?,
+  candidates: Run,
+  free: Int,
+) -> Bool {
+  is_crowded(region, need, only)
     and has_no_victims(region.entries())
     and is_pin(region.entries(), pin)
     and counts_victims(region.entries(), candidates, :discardable)
@@ -53,8 +60,9 @@ spec fn is_victim(entries: [Entry], candidates: Run, shortfall: Int, slot: Int) 
       > surplus_after(entries, candidates, shortfall, entries[slot].previous)
 }
 
-spec fn is_sound(entries: [Entry], drop: Drop) -> Bool {
+spec fn is_sound(entries: [Entry], only: Slot?, drop: Drop) -> Bool {
   counts_victims(entries, drop.candidates, :discardable)
+    and is_allowed(only, drop.run.anchor)
     and is_run(entries, drop.run.anchor, drop.run.last)
     and every slot in 0..entries.size {
       if is_victim(entries, drop.candidates, drop.shortfall, slot) {
@@ -119,13 +127,12 @@ spec fn has_condemned(
 proof fn condemning_goes_on(
   before: [Entry],
   after: [Entry],
-  region_size: Int,
   candidates: Run,
   shortfall: Int,
   slot: Int,
   surplus: Int,
 ) {
-  require is_ring(before, region_size), has_no_victims(before), slot != candidates.last
+  require is_in_order(before), has_no_victims(before), slot != candidates.last
   require is_run(before, candidates.anchor, candidates.last)
   require has_condemned(before, after, candidates, shortfall, slot, surplus)
 
@@ -146,31 +153,25 @@ proof fn condemning_goes_on(
     )
   }
 
-  stretches.origin_is_first(before, region_size)
-  stretches.next_is_nearest(before, region_size, slot)
-  stretches.totals_take_in_next(before, region_size, slot, :victims(:discardable))
+  stretches.origin_is_first(before)
+  stretches.next_is_nearest(before, slot)
+  stretches.totals_take_in_next(before, slot, :victims(:discardable))
   prove is_in_run(before, candidates.anchor, candidates.last, next), after[next] == before[next]
   stretches.marking_adds_one(after, next, :condemned, no_slot)
 }
 
-pub proof fn condemning_keeps_runs(before: [Entry], after: [Entry], region_size: Int) {
-  require is_ring(before, region_size), only_condemns(before, after)
-  claim has_same_layout(before, after), is_ring(after, region_size)
+pub proof fn condemning_keeps_runs(before: [Entry], after: [Entry]) {
+  require is_in_order(before), only_condemns(before, after)
+  claim has_same_layout(before, after), is_in_order(after)
   claim every anchor in 0..before.size {
     every last in 0..before.size { is_run(after, anchor, last) == is_run(before, anchor, last) }
   }
 
-  same_layout_keeps_ring(before, after, region_size)
+  stretches.same_layout_keeps_order(before, after)
 }
 
-proof fn stretch_is_longest(
-  entries: [Entry],
-  region_size: Int,
-  pin: Int,
-  next_pin: Int,
-  free: Int,
-) {
-  require is_ring(entries, region_size), is_stretch(entries, pin, next_pin)
+proof fn stretch_is_longest(entries: [Entry], pin: Int, next_pin: Int, free: Int) {
+  require is_in_order(entries), is_stretch(entries, pin, next_pin)
 
   tail = entries[next_pin].previous
 
@@ -181,7 +182,7 @@ proof fn stretch_is_longest(
   prove every last in 0..entries.size {
     if is_run(entries, pin, last) { room_in(entries, pin, last, none) <= free }
   } by {
-    stretches.longer_runs_have_more(entries, region_size, none, pin, pin, last, tail)
+    stretches.longer_runs_have_more(entries, none, pin, pin, last, tail)
   }
 }
 
@@ -189,14 +190,13 @@ proof fn stretch_is_longest(
 proof fn run_needs_every_victim(
   before: [Entry],
   after: [Entry],
-  region_size: Int,
   pin: Int,
   need: Int,
   run: Run,
   shortfall: Int,
   total: Int,
 ) {
-  require is_ring(before, region_size), is_ring(after, region_size), has_same_layout(before, after)
+  require is_in_order(before), is_in_order(after), has_same_layout(before, after)
   require has_at_most(before, pin, need - shortfall), is_run(before, pin, run.last)
   require makes_room(after, run, need, :condemned), is_between(after, run, pin, run.last)
   require total == total_up_to(after, :victims(:condemned), no_slot),
@@ -210,7 +210,7 @@ proof fn run_needs_every_victim(
   low = after[run.anchor].end()
   high = after[run.last].end()
   prove run.dropped >= shortfall by {
-    stretches.longer_runs_have_more(before, region_size, none, pin, run.anchor, run.last, run.last)
+    stretches.longer_runs_have_more(before, none, pin, run.anchor, run.last, run.last)
     stretches.same_holes_add_up(before, after, low)
     stretches.same_holes_add_up(before, after, high)
     stretches.no_victims_add_nothing(before, low)
@@ -241,13 +241,13 @@ spec fn is_pick(entries: [Entry], anchor: Int, last: Int, victim: Slot?) -> Bool
   is_in_run(entries, anchor, last, slot) and entries[slot].is_in(:discardable)
 }
 
-proof fn one_block_is_a_run(entries: [Entry], region_size: Int, slot: Slot) {
-  require is_ring(entries, region_size), may_drop(entries, slot)
+proof fn one_block_is_a_run(entries: [Entry], slot: Slot) {
+  require is_in_order(entries), may_drop(entries, slot)
 
   anchor = entries[slot].previous
   claim is_run(entries, anchor, slot)
   claim total_in(entries, :victims(:discardable), anchor, slot) == entries[slot].footprint()
 
   prove is_resident(entries, anchor) and entries[anchor].next == slot and slot != origin
-  stretches.next_is_nearest(entries, region_size, anchor)
+  stretches.next_is_nearest(entries, anchor)
 }
