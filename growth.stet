@@ -3,9 +3,13 @@
 // Either way of growing is a run. If the run takes in the block's hole, the block grows among its
 // neighbors. Otherwise it moves to the hole that the run makes.
 
-import ./entries { Region, Slot }
+part proofs/growth
+
+import ./entries { Entry, Region, Slot, State, origin }
 import ./holes { Holes }
-import ./plans { Request, Run }
+import ./layout { free_total, is_resident }
+import ./plans { Request, Run, has_no_victims, holds_victims, only_condemns }
+import ./stretches { is_in_order, is_run, lacks_room }
 
 data Growth { slot: Slot, footprint: Int, is_pinned: Bool }
 
@@ -20,6 +24,27 @@ Growth is Request {
 // Returns the run that gives a block `need` bytes with the least copying, with its victims
 // condemned if it needs any. If there's none, it changes nothing.
 pub fn plan(edit region: Region, holes: Holes, slot: Slot, need: Int) -> Run? {
+  spec before = old region
+  spec entries = before.entries()
+  spec is_valid = is_in_order(entries)
+    and holes.lists_all(entries, before.arena())
+    and has_no_victims(entries)
+    and is_resident(entries, slot)
+    and need > entries[slot].footprint() + entries[slot].hole
+
+  claim if result is none { identical(region, before) }
+  claim if is_valid and result is none { not can_grow(entries, slot, need, :discardable) }
+  claim if is_valid and result is some(run) {
+    region.arena() == before.arena()
+      and only_condemns(entries, region.entries())
+      and holds_victims(region.entries(), run)
+      and region.entries()[slot] == entries[slot]
+      and (entries[slot].pins == 0 or run.anchor == slot)
+  }
+
+  claim if is_valid and can_grow(entries, slot, need, none) { has_no_victims(region.entries()) }
+
+  proof if is_valid { stretches.origin_is_first(entries) }
   is_pinned = region.is_pinned(slot)
   if not is_pinned and u32.of(need) is some(size) and holes.find(region, size) is some(owner) {
     copied = region.footprint(slot)
@@ -34,17 +59,40 @@ pub fn plan(edit region: Region, holes: Holes, slot: Slot, need: Int) -> Run? {
   is_discardable = region.has_state(slot, :discardable)
   region.set(slot, :hole, region.capacity(slot))
   if is_discardable { region.set_state(slot, :kept) }
+  proof if is_valid {
+    prove region.entries() == lent(entries, slot)
+    lending_keeps_order(entries, slot)
+    prove plans.is_crowded(region, need, request.only_anchor()), has_no_victims(region.entries())
+  }
+
   run = plans.cheapest_slide(region, request) else plans.condemn_cheapest(edit region, request)
+  spec planned = region.entries()
   if is_discardable { region.set_state(slot, :discardable) }
   region.set(slot, :hole, hole)
+  proof if is_valid and run is some(found) {
+    prove only_condemns(lent(entries, slot), planned), holds_victims(planned, found)
+    prove region.entries() == planned.with_item_at(slot, entries[slot])
+    plan_outlasts_loan(entries, planned, slot, found)
+  }
+
   run
 }
 
 // Returns the shortest run that lets a block grow where it is, if that copies no more than `limit`.
 // Nothing else can beat moving to a hole that fits, so this saves looking at every block.
 fn push_up(region: Region, slot: Slot, need: Int, limit: Int) -> Run? {
+  spec entries = region.entries()
+  spec is_valid = is_in_order(entries) and is_resident(entries, slot)
+
+  claim if is_valid and result is some(run) {
+    run.anchor == slot and is_run(entries, slot, run.last)
+  }
+
   var last = slot, room = region.capacity(slot), copied = 0
   while room < need {
+    invariant if is_valid { is_run(entries, slot, last) }
+
+    proof if is_valid { stretches.next_is_nearest(entries, last) }
     last = region.get(last, :next)
     copied += region.footprint(last)
     if region.is_pinned(last) or copied > limit { return none }
@@ -52,4 +100,18 @@ fn push_up(region: Region, slot: Slot, need: Int, limit: Int) -> Run? {
   }
 
   Run { anchor: slot, last, copied, dropped: 0 }
+}
+
+// The table as the search sees it.
+spec fn lent(entries: [Entry], slot: Int) -> [Entry] {
+  entry = entries.get(slot) else return entries
+  spared = if entry.is_in(:discardable) { entry.with_state(:kept) } else { entry }
+  entries.with_item_at(slot, Entry { ..spared, hole: entry.footprint() + entry.hole })
+}
+
+// Whether some run has `need` bytes for a block, if the others in the state `victims` are dropped.
+// A run that has the block's hole has its own space too. A pinned block has to be the anchor.
+pub spec fn can_grow(entries: [Entry], slot: Slot, need: Int, victims: State?) -> Bool {
+  entry = entries.get(slot) else return false
+  not lacks_room(lent(entries, slot), need, victims, if entry.pins > 0 { slot } else { none })
 }

@@ -110,6 +110,7 @@ pub fn condemn_cheapest(edit region: Region, request: any Request) -> Run? {
     region.arena() == before.arena()
       and only_condemns(entries, region.entries())
       and holds_victims(region.entries(), run)
+      and is_allowed(only, run.anchor)
   }
 
   proof if is_valid { stretches.origin_is_first(entries) }

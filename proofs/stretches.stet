@@ -13,8 +13,18 @@ pub proof fn ring_is_in_order(entries: [Entry], region_size: Int) {
   }
 }
 
-pub proof fn same_layout_keeps_order(a: [Entry], b: [Entry]) {
-  require is_in_order(a), has_same_layout(a, b), b[origin].pins > 0
+pub proof fn order_ignores_holes_and_marks(a: [Entry], b: [Entry]) {
+  require is_in_order(a), a.size == b.size
+  require every slot, now in b {
+    if a[slot].is_resident() {
+      now == Entry { ..a[slot], hole: now.hole, state: now.state }
+        and now.is_resident()
+        and now.hole >= 0
+    } else {
+      now == a[slot]
+    }
+  }
+
   claim is_in_order(b)
 
   prove every slot, entry in b {

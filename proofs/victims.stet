@@ -167,7 +167,7 @@ pub proof fn condemning_keeps_runs(before: [Entry], after: [Entry]) {
     every last in 0..before.size { is_run(after, anchor, last) == is_run(before, anchor, last) }
   }
 
-  stretches.same_layout_keeps_order(before, after)
+  stretches.order_ignores_holes_and_marks(before, after)
 }
 
 proof fn stretch_is_longest(entries: [Entry], pin: Int, next_pin: Int, free: Int) {
