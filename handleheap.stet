@@ -6,20 +6,20 @@
 
 pub module
 
-part proofs/handleheap, proofs/sliding
+part proofs/handleheap, proofs/resizing, proofs/sliding
 
 import ./entries {
   Entry, Region, Slot, arena_has_spans, blank_entry, entry_size, footprint_of, grain, has_neighbors,
-  is_copy, no_slot, origin, rounded, span_is_copied, span_is_zero, with_field, writes_past_table,
-  zeros_are_blank,
+  is_copy, is_zero, linked, no_slot, origin, rounded, same_outside, span, span_is_copied,
+  span_is_zero, unlinked, with_field, writes_past_table, zeros_are_blank,
 }
 import ./growth
 import ./holes { Holes }
 import ./layout {
   absorbed, absorbing_keeps_ring, emptied, emptying_keeps_apart, free_total, has_same_layout,
   is_apart, is_in_ring, is_relinked, is_resident, is_ring, is_vacant, is_write_to_block,
-  keeps_contents, lists_vacant, lowered, same_layout_keeps_ring, vacating_keeps_list, with_block,
-  with_hole,
+  keeps_contents, lists_vacant, lowered, only_moves, same_layout_keeps_ring, vacating_keeps_list,
+  with_block, with_hole,
 }
 import ./plans { NewBlock, Run, has_no_victims, holds_victims, only_condemns }
 import ./stretches { has_no_hole, is_in_run, is_run, lacks_room, ring_is_in_order }
@@ -430,56 +430,165 @@ fn HandleHeap.slide_up(edit self, anchor: Slot, last: Slot) {
 
 // Moves a block to the end of its hole, which joins the hole before it.
 fn HandleHeap.move_up(edit self, slot: Slot) {
+  spec before = old self
+  spec entries = before.entries()
+  spec is_valid = before.is_laid_out() and is_resident(entries, slot) and slot != origin
+
+  claim if is_valid {
+    @is_laid_out() and @entries() == layout.raised(entries, slot) and @has_contents_of(before)
+  }
+
+  proof if is_valid { layout.raising_keeps_ring(entries, @arena().size, slot) }
   previous = @region.get(slot, :previous)
   below = @holes.remove(edit @region, previous)
+  prove if is_valid { @has_contents_of(before) }
   distance = @holes.remove(edit @region, slot)
+  prove if is_valid {
+    @has_contents_of(before) and @may_copy(slot, entries[slot].address + distance)
+  }
+
   @copy_block(slot, @region.get(slot, :address) + distance)
+  prove if is_valid {
+    @has_contents_of(before)
+      and with_hole(@entries(), previous, below + distance) == layout.raised(entries, slot)
+  }
+
   @holes.add(edit @region, previous, below + distance)
 }
 
 // Moves a block to the start of the hole that follows owner, wherever that is.
 fn HandleHeap.move_to_hole(edit self, slot: Slot, owner: Slot) {
+  spec before = old self
+  spec entries = before.entries()
+  spec is_valid = before.is_valid()
+    and is_resident(entries, slot)
+    and is_resident(entries, owner)
+    and entries[slot].pins == 0
+
+  claim if is_valid {
+    @is_laid_out() and only_moves(entries, @entries(), slot) and @has_contents_of(before)
+  }
+
+  if owner != @region.get(slot, :previous) { return @move_past_others(slot, owner) }
+  proof if is_valid { run_of_one(entries, @arena().size, slot) }
+  _ = @slide(Run { anchor: owner, last: slot, copied: @region.footprint(slot), dropped: 0 }, ignore)
+}
+
+// The same, where that changes the order of the blocks.
+fn HandleHeap.move_past_others(edit self, slot: Slot, owner: Slot) {
+  spec before = old self
+  spec entries = before.entries()
+  spec is_valid = before.is_laid_out()
+    and is_resident(entries, slot)
+    and is_resident(entries, owner)
+    and slot != origin
+    and owner != entries[slot].previous
+
   require owner != slot and @region.get(owner, :hole) >= @region.footprint(slot)
+  claim if is_valid {
+    @is_laid_out() and only_moves(entries, @entries(), slot) and @has_contents_of(before)
+  }
+
+  proof if is_valid {
+    layout.transfer_keeps_ring(entries, @arena().size, slot, owner)
+  }
 
   previous = @region.get(slot, :previous)
   footprint = @region.footprint(slot)
-  if owner == previous {
-    _ = @slide(Run { anchor: owner, last: slot, copied: footprint, dropped: 0 }, ignore)
-    return
+  below = @holes.remove(edit @region, previous)
+  prove if is_valid { @has_contents_of(before) }
+  above = @holes.remove(edit @region, slot)
+  prove if is_valid { @has_contents_of(before) }
+  hole = @holes.remove(edit @region, owner)
+  prove if is_valid {
+    @has_contents_of(before) and @may_copy(slot, entries[owner].end())
   }
 
-  below = @holes.remove(edit @region, previous)
-  above = @holes.remove(edit @region, slot)
-  hole = @holes.remove(edit @region, owner)
   @copy_block(slot, @region.end(owner))
+  spec copied = @entries()
+  prove if is_valid { copied == layout.copied_to_hole(entries, slot, owner) }
   @region.unlink(slot)
   @region.link(slot, owner)
+  proof if is_valid {
+    prove @entries() == linked(unlinked(copied, slot), slot, owner)
+    @holes.ignore_edit(copied, @entries(), @arena())
+    prove @has_contents_of(before)
+  }
+
   @holes.add(edit @region, previous, below + footprint + above)
+  prove if is_valid {
+    @holes.lists_all(@entries(), @arena()) and @has_contents_of(before)
+  }
+
+  spec left = self
+  spec wanted = with_hole(@entries(), slot, hole - footprint)
+  proof if is_valid {
+    prove is_resident(@entries(), slot), @entries()[slot].hole == 0
+    prove below == entries[previous].hole, above == entries[slot].hole, hole == entries[owner].hole
+    prove footprint == entries[slot].footprint(), @arena().size == before.arena().size
+    prove @entries()
+      == with_hole(linked(unlinked(copied, slot), slot, owner), previous, below + footprint + above)
+    prove is_apart(wanted, @arena().size), is_ring(wanted, @arena().size)
+    prove only_moves(entries, wanted, slot), free_total(wanted) == free_total(entries)
+  }
+
   @holes.add(edit @region, slot, hole - footprint)
+  proof if is_valid {
+    prove @entries() == wanted, @holes.lists_all(wanted, @arena())
+    listing_keeps_contents(before, left, self, slot, hole - footprint)
+  }
 }
 
 // Gives a block a new address, which mustn't be in any hole that's still listed.
 fn HandleHeap.copy_block(edit self, slot: Slot, to: Int) {
+  spec before = old self
+  spec wanted = with_field(before.entries(), slot, :address, to)
+  spec is_valid = before.may_copy(slot, to)
+
   require not @region.is_pinned(slot)
+  claim if is_valid {
+    @entries() == wanted and @holes.lists_all(wanted, @arena()) and @has_contents_of(before)
+  }
 
   @region.copy_bytes(@region.get(slot, :address), to, @region.footprint(slot))
   @region.set(slot, :address, to)
+  proof if is_valid { copying_keeps_contents(before, self, slot, to) }
 }
 
 // Resizes a block where it is.
 fn HandleHeap.set_size(edit self, slot: Slot, size: Size) {
+  spec before = old self
+  spec entries = before.entries()
+  spec is_valid = before.is_valid() and is_resident(entries, slot) and slot != origin
+
   require footprint_of(size) <= @region.capacity(slot)
+  claim if is_valid { @is_laid_out() and @has_resized(before, slot, size) }
+
+  proof if is_valid {
+    layout.resizing_keeps_ring(entries, @arena().size, slot, size)
+  }
 
   old_size = Int(@region.get(slot, :size))
   extra = footprint_of(size) - @region.footprint(slot)
   hole = @holes.remove(edit @region, slot)
   @region.set(slot, :size, size)
+  spec unlisted = @arena()
+  proof if is_valid {
+    prove with_hole(@entries(), slot, hole - extra) == layout.with_size(entries, slot, size)
+    @holes.ignore_edit(with_hole(entries, slot, 0), @entries(), @arena())
+  }
+
   @holes.add(edit @region, slot, hole - extra)
   @free_bytes -= extra
+  spec listed = self
 
   // This takes in the old padding, which may have bytes from before the block shrank.
   if size > old_size {
     @region.clear(@region.get(slot, :address) + old_size, size - old_size)
+  }
+
+  proof if is_valid {
+    resizing_keeps_contents(before, unlisted, listed, self, slot, size)
   }
 }
 
@@ -680,6 +789,17 @@ pub spec data Block {
 pub spec fn Block.follows(self, was: Block) -> Bool {
   self == Block { ..was, address: @address }
     or (self == Block { status: :empty } and was.is_discardable and was.pins == 0)
+}
+
+// The first `size` of these bytes, or all of them and then zeros.
+pub spec fn cut_or_padded(bytes: [u8], size: Int) -> [u8] {
+  opaque
+
+  if size <= bytes.size {
+    bytes[..max(size, 0)]
+  } else {
+    bytes + repeated_byte(0, size - bytes.size)
+  }
 }
 
 pub spec fn HandleHeap.block(self, handle: Handle) -> Block {

@@ -1,4 +1,4 @@
-// Why adding, moving and dropping a block each keep the table in order.
+// Why adding, moving, resizing and dropping a block each keep the table in order.
 
 part of layout
 
@@ -276,6 +276,208 @@ pub proof fn lowering_keeps_ring(entries: [Entry], region_size: Int, slot: Int) 
   } by {
     prove is_in_ring(entries, region_size, other)
   }
+}
+
+// The table once a block has moved up to the end of its hole, and the one before it has that hole.
+pub spec fn raised(entries: [Entry], slot: Int) -> [Entry] {
+  entry = entries.get(slot) else return entries
+  previous = entries.get(entry.previous) else return entries
+  moved = Entry { ..entry, address: entry.address + entry.hole, hole: 0 }
+  with_hole(entries, entry.previous, previous.hole + entry.hole).with_item_at(slot, moved)
+}
+
+pub proof fn raising_keeps_ring(entries: [Entry], region_size: Int, slot: Int) {
+  require is_ring(entries, region_size), is_resident(entries, slot), slot != origin
+
+  entry = entries[slot]
+  after = raised(entries, slot)
+  unlisted = with_hole(with_hole(entries, entry.previous, 0), slot, 0)
+  copied = with_field(unlisted, slot, :address, entry.address + entry.hole)
+  claim is_resident(entries, entry.previous), entry.previous != slot
+  claim is_ring(after, region_size), free_total(after) == free_total(entries)
+  claim is_apart(after, region_size), is_apart(copied, region_size)
+
+  prove is_in_ring(entries, region_size, slot)
+  prove is_in_ring(entries, region_size, entry.previous), entry.previous != slot
+  prove is_apart(after, region_size)
+  inner_is_apart(copied, after, region_size)
+  prove every other, now in after {
+    if now.is_resident() { is_in_ring(after, region_size, other) }
+  } by {
+    prove is_in_ring(entries, region_size, other)
+  }
+}
+
+// The table once a block has grown into its hole, or given some of its memory to it.
+pub spec fn with_size(entries: [Entry], slot: Int, size: Int) -> [Entry] {
+  entry = entries.get(slot) else return entries
+  entries.with_item_at(slot, Entry {
+    ..entry,
+    size,
+    hole: entry.footprint() + entry.hole - rounded(size),
+  })
+}
+
+pub proof fn resizing_keeps_ring(entries: [Entry], region_size: Int, slot: Int, size: Int) {
+  require is_ring(entries, region_size), is_resident(entries, slot), slot != origin
+  require size >= 0, rounded(size) <= entries[slot].footprint() + entries[slot].hole
+
+  after = with_size(entries, slot, size)
+  unlisted = with_field(with_hole(entries, slot, 0), slot, :size, size)
+  claim is_ring(after, region_size), is_apart(after, region_size), is_apart(unlisted, region_size)
+  claim free_total(after) == free_total(entries) + entries[slot].footprint() - rounded(size)
+
+  prove is_apart(after, region_size)
+  inner_is_apart(unlisted, after, region_size)
+  prove every other, now in after {
+    if now.is_resident() { is_in_ring(after, region_size, other) }
+  } by {
+    prove is_in_ring(entries, region_size, other)
+  }
+}
+
+// One block has a new address, and all else that has changed is holes and links.
+pub spec fn only_moves(before: [Entry], after: [Entry], moved: Int) -> Bool {
+  before.size == after.size and every slot, was in before {
+    is_relinked(
+      if slot == moved { Entry { ..was, address: after[slot].address } } else { was },
+      after[slot],
+    )
+  }
+}
+
+// A block goes to the start of `owner`'s hole, and leaves its memory to the hole before it.
+spec fn is_transfer(before: [Entry], after: [Entry], slot: Int, owner: Int) -> Bool {
+  block = before.get(slot) else return false
+  host = before.get(owner) else return false
+  before.size == after.size and every other, was in before {
+    after[other]
+      == if other == slot {
+        Entry {
+          ..was,
+          address: host.end(),
+          hole: host.hole - block.footprint(),
+          next: host.next,
+          previous: owner,
+        }
+      } else {
+        Entry {
+          ..was,
+          hole: if other == owner {
+            0
+          } else if other == block.previous {
+            was.hole + block.footprint() + block.hole
+          } else {
+            was.hole
+          },
+          next: if other == owner {
+            slot
+          } else if other == block.previous {
+            block.next
+          } else {
+            was.next
+          },
+          previous: if other == host.next {
+            slot
+          } else if other == block.next {
+            block.previous
+          } else {
+            was.previous
+          },
+        }
+      }
+  }
+}
+
+spec fn may_transfer(entries: [Entry], slot: Int, owner: Int) -> Bool {
+  is_resident(entries, slot)
+    and is_resident(entries, owner)
+    and slot != origin
+    and owner != slot
+    and owner != entries[slot].previous
+    and entries[owner].hole >= entries[slot].footprint()
+}
+
+proof fn transfer_is_ring(
+  before: [Entry],
+  after: [Entry],
+  region_size: Int,
+  slot: Int,
+  owner: Int,
+) {
+  require is_ring(before, region_size),
+    may_transfer(before, slot, owner),
+    is_transfer(before, after, slot, owner)
+  claim is_apart(after, region_size), is_ring(after, region_size), only_moves(before, after, slot)
+
+  unfold is_ring(before, region_size)
+  prove is_in_ring(before, region_size, slot), is_in_ring(before, region_size, owner)
+  prove is_in_ring(before, region_size, before[slot].previous)
+  prove is_in_ring(before, region_size, before[slot].next)
+  prove is_in_ring(before, region_size, before[owner].next)
+  prove is_apart(after, region_size)
+  prove every other, entry in after {
+    if entry.is_resident() { is_in_ring(after, region_size, other) }
+  } by {
+    prove is_in_ring(before, region_size, other)
+  }
+}
+
+// The table halfway through a transfer, when three holes are in no list and the ring is as it was.
+pub spec fn copied_to_hole(entries: [Entry], slot: Int, owner: Int) -> [Entry] {
+  block = entries.get(slot) else return entries
+  host = entries.get(owner) else return entries
+  unlisted = with_hole(with_hole(with_hole(entries, block.previous, 0), slot, 0), owner, 0)
+  with_field(unlisted, slot, :address, host.end())
+}
+
+pub spec fn only_relinks(before: [Entry], after: [Entry]) -> Bool {
+  before.size == after.size and every slot, now in after {
+    now == Entry { ..before[slot], next: now.next, previous: now.previous }
+  }
+}
+
+proof fn relinking_keeps_holes(entries: [Entry], slot: Int, owner: Int) {
+  after = linked(unlinked(entries, slot), slot, owner)
+  claim only_relinks(entries, after), free_total(after) == free_total(entries)
+
+  prove only_relinks(entries, unlinked(entries, slot))
+  prove only_relinks(entries, after)
+}
+
+pub proof fn transfer_keeps_ring(entries: [Entry], region_size: Int, slot: Int, owner: Int) {
+  require is_ring(entries, region_size), may_transfer(entries, slot, owner)
+
+  block = entries[slot]
+  copied = copied_to_hole(entries, slot, owner)
+  relinked = linked(unlinked(copied, slot), slot, owner)
+  left = with_hole(
+    relinked,
+    block.previous,
+    entries[block.previous].hole + block.footprint() + block.hole,
+  )
+  after = with_hole(left, slot, entries[owner].hole - block.footprint())
+  claim is_resident(entries, block.previous), block.previous != slot
+  claim has_neighbors(copied, slot),
+    has_neighbors(unlinked(copied, slot), owner),
+    only_relinks(copied, relinked)
+  claim is_apart(copied, region_size), is_apart(relinked, region_size), is_apart(left, region_size)
+  claim is_apart(after, region_size), is_ring(after, region_size), only_moves(entries, after, slot)
+  claim free_total(after) == free_total(entries)
+
+  prove is_in_ring(entries, region_size, slot), is_in_ring(entries, region_size, owner)
+  prove block.previous != slot,
+    block.next != slot,
+    entries[owner].next != slot,
+    entries[owner].next != block.next
+  relinking_keeps_holes(copied, slot, owner)
+  prove is_transfer(entries, after, slot, owner)
+  transfer_is_ring(entries, after, region_size, slot, owner)
+  inner_is_apart(left, after, region_size)
+  inner_is_apart(relinked, left, region_size)
+  inner_is_apart(copied, relinked, region_size)
+  prove free_total(copied)
+    == free_total(entries) - entries[block.previous].hole - block.hole - entries[owner].hole
 }
 
 // Whether two tables differ in nothing that the ring or the lists of holes depend on.
