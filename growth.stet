@@ -42,7 +42,9 @@ pub fn plan(edit region: Region, holes: Holes, slot: Slot, need: Int) -> Run? {
       and (entries[slot].pins == 0 or run.anchor == slot)
   }
 
-  claim if is_valid and can_grow(entries, slot, need, none) { has_no_victims(region.entries()) }
+  claim if is_valid and can_grow(entries, slot, need, none) {
+    result is not none and has_no_victims(region.entries())
+  }
 
   proof if is_valid { stretches.origin_is_first(entries) }
   is_pinned = region.is_pinned(slot)

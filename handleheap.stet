@@ -24,6 +24,8 @@ import ./layout {
 import ./plans { NewBlock, Run, has_no_victims, holds_victims, only_condemns }
 import ./stretches { has_no_hole, is_in_run, is_run, lacks_room, ring_is_in_order }
 
+pub type State = entries.State
+
 // The table holds an address in 32 bits, and a count of pins in 16.
 pub const max_region_size = 0xffff_ffff
 pub const max_pins = 0xffff
@@ -358,16 +360,101 @@ fn HandleHeap.place(edit self, size: Size, owner: Slot) -> Handle {
 // included, in the order of their old addresses. If it fails, nothing has changed.
 pub fn HandleHeap.resize(edit self, handle: Handle, size: Size, report: fn(Change) = ignore)
     fails ResizeError {
+  spec before = old self
+  spec is_valid = before.is_valid()
+  spec was = before.block(handle)
+
+  claim if fails { identical(self, before) }
+  claim @serial == before.serial
+  claim if is_valid and succeeds { @block(handle).is_resized(was, size) }
+
+  // Pinned blocks never move, and that goes for this one too.
+  claim if is_valid {
+    every pinned: Handle {
+      before.block(pinned).pins == 0 or @block(pinned).address == before.block(pinned).address
+    }
+  }
+
+  // Every other handle has the bytes that it had, or else was discardable and is now empty.
+  claim if is_valid and succeeds {
+    every other: Handle {
+      other == handle or @block(other).follows(before.block(other))
+    }
+  }
+
+  // Nothing moves if its own space and its hole are enough, as they are whenever it shrinks.
+  claim if is_valid
+      and was.status == :resident
+      and (rounded(size) <= was.footprint() or before.fits_in_place(handle, size)) {
+    succeeds
+      and @block(handle).address == was.address
+      and @leaves_others(before, handle)
+      and @free_bytes == before.free_bytes + was.footprint() - rounded(size)
+  }
+
+  // Nothing is dropped if sliding would do.
+  claim if is_valid and before.can_grow(handle, size, none) {
+    succeeds and every other: Handle { @block(other).status == before.block(other).status }
+  }
+
+  // It's only refused if there's no way to meet it.
+  claim if is_valid and fails :no_room { not before.can_grow(handle, size, :discardable) }
+  claim (fails :freed) == (before.status(handle) == :freed)
+  claim (fails :empty) == (before.status(handle) == :empty)
+
   slot = @slot_of(handle) else fail :freed
   if @region.has_state(slot, :dropped) { fail :empty }
+  proof if is_valid { block_has_its_size(before, handle) }
   need = footprint_of(size)
-  if need > @region.capacity(slot) {
-    run = growth.plan(edit @region, @holes, slot, need) else fail :no_room
-    @report_growth(slot, run, report)
-    @make_room_after(slot, run)
+  if need > @region.capacity(slot) { @make_room_after(slot, need, report) }
+  spec roomy = self
+  prove if is_valid {
+    @is_valid() and @block(handle).follows(was) and @block(handle).status == :resident
   }
 
   @set_size(slot, size)
+  proof if is_valid { resizing_keeps_blocks(roomy, self, handle, size) }
+}
+
+// Moves and drops blocks until the growing one and its hole come to `need` bytes.
+fn HandleHeap.make_room_after(edit self, growing: Slot, need: Int, report: fn(Change))
+    fails ResizeError {
+  spec before = old self
+  spec entries = before.entries()
+  spec is_valid = before.is_valid()
+    and is_resident(entries, growing)
+    and need > entries[growing].footprint() + entries[growing].hole
+
+  claim if fails { (fails :no_room) and identical(self, before) }
+  claim if is_valid and fails { not growth.can_grow(entries, growing, need, :discardable) }
+  claim if is_valid and succeeds {
+    @is_valid() and is_resident(@entries(), growing) and @follows(before)
+  }
+
+  claim if is_valid and growth.can_grow(entries, growing, need, none) {
+    succeeds and @drops_nothing(before)
+  }
+
+  proof if is_valid { ring_is_in_order(entries, @arena().size) }
+  run = growth.plan(edit @region, @holes, growing, need) else fail :no_room
+  spec planned = self
+  proof if is_valid { plan_keeps_layout(before, planned) }
+  @report_growth(growing, run, report)
+  if @region.is_among(growing, run.anchor, run.last) {
+    proof if is_valid { among_is_reached(@entries(), @arena().size, run, growing) }
+    @slide_apart(growing, run)
+    proof if is_valid { slide_keeps_blocks(before, planned, self, run) }
+  } else {
+    owner = @slide(run, ignore)
+    spec slid = self
+    proof if is_valid {
+      slide_keeps_blocks(before, planned, slid, run)
+      prove is_resident(@entries(), growing), @entries()[growing].pins == 0
+    }
+
+    @move_to_hole(growing, owner)
+    proof if is_valid { move_keeps_blocks(before, slid, self, growing) }
+  }
 }
 
 // Reports what `make_room_after` is about to do. That can't report as it goes, since it doesn't
@@ -408,22 +495,54 @@ fn HandleHeap.move_of(self, slot: Slot, to: Int) -> Move {
 }
 
 // Drops a run's condemned blocks, and joins its holes into one that's just after the growing block.
-fn HandleHeap.make_room_after(edit self, growing: Slot, run: Run) {
-  if @region.is_among(growing, run.anchor, run.last) {
-    @slide_up(growing, run.last)
-    _ = @slide(Run { ..run, last: growing }, ignore)
-  } else {
-    owner = @slide(run, ignore)
-    @move_to_hole(growing, owner)
+fn HandleHeap.slide_apart(edit self, growing: Slot, run: Run) {
+  spec before = old self
+  spec is_valid = before.is_laid_out()
+    and is_run(before.entries(), run.anchor, run.last)
+    and is_reached(before.entries(), run.anchor, run.last, growing)
+
+  claim if is_valid { @is_laid_out() and @has_slid(before, run) }
+
+  @slide_up(growing, run.last)
+  spec raised = self
+  proof if is_valid { lower_part_stays(before.entries(), @entries(), run, growing) }
+  _ = @slide(Run { ..run, last: growing }, ignore)
+  proof if is_valid {
+    parts_make_a_slide(before.entries(), raised.entries(), @entries(), run, growing)
   }
 }
 
 // Drops the condemned blocks after `anchor`, and slides the others up to the end of `last`'s hole.
 fn HandleHeap.slide_up(edit self, anchor: Slot, last: Slot) {
+  spec before = old self
+  spec entries = before.entries()
+  spec is_valid = before.is_laid_out() and is_run(entries, anchor, last)
+
+  claim if is_valid {
+    @is_laid_out() and is_slid_up(entries, @entries(), anchor, last) and @has_contents_of(before)
+  }
+
   var slot = last
   while slot != anchor {
+    invariant if is_valid { @is_laid_out() and @has_contents_of(before) }
+    invariant if is_valid {
+      is_reached(entries, anchor, last, slot) and is_slid_up(entries, @entries(), slot, last)
+    }
+
+    spec start = self
+    proof if is_valid {
+      sliding_up_goes_on(entries, @entries(), @arena().size, anchor, last, slot)
+    }
+
     previous = @region.get(slot, :previous)
-    if @region.has_state(slot, :condemned) { @release(slot) } else { @move_up(slot) }
+    if @region.has_state(slot, :condemned) {
+      @release(slot)
+      proof if is_valid { releasing_keeps_contents(before, start, self, slot) }
+    } else {
+      @move_up(slot)
+      proof if is_valid { raising_keeps_contents(before, start, self, slot) }
+    }
+
     slot = previous
   }
 }
@@ -791,6 +910,17 @@ pub spec fn Block.follows(self, was: Block) -> Bool {
     or (self == Block { status: :empty } and was.is_discardable and was.pins == 0)
 }
 
+// What a resize does to the block itself, which may also move.
+pub spec fn Block.is_resized(self, was: Block, size: Int) -> Bool {
+  bytes = was.bytes else return false
+  self == Block { ..was, address: @address, bytes: cut_or_padded(bytes, size) }
+}
+
+pub spec fn Block.footprint(self) -> Int {
+  bytes = @bytes else return 0
+  rounded(bytes.size)
+}
+
 // The first `size` of these bytes, or all of them and then zeros.
 pub spec fn cut_or_padded(bytes: [u8], size: Int) -> [u8] {
   opaque
@@ -865,6 +995,18 @@ pub spec fn HandleHeap.can_drop_for(self, size: Int) -> Bool {
   not lacks_room(@entries(), rounded(size), :discardable, only: none)
 }
 
+pub spec fn HandleHeap.fits_in_place(self, handle: Handle, size: Int) -> Bool {
+  entry = @entries().get(handle.slot) else return false
+  rounded(size) <= entry.footprint() + entry.hole
+}
+
+// Whether sliding can give a block this size, among its neighbors or in a hole, if the other blocks
+// in the state `victims` are dropped.
+pub spec fn HandleHeap.can_grow(self, handle: Handle, size: Int, victims: State?) -> Bool {
+  @block(handle).status == :resident
+    and growth.can_grow(@entries(), handle.slot, rounded(size), victims)
+}
+
 // A handle that's still in use has been issued, so `allocate` won't return it again.
 pub proof fn HandleHeap.knows_its_handles(self, handle: Handle) {
   claim if @is_valid() and @block(handle).status != :freed { @has_issued(handle) }
@@ -878,6 +1020,16 @@ pub proof fn HandleHeap.can_slide_all(self, size: Int) {
     ring_is_in_order(@entries(), @arena().size)
     stretches.one_stretch_has_all(@entries(), rounded(size))
   }
+}
+
+// And a block can have all of them as well as its own.
+pub proof fn HandleHeap.can_grow_by_all(self, handle: Handle, size: Int) {
+  require @is_valid(), @has_no_pins(), @block(handle).status == :resident
+  claim @can_grow(handle, size, none) == (rounded(size) <= @block(handle).footprint() + @free_bytes)
+
+  block_has_its_size(self, handle)
+  ring_is_in_order(@entries(), @arena().size)
+  growth.grows_by_all(@entries(), handle.slot, rounded(size))
 }
 
 pub spec fn HandleHeap.has_no_pins(self) -> Bool {

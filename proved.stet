@@ -1,4 +1,5 @@
 // This file is only here for its proofs. The package's users can't import it.
+import ./entries { rounded }
 import ./handleheap { Handle, HandleHeap }
 
 // A dropped or freed handle shows no bytes. `bytes` returns a place, so it can't claim that itself.
@@ -9,10 +10,11 @@ pub fn shows_bytes(heap: HandleHeap, handle: Handle) -> Bool {
 }
 
 // This claim isn't on `allocate` itself, where it would forbid a caller's `report` to allocate too.
-pub fn use_a_block(edit heap: HandleHeap, size: Size) {
+pub fn use_a_block(edit heap: HandleHeap, size: Size, new_size: Size) {
   claim never allocates
 
   handle = heap.allocate(size)
+  heap.resize(handle, new_size)
   heap.set_discardable(handle, true)
   _ = heap.pin(handle)
   _ = (heap.bytes(handle), heap.address(handle), heap.status(handle))
@@ -23,6 +25,7 @@ pub fn use_a_block(edit heap: HandleHeap, size: Size) {
 // Each call that can change a heap.
 pub type Call =
   | allocate(Size)
+  | resize(Handle, Size)
   | free(Handle)
   | pin(Handle)
   | unpin(Handle)
@@ -32,6 +35,7 @@ pub type Call =
 spec fn Call.names(self, handle: Handle) -> Bool {
   match self {
     :allocate(_) => false
+    :resize(it, _) => it == handle
     :free(it) | :pin(it) | :unpin(it) | :set_discardable(it, _) | :write(it, _) => it == handle
   }
 }
@@ -39,6 +43,7 @@ spec fn Call.names(self, handle: Handle) -> Bool {
 fn make(edit heap: HandleHeap, call: Call) {
   match call {
     :allocate(size) => _ = heap.allocate(size) catch _ { return }
+    :resize(handle, size) => heap.resize(handle, size) catch _ {}
     :free(handle) => heap.free(handle) catch _ {}
     :pin(handle) => _ = heap.pin(handle) catch _ { return }
     :unpin(handle) => heap.unpin(handle) catch _ {}
@@ -83,4 +88,15 @@ pub fn use_any_handles(edit heap: HandleHeap, gone: Handle, calls: [Call]) {
   }
 
   proof heap.shows_block(gone)
+}
+
+// With no pins, my block can grow by all of the free bytes, and nothing is dropped for it.
+pub fn grow_without_pins(edit heap: HandleHeap, mine: Handle, size: Size) {
+  proved require heap.is_valid() and heap.has_no_pins() and heap.block(mine).status == :resident
+  proved require rounded(size) <= heap.block(mine).footprint() + heap.free_bytes
+  claim succeeds and heap.block(mine).is_resized((old heap).block(mine), size)
+  claim every handle: Handle { heap.block(handle).status == (old heap).block(handle).status }
+
+  proof heap.can_grow_by_all(mine, size)
+  heap.resize(mine, size)
 }

@@ -110,3 +110,241 @@ proof fn run_of_one(entries: [Entry], region_size: Int, slot: Int) {
   ring_is_in_order(entries, region_size)
   stretches.next_is_nearest(entries, anchor)
 }
+
+spec fn is_reached(entries: [Entry], anchor: Int, last: Int, slot: Int) -> Bool {
+  is_resident(entries, slot) and (slot == anchor or is_in_run(entries, anchor, last, slot))
+}
+
+proof fn among_is_reached(entries: [Entry], region_size: Int, run: Run, slot: Int) {
+  require is_ring(entries, region_size),
+    is_run(entries, run.anchor, run.last),
+    is_resident(entries, slot)
+  require entries[run.anchor].end() <= entries[slot].end() <= entries[run.last].end()
+  claim is_reached(entries, run.anchor, run.last, slot)
+
+  ring_is_in_order(entries, region_size)
+  stretches.next_is_nearest(entries, run.anchor)
+}
+
+// The blocks after `anchor` have slid, none of them down, and the way back from it is as it was.
+spec fn is_slid_up(before: [Entry], after: [Entry], anchor: Int, last: Int) -> Bool {
+  opaque
+
+  is_slid(before, after, anchor, last)
+    and is_resident(before, anchor)
+    and every slot, was in before {
+      after[slot].address >= was.address
+        and (slot == origin
+          or was.end() > before[anchor].end()
+          or after[slot].previous == was.previous)
+    }
+}
+
+proof fn sliding_up_goes_on(
+  before: [Entry],
+  after: [Entry],
+  region_size: Int,
+  anchor: Int,
+  last: Int,
+  slot: Int,
+) {
+  require is_ring(before, region_size), is_ring(after, region_size), is_run(before, anchor, last)
+  require is_in_run(before, anchor, last, slot), is_slid_up(before, after, slot, last)
+
+  previous = before[slot].previous
+  claim is_resident(after, slot),
+    slot != origin,
+    after[slot].pins == 0,
+    after[slot].previous == previous
+  claim is_reached(before, anchor, last, previous)
+  claim if after[slot].is_in(:condemned) {
+    is_slid_up(before, absorbed(after, slot), previous, last)
+  } else {
+    is_slid_up(before, layout.raised(after, slot), previous, last)
+  }
+
+  prove is_in_ring(before, region_size, slot), slot != origin
+  prove is_slid(before, after, slot, last), is_relinked(before[slot], after[slot])
+  prove is_in_ring(after, region_size, slot),
+    after[slot].previous == previous,
+    after[slot].hole >= 0
+  run_takes_in_anchor(before, region_size, anchor, last, slot)
+  if after[slot].is_in(:condemned) {
+    absorbing_keeps_ring(after, region_size, slot)
+    dropping_extends_slide(before, after, absorbed(after, slot), previous, slot, last)
+    next = after[slot].next
+    prove is_resident(before, next)
+    prove is_in_ring(before, region_size, next)
+    prove next == origin or before[next].end() > before[slot].end()
+    prove every other, now in absorbed(after, slot) {
+      now.address == after[other].address
+        and (other == next or now.previous == after[other].previous)
+    }
+
+    prove is_slid_up(before, absorbed(after, slot), previous, last)
+  } else {
+    prove is_slid(before, layout.raised(after, slot), previous, last)
+    prove is_slid_up(before, layout.raised(after, slot), previous, last)
+  }
+}
+
+// The run after `previous` has just one more block than the run after `slot`, which is `slot`.
+spec fn is_one_longer(entries: [Entry], previous: Int, slot: Int, last: Int) -> Bool {
+  every other in 0..entries.size {
+    is_in_run(entries, previous, last, other)
+      == (other == slot or is_in_run(entries, slot, last, other))
+  }
+}
+
+proof fn run_takes_in_anchor(
+  entries: [Entry],
+  region_size: Int,
+  anchor: Int,
+  last: Int,
+  slot: Int,
+) {
+  require is_ring(entries, region_size), is_in_run(entries, anchor, last, slot), slot != origin
+
+  previous = entries[slot].previous
+  claim is_reached(entries, anchor, last, previous), entries[previous].end() < entries[slot].end()
+  claim is_one_longer(entries, previous, slot, last)
+
+  prove is_in_ring(entries, region_size, slot)
+  ring_is_in_order(entries, region_size)
+  stretches.next_is_nearest(entries, previous)
+}
+
+proof fn dropping_extends_slide(
+  before: [Entry],
+  start: [Entry],
+  after: [Entry],
+  previous: Int,
+  slot: Int,
+  last: Int,
+) {
+  require is_slid(before, start, slot, last), layout.only_drops(start, after, slot)
+  require is_resident(before, slot),
+    before[slot].is_in(:condemned),
+    is_one_longer(before, previous, slot, last)
+  claim is_slid(before, after, previous, last)
+}
+
+proof fn releasing_keeps_contents(
+  before: HandleHeap,
+  start: HandleHeap,
+  after: HandleHeap,
+  slot: Int,
+) {
+  require start.is_laid_out(), start.has_contents_of(before)
+  require is_resident(start.entries(), slot), start.entries()[slot].pins == 0
+  require after.entries() == absorbed(start.entries(), slot)
+  require keeps_contents(after.entries(), start.arena(), after.arena())
+  claim after.has_contents_of(before)
+
+  absorbing_keeps_ring(start.entries(), start.arena().size, slot)
+}
+
+proof fn raising_keeps_contents(
+  before: HandleHeap,
+  start: HandleHeap,
+  after: HandleHeap,
+  slot: Int,
+) {
+  require start.has_contents_of(before), after.has_contents_of(start)
+  require after.entries() == layout.raised(start.entries(), slot)
+  claim after.has_contents_of(before)
+}
+
+spec fn has_slid_upper_part(before: [Entry], after: [Entry], run: Run, growing: Int) -> Bool {
+  is_run(before, run.anchor, run.last)
+    and is_reached(before, run.anchor, run.last, growing)
+    and is_slid_up(before, after, growing, run.last)
+}
+
+proof fn lower_part_stays(before: [Entry], after: [Entry], run: Run, growing: Int) {
+  require has_slid_upper_part(before, after, run, growing)
+  claim is_slid(before, after, growing, run.last)
+  claim every slot in 0..before.size {
+    is_in_run(after, run.anchor, growing, slot) == is_in_run(before, run.anchor, growing, slot)
+  }
+
+  claim is_run(after, run.anchor, growing)
+
+  unfold is_slid_up(before, after, growing, run.last)
+  prove is_relinked(before[growing], after[growing]),
+    is_relinked(before[run.anchor], after[run.anchor])
+}
+
+proof fn parts_make_a_slide(
+  before: [Entry],
+  raised: [Entry],
+  after: [Entry],
+  run: Run,
+  growing: Int,
+) {
+  require has_slid_upper_part(before, raised, run, growing),
+    is_slid(raised, after, run.anchor, growing)
+  claim is_slid(before, after, run.anchor, run.last)
+  claim every slot, entry in after {
+    if entry.is_resident() { is_resident(raised, slot) }
+  }
+
+  lower_part_stays(before, raised, run, growing)
+}
+
+// What making room may do to the blocks.
+spec fn HandleHeap.follows(self, before: HandleHeap) -> Bool {
+  every handle: Handle {
+    @block(handle).follows(before.block(handle))
+      and (before.block(handle).pins == 0 or @block(handle) == before.block(handle))
+  }
+}
+
+spec fn HandleHeap.drops_nothing(self, before: HandleHeap) -> Bool {
+  every handle: Handle { @block(handle).status == before.block(handle).status }
+}
+
+spec fn HandleHeap.has_handles_of(self, before: HandleHeap) -> Bool {
+  @first_vacant == before.first_vacant and @vacant == before.vacant and @serial == before.serial
+}
+
+proof fn move_keeps_blocks(before: HandleHeap, slid: HandleHeap, after: HandleHeap, slot: Int) {
+  require slid.is_valid(),
+    slid.follows(before),
+    is_resident(slid.entries(), slot),
+    slid.entries()[slot].pins == 0
+  require after.is_laid_out(), after.has_contents_of(slid), after.has_handles_of(slid)
+  require only_moves(slid.entries(), after.entries(), slot)
+  claim after.is_valid(), after.follows(before)
+  claim if slid.drops_nothing(before) { after.drops_nothing(before) }
+
+  layout.vacant_list_stays(slid.entries(), after.entries(), slid.first_vacant, slid.vacant)
+  prove every handle: Handle {
+    after.block(handle) == Block { ..slid.block(handle), address: after.block(handle).address }
+      and (after.block(handle) == slid.block(handle)
+        or (slid.block(handle).status == :resident and slid.block(handle).pins == 0))
+  }
+}
+
+proof fn block_has_its_size(heap: HandleHeap, handle: Handle) {
+  require heap.is_laid_out(), heap.block(handle).status == :resident
+  claim is_resident(heap.entries(), handle.slot), handle.slot != origin
+  claim heap.block(handle).footprint() == heap.entries()[handle.slot].footprint()
+  claim heap.entries()[handle.slot].hole >= 0
+}
+
+proof fn resizing_keeps_blocks(before: HandleHeap, after: HandleHeap, handle: Handle, size: Int) {
+  require before.is_valid(), before.block(handle).status == :resident
+  require after.is_laid_out(),
+    after.has_resized(before, handle.slot, size),
+    after.has_handles_of(before)
+
+  was = before.block(handle)
+  claim after.is_valid(), after.leaves_others(before, handle)
+  claim after.block(handle).is_resized(was, size), after.block(handle).address == was.address
+  claim after.free_bytes == before.free_bytes + was.footprint() - rounded(size)
+
+  block_has_its_size(before, handle)
+  layout.vacant_list_stays(before.entries(), after.entries(), before.first_vacant, before.vacant)
+  others_are_left(before, after, handle)
+}
