@@ -92,9 +92,6 @@ fn push_up(region: Region, slot: Slot, need: Int, limit: Int) -> Run? {
 
   var last = slot, room = region.capacity(slot), copied = 0
   while room < need {
-    invariant if is_valid { is_run(entries, slot, last) }
-
-    proof if is_valid { stretches.next_is_nearest(entries, last) }
     last = region.get(last, :next)
     copied += region.footprint(last)
     if region.is_pinned(last) or copied > limit { return none }

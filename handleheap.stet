@@ -540,7 +540,6 @@ fn HandleHeap.slide_up(edit self, anchor: Slot, last: Slot) {
       proof if is_valid { releasing_keeps_contents(before, start, self, slot) }
     } else {
       @move_up(slot)
-      proof if is_valid { raising_keeps_contents(before, start, self, slot) }
     }
 
     slot = previous
@@ -1027,7 +1026,6 @@ pub proof fn HandleHeap.can_grow_by_all(self, handle: Handle, size: Int) {
   require @is_valid(), @has_no_pins(), @block(handle).status == :resident
   claim @can_grow(handle, size, none) == (rounded(size) <= @block(handle).footprint() + @free_bytes)
 
-  block_has_its_size(self, handle)
   ring_is_in_order(@entries(), @arena().size)
   growth.grows_by_all(@entries(), handle.slot, rounded(size))
 }

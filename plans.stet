@@ -76,9 +76,6 @@ pub fn cheapest_slide(region: Region, request: any Request) -> Run? {
   var best: Run? = none, pin = origin
   loop {
     invariant if is_valid { is_pin(entries, pin) }
-    invariant if is_valid and best is some(run) {
-      is_run(entries, run.anchor, run.last) and is_allowed(only, run.anchor)
-    }
 
     invariant if is_valid and best is none {
       lacks_room_below(entries, request.need(), none, only, entries[pin].end())
@@ -209,8 +206,6 @@ fn best_lone_victim(region: Region, pin: Slot, request: any Request) -> Slot? {
     // The victim may be behind the run by now, but it was once in it.
     invariant if is_valid { may_drop(entries, victim) }
 
-    proof if is_valid { stretches.next_is_nearest(entries, last) }
-
     last = region.get(last, :next)
     if region.is_pinned(last) { return victim }
     holes += region.get(last, :hole)
@@ -225,8 +220,6 @@ fn best_lone_victim(region: Region, pin: Slot, request: any Request) -> Slot? {
       }
 
       invariant if is_valid { may_drop(entries, victim) }
-
-      proof if is_valid { stretches.next_is_nearest(entries, anchor) }
 
       dropped = region.footprint(slot)
       run = run_for(region, request, anchor, last, blocks, dropped)
@@ -252,8 +245,6 @@ fn largest_victim(region: Region, anchor: Slot, last: Slot) -> Slot? {
       (slot == anchor or is_in_run(entries, anchor, last, slot))
         and is_pick(entries, anchor, last, largest)
     }
-
-    proof if is_valid { stretches.next_is_nearest(entries, slot) }
 
     slot = region.get(slot, :next)
     largest = larger_victim(region, largest, slot)
@@ -361,8 +352,6 @@ fn pardon(edit region: Region, run: Run) {
         and is_pardoned(entries, region.entries(), run.anchor, slot)
     }
 
-    proof if is_valid { stretches.next_is_nearest(entries, slot) }
-
     slot = region.get(slot, :next)
     if region.has_state(slot, :condemned) { region.set_state(slot, :discardable) }
   }
@@ -397,7 +386,6 @@ inline fn survey(
     room_in(entries, pin, entries[result.next_pin].previous, victims) < request.need()
   }
 
-  proof if is_valid { stretches.origin_is_first(entries) }
   var cheapest: Run? = none, anchor = pin, last = pin
   var free = Int(region.get(pin, :hole))
   var holes = free, blocks = 0, dropped = 0

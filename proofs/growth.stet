@@ -6,7 +6,6 @@ proof fn lending_keeps_order(entries: [Entry], slot: Int) {
   require is_in_order(entries), is_resident(entries, slot)
   claim is_in_order(lent(entries, slot))
 
-  stretches.origin_is_first(entries)
   stretches.order_ignores_holes_and_marks(entries, lent(entries, slot))
 }
 
@@ -26,5 +25,7 @@ pub proof fn grows_by_all(entries: [Entry], slot: Slot, need: Int) {
 
   lending_keeps_order(entries, slot)
   stretches.one_stretch_has_all(lent(entries, slot), need)
+
+  // The search sees the block's own space as free.
   prove free_total(lent(entries, slot)) == free_total(entries) + entries[slot].footprint()
 }

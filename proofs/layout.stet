@@ -327,12 +327,9 @@ pub proof fn resizing_keeps_ring(entries: [Entry], region_size: Int, slot: Int, 
   claim is_ring(after, region_size), is_apart(after, region_size), is_apart(unlisted, region_size)
   claim free_total(after) == free_total(entries) + entries[slot].footprint() - rounded(size)
 
-  prove is_apart(after, region_size)
   inner_is_apart(unlisted, after, region_size)
   prove every other, now in after {
     if now.is_resident() { is_in_ring(after, region_size, other) }
-  } by {
-    prove is_in_ring(entries, region_size, other)
   }
 }
 
@@ -410,7 +407,6 @@ proof fn transfer_is_ring(
     is_transfer(before, after, slot, owner)
   claim is_apart(after, region_size), is_ring(after, region_size), only_moves(before, after, slot)
 
-  unfold is_ring(before, region_size)
   prove is_in_ring(before, region_size, slot), is_in_ring(before, region_size, owner)
   prove is_in_ring(before, region_size, before[slot].previous)
   prove is_in_ring(before, region_size, before[slot].next)
@@ -471,7 +467,6 @@ pub proof fn transfer_keeps_ring(entries: [Entry], region_size: Int, slot: Int, 
     entries[owner].next != slot,
     entries[owner].next != block.next
   relinking_keeps_holes(copied, slot, owner)
-  prove is_transfer(entries, after, slot, owner)
   transfer_is_ring(entries, after, region_size, slot, owner)
   inner_is_apart(left, after, region_size)
   inner_is_apart(relinked, left, region_size)

@@ -20,10 +20,7 @@ proof fn copying_keeps_contents(before: HandleHeap, after: HandleHeap, slot: Int
 
   claim after.holes.lists_all(after.entries(), after.arena()), after.has_contents_of(before)
 
-  after.holes.ignore_edit(before.entries(), after.entries(), before.arena())
   after.holes.ignore_write(after.entries(), slot, before.arena(), after.arena())
-  layout.write_spares_other_blocks(after.entries(), slot, before.arena(), after.arena())
-  span_is_copied(before.arena(), entry.address, after.arena(), to, entry.footprint(), entry.size)
 }
 
 proof fn listing_keeps_contents(
@@ -63,10 +60,6 @@ proof fn clearing_pads(before: [u8], listed: [u8], after: [u8], at: Int, old_siz
   require same_outside(listed, after, at + old_size, at + size),
     is_zero(after, at + old_size, at + size)
   claim span(after, at, size) == cut_or_padded(span(before, at, old_size), size)
-
-  prove span(after, at, size) == after[at..at + size]
-  prove span(before, at, old_size) == before[at..at + old_size]
-  prove listed[at..at + size] == before[at..at + size]
 }
 
 proof fn resizing_keeps_contents(
@@ -91,7 +84,6 @@ proof fn resizing_keeps_contents(
 
   claim after.holes.lists_all(entries, after.arena()), after.has_resized(before, slot, size)
 
-  prove keeps_contents(before.entries(), before.arena(), unlisted)
   after.holes.ignore_write(entries, slot, listed.arena(), after.arena())
   layout.write_spares_other_blocks(entries, slot, listed.arena(), after.arena())
   clearing_pads(unlisted, listed.arena(), after.arena(), was.address, was.size, size)
@@ -105,10 +97,6 @@ proof fn run_of_one(entries: [Entry], region_size: Int, slot: Int) {
   claim every other in 0..entries.size {
     is_in_run(entries, anchor, slot, other) == (other == slot)
   }
-
-  prove is_resident(entries, anchor) and entries[anchor].next == slot and slot != origin
-  ring_is_in_order(entries, region_size)
-  stretches.next_is_nearest(entries, anchor)
 }
 
 spec fn is_reached(entries: [Entry], anchor: Int, last: Int, slot: Int) -> Bool {
@@ -121,9 +109,6 @@ proof fn among_is_reached(entries: [Entry], region_size: Int, run: Run, slot: In
     is_resident(entries, slot)
   require entries[run.anchor].end() <= entries[slot].end() <= entries[run.last].end()
   claim is_reached(entries, run.anchor, run.last, slot)
-
-  ring_is_in_order(entries, region_size)
-  stretches.next_is_nearest(entries, run.anchor)
 }
 
 // The blocks after `anchor` have slid, none of them down, and the way back from it is as it was.
@@ -163,7 +148,6 @@ proof fn sliding_up_goes_on(
     is_slid_up(before, layout.raised(after, slot), previous, last)
   }
 
-  prove is_in_ring(before, region_size, slot), slot != origin
   prove is_slid(before, after, slot, last), is_relinked(before[slot], after[slot])
   prove is_in_ring(after, region_size, slot),
     after[slot].previous == previous,
@@ -173,7 +157,6 @@ proof fn sliding_up_goes_on(
     absorbing_keeps_ring(after, region_size, slot)
     dropping_extends_slide(before, after, absorbed(after, slot), previous, slot, last)
     next = after[slot].next
-    prove is_resident(before, next)
     prove is_in_ring(before, region_size, next)
     prove next == origin or before[next].end() > before[slot].end()
     prove every other, now in absorbed(after, slot) {
@@ -183,7 +166,6 @@ proof fn sliding_up_goes_on(
 
     prove is_slid_up(before, absorbed(after, slot), previous, last)
   } else {
-    prove is_slid(before, layout.raised(after, slot), previous, last)
     prove is_slid_up(before, layout.raised(after, slot), previous, last)
   }
 }
@@ -208,10 +190,6 @@ proof fn run_takes_in_anchor(
   previous = entries[slot].previous
   claim is_reached(entries, anchor, last, previous), entries[previous].end() < entries[slot].end()
   claim is_one_longer(entries, previous, slot, last)
-
-  prove is_in_ring(entries, region_size, slot)
-  ring_is_in_order(entries, region_size)
-  stretches.next_is_nearest(entries, previous)
 }
 
 proof fn dropping_extends_slide(
@@ -244,17 +222,6 @@ proof fn releasing_keeps_contents(
   absorbing_keeps_ring(start.entries(), start.arena().size, slot)
 }
 
-proof fn raising_keeps_contents(
-  before: HandleHeap,
-  start: HandleHeap,
-  after: HandleHeap,
-  slot: Int,
-) {
-  require start.has_contents_of(before), after.has_contents_of(start)
-  require after.entries() == layout.raised(start.entries(), slot)
-  claim after.has_contents_of(before)
-}
-
 spec fn has_slid_upper_part(before: [Entry], after: [Entry], run: Run, growing: Int) -> Bool {
   is_run(before, run.anchor, run.last)
     and is_reached(before, run.anchor, run.last, growing)
@@ -269,10 +236,6 @@ proof fn lower_part_stays(before: [Entry], after: [Entry], run: Run, growing: In
   }
 
   claim is_run(after, run.anchor, growing)
-
-  unfold is_slid_up(before, after, growing, run.last)
-  prove is_relinked(before[growing], after[growing]),
-    is_relinked(before[run.anchor], after[run.anchor])
 }
 
 proof fn parts_make_a_slide(
@@ -288,8 +251,6 @@ proof fn parts_make_a_slide(
   claim every slot, entry in after {
     if entry.is_resident() { is_resident(raised, slot) }
   }
-
-  lower_part_stays(before, raised, run, growing)
 }
 
 // What making room may do to the blocks.
@@ -319,11 +280,6 @@ proof fn move_keeps_blocks(before: HandleHeap, slid: HandleHeap, after: HandleHe
   claim if slid.drops_nothing(before) { after.drops_nothing(before) }
 
   layout.vacant_list_stays(slid.entries(), after.entries(), slid.first_vacant, slid.vacant)
-  prove every handle: Handle {
-    after.block(handle) == Block { ..slid.block(handle), address: after.block(handle).address }
-      and (after.block(handle) == slid.block(handle)
-        or (slid.block(handle).status == :resident and slid.block(handle).pins == 0))
-  }
 }
 
 proof fn block_has_its_size(heap: HandleHeap, handle: Handle) {
@@ -345,6 +301,4 @@ proof fn resizing_keeps_blocks(before: HandleHeap, after: HandleHeap, handle: Ha
   claim after.free_bytes == before.free_bytes + was.footprint() - rounded(size)
 
   block_has_its_size(before, handle)
-  layout.vacant_list_stays(before.entries(), after.entries(), before.first_vacant, before.vacant)
-  others_are_left(before, after, handle)
 }

@@ -5,12 +5,6 @@ part of stretches
 pub proof fn ring_is_in_order(entries: [Entry], region_size: Int) {
   require is_ring(entries, region_size)
   claim is_in_order(entries)
-
-  prove every slot, entry in entries {
-    if entry.is_resident() { is_in_line(entries, slot) }
-  } by {
-    prove layout.is_in_ring(entries, region_size, slot)
-  }
 }
 
 pub proof fn order_ignores_holes_and_marks(a: [Entry], b: [Entry]) {
@@ -26,12 +20,6 @@ pub proof fn order_ignores_holes_and_marks(a: [Entry], b: [Entry]) {
   }
 
   claim is_in_order(b)
-
-  prove every slot, entry in b {
-    if entry.is_resident() { is_in_line(b, slot) }
-  } by {
-    prove is_in_line(a, slot)
-  }
 }
 
 // The ring goes from each block to the one that ends next.
@@ -85,8 +73,6 @@ pub proof fn totals_take_in_next(entries: [Entry], slot: Int, measure: Measure) 
   next = entries[slot].next
   claim is_resident(entries, next)
   claim next == origin or total_in(entries, measure, slot, next) == weight(entries[next], measure)
-
-  next_is_nearest(entries, slot)
 }
 
 pub proof fn totals_grow(entries: [Entry], measure: Measure, low: Int, high: Int) {
@@ -147,7 +133,6 @@ pub proof fn room_is_free(entries: [Entry], need: Int) {
     }
   } by {
     no_victims_add_nothing(entries, entries[anchor].end())
-    totals_include(entries, :holes, entries[anchor].end() - 1, entries[anchor].end(), anchor)
     holes_are_free(entries, entries[last].end())
   }
 }
@@ -160,14 +145,11 @@ pub proof fn one_stretch_has_all(entries: [Entry], need: Int) {
     room_is_free(entries, need)
   } else {
     tail = entries[origin].previous
-    next_is_nearest(entries, tail)
-    prove is_run(entries, origin, tail)
     start = entries[origin].end()
     adds_one(entries, :holes, start - 1, start, origin)
     prove total_up_to(entries, :holes, start - 1) == 0
     prove total_up_to(entries, :holes, entries[tail].end()) == free_total(entries)
     no_victims_add_nothing(entries, start)
-    no_victims_add_nothing(entries, entries[tail].end())
   }
 }
 

@@ -154,9 +154,9 @@ proof fn condemning_goes_on(
   }
 
   stretches.origin_is_first(before)
-  stretches.next_is_nearest(before, slot)
   stretches.totals_take_in_next(before, slot, :victims(:discardable))
-  prove is_in_run(before, candidates.anchor, candidates.last, next), after[next] == before[next]
+
+  // A new victim adds just its own bytes to the total.
   stretches.marking_adds_one(after, next, :condemned, no_slot)
 }
 
@@ -166,8 +166,6 @@ pub proof fn condemning_keeps_runs(before: [Entry], after: [Entry]) {
   claim every anchor in 0..before.size {
     every last in 0..before.size { is_run(after, anchor, last) == is_run(before, anchor, last) }
   }
-
-  stretches.order_ignores_holes_and_marks(before, after)
 }
 
 proof fn stretch_is_longest(entries: [Entry], pin: Int, next_pin: Int, free: Int) {
@@ -247,7 +245,4 @@ proof fn one_block_is_a_run(entries: [Entry], slot: Slot) {
   anchor = entries[slot].previous
   claim is_run(entries, anchor, slot)
   claim total_in(entries, :victims(:discardable), anchor, slot) == entries[slot].footprint()
-
-  prove is_resident(entries, anchor) and entries[anchor].next == slot and slot != origin
-  stretches.next_is_nearest(entries, anchor)
 }
