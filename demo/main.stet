@@ -14,15 +14,25 @@ fn Player.load(edit self, name: Str, size: Size) -> Handle {
   handle = @heap.allocate(size * cell, change => changes.push(change))
   if edit @heap.bytes(handle) is some(bytes) { bytes.fill(name[0]) }
   @names[handle] = name
+  @print(changes)
+  handle
+}
 
+fn Player.resize(edit self, handle: Handle, size: Size) {
+  var changes = List<Change>()
+  @heap.resize(handle, size * cell, change => changes.push(change))
+  letter = @name(handle)[0]
+  if edit @heap.bytes(handle) is some(bytes) { bytes.fill(letter) }
+  @print(changes)
+}
+
+fn Player.print(self, changes: [Change]) {
   for change in changes {
     match change {
       :moved(move) => Console.print("  moved {@name(move.handle)} from {move.from} to {move.to}")
       :dropped(victim) => Console.print("  dropped {@name(victim)}")
     }
   }
-
-  handle
 }
 
 fn Player.name(self, handle: Handle) -> Str {
@@ -45,7 +55,7 @@ fn main() {
 
   Console.print("The sound card's Buffer is pinned, and the cover can be loaded again.")
   first = player.load("scratch", 4)
-  _ = player.load("index", 12)
+  index = player.load("index", 12)
   second = player.load("scratch", 4)
   buffer = player.load("Buffer", 6)
   third = player.load("scratch", 5)
@@ -60,6 +70,12 @@ fn main() {
   for (name, size) in [("lyrics", 8), ("menu", 8), ("wave", 11), ("video", 20)] {
     Console.print("Load {size} cells of {name}.")
     _ = player.load(name, size) catch e { Console.print("  refused: {e}") }
+    player.draw()
+  }
+
+  Console.print("Shrink the index to 2 cells, and then let it grow to 9.")
+  for size in [2, 9] {
+    player.resize(index, size)
     player.draw()
   }
 

@@ -19,6 +19,9 @@ test "the player slides the cheaper stretch first, and drops its cover last" {
     Load 20 cells of video.
       refused: the heap can't make room for a block of that size
       [iiiiiiiiiiiimmmmmmmmBBBBBBqqqllllllllwwwwwwwwwww]
+    Shrink the index to 2 cells, and then let it grow to 9.
+      [ii..........mmmmmmmmBBBBBBqqqllllllllwwwwwwwwwww]
+      [iiiiiiiii...mmmmmmmmBBBBBBqqqllllllllwwwwwwwwwww]
     The cover's handle is empty.
 
     """
