@@ -24,16 +24,21 @@ fn main() {
   })
 
   if heap.status(cover) == :empty { heap.free(cover) }
+
+  // The title keeps its handle and its bytes, and gains a zero.
+  heap.resize(title, 5)
+  if edit heap.bytes(title) is some(bytes) { bytes[4] = 's' }
   if heap.bytes(title) is some(bytes) { Console.print(bytes.utf8_lossy()) }
 }
 ```
 
-`stet run demo/main.stet` draws a heap as it slides and drops.
+`stet run demo/main.stet` draws a heap as it slides, drops and resizes.
 
 | Call | What it does |
 |-|-|
 | `HandleHeap.new(region_size, max_handles)` | Makes a heap in one region, of less than 4 GiB. |
 | `allocate(size, report)` | Returns the handle of a block of zeros, or fails with `:no_room` or `:no_handles`. `report` is optional, and is called for each block that's moved or dropped. |
+| `resize(handle, size, report)` | Changes a block's size. It keeps its handle, pins, mark and as many bytes as fit, and new ones are zeros. Fails with `:no_room`, `:empty` or `:freed`. `report` is as for `allocate`, and names this block too if it moves, with its old size. |
 | `bytes(handle)` | Returns the block's bytes, which you can change in place, or none if it was dropped or freed. |
 | `status(handle)` | Returns `:resident`, `:empty` if the block was dropped, or `:freed`. |
 | `free(handle)` | Gives back the block and the handle. An empty handle has to be freed too. A pinned block is refused. |
@@ -60,10 +65,25 @@ A *stretch* is what lies between two pinned blocks, or one and an end of the hea
    never more than dropping any one block would need, but it doesn't try every set of several.
 4. If that wouldn't be enough either, it fails, and moves and drops nothing.
 
+A resize needs no spare handle, and no room for a second copy.
+
+1. If the block's own space and the hole after it are enough, nothing moves. So it can always shrink.
+2. Otherwise it grows among its neighbors, which slide apart, or moves to a hole that's found or made
+   in any stretch, whichever copies less. In a tie it stays at its address. What's left of the holes
+   lies just after it. A pinned block only grows where it is, by pushing up the blocks after it.
+3. If neither would do, other blocks are dropped or it fails, as for an allocation.
+
+Reports come in the order of the old addresses, which for a resize isn't the order of the copying.
+So one block's new place may overlap the old place of one that's yet to be reported.
+
 ## Speed
 Freeing takes constant time, and so does allocating from a hole, apart from zeroing it, unless the
 only holes that fit are of nearly the size asked for. Making room looks at every block, so
-in a heap that stays full, twice as many blocks take four times as long to replace.
+in a heap that stays full, twice as many blocks take four times as long to replace. The heap is meant
+for up to a few thousand blocks.
+
+A resize that moves nothing takes constant time, apart from zeroing. If a hole fits and the block
+isn't pinned, it looks only for that hole and at the nearest blocks. Any other looks at every block.
 
 bench/main.stet frees and allocates blocks of 8 to 256 bytes. On one server core, each pair took:
 
@@ -73,37 +93,56 @@ bench/main.stet frees and allocates blocks of 8 to 256 bytes. On one server core
 | 8,000 | 170 ns | 16 µs | 67 µs |
 | 64,000 | 660 ns | 390 µs | 480 µs |
 
+Resizing such blocks at random took:
+
+| Blocks | 60% full | 97% full, with sliding |
+|-:|-:|-:|
+| 400 | 120 ns | 2.5 µs |
+| 8,000 | 180 ns | 54 µs |
+| 64,000 | 530 ns | 590 µs |
+
 ## What's proved, and what's tested
 **Proved,** of the real bytes of a region of any size, after any calls since `HandleHeap.new`:
 - A new heap's region is of the size that you asked for, and all of it is free but the table and up
   to 7 bytes at the end.
-- A pinned block is never moved, dropped or freed, and no allocation changes its bytes.
+- A pinned block is never moved, dropped or freed, even if it's the one that's resized. No
+  allocation changes its bytes, and nor does resizing another block.
 - A block keeps every byte, however often it moves and whatever is done with other handles, writes
-  included. The one exception is a block that's discardable and not pinned, which may be dropped.
+  and resizes included. The one exception is a block that's discardable and not pinned, which may be
+  dropped.
+- A resized block has its old bytes, as many as fit, and then only zeros. It keeps its pins and its
+  mark, and isn't dropped. If its own space and the hole after it are enough, as they are when it
+  shrinks, the call succeeds, nothing moves, and `free_bytes` changes by just the difference.
 - Nothing is dropped if sliding within one stretch would make room. With no pins, that's whenever
-  `free_bytes` is enough. Nothing moves if a hole fits.
+  `free_bytes` is enough. Nothing moves if a hole fits a new block.
+- A resize succeeds and drops nothing if either way of sliding would do. With no pins, a block can
+  grow by all of `free_bytes`.
 - A handle never shows another block's contents. Once its block is dropped or freed it shows no
   bytes, for good. A new block is all zeros, and its handle is one that nobody has had.
 - No block or hole overlaps another or the table, and the holes' links never land on a block.
 - `allocate` fails with `:no_room` only if no stretch would have room with all of its discardable
   blocks gone, and with `:no_handles` just when the table has no vacant entry.
+- `resize` fails with `:no_room` only if neither way would do with all other unpinned discardable
+  blocks gone, and with `:empty` or `:freed` just when that's the handle's status.
 - A call that's refused changes nothing. `pin`, `unpin` and `set_discardable` change only that
   block's pins or mark.
-- Allocating, pinning, marking, reading and freeing take no memory from the system's allocator,
-  unless your `report` does.
+- Allocating, resizing, pinning, marking, reading and freeing take no memory from the system's
+  allocator, unless your `report` does.
 
 The claims are on the functions in handleheap.stet, and those about a series of calls are in
-proved.stet. layout.stet and stretches.stet define their terms, and proofs/ has the lemmas.
+proved.stet. layout.stet, stretches.stet and the end of growth.stet define their terms, and proofs/
+has the lemmas.
 
 **Where the proofs stop:**
 - They're about calls that return. It isn't proved that no call panics or loops forever.
 - They take it that you use a handle only with the heap that it came from.
-- `allocate` is proved with each `report` that this repository's programs pass, and with none. Yours
-  can't reach the heap during the call.
+- `allocate` is proved with each `report` that this repository's programs pass, and with none, and
+  so is `resize`. Yours can't reach the heap during the call.
 
 **Checked at run time,** with a panic: the hole that was found or made is large enough for the new
-block. The proof that blocks don't overlap relies on that check. Most indexes and sums are checked
-too, and so is that a block isn't pinned as it's moved or dropped, though that's also proved.
+or resized block, and a block that moves to a hole isn't given its own. The proof that blocks don't
+overlap relies on those checks. Most indexes and sums are checked too, and so is that a block isn't
+pinned as it's moved or dropped, though that's also proved.
 
 **Only tested:**
 - That a slide copies the least for the blocks that were dropped, and that none was dropped which
@@ -112,6 +151,11 @@ too, and so is that a block isn't pinned as it's moved or dropped, though that's
   handles among them.
 - The choice of stretch and victims, and both tie rules. tests/stretches.tests compares the heap
   with a search through every run, for each single victim and for the sets that NOTES.md describes.
-- That `report` names just the blocks that moved or were dropped, in order of address; which error a
-  refused handle gets; and that there are `max_handles` handles. The model checks these too.
+- That a resize takes the way that copies least, drops nothing needless, is no worse than dropping
+  any one block, stays at its address in a tie, and leaves the rest of the holes just after the
+  block. The model checks these against every way to grow. tests/resize.tests has examples, and the
+  last two ties.
+- That `report` names just the blocks that moved or were dropped, in order of address; which error
+  the other calls give a refused handle; and that there are `max_handles` handles. The model checks
+  these too.
 - That calls end without a panic. test/largest.stet runs a million blocks in a region of 4 GiB.

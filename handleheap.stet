@@ -416,7 +416,7 @@ pub fn HandleHeap.resize(edit self, handle: Handle, size: Size, report: fn(Chang
   proof if is_valid { resizing_keeps_blocks(roomy, self, handle, size) }
 }
 
-// Moves and drops blocks until the growing one and its hole come to `need` bytes.
+// Moves and drops blocks so that the growing one and its hole come to at least `need` bytes.
 fn HandleHeap.make_room_after(edit self, growing: Slot, need: Int, report: fn(Change))
     fails ResizeError {
   spec before = old self

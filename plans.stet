@@ -14,7 +14,7 @@ import ./stretches {
 }
 
 // The blocks after `anchor`, up to and including `last`. The anchor stays, and those that aren't
-// dropped slide down to it. The two counts are of bytes.
+// dropped slide down to it, or up if they're after a growing block. The two counts are of bytes.
 pub data Run { anchor: Slot, last: Slot, copied: Int, dropped: Int }
 
 // Asks for a hole of `need` bytes, for a new block or else for one that's growing. If that's
