@@ -8,11 +8,16 @@ data Block { name: Text, handle: Handle, contents: List<u8> }
 // `start` is where the table ends.
 data Scene { heap: HandleHeap, start: Int, blocks: List<Block> }
 
+type LayoutTooLarge {}
+
 // Makes a heap with no spare memory, from a list such as "pinned A 16, hole 8, discardable B 3".
 // It has a handle for each block, and for each hole below one.
 fn Scene.new(layout: Str) -> Scene {
   parts = layout.split(',').map(part => part.words().list())
   sizes = parts.map(words => words[words.size - 1].to_int() else panic("a part ends in its size"))
+
+  // A thorough run damages these layouts, and mustn't make heaps of gigabytes from them.
+  if sizes.any(size => size > 1 << 20) { fail LayoutTooLarge {} }
   count = if parts[parts.size - 1].has("hole") { parts.size - 1 } else { parts.size }
   start = 32 * (count + 1)
   var heap = HandleHeap.new(start + sizes.sum(size => size.round_up(8)), count)
