@@ -6,9 +6,11 @@ There are none.
 ## Rules that must always hold
 1. A pinned block stays where it is. It's never moved, dropped or freed.
 2. My block keeps every byte until I free it or it's dropped, however often it moves. After a resize
-   it has my old bytes, as many as fit, and then only zeros.
+   it has my old bytes, as many as fit, and then only zeros. After a duplicate, both handles show the
+   bytes that mine showed before it, and writing to one never changes the other.
 3. Nothing is dropped if sliding within one stretch would make room, and then only blocks that I
-   marked discardable, and none that could have been kept. A block is never dropped to resize it.
+   marked discardable, and none that could have been kept. A block is never dropped to resize or
+   duplicate it.
 4. A handle never shows another block's contents. A dropped block's handle says that it's empty.
 5. The heap slides the stretch that needs the least copying, given what it would drop there, and
    copies nothing if a hole fits a new block. A resize takes whichever way copies least, and copies
@@ -35,9 +37,12 @@ There are none.
   it. If any was, a second set comes likewise from the cheapest run that takes in all of the holes.
   The third is the best single block, and of two equal blocks in one run, that's the higher. A
   resize tries the same sets, and counts the block's own space as part of the hole after it.
+- Room for a duplicate is made as for an allocation in which the original isn't discardable. So the
+  original may slide, which is counted and reported like any other move, and the call fails with
+  `:no_room` if there would only be room with the original gone.
 - Nothing is dropped for want of a handle, since an empty handle keeps its entry.
-- An empty handle can't be filled again. `pin`, `unpin`, `set_discardable` and `resize` fail on it
-  with `:empty`, and they and `free` fail on a freed one with `:freed`.
+- An empty handle can't be filled again. `pin`, `unpin`, `set_discardable`, `resize` and `duplicate`
+  fail on it with `:empty`, and they and `free` fail on a freed one with `:freed`.
 - A block keeps its discardable mark through being pinned and unpinned.
 - The last few bytes of a region whose size isn't a multiple of 8 go unused.
 - Using a handle only with its own heap is the caller's duty.
