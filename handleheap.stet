@@ -63,6 +63,7 @@ pub unique type HandleHeap {
 pub type SetupError = region_too_large | table_does_not_fit
 pub type AllocationError = no_room | no_handles
 pub type ResizeError = no_room | freed | empty
+pub type DuplicateError = no_room | no_handles | freed | empty
 pub type HandleError = freed | empty | pinned | not_pinned | too_many_pins
 
 SetupError is Shown {
@@ -87,6 +88,17 @@ ResizeError is Shown {
   fn text(self) -> Text {
     match self {
       :no_room => AllocationError.no_room.text()
+      :freed => HandleError.freed.text()
+      :empty => HandleError.empty.text()
+    }
+  }
+}
+
+DuplicateError is Shown {
+  fn text(self) -> Text {
+    match self {
+      :no_room => AllocationError.no_room.text()
+      :no_handles => AllocationError.no_handles.text()
       :freed => HandleError.freed.text()
       :empty => HandleError.empty.text()
     }
@@ -353,6 +365,41 @@ fn HandleHeap.place(edit self, size: Size, owner: Slot) -> Handle {
   }
 
   Handle { slot, serial: @serial }
+}
+
+// Returns the handle of a new block with the same bytes, which has no pins and isn't discardable.
+// Makes room and calls `report` as `allocate` does, except that the original is never dropped. It
+// may be moved. If it fails, nothing has changed.
+pub fn HandleHeap.duplicate(edit self, handle: Handle, report: fn(Change) = ignore) -> Handle
+    fails DuplicateError {
+  slot = @slot_of(handle) else fail :freed
+  if @region.has_state(slot, :dropped) { fail :empty }
+  twin = @allocate_sparing(slot, @region.get(slot, :size), report)
+  @copy_contents(slot, twin.slot)
+  twin
+}
+
+// Allocates as if one block weren't discardable.
+fn HandleHeap.allocate_sparing(edit self, slot: Slot, size: Size, report: fn(Change)) -> Handle
+    fails DuplicateError {
+  is_discardable = @region.has_state(slot, :discardable)
+  if is_discardable { @region.set_state(slot, :kept) }
+  added = @allocate(size, report) catch e {
+    if is_discardable { @region.set_state(slot, :discardable) }
+    match e {
+      :no_room => fail :no_room
+      :no_handles => fail :no_handles
+    }
+  }
+
+  if is_discardable { @region.set_state(slot, :discardable) }
+  added
+}
+
+// Writes one block's bytes over those of another of the same size.
+fn HandleHeap.copy_contents(edit self, from: Slot, to: Slot) {
+  size = @region.get(from, :size)
+  @region.copy_bytes(@region.get(from, :address), @region.get(to, :address), size)
 }
 
 // Changes a block's size. It keeps its handle, its pins, its mark and as many of its bytes as fit,

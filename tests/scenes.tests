@@ -11,16 +11,17 @@ pub data Scene { heap: HandleHeap, start: Int, blocks: List<Block> }
 pub type LayoutTooLarge {}
 
 // Makes a heap with no spare memory, from a list such as "pinned A 16, hole 8, discardable B 3".
-// It has a handle for each block, and for each hole below one.
-pub fn Scene.new(layout: Str) -> Scene {
+// It has a handle for each block, one for each hole below a block, and `spare_handles` more.
+pub fn Scene.new(layout: Str, spare_handles: Size = 0) -> Scene {
   parts = layout.split(',').map(part => part.words().list())
   sizes = parts.map(words => words[words.size - 1].to_int() else panic("a part ends in its size"))
 
   // A thorough run damages these layouts, and mustn't make heaps of gigabytes from them.
   if sizes.any(size => size > 1 << 20) { fail LayoutTooLarge {} }
   count = if parts[parts.size - 1].has("hole") { parts.size - 1 } else { parts.size }
-  start = 32 * (count + 1)
-  var heap = HandleHeap.new(start + sizes.sum(size => size.round_up(8)), count)
+  start = 32 * (count + spare_handles + 1)
+  room = sizes.sum(size => max(size.round_up(8), 8))
+  var heap = HandleHeap.new(start + room, count + spare_handles)
   var blocks = List<Block>()
   for number, words in parts[..count] {
     handle = heap.allocate(sizes[number])
