@@ -100,26 +100,58 @@ fn Model.least_copying(self, blocks: [Block], need: Int) -> Int? {
 
 fn Block.may_be_dropped(self) -> Bool { @is_discardable and @pins == 0 }
 
+fn Model.has_spare_handle(self) -> Bool { @blocks.size + @dropped.size < @max_handles }
+
 fn Model.allocate(edit self, edit heap: HandleHeap, size: Size) {
   need = rounded(size)
+  candidates = @blocks.filter(block => block.may_be_dropped())
   memory = copy heap.memory()
   var changes = List<Change>()
   handle = heap.allocate(size, change => changes.push(change)) catch e {
-    if @blocks.size + @dropped.size == @max_handles {
-      expect e == :no_handles
-    } else {
-      expect e == :no_room
-      expect @least_copying(@blocks.filter(block => not block.may_be_dropped()), need) is none
-    }
-
+    expect e.name == @refusal(need, candidates)
     expect changes.is_empty() and heap.memory() == memory
     return
   }
 
-  expect @blocks.size + @dropped.size < @max_handles
+  @make_room(need, candidates, changes)
+  @add(heap, handle, [])
+  @refill(edit heap, handle, size)
+}
+
+fn Model.duplicate(edit self, edit heap: HandleHeap, handle: Handle) {
+  original = @blocks[@position(handle)]
+  candidates = @blocks.filter(other => other.may_be_dropped() and other.handle != handle)
+  memory = copy heap.memory()
+  var changes = List<Change>()
+  twin = heap.duplicate(handle, change => changes.push(change)) catch e {
+    expect e.name == @refusal(original.footprint(), candidates)
+    expect changes.is_empty() and heap.memory() == memory
+    return
+  }
+
+  @make_room(original.footprint(), candidates, changes)
+  @add(heap, twin, original.contents)
+
+  // Writing to one never changes the other.
+  for written in [twin, handle] {
+    @expect_agreement(heap)
+    @write(edit heap, written, @new_bytes(original.contents.size))
+  }
+}
+
+// Why a new block has to be refused, if it does. `candidates` are the blocks that may be dropped.
+fn Model.refusal(self, need: Int, candidates: [Block]) -> Str? {
+  if not @has_spare_handle() { return "no_handles" }
+  left = @blocks.filter(block => not candidates.has(block))
+  if @least_copying(left, need) is none { "no_room" } else { none }
+}
+
+// Judges and follows the report of how room was made for a new block.
+fn Model.make_room(edit self, need: Int, candidates: [Block], changes: [Change]) {
+  expect @has_spare_handle()
   before = copy @blocks
   victims = before.filter(block => changes.has(:dropped(block.handle)))
-  expect victims.all(victim => victim.may_be_dropped())
+  expect victims.all(victim => candidates.has(victim))
   expect victims.is_empty() == (@least_copying(before, need) is not none)
   for spared in victims {
     expect @least_copying(before.filter(block => block == spared or not victims.has(block)), need)
@@ -128,7 +160,6 @@ fn Model.allocate(edit self, edit heap: HandleHeap, size: Size) {
 
   copied = @apply(changes)
   expect @least_copying(before.filter(block => not victims.has(block)), need) == copied
-  @add(edit heap, handle, size)
 }
 
 // What a resize costs, in NOTES.md's order of preference: the bytes that are copied, those that are
@@ -219,8 +250,15 @@ fn Model.expect_one_hole(self, resized: Handle, changes: [Change]) {
 fn Model.refill(edit self, edit heap: HandleHeap, handle: Handle, size: Size) {
   kept = copy @blocks[@position(handle)].contents.first_items(size)
   expect heap.bytes(handle) == (kept + List.filled(size - kept.size, u8(0)))[..]
-  contents = kept + List.filled_by(size - kept.size, at => u8((@bytes_written + at) % 251 + 1))
-  @bytes_written += size
+  @write(edit heap, handle, kept + @new_bytes(size - kept.size))
+}
+
+fn Model.new_bytes(self, size: Size) -> List<u8> {
+  List.filled_by(size, at => u8((@bytes_written + at) % 251 + 1))
+}
+
+fn Model.write(edit self, edit heap: HandleHeap, handle: Handle, contents: [u8]) {
+  @bytes_written += contents.size
   if edit heap.bytes(handle) is some(bytes) { bytes.copy_from(contents) }
   @blocks[@position(handle)].contents = contents
 }
@@ -256,11 +294,10 @@ fn Model.position(self, handle: Handle) -> Int {
   @blocks.find_where(block => block.handle == handle) else panic("the report names no block")
 }
 
-fn Model.add(edit self, edit heap: HandleHeap, handle: Handle, size: Size) {
+fn Model.add(edit self, heap: HandleHeap, handle: Handle, contents: [u8]) {
   address = heap.address(handle) else panic("a new block has no address")
-  @blocks.push(Block { handle, address, contents: [] })
+  @blocks.push(Block { handle, address, contents })
   @blocks.sort_by(block => block.address)
-  @refill(edit heap, handle, size)
 }
 
 fn Model.expect_agreement(self, heap: HandleHeap) {
@@ -280,7 +317,7 @@ fn Model.expect_agreement(self, heap: HandleHeap) {
   expect (@dropped + @freed).all(handle => heap.address(handle) is none)
 }
 
-type Action = free | pin | unpin | mark | unmark
+type Action = free | pin | unpin | mark | unmark | duplicate
 
 // An action's number, and a resize's first, picks one of the resident, empty or freed handles.
 type Step =
@@ -336,6 +373,8 @@ fn expect_refusal(edit heap: HandleHeap, action: Action, handle: Handle, reason:
     :pin => expect heap.pin(handle) fails reason
     :unpin => expect heap.unpin(handle) fails reason
     :mark | :unmark => expect heap.set_discardable(handle, action == :mark) fails reason
+    :duplicate if reason == :empty => expect heap.duplicate(handle) fails :empty
+    :duplicate => expect heap.duplicate(handle) fails :freed
   }
 
   expect heap.memory() == memory
@@ -363,6 +402,7 @@ fn Model.act(edit self, edit heap: HandleHeap, action: Action, at: Int) {
       heap.set_discardable(handle, action == :mark)
       @blocks[at].is_discardable = action == :mark
     }
+    :duplicate => @duplicate(edit heap, handle)
   }
 }
 
@@ -391,8 +431,8 @@ fn crowding_steps(seed: u64, scale: Int) -> List<Step> {
       14..=17 => :act(:unpin, pick)
       18..=23 => :act(:mark, pick)
       24 => :act(:unmark, pick)
-      25..=26 => :act_on_empty(Action.all[rng.below(5)], pick)
-      27..=28 => :act_on_freed(Action.all[rng.below(5)], pick)
+      25..=26 => :act_on_empty(Action.all[rng.below(Action.all.size)], pick)
+      27..=28 => :act_on_freed(Action.all[rng.below(Action.all.size)], pick)
       else => :free_dropped
     }
   })
@@ -422,6 +462,45 @@ test "a crowded heap keeps the rules while its blocks are resized" (seed: u64, d
   }
 
   run(384 * scale, 24, steps)
+}
+
+test "a crowded heap keeps the rules while its blocks are duplicated" (seed: u64, doublings: u8) {
+  set_time_limit(120s)
+  scale = 1 << (doublings % 6)
+  var rng = random.new(~seed), steps = List<Step>()
+  for step in crowding_steps(seed, scale) {
+    steps.push(step)
+    if rng.below(4) == 0 { steps.push(:act(:duplicate, u8(rng.below(256)))) }
+    if rng.below(12) == 0 {
+      steps.push(:resize(u8(rng.below(256)), u16(rng.below(80 * scale))))
+    }
+  }
+
+  run(384 * scale, 24, steps)
+}
+
+// The model leaves the choice of hole and victims open, so this compares two heaps with one past.
+test "a duplicate makes room just as an allocation that spares the original" (seed: u64, pick: u8) {
+  set_time_limit(120s)
+  steps = crowding_steps(seed, 1).first_items(80)
+  var (heap, model) = heap_and_model(384, 24)
+  var (plain, plain_model) = heap_and_model(384, 24)
+  for step in steps {
+    model.step(edit heap, step)
+    plain_model.step(edit plain, step)
+  }
+
+  if model.blocks.is_empty() { return }
+  original = model.blocks[Int(pick) % model.blocks.size]
+  plain.set_discardable(original.handle, false)
+  var changes = List<Change>(), expected = List<Change>()
+  added = plain.allocate(original.contents.size, change => expected.push(change)) catch _ {
+    expect heap.duplicate(original.handle) fails
+    return
+  }
+
+  twin = heap.duplicate(original.handle, change => changes.push(change))
+  expect changes == expected and heap.address(twin) == plain.address(added)
 }
 
 // A few sizes make for many ties, and few holes for many victims.
