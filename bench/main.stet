@@ -1,5 +1,5 @@
 // Times allocation when a hole fits, when blocks have to slide, and when they have to be dropped.
-// It times resizing too.
+// It times resizing and duplicating too.
 import random
 import ../handleheap { Handle, HandleHeap }
 
@@ -66,11 +66,31 @@ fn churn_sizes(count: Size, percent: Int, rounds: Int) {
   Console.print("  of {rounds} requests, {refused} were refused")
 }
 
+// Keeps replacing the copy of one of `count / 2` blocks, chosen at random, in a heap that they and
+// their copies fill to 60%. Making room is an allocation's work, which `churn` times.
+fn churn_copies(count: Size, rounds: Int) {
+  var heap = HandleHeap.new(32 * (count + 1) + count * mean_footprint * 100 / 60, count)
+  var originals = List<Handle>(), copies = List<Handle?>.filled(count / 2, none)
+  var rng = random.new(1), start = Clock.monotonic()
+  for _ in 0..count / 2 { originals.push(heap.allocate(rng.between(8, 256))) }
+  warm_up = 4 * count
+  for round in 0..warm_up + rounds {
+    if round == warm_up { start = Clock.monotonic() }
+    at = rng.below(originals.size)
+    if copies[at].take() is some(handle) { heap.free(handle) }
+    copies[at] = heap.duplicate(originals[at])
+  }
+
+  nanoseconds = (Clock.monotonic() - start).micros() * 1000 / rounds
+  Console.print("{count} blocks, 60% full: {nanoseconds} ns to free and duplicate")
+}
+
 fn main() {
   for count in [400, 8_000, 64_000] {
     churn(count, 60, 5_000_000)
     for percent in [97, 120] { churn(count, percent, 100_000_000 / count) }
     churn_sizes(count, 60, 5_000_000)
     churn_sizes(count, 97, 100_000_000 / count)
+    churn_copies(count, 5_000_000)
   }
 }

@@ -1,5 +1,5 @@
 // Fills the largest region that there can be, where an address needs all of its 32 bits.
-import ../handleheap { Handle, HandleHeap, max_region_size }
+import ../handleheap { Change, Handle, HandleHeap, max_region_size }
 
 const count = 1 << 20
 const table_size = 32 * (count + 3)
@@ -49,6 +49,13 @@ fn main() {
     check(has_stamp(heap, handles[number], number), "a resize keeps every block's bytes")
   }
 
+  // The heap is full, and an allocation would drop this very block, as the oldest of its size.
+  var changes = List<Change>()
+  twin = heap.duplicate(handles[3], change => changes.push(change))
+  check(changes == [Change.dropped(handles[5])], "the next oldest is dropped for a copy")
+  check(has_stamp(heap, handles[3], 3) and has_stamp(heap, twin, 3), "both have the bytes")
+  heap.free(twin)
+
   whole = heap.allocate(count * block_size)
   check(heap.status(handles[count - 1]) == :empty, "the discardable blocks were dropped")
   check(heap.address(whole) == table_size, "the new block starts where they did")
@@ -59,4 +66,9 @@ fn main() {
   heap.unpin(top)
   heap.resize(top, max_region_size / 8 * 8 - table_size - 8)
   check(has_stamp(heap, top, count) and heap.free_bytes == 0, "a block can grow to fill the heap")
+
+  heap.resize(top, (max_region_size - table_size) / 16 * 8)
+  upper = heap.duplicate(top)
+  check(has_stamp(heap, upper, count) and heap.free_bytes == 0, "a copy can take half of the heap")
+  check(heap.bytes(upper) == heap.bytes(top), "the largest copy has every byte")
 }
