@@ -104,8 +104,7 @@ fn push_up(region: Region, slot: Slot, need: Int, limit: Int) -> Run? {
 // The table as the search sees it.
 spec fn lent(entries: [Entry], slot: Int) -> [Entry] {
   entry = entries.get(slot) else return entries
-  spared = if entry.is_in(:discardable) { entry.with_state(:kept) } else { entry }
-  entries.with_item_at(slot, Entry { ..spared, hole: entry.footprint() + entry.hole })
+  entries.with_item_at(slot, Entry { ..entry.without_mark(), hole: entry.footprint() + entry.hole })
 }
 
 // Whether some run has `need` bytes for a block, if the others in the state `victims` are dropped.

@@ -372,18 +372,67 @@ fn HandleHeap.place(edit self, size: Size, owner: Slot) -> Handle {
 // may be moved. If it fails, nothing has changed.
 pub fn HandleHeap.duplicate(edit self, handle: Handle, report: fn(Change) = ignore) -> Handle
     fails DuplicateError {
+  spec before = old self
+  spec is_valid = before.is_valid()
+  spec was = before.block(handle)
+
+  claim if fails { identical(self, before) }
+  claim if is_valid and succeeds {
+    @has_new_handle(before, result)
+      and @block(result)
+        == Block { status: :resident, address: @block(result).address, bytes: was.bytes }
+  }
+
+  // The original may move, but it keeps its bytes, its pins and its mark.
+  claim if is_valid and succeeds {
+    @block(handle) == Block { ..was, address: @block(handle).address }
+  }
+
+  claim if is_valid and succeeds { @has_made_room(before, result, was.size()) }
+
+  // It's only refused if there's no way to meet it.
+  claim (fails :freed) == (before.status(handle) == :freed)
+  claim (fails :empty) == (before.status(handle) == :empty)
+  claim if is_valid {
+    (fails :no_handles) == (was.status == :resident and not before.has_vacant_entry())
+  }
+
+  claim if is_valid and fails :no_room { not before.can_drop_others_for(handle, was.size()) }
+
   slot = @slot_of(handle) else fail :freed
   if @region.has_state(slot, :dropped) { fail :empty }
-  twin = @allocate_sparing(slot, @region.get(slot, :size), report)
-  @copy_contents(slot, twin.slot)
+  proof if is_valid { block_has_its_size(before, handle) }
+  twin = @allocate_sparing(handle, @region.get(slot, :size), report)
+  @copy_contents(handle, twin)
   twin
 }
 
 // Allocates as if one block weren't discardable.
-fn HandleHeap.allocate_sparing(edit self, slot: Slot, size: Size, report: fn(Change)) -> Handle
+fn HandleHeap.allocate_sparing(edit self, spared: Handle, size: Size, report: fn(Change)) -> Handle
     fails DuplicateError {
+  spec before = old self
+  spec was = before.block(spared)
+  spec is_valid = before.is_valid() and was.status == :resident
+
+  claim if fails {
+    identical(self, before) and ((fails :no_room) or (fails :no_handles))
+  }
+
+  claim if is_valid and succeeds {
+    @is_valid()
+      and @has_new_block(before, result, size)
+      and @has_made_room(before, result, size)
+      and @block(spared).status == :resident
+  }
+
+  claim if is_valid and fails :no_room { not before.can_drop_others_for(spared, size) }
+  claim if is_valid { (fails :no_handles) == not before.has_vacant_entry() }
+
+  slot = spared.slot
   is_discardable = @region.has_state(slot, :discardable)
   if is_discardable { @region.set_state(slot, :kept) }
+  spec unmarked = self
+  proof if is_valid { unmarking_keeps_room(before, unmarked, spared, size) }
   added = @allocate(size, report) catch e {
     if is_discardable { @region.set_state(slot, :discardable) }
     match e {
@@ -392,14 +441,41 @@ fn HandleHeap.allocate_sparing(edit self, slot: Slot, size: Size, report: fn(Cha
     }
   }
 
+  spec allocated = self
+  prove if is_valid { @block(spared).status == :resident and added != spared }
   if is_discardable { @region.set_state(slot, :discardable) }
+  proof if is_valid { flags_change_nothing_else(allocated, self, spared) }
   added
 }
 
 // Writes one block's bytes over those of another of the same size.
-fn HandleHeap.copy_contents(edit self, from: Slot, to: Slot) {
-  size = @region.get(from, :size)
-  @region.copy_bytes(@region.get(from, :address), @region.get(to, :address), size)
+fn HandleHeap.copy_contents(edit self, from: Handle, to: Handle) {
+  spec before = old self
+  spec is_valid = before.is_valid()
+    and before.block(from).status == :resident
+    and before.block(to).status == :resident
+    and before.block(from).size() == before.block(to).size()
+
+  claim if is_valid {
+    @is_valid()
+      and @block(to) == Block { ..before.block(to), bytes: before.block(from).bytes }
+      and @leaves_others(before, to)
+  }
+
+  proof if is_valid {
+    block_has_its_size(before, from)
+    block_has_its_size(before, to)
+  }
+
+  source = @region.get(from.slot, :address)
+  target = @region.get(to.slot, :address)
+  size = @region.get(from.slot, :size)
+  @region.copy_bytes(source, target, size)
+  proof if is_valid {
+    @holes.ignore_write(@entries(), to.slot, before.arena(), @arena())
+    layout.write_spares_other_blocks(@entries(), to.slot, before.arena(), @arena())
+    span_is_copied(before.arena(), source, @arena(), target, size, size)
+  }
 }
 
 // Changes a block's size. It keeps its handle, its pins, its mark and as many of its bytes as fit,
@@ -962,6 +1038,11 @@ pub spec fn Block.is_resized(self, was: Block, size: Int) -> Bool {
   self == Block { ..was, address: @address, bytes: cut_or_padded(bytes, size) }
 }
 
+pub spec fn Block.size(self) -> Int {
+  bytes = @bytes else return 0
+  bytes.size
+}
+
 pub spec fn Block.footprint(self) -> Int {
   bytes = @bytes else return 0
   rounded(bytes.size)
@@ -1013,14 +1094,29 @@ pub spec fn HandleHeap.leaves_others(self, before: HandleHeap, handle: Handle) -
 // Whether this heap has given out the handle, which it may have taken back since.
 pub spec fn HandleHeap.has_issued(self, handle: Handle) -> Bool { handle.serial <= @serial }
 
-// The handle is one that nobody has had before, and its block is all zeros.
+// The handle is one that nobody has had before.
+pub spec fn HandleHeap.has_new_handle(self, before: HandleHeap, handle: Handle) -> Bool {
+  @serial > before.serial and @has_issued(handle) and not before.has_issued(handle)
+}
+
+// The handle is new, and its block is all zeros.
 pub spec fn HandleHeap.has_new_block(self, before: HandleHeap, handle: Handle, size: Int) -> Bool {
-  @serial > before.serial
-    and @has_issued(handle)
-    and not before.has_issued(handle)
+  @has_new_handle(before, handle)
     and size >= 0
     and @block(handle)
       == Block { status: :resident, address: @block(handle).address, bytes: repeated_byte(0, size) }
+}
+
+// What adding a block of this size may do to the others, which is what `allocate` claims.
+pub spec fn HandleHeap.has_made_room(self, before: HandleHeap, added: Handle, size: Int) -> Bool {
+  every other: Handle {
+    was = before.block(other)
+    now = @block(other)
+    (other == added or now.follows(was))
+      and (was.pins == 0 or now == was)
+      and (other == added or not before.can_slide_for(size) or now.status == was.status)
+      and (other == added or not before.has_hole(size) or now == was)
+  }
 }
 
 pub spec fn HandleHeap.has_vacant_entry(self) -> Bool {
@@ -1039,6 +1135,13 @@ pub spec fn HandleHeap.can_slide_for(self, size: Int) -> Bool {
 // The same, if the run's discardable blocks are counted too.
 pub spec fn HandleHeap.can_drop_for(self, size: Int) -> Bool {
   not lacks_room(@entries(), rounded(size), :discardable, only: none)
+}
+
+// The same, if one block isn't counted, whatever its mark.
+pub spec fn HandleHeap.can_drop_others_for(self, spared: Handle, size: Int) -> Bool {
+  entry = @entries().get(spared.slot) else return false
+  unmarked = @entries().with_item_at(spared.slot, entry.without_mark())
+  not lacks_room(unmarked, rounded(size), :discardable, only: none)
 }
 
 pub spec fn HandleHeap.fits_in_place(self, handle: Handle, size: Int) -> Bool {

@@ -49,6 +49,10 @@ pub spec fn Entry.with_field(self, field: Field, value: Int) -> Entry {
 pub spec fn Entry.with_state(self, state: State) -> Entry { Entry { ..self, state: Int(state) } }
 pub spec fn Entry.is_in(self, state: State) -> Bool { @state == Int(state) }
 
+pub spec fn Entry.without_mark(self) -> Entry {
+  if @is_in(:discardable) { @with_state(:kept) } else { self }
+}
+
 pub spec fn Entry.footprint(self) -> Int {
   if @role == :origin { 0 } else { rounded(@size) }
 }

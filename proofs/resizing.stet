@@ -286,6 +286,7 @@ proof fn block_has_its_size(heap: HandleHeap, handle: Handle) {
   require heap.is_laid_out(), heap.block(handle).status == :resident
   claim is_resident(heap.entries(), handle.slot), handle.slot != origin
   claim heap.block(handle).footprint() == heap.entries()[handle.slot].footprint()
+  claim heap.block(handle).size() == heap.entries()[handle.slot].size
   claim heap.entries()[handle.slot].hole >= 0
 }
 

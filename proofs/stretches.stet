@@ -179,6 +179,26 @@ pub proof fn same_holes_add_up(a: [Entry], b: [Entry], end: Int) {
   claim total_up_to(a, :holes, end) == total_up_to(b, :holes, end)
 }
 
+pub proof fn sliding_ignores_marks(a: [Entry], b: [Entry], need: Int) {
+  require has_same_layout(a, b), every slot, entry in a { b[slot].pins == entry.pins }
+  require lacks_room(a, need, none, only: none)
+  claim lacks_room(b, need, none, only: none)
+
+  prove every anchor in 0..b.size {
+    every last in 0..b.size {
+      if is_run(b, anchor, last) { room_in(b, anchor, last, none) < need }
+    }
+  } by {
+    prove is_run(a, anchor, last), room_in(a, anchor, last, none) < need
+    same_holes_add_up(a, b, a[anchor].end())
+    same_holes_add_up(a, b, a[last].end())
+    no_victims_add_nothing(a, a[anchor].end())
+    no_victims_add_nothing(a, a[last].end())
+    no_victims_add_nothing(b, b[anchor].end())
+    no_victims_add_nothing(b, b[last].end())
+  }
+}
+
 // A stretch is a run from one pin up to the next.
 pub spec fn is_stretch(entries: [Entry], pin: Int, next_pin: Int) -> Bool {
   is_resident(entries, next_pin)
