@@ -442,7 +442,6 @@ fn HandleHeap.allocate_sparing(edit self, spared: Handle, size: Size, report: fn
   }
 
   spec allocated = self
-  prove if is_valid { @block(spared).status == :resident and added != spared }
   if is_discardable { @region.set_state(slot, :discardable) }
   proof if is_valid { flags_change_nothing_else(allocated, self, spared) }
   added

@@ -16,6 +16,7 @@ pub fn use_a_block(edit heap: HandleHeap, size: Size, new_size: Size) {
   handle = heap.allocate(size)
   heap.resize(handle, new_size)
   heap.set_discardable(handle, true)
+  _ = heap.duplicate(handle)
   _ = heap.pin(handle)
   _ = (heap.bytes(handle), heap.address(handle), heap.status(handle))
   heap.unpin(handle)
@@ -25,6 +26,7 @@ pub fn use_a_block(edit heap: HandleHeap, size: Size, new_size: Size) {
 // Each call that can change a heap.
 pub type Call =
   | allocate(Size)
+  | duplicate(Handle)
   | resize(Handle, Size)
   | free(Handle)
   | pin(Handle)
@@ -32,9 +34,10 @@ pub type Call =
   | set_discardable(Handle, Bool)
   | write(Handle, List<u8>)
 
+// Duplicating doesn't count, since it has to leave the original as safe as any other block.
 spec fn Call.names(self, handle: Handle) -> Bool {
   match self {
-    :allocate(_) => false
+    :allocate(_) | :duplicate(_) => false
     :resize(it, _) => it == handle
     :free(it) | :pin(it) | :unpin(it) | :set_discardable(it, _) | :write(it, _) => it == handle
   }
@@ -43,6 +46,7 @@ spec fn Call.names(self, handle: Handle) -> Bool {
 fn make(edit heap: HandleHeap, call: Call) {
   match call {
     :allocate(size) => _ = heap.allocate(size) catch _ { return }
+    :duplicate(handle) => _ = heap.duplicate(handle) catch _ { return }
     :resize(handle, size) => heap.resize(handle, size) catch _ {}
     :free(handle) => heap.free(handle) catch _ {}
     :pin(handle) => _ = heap.pin(handle) catch _ { return }
@@ -88,6 +92,30 @@ pub fn use_any_handles(edit heap: HandleHeap, gone: Handle, calls: [Call]) {
   }
 
   proof heap.shows_block(gone)
+}
+
+// Both handles show the bytes that mine did, and writing to either leaves the other so.
+pub fn duplicate_and_write(
+  edit heap: HandleHeap,
+  mine: Handle,
+  to_mine: [u8]?,
+  to_twin: [u8]?,
+) -> Handle {
+  spec was = (old heap).block(mine)
+
+  proved require heap.is_valid()
+  claim if succeeds {
+    was.bytes is not none
+      and heap.bytes(mine) == (to_mine else was.bytes)
+      and heap.bytes(result) == (to_twin else was.bytes)
+  }
+
+  twin = heap.duplicate(mine)
+  if to_mine is some(contents) { heap.overwrite(mine, contents) }
+  if to_twin is some(contents) { heap.overwrite(twin, contents) }
+  proof heap.shows_block(mine)
+  proof heap.shows_block(twin)
+  twin
 }
 
 // With no pins, my block can grow by all of the free bytes, and nothing is dropped for it.
