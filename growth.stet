@@ -46,7 +46,6 @@ pub fn plan(edit region: Region, holes: Holes, slot: Slot, need: Int) -> Run? {
     result is not none and has_no_victims(region.entries())
   }
 
-  proof if is_valid { stretches.origin_is_first(entries) }
   is_pinned = region.is_pinned(slot)
   if not is_pinned and u32.of(need) is some(size) and holes.find(region, size) is some(owner) {
     copied = region.footprint(slot)

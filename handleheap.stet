@@ -1175,7 +1175,6 @@ pub proof fn HandleHeap.can_grow_by_all(self, handle: Handle, size: Int) {
   require @is_valid(), @has_no_pins(), @block(handle).status == :resident
   claim @can_grow(handle, size, none) == (rounded(size) <= @block(handle).footprint() + @free_bytes)
 
-  ring_is_in_order(@entries(), @arena().size)
   growth.grows_by_all(@entries(), handle.slot, rounded(size))
 }
 

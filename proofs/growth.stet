@@ -23,7 +23,6 @@ pub proof fn grows_by_all(entries: [Entry], slot: Slot, need: Int) {
   claim can_grow(entries, slot, need, none)
     == (need <= entries[slot].footprint() + free_total(entries))
 
-  lending_keeps_order(entries, slot)
   stretches.one_stretch_has_all(lent(entries, slot), need)
 
   // The search sees the block's own space as free.

@@ -158,7 +158,6 @@ proof fn sliding_up_goes_on(
     dropping_extends_slide(before, after, absorbed(after, slot), previous, slot, last)
     next = after[slot].next
     prove is_in_ring(before, region_size, next)
-    prove next == origin or before[next].end() > before[slot].end()
     prove every other, now in absorbed(after, slot) {
       now.address == after[other].address
         and (other == next or now.previous == after[other].previous)

@@ -191,11 +191,7 @@ pub proof fn sliding_ignores_marks(a: [Entry], b: [Entry], need: Int) {
   } by {
     prove is_run(a, anchor, last), room_in(a, anchor, last, none) < need
     same_holes_add_up(a, b, a[anchor].end())
-    same_holes_add_up(a, b, a[last].end())
     no_victims_add_nothing(a, a[anchor].end())
-    no_victims_add_nothing(a, a[last].end())
-    no_victims_add_nothing(b, b[anchor].end())
-    no_victims_add_nothing(b, b[last].end())
   }
 }
 

@@ -153,7 +153,6 @@ proof fn condemning_goes_on(
     )
   }
 
-  stretches.origin_is_first(before)
   stretches.totals_take_in_next(before, slot, :victims(:discardable))
 
   // A new victim adds just its own bytes to the total.
