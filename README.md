@@ -38,6 +38,7 @@ fn main() {
 |-|-|
 | `HandleHeap.new(region_size, max_handles)` | Makes a heap in one region, of less than 4 GiB. |
 | `allocate(size, report)` | Returns the handle of a block of zeros, or fails with `:no_room` or `:no_handles`. `report` is optional, and is called for each block that's moved or dropped. |
+| `duplicate(handle, report)` | Returns the handle of a new block with the same bytes, no pins and no discardable mark. The original keeps its own pins and mark. Fails with `:empty` or `:freed`, or else with `:no_handles` or `:no_room`. `report` is as for `allocate`, and names the original if it moves, but never the copy. |
 | `resize(handle, size, report)` | Changes a block's size. It keeps its handle, pins, mark and as many bytes as fit, and new ones are zeros. Fails with `:no_room`, `:empty` or `:freed`. `report` is as for `allocate`, and names this block too if it moves, with its old size. |
 | `bytes(handle)` | Returns the block's bytes, which you can change in place, or none if it was dropped or freed. |
 | `status(handle)` | Returns `:resident`, `:empty` if the block was dropped, or `:freed`. |
@@ -65,6 +66,9 @@ A *stretch* is what lies between two pinned blocks, or one and an end of the hea
    never more than dropping any one block would need, but it doesn't try every set of several.
 4. If that wouldn't be enough either, it fails, and moves and drops nothing.
 
+Room for a duplicate is made in the same way, except that the original is never dropped, even if
+it's discardable. So a duplicate can fail where an allocation of that size would succeed.
+
 A resize needs no spare handle, and no room for a second copy.
 
 1. If the block's own space and the hole after it are enough, nothing moves. So it can always shrink.
@@ -84,6 +88,8 @@ for up to a few thousand blocks.
 
 A resize that moves nothing takes constant time, apart from zeroing. If a hole fits and the block
 isn't pinned, it looks only for that hole and at the nearest blocks. Any other looks at every block.
+
+A duplicate costs an allocation and one copy of the bytes.
 
 bench/main.stet frees and allocates blocks of 8 to 256 bytes. On one server core, each pair took:
 
@@ -106,10 +112,12 @@ Resizing such blocks at random took:
 - A new heap's region is of the size that you asked for, and all of it is free but the table and up
   to 7 bytes at the end.
 - A pinned block is never moved, dropped or freed, even if it's the one that's resized. No
-  allocation changes its bytes, and nor does resizing another block.
+  allocation or duplicate changes its bytes, and nor does resizing another block.
 - A block keeps every byte, however often it moves and whatever is done with other handles, writes
-  and resizes included. The one exception is a block that's discardable and not pinned, which may be
-  dropped.
+  and resizes included, and however often it's duplicated. The one exception is a block that's
+  discardable and not pinned, which may be dropped.
+- After a duplicate, both handles show the bytes that the original had, and writing to one never
+  changes the other. The original keeps its pins and its mark. The copy has neither.
 - A resized block has its old bytes, as many as fit, and then only zeros. It keeps its pins and its
   mark, and isn't dropped. If its own space and the hole after it are enough, as they are when it
   shrinks, the call succeeds, nothing moves, and `free_bytes` changes by just the difference.
@@ -118,16 +126,20 @@ Resizing such blocks at random took:
 - A resize succeeds and drops nothing if either way of sliding would do. With no pins, a block can
   grow by all of `free_bytes`.
 - A handle never shows another block's contents. Once its block is dropped or freed it shows no
-  bytes, for good. A new block is all zeros, and its handle is one that nobody has had.
+  bytes, for good. An allocated block is all zeros. Its handle, like a copy's, is one that nobody
+  has had.
 - No block or hole overlaps another or the table, and the holes' links never land on a block.
 - `allocate` fails with `:no_room` only if no stretch would have room with all of its discardable
   blocks gone, and with `:no_handles` just when the table has no vacant entry.
 - `resize` fails with `:no_room` only if neither way would do with all other unpinned discardable
   blocks gone, and with `:empty` or `:freed` just when that's the handle's status.
+- `duplicate` fails with `:empty` or `:freed` just when that's the handle's status, and otherwise
+  with `:no_handles` just when the table has no vacant entry. It fails with `:no_room` only if no
+  stretch would have room with all of its discardable blocks gone but the original.
 - A call that's refused changes nothing. `pin`, `unpin` and `set_discardable` change only that
   block's pins or mark.
-- Allocating, resizing, pinning, marking, reading and freeing take no memory from the system's
-  allocator, unless your `report` does.
+- Allocating, duplicating, resizing, pinning, marking, reading and freeing take no memory from the
+  system's allocator, unless your `report` does.
 
 The claims are on the functions in handleheap.stet, and those about a series of calls are in
 proved.stet. layout.stet, stretches.stet and the end of growth.stet define their terms, and proofs/
@@ -137,7 +149,7 @@ has the lemmas.
 - They're about calls that return. It isn't proved that no call panics or loops forever.
 - They take it that you use a handle only with the heap that it came from.
 - `allocate` is proved with each `report` that this repository's programs pass, and with none, and
-  so is `resize`. Yours can't reach the heap during the call.
+  so are `duplicate` and `resize`. Yours can't reach the heap during the call.
 
 **Checked at run time,** with a panic: the hole that was found or made is large enough for the new
 or resized block, and a block that moves to a hole isn't given its own. The proof that blocks don't
@@ -155,6 +167,8 @@ pinned as it's moved or dropped, though that's also proved.
   any one block, stays at its address in a tie, and leaves the rest of the holes just after the
   block. The model checks these against every way to grow. tests/resize.tests has examples, and the
   last two ties.
+- That a duplicate picks the same hole, slide and victims as an allocation would if the original
+  weren't discardable. tests/model.tests compares the two, and tests/duplicate.tests has examples.
 - That `report` names just the blocks that moved or were dropped, in order of address; which error
   the other calls give a refused handle; and that there are `max_handles` handles. The model checks
   these too.
