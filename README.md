@@ -120,21 +120,22 @@ Resizing such blocks at random took:
   changes the other. The original keeps its pins and its mark. The copy has neither.
 - A resized block has its old bytes, as many as fit, and then only zeros. It keeps its pins and its
   mark, and isn't dropped. If its own space and the hole after it are enough, as they are when it
-  shrinks, the call succeeds, nothing moves, and `free_bytes` changes by just the difference.
+  shrinks, the call isn't refused, nothing moves, and `free_bytes` changes by just the difference in
+  the space that the block takes up.
 - Nothing is dropped if sliding within one stretch would make room. With no pins, that's whenever
   `free_bytes` is enough. Nothing moves if a hole fits a new block.
-- A resize succeeds and drops nothing if either way of sliding would do. With no pins, a block can
-  grow by all of `free_bytes`.
+- A resize isn't refused, and drops nothing, if sliding would let the block grow among its neighbors
+  or move to a hole. With no pins, that covers growing by as much as all of `free_bytes`.
 - A handle never shows another block's contents. Once its block is dropped or freed it shows no
   bytes, for good. An allocated block is all zeros. Its handle, like a copy's, is one that nobody
   has had.
-- No block or hole overlaps another or the table, and the holes' links never land on a block.
+- No block or hole overlaps another or the table, and the heap's own records never overwrite a block.
 - `allocate` fails with `:no_room` only if no stretch would have room with all of its discardable
-  blocks gone, and with `:no_handles` just when the table has no vacant entry.
-- `resize` fails with `:no_room` only if neither way would do with all other unpinned discardable
-  blocks gone, and with `:empty` or `:freed` just when that's the handle's status.
+  blocks gone, and with `:no_handles` just when the handle table is full.
+- `resize` fails with `:no_room` only if sliding wouldn't make room even with all other unpinned
+  discardable blocks gone, and with `:empty` or `:freed` just when that's the handle's status.
 - `duplicate` fails with `:empty` or `:freed` just when that's the handle's status, and otherwise
-  with `:no_handles` just when the table has no vacant entry. It fails with `:no_room` only if no
+  with `:no_handles` just when the handle table is full. It fails with `:no_room` only if no
   stretch would have room with all of its discardable blocks gone but the original.
 - A call that's refused changes nothing. `pin`, `unpin` and `set_discardable` change only that
   block's pins or mark.
@@ -148,27 +149,30 @@ has the lemmas.
 **Where the proofs stop:**
 - They're about calls that return. It isn't proved that no call panics or loops forever.
 - They take it that you use a handle only with the heap that it came from.
-- `allocate` is proved with each `report` that this repository's programs pass, and with none, and
-  so are `duplicate` and `resize`. Yours can't reach the heap during the call.
+- `allocate`, `duplicate` and `resize` are proved with no `report`, and with those that this
+  repository's programs pass. Your own `report` isn't covered, but it can't reach the heap during
+  the call.
 
-**Checked at run time,** with a panic: the hole that was found or made is large enough for the new
-or resized block, and a block that moves to a hole isn't given its own. The proof that blocks don't
-overlap relies on those checks. Most indexes and sums are checked too, and so is that a block isn't
-pinned as it's moved or dropped, though that's also proved.
+**Checked on every call:** that the room which was found or made is enough for the new or resized
+block, and that a block which moves to a hole isn't sent to the one just after it. Neither is proved,
+and the proofs that blocks stay apart and keep their bytes rely on these checks. So a mistake there
+would be a panic, and not a refusal or a damaged block. Most indexes and sums are checked too.
 
 **Only tested:**
 - That a slide copies the least for the blocks that were dropped, and that none was dropped which
   could have been kept once others had to go. tests/model.tests runs generated steps beside a plain
   model that tries every way to make room, in heaps of up to about 100 KB, with empty and freed
   handles among them.
-- The choice of stretch and victims, and both tie rules. tests/stretches.tests compares the heap
-  with a search through every run, for each single victim and for the sets that NOTES.md describes.
+- Which stretch is chosen and which blocks are dropped, and that a tie goes to dropping fewer bytes,
+  and then to the older block. tests/stretches.tests compares the heap with a search through every
+  run, dropping each single block and each of the sets that NOTES.md describes.
 - That a resize takes the way that copies least, drops nothing needless, is no worse than dropping
   any one block, stays at its address in a tie, and leaves the rest of the holes just after the
-  block. The model checks these against every way to grow. tests/resize.tests has examples, and the
-  last two ties.
-- That a duplicate picks the same hole, slide and victims as an allocation would if the original
-  weren't discardable. tests/model.tests compares the two, and tests/duplicate.tests has examples.
+  block. The model checks these against every way to grow. tests/resize.tests has examples, which
+  cover the other ties in NOTES.md.
+- That a duplicate picks the same hole, and slides and drops the same blocks, as an allocation would
+  if the original weren't discardable. tests/model.tests compares the two, and tests/duplicate.tests
+  has examples.
 - That `report` names just the blocks that moved or were dropped, in order of address; which error
   the other calls give a refused handle; and that there are `max_handles` handles. The model checks
   these too.
