@@ -1,5 +1,6 @@
 // Buffers that grow in turn, until the heap is full.
 
+import random
 import ../handleheap { Handle, HandleHeap }
 
 const mebibyte = 1 << 20
@@ -38,4 +39,17 @@ test "a buffer that grows alone is never moved" { grow_in_turn(mebibyte, 1, 64, 
 test "two, three or eight buffers that grow in turn copy at most 30 times the heap" {
   set_time_limit(120s)
   grow_in_turn(each(mebibyte, 16 * mebibyte), each(2, 3, 8), 64, most: 30)
+}
+
+// If each call copied a buffer, twelve of them would copy the heap at least 170 times. Five or more
+// can pass the last free bytes among themselves, since each call has to copy the least.
+test "buffers that grow in turn are seldom copied, whatever their number and their step" (
+  seed: u64,
+) {
+  set_time_limit(120s)
+  var rng = random.new(seed)
+  count = rng.between(2, 12)
+  step = 8 * rng.between(1, 16)
+  room = 4096 * step + 8 * rng.below(512 * step)
+  grow_in_turn(room, count, step, most: if count <= 4 { 30 } else { 100 })
 }
