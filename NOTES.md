@@ -32,6 +32,8 @@ There are none.
 - For a resize, two more ties come before age. The way that leaves the block at its address wins,
   and then a hole that's already large enough, which is the one that an allocation would get. A
   way's last block is the highest that has to be slid or dropped before there's room.
+- The step by which a resize shares its spare bytes is the change in the space that the block takes
+  up. If the block's old place adjoins the hole that it moves to, they count as one.
 - A stretch's first set of victims comes from the run of blocks that would be cheapest if all its
   discardable ones went. From the lowest address up, each is spared if the stretch has enough without
   it. If any was, a second set comes likewise from the cheapest run that takes in all of the holes.

@@ -73,9 +73,14 @@ A resize needs no spare handle, and no room for a second copy.
 
 1. If the block's own space and the hole after it are enough, nothing moves. So it can always shrink.
 2. Otherwise it grows among its neighbors, which slide apart, or moves to a hole that's found or made
-   in any stretch, whichever copies less. In a tie it stays at its address. What's left of the holes
-   lies just after it. A pinned block only grows where it is, by pushing up the blocks after it.
+   in any stretch, whichever copies less. In a tie it stays at its address. A pinned block only
+   grows where it is, by pushing up the blocks after it.
 3. If neither would do, other blocks are dropped or it fails, as for an allocation.
+
+The holes that a resize uses may have bytes to spare, and it shares them with a neighbor. **Half of
+them, rounded down to a multiple of what the block grew by, go just before the block if it moves,
+and otherwise just after the blocks that it pushes up.** The rest lie just after the block. All of
+them stay free for any request.
 
 Reports come in the order of the old addresses, which for a resize isn't the order of the copying.
 So one block's new place may overlap the old place of one that's yet to be reported.
@@ -167,9 +172,9 @@ would be a panic, and not a refusal or a damaged block. Most indexes and sums ar
   and then to the older block. tests/stretches.tests compares the heap with a search through every
   run, dropping each single block and each of the sets that NOTES.md describes.
 - That a resize takes the way that copies least, drops nothing needless, is no worse than dropping
-  any one block, stays at its address in a tie, and leaves the rest of the holes just after the
-  block. The model checks these against every way to grow. tests/resize.tests has examples, which
-  cover the other ties in NOTES.md.
+  any one block, stays at its address in a tie, and shares the spare bytes. The model checks these
+  against every way to grow. tests/resize.tests has examples, which cover the other ties in
+  NOTES.md, and tests/growing.tests adds up the copying of buffers that grow in turn.
 - That a duplicate picks the same hole, and slides and drops the same blocks, as an allocation would
   if the original weren't discardable. tests/model.tests compares the two, and tests/duplicate.tests
   has examples.

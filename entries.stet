@@ -123,6 +123,9 @@ pub fn Region.footprint(self, slot: Slot) -> Int {
 // The address of the hole that follows a block.
 pub fn Region.end(self, slot: Slot) -> Int { Int(@get(slot, :address)) + @footprint(slot) }
 
+// Where that hole ends.
+pub fn Region.limit(self, slot: Slot) -> Int { @end(slot) + @get(slot, :hole) }
+
 // Whether a block's hole is one of those from `anchor`'s up to `last`'s.
 pub fn Region.is_among(self, slot: Slot, anchor: Slot, last: Slot) -> Bool {
   @end(anchor) <= @end(slot) <= @end(last)

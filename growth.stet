@@ -100,6 +100,19 @@ fn push_up(region: Region, slot: Slot, need: Int, limit: Int) -> Run? {
   Run { anchor: slot, last, copied, dropped: 0 }
 }
 
+// Returns half of the bytes that a run leaves spare once the block has grown. They go just before
+// the block if it moves, and otherwise just after the blocks that it pushes up. If it had all of
+// them, the next block to grow would have none, and would have to take them back.
+pub fn margin(region: Region, slot: Slot, need: Int, run: Run) -> Int {
+  // `copied` counts the block itself, unless it's the anchor, whose space is before the run.
+  var room = region.limit(run.last) - region.end(run.anchor) - run.copied + region.footprint(slot)
+  if region.get(run.last, :next) == slot { room += region.capacity(slot) }
+
+  // Less than a whole step would be no use to a neighbor that grows alike, and just split a hole.
+  step = need - region.footprint(slot)
+  (room - need) / (2 * step) * step
+}
+
 // The table as the search sees it.
 spec fn lent(entries: [Entry], slot: Int) -> [Entry] {
   entry = entries.get(slot) else return entries

@@ -561,41 +561,42 @@ fn HandleHeap.make_room_after(edit self, growing: Slot, need: Int, report: fn(Ch
   run = growth.plan(edit @region, @holes, growing, need) else fail :no_room
   spec planned = self
   proof if is_valid { plan_keeps_layout(before, planned) }
-  @report_growth(growing, run, report)
-  if @region.is_among(growing, run.anchor, run.last) {
-    proof if is_valid { among_is_reached(@entries(), @arena().size, run, growing) }
-    @slide_apart(growing, run)
+  margin = growth.margin(@region, growing, need, run)
+  @report_growth(growing, run, margin, report)
+  if growing == run.anchor {
+    @slide_up(growing, run.last, margin)
     proof if is_valid { slide_keeps_blocks(before, planned, self, run) }
-  } else {
-    owner = @slide(run, ignore)
-    spec slid = self
-    proof if is_valid {
-      slide_keeps_blocks(before, planned, slid, run)
-      prove is_resident(@entries(), growing), @entries()[growing].pins == 0
-    }
-
-    @move_to_hole(growing, owner)
-    proof if is_valid { move_keeps_blocks(before, slid, self, growing) }
+    return
   }
+
+  is_among = @region.is_among(growing, run.anchor, run.last)
+  proof if is_valid and is_among { among_is_reached(@entries(), @arena().size, run, growing) }
+  owner = if is_among { @slide_apart(growing, run) } else { @slide(run, ignore) }
+  spec slid = self
+  proof if is_valid {
+    slide_keeps_blocks(before, planned, slid, run)
+    prove is_resident(@entries(), growing), @entries()[growing].pins == 0
+  }
+
+  @move_to_hole(growing, owner, margin)
+  proof if is_valid { move_keeps_blocks(before, slid, self, growing) }
 }
 
 // Reports what `make_room_after` is about to do. That can't report as it goes, since it doesn't
 // move the blocks in the order of their addresses.
-fn HandleHeap.report_growth(self, growing: Slot, run: Run, report: fn(Change)) {
+fn HandleHeap.report_growth(self, growing: Slot, run: Run, margin: Int, report: fn(Change)) {
   start = @region.end(run.anchor)
 
   // If the growing block is outside the run, it's the last to be copied into it.
-  arrival = start + run.copied - @region.footprint(growing)
+  arrival = start + run.copied - @region.footprint(growing) + margin
   if @region.end(growing) < start { report(:moved(@move_of(growing, arrival))) }
 
   var slot = run.anchor, to = start
   while slot != run.last {
-    // All of the run's free bytes end up just after the growing block.
-    if slot == growing {
-      to += @region.end(run.last) + @region.get(run.last, :hole) - start - run.copied
-    }
-
+    // All of the run's free bytes but the margin end up just after the growing block.
+    if slot == growing { to += @region.limit(run.last) - start - run.copied - margin }
     slot = @region.get(slot, :next)
+    if slot == growing { to += margin }
     if @region.has_state(slot, :condemned) {
       report(:dropped(@handle_of(slot)))
     } else {
@@ -616,26 +617,33 @@ fn HandleHeap.move_of(self, slot: Slot, to: Int) -> Move {
   }
 }
 
-// Drops a run's condemned blocks, and joins its holes into one that's just after the growing block.
-fn HandleHeap.slide_apart(edit self, growing: Slot, run: Run) {
+// Drops a run's condemned blocks, and slides the others away from the growing one, which stays for
+// now. Returns the owner of the hole that this leaves below it.
+fn HandleHeap.slide_apart(edit self, growing: Slot, run: Run) -> Slot {
   spec before = old self
   spec is_valid = before.is_laid_out()
     and is_run(before.entries(), run.anchor, run.last)
-    and is_reached(before.entries(), run.anchor, run.last, growing)
+    and is_in_run(before.entries(), run.anchor, run.last, growing)
+    and not before.entries()[growing].is_in(:condemned)
 
-  claim if is_valid { @is_laid_out() and @has_slid(before, run) }
+  claim if is_valid {
+    @is_laid_out() and is_resident(@entries(), result) and @has_slid(before, run)
+  }
 
-  @slide_up(growing, run.last)
+  @slide_up(growing, run.last, margin: 0)
   spec raised = self
   proof if is_valid { lower_part_stays(before.entries(), @entries(), run, growing) }
-  _ = @slide(Run { ..run, last: growing }, ignore)
+  owner = @slide(Run { ..run, last: @region.get(growing, :previous) }, ignore)
   proof if is_valid {
     parts_make_a_slide(before.entries(), raised.entries(), @entries(), run, growing)
   }
+
+  owner
 }
 
-// Drops the condemned blocks after `anchor`, and slides the others up to the end of `last`'s hole.
-fn HandleHeap.slide_up(edit self, anchor: Slot, last: Slot) {
+// Drops the condemned blocks after `anchor`, and slides the others up until they end `margin` bytes
+// short of the end of `last`'s hole.
+fn HandleHeap.slide_up(edit self, anchor: Slot, last: Slot, margin: Int) {
   spec before = old self
   spec entries = before.entries()
   spec is_valid = before.is_laid_out() and is_run(entries, anchor, last)
@@ -644,7 +652,7 @@ fn HandleHeap.slide_up(edit self, anchor: Slot, last: Slot) {
     @is_laid_out() and is_slid_up(entries, @entries(), anchor, last) and @has_contents_of(before)
   }
 
-  var slot = last
+  var slot = last, gap = margin
   while slot != anchor {
     invariant if is_valid { @is_laid_out() and @has_contents_of(before) }
     invariant if is_valid {
@@ -661,19 +669,22 @@ fn HandleHeap.slide_up(edit self, anchor: Slot, last: Slot) {
       @release(slot)
       proof if is_valid { releasing_keeps_contents(before, start, self, slot) }
     } else {
-      @move_up(slot)
+      @shift(slot, Size(@region.get(slot, :hole) - gap))
+      gap = 0
     }
 
     slot = previous
   }
 }
 
-// Moves a block to the end of its hole, which joins the hole before it.
-fn HandleHeap.move_up(edit self, slot: Slot) {
+// Moves a block up into its own hole, or by a negative distance down into the hole before it.
+fn HandleHeap.shift(edit self, slot: Slot, distance: Int) {
   spec before = old self
   spec entries = before.entries()
   spec is_valid = before.is_laid_out() and is_resident(entries, slot) and slot != origin
 
+  require distance % grain == 0 and distance <= @region.get(slot, :hole)
+  require distance + @region.get(@region.get(slot, :previous), :hole) >= 0
   claim if is_valid {
     @is_laid_out() and @entries() == layout.raised(entries, slot) and @has_contents_of(before)
   }
@@ -682,22 +693,19 @@ fn HandleHeap.move_up(edit self, slot: Slot) {
   previous = @region.get(slot, :previous)
   below = @holes.remove(edit @region, previous)
   prove if is_valid { @has_contents_of(before) }
-  distance = @holes.remove(edit @region, slot)
+  above = @holes.remove(edit @region, slot)
   prove if is_valid {
     @has_contents_of(before) and @may_copy(slot, entries[slot].address + distance)
   }
 
   @copy_block(slot, @region.get(slot, :address) + distance)
-  prove if is_valid {
-    @has_contents_of(before)
-      and with_hole(@entries(), previous, below + distance) == layout.raised(entries, slot)
-  }
-
+  prove if is_valid { @has_contents_of(before) }
   @holes.add(edit @region, previous, below + distance)
+  @holes.add(edit @region, slot, above - distance)
 }
 
-// Moves a block to the start of the hole that follows owner, wherever that is.
-fn HandleHeap.move_to_hole(edit self, slot: Slot, owner: Slot) {
+// Moves a block to `margin` bytes past the start of the hole that follows owner, wherever that is.
+fn HandleHeap.move_to_hole(edit self, slot: Slot, owner: Slot, margin: Int) {
   spec before = old self
   spec entries = before.entries()
   spec is_valid = before.is_valid()
@@ -709,13 +717,15 @@ fn HandleHeap.move_to_hole(edit self, slot: Slot, owner: Slot) {
     @is_laid_out() and only_moves(entries, @entries(), slot) and @has_contents_of(before)
   }
 
-  if owner != @region.get(slot, :previous) { return @move_past_others(slot, owner) }
-  proof if is_valid { run_of_one(entries, @arena().size, slot) }
-  _ = @slide(Run { anchor: owner, last: slot, copied: @region.footprint(slot), dropped: 0 }, ignore)
+  if owner == @region.get(slot, :previous) {
+    @shift(slot, margin - @region.get(owner, :hole))
+  } else {
+    @move_past_others(slot, owner, margin)
+  }
 }
 
 // The same, where that changes the order of the blocks.
-fn HandleHeap.move_past_others(edit self, slot: Slot, owner: Slot) {
+fn HandleHeap.move_past_others(edit self, slot: Slot, owner: Slot, margin: Int) {
   spec before = old self
   spec entries = before.entries()
   spec is_valid = before.is_laid_out()
@@ -724,7 +734,8 @@ fn HandleHeap.move_past_others(edit self, slot: Slot, owner: Slot) {
     and slot != origin
     and owner != entries[slot].previous
 
-  require owner != slot and @region.get(owner, :hole) >= @region.footprint(slot)
+  require owner != slot and margin % grain == 0
+  require 0 <= margin <= @region.get(owner, :hole) - @region.footprint(slot)
   claim if is_valid {
     @is_laid_out() and only_moves(entries, @entries(), slot) and @has_contents_of(before)
   }
@@ -744,7 +755,7 @@ fn HandleHeap.move_past_others(edit self, slot: Slot, owner: Slot) {
     @has_contents_of(before) and @may_copy(slot, entries[owner].end())
   }
 
-  @copy_block(slot, @region.end(owner))
+  @copy_block(slot, @region.end(owner) + margin)
   spec copied = @entries()
   prove if is_valid { copied == layout.copied_to_hole(entries, slot, owner) }
   @region.unlink(slot)
@@ -772,7 +783,8 @@ fn HandleHeap.move_past_others(edit self, slot: Slot, owner: Slot) {
     prove only_moves(entries, wanted, slot), free_total(wanted) == free_total(entries)
   }
 
-  @holes.add(edit @region, slot, hole - footprint)
+  @holes.add(edit @region, owner, margin)
+  @holes.add(edit @region, slot, hole - margin - footprint)
   proof if is_valid {
     prove @entries() == wanted, @holes.lists_all(wanted, @arena())
     listing_keeps_contents(before, left, self, slot, hole - footprint)

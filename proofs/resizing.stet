@@ -89,16 +89,6 @@ proof fn resizing_keeps_contents(
   clearing_pads(unlisted, listed.arena(), after.arena(), was.address, was.size, size)
 }
 
-proof fn run_of_one(entries: [Entry], region_size: Int, slot: Int) {
-  require is_ring(entries, region_size), is_resident(entries, slot), entries[slot].pins == 0
-
-  anchor = entries[slot].previous
-  claim is_run(entries, anchor, slot)
-  claim every other in 0..entries.size {
-    is_in_run(entries, anchor, slot, other) == (other == slot)
-  }
-}
-
 spec fn is_reached(entries: [Entry], anchor: Int, last: Int, slot: Int) -> Bool {
   is_resident(entries, slot) and (slot == anchor or is_in_run(entries, anchor, last, slot))
 }

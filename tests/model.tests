@@ -229,20 +229,30 @@ fn Model.resize(edit self, edit heap: HandleHeap, handle: Handle, size: Size) {
   copied = @apply(changes)
   expect (copied, least.1, heap.address(handle) != block.address) == least
   @blocks.sort_by(other => other.address)
-  @expect_one_hole(handle, changes)
   @refill(edit heap, handle, size)
+  @expect_spare_bytes(handle, need - block.footprint(), changes)
 }
 
-// Each block that slid is packed away from the resized one, so that has what's left of the holes.
-fn Model.expect_one_hole(self, resized: Handle, changes: [Change]) {
-  for change in changes {
-    :moved(move) = change else continue
-    at = @position(move.handle)
-    if at > @position(resized) {
-      expect move.to + rounded(move.size) == (@blocks.get(at + 1)?.address else @end)
-    } else {
-      expect move.to == (@blocks.get(at - 1).map(it => it.address + it.footprint()) else @start)
-    }
+fn Model.hole_before(self, at: Int) -> Int {
+  @blocks[at].address - (@blocks.get(at - 1).map(it => it.address + it.footprint()) else @start)
+}
+
+fn Model.hole_after(self, at: Int) -> Int {
+  (@blocks.get(at + 1)?.address else @end) - @blocks[at].address - @blocks[at].footprint()
+}
+
+// The resized block is in the middle of the spare bytes if it moved, and otherwise the blocks that
+// it pushed up are. Any other block that slid is packed away from it.
+fn Model.expect_spare_bytes(self, resized: Handle, step: Int, changes: [Change]) {
+  at = @position(resized)
+  moved =
+    changes.filter_map(change => if change is :moved(it) { @position(it.handle) } else { none })
+  highest = moved.max() else return
+  margin = if moved.has(at) { @hole_before(at) } else { @hole_after(highest) }
+  expect margin % step == 0 and margin <= @hole_after(at) < margin + 2 * step
+  for slid in moved {
+    if slid < at { expect @hole_before(slid) == 0 }
+    if slid > at and (moved.has(at) or slid < highest) { expect @hole_after(slid) == 0 }
   }
 }
 

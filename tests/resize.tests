@@ -109,7 +109,28 @@ test "of two ways that move the block, a hole that's there wins, and then the ol
     == "C 8 from 8 to 0, A 8 from 48 to 8"
 }
 
-test "what's left of the holes lies just after the block" {
+test "the blocks that are pushed up end in the middle of the spare bytes, which stay free" {
+  var scene = Scene("A 400, B 16, hole 96", spare_handles: 1)
+  expect scene.resize("A", 432) == "B 16 from 400 to 464"
+  expect scene.heap.allocate(64) succeeds
+  expect scene.heap.free_bytes == 0
+}
+
+test "so does a block that moves, to within a whole step of its growth" {
+  (layout, report) = each(
+    ("A 8, B 8, hole 56", "B 8 from 8 to 48"),
+    ("hole 48, A 8, hole 8", "A 8 from 48 to 16"),
+    ("A 8, pinned P 8, hole 64", "A 8 from 0 to 32"),
+    ("hole 16, pinned P 8, hole 64, pinned Q 8, A 8", "A 8 from 96 to 40"),
+  )
+
+  var scene = Scene(layout)
+  expect scene.resize("A", 24) == report
+  expect scene.resize("A", 48) == ""
+  expect scene.resize("A", 64).contains("from")
+}
+
+test "spare bytes that come to less than two steps all lie just after the block" {
   var scene = Scene(
     each(
       "A 8, B 8, hole 72",
