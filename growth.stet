@@ -46,11 +46,11 @@ pub fn plan(edit region: Region, holes: Holes, slot: Slot, need: Int) -> Run? {
     result is not none and has_no_victims(region.entries())
   }
 
+  copied = region.footprint(slot)
+  if push_up(region, slot, need, copied) is some(run) { return run }
   is_pinned = region.is_pinned(slot)
   if not is_pinned and u32.of(need) is some(size) and holes.find(region, size) is some(owner) {
-    copied = region.footprint(slot)
-    return push_up(region, slot, need, copied)
-      else Run { anchor: owner, last: owner, copied, dropped: 0 }
+    return Run { anchor: owner, last: owner, copied, dropped: 0 }
   }
 
   // The search is an allocation's, in a table where the block's own space is part of its hole,
@@ -80,7 +80,7 @@ pub fn plan(edit region: Region, holes: Holes, slot: Slot, need: Int) -> Run? {
 }
 
 // Returns the shortest run that lets a block grow where it is, if that copies no more than `limit`.
-// Nothing else can beat moving to a hole that fits, so this saves looking at every block.
+// Any other way copies the block itself, so this saves looking at every block.
 fn push_up(region: Region, slot: Slot, need: Int, limit: Int) -> Run? {
   spec entries = region.entries()
   spec is_valid = is_in_order(entries) and is_resident(entries, slot)
