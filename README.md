@@ -87,9 +87,9 @@ So one block's new place may overlap the old place of one that's yet to be repor
 
 ## Speed
 Freeing takes constant time, and so does allocating from a hole, apart from zeroing it, unless the
-only holes that fit are of nearly the size asked for. Making room looks at every block, so
-in a heap that stays full, twice as many blocks take four times as long to replace. The heap is meant
-for up to a few thousand blocks.
+only holes that fit are of nearly the size asked for. Making room looks at every block a few
+times, whatever their sizes and order. So in a heap that stays full, twice as many blocks take four
+times as long to replace. The heap is meant for up to a few thousand blocks.
 
 A resize that moves nothing takes constant time, apart from zeroing. If a hole fits and the block
 isn't pinned, it looks only for that hole and at the nearest blocks. Any other looks at every block.
@@ -181,4 +181,5 @@ would be a panic, and not a refusal or a damaged block. Most indexes and sums ar
 - That `report` names just the blocks that moved or were dropped, in order of address; which error
   the other calls give a refused handle; and that there are `max_handles` handles. The model checks
   these too.
+- That no order of the sizes makes a search slow. test/orders.stet times it in many layouts.
 - That calls end without a panic. test/largest.stet runs a million blocks in a region of 4 GiB.

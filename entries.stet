@@ -37,6 +37,9 @@ pub type State = kept | discardable | condemned | dropped
 const pins_offset = 20
 const state_offset = 22
 
+// A byte for a search's own use, which means nothing between calls.
+const flag_offset = 23
+
 // A number that only this block has ever had, or 0 if the entry is vacant.
 const serial_offset = 24
 
@@ -96,6 +99,18 @@ pub fn Region.set_state(edit self, slot: Slot, state: State) {
   }
 
   @bytes[Int(slot) + state_offset] = u8(Int(state))
+}
+
+pub fn Region.has_flag(self, slot: Slot) -> Bool { @bytes[Int(slot) + flag_offset] != 0 }
+
+pub fn Region.set_flag(edit self, slot: Slot, flag: Bool) {
+  claim if is_slot((old self).entries(), slot) {
+    @entries() == (old self).entries() and @arena() == (old self).arena()
+  }
+
+  spec before = self
+  @bytes[Int(slot) + flag_offset] = if flag { 1 } else { 0 }
+  proof edits_one_entry(before, self, slot)
 }
 
 pub fn Region.serial(self, slot: Slot) -> u64 {

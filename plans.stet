@@ -8,6 +8,7 @@ part proofs/plans, proofs/victims
 
 import ./entries { Entry, Region, Slot, State, no_slot, origin }
 import ./layout { has_same_layout, is_resident }
+import ./leaders { Leader }
 import ./stretches {
   has_no_hole, is_allowed, is_in_order, is_in_run, is_run, is_stretch, lacks_room, lacks_room_below,
   passes_a_stretch, room_in, total_in, total_up_to,
@@ -180,7 +181,7 @@ fn plan_drop(
   second = try_drop(edit region, pin, request, among_holes, shortfall)
   better = if is_better(region, request, second.run, first.run) { second } else { first }
 
-  victim = best_lone_victim(region, pin, request) else return better
+  victim = best_lone_victim(edit region, pin, request) else return better
   proof if is_valid { one_block_is_a_run(entries, victim) }
   anchor = region.get(victim, :previous)
   alone = Run { anchor, last: victim, copied: 0, dropped: region.footprint(victim) }
@@ -190,17 +191,17 @@ fn plan_drop(
 
 // Returns the block that's best to drop as a stretch's only victim, if any one is enough. It goes
 // through the runs as `survey` does, but counts just the largest discardable block of each.
-fn best_lone_victim(region: Region, pin: Slot, request: any Request) -> Slot? {
-  spec entries = region.entries()
+fn best_lone_victim(edit region: Region, pin: Slot, request: any Request) -> Slot? {
+  spec entries = (old region).entries()
   spec is_valid = is_in_order(entries) and is_pin(entries, pin)
 
-  claim if is_valid { may_drop(entries, result) }
+  claim if is_valid { is_same(region, old region) and may_drop(entries, result) }
 
-  var best: Run? = none, victim: Slot? = none, largest: Slot? = none, anchor = pin, last = pin
+  var best: Run? = none, victim: Slot? = none, largest = Leader(pin), anchor = pin, last = pin
   var holes = Int(region.get(pin, :hole)), blocks = 0
   loop {
     invariant if is_valid {
-      is_run(entries, anchor, last) and is_pick(entries, anchor, last, largest)
+      is_run(entries, anchor, last) and is_pick(entries, anchor, last, largest.slot)
     }
 
     // The victim may be behind the run by now, but it was once in it.
@@ -210,13 +211,13 @@ fn best_lone_victim(region: Region, pin: Slot, request: any Request) -> Slot? {
     if region.is_pinned(last) { return victim }
     holes += region.get(last, :hole)
     blocks += region.footprint(last)
-    largest = larger_victim(region, largest, last)
+    largest.add(region, last)
 
-    while largest is some(slot)
+    while largest.slot is some(slot)
         and holes + region.footprint(slot) >= request.need()
         and may_anchor(request.only_anchor(), anchor) {
       invariant if is_valid {
-        is_run(entries, anchor, last) and is_pick(entries, anchor, last, largest)
+        is_run(entries, anchor, last) and is_pick(entries, anchor, last, largest.slot)
       }
 
       invariant if is_valid { may_drop(entries, victim) }
@@ -227,40 +228,8 @@ fn best_lone_victim(region: Region, pin: Slot, request: any Request) -> Slot? {
       holes -= region.get(anchor, :hole)
       anchor = region.get(anchor, :next)
       blocks -= region.footprint(anchor)
-      if anchor == slot { largest = largest_victim(region, anchor, last) }
+      largest.remove(edit region, anchor, last)
     }
-  }
-}
-
-// Returns the largest discardable block after `anchor`, up to and including `last`.
-fn largest_victim(region: Region, anchor: Slot, last: Slot) -> Slot? {
-  spec entries = region.entries()
-  spec is_valid = is_in_order(entries) and is_run(entries, anchor, last)
-
-  claim if is_valid { is_pick(entries, anchor, last, result) }
-
-  var largest: Slot? = none, slot = anchor
-  while slot != last {
-    invariant if is_valid {
-      (slot == anchor or is_in_run(entries, anchor, last, slot))
-        and is_pick(entries, anchor, last, largest)
-    }
-
-    slot = region.get(slot, :next)
-    largest = larger_victim(region, largest, slot)
-  }
-
-  largest
-}
-
-// A tie goes to `later`, which stays in the run for longer. So a block is only searched again when
-// the largest size goes down, and not once for each of many equal blocks.
-inline fn larger_victim(region: Region, earlier: Slot?, later: Slot) -> Slot? {
-  if not region.has_state(later, :discardable) { return earlier }
-  if earlier is some(slot) and region.footprint(slot) > region.footprint(later) {
-    slot
-  } else {
-    later
   }
 }
 
