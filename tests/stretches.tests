@@ -15,7 +15,7 @@ type Fate = moved(Int) | dropped(Int)
 data Way { fates: List<Fate> = [], copied: Int = 0, dropped: Int = 0, born: Int = 0 }
 
 // NOTES.md's order of preference.
-fn Way.rank(self) -> (Int, Int, Int) { (@copied, @dropped, @born) }
+fn Way.rank(self) -> (Int, Int, Int) { (@copied, @born, @dropped) }
 
 fn Way.add(edit self, piece: Piece, is_dropped: Bool) {
   @fates.push(if is_dropped { :dropped(piece.number) } else { :moved(piece.number) })
@@ -69,19 +69,27 @@ fn of_kind(pieces: [Piece], kind: Kind) -> List<Piece> {
 
 fn free(pieces: [Piece]) -> Int { total(of_kind(pieces, :hole)) }
 
-// Tries every run of pieces that has at least `min_free` bytes of holes, dropping the victims that
-// are in it.
-fn best_run(stretch: [Piece], need: Int, victims: [Piece], min_free: Int = 0) -> Way? {
+// Every run of pieces that has at least `min_free` bytes of holes, dropping the victims that are in
+// it. A run takes in any hole below its first block, and stops as soon as there's room.
+fn runs(stretch: [Piece], need: Int, victims: [Piece], min_free: Int = 0) -> List<Way> {
   var ways = List<Way>()
   for first in 0..stretch.size {
+    if stretch.get(first - 1)?.kind == Kind.hole { continue }
     var way = Way {}, holes = 0
     for piece in stretch[first..] {
       if piece.kind == :hole { holes += piece.size } else { way.add(piece, victims.has(piece)) }
-      if holes + way.dropped >= need and holes >= min_free { ways.push(way) }
+      if holes + way.dropped >= need and holes >= min_free {
+        ways.push(way)
+        break
+      }
     }
   }
 
-  try ways.min_by(way => way.rank())
+  ways
+}
+
+fn best_run(stretch: [Piece], need: Int, victims: [Piece], min_free: Int = 0) -> Way? {
+  try runs(stretch, need, victims, min_free).min_by(way => way.rank())
 }
 
 // The best run for each set of victims that's enough, and has none that could be kept.
@@ -167,6 +175,24 @@ test "no way that drops just one block is better than the heap's" (seed: u64) {
     chosen = heaps_way(stretches, need)
     for way in stretches.flat_map(stretch => lone_ways(stretch, need)) {
       expect chosen is some(it) and it.rank() <= way.rank()
+    }
+  }
+}
+
+// So a new block isn't dropped if some older ones would do with no copying, however many that
+// takes.
+test "no way that slides only kept blocks is better than the heap's" (seed: u64) {
+  var rng = random.new(seed)
+  stretches = random_stretches(edit rng, 10, each(2, 5, 32))
+  for grains in [1, 2, 4, 8, 32] {
+    need = most_free(stretches) + 8 * grains
+    chosen = heaps_way(stretches, need)
+    for stretch in stretches {
+      discardable = of_kind(stretch, :discardable)
+      for way in fair_ways(stretch, need) {
+        if discardable.any(piece => way.fates.has(:moved(piece.number))) { continue }
+        expect chosen is some(it) and it.rank() <= way.rank()
+      }
     }
   }
 }
