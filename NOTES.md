@@ -24,21 +24,22 @@ There are none.
 ## Other rules
 - Copying is counted in the bytes that blocks take up, and not in blocks. A block that's resized
   counts at its old size. It's the only one that can cross a pin, to a hole that holds its new size.
-- Dropping nothing needless comes first, then copying least, then dropping fewer bytes. A set of
-  several victims needn't be the very cheapest, and can copy far more than another would have.
-- Of two ways that copy the same, the one that drops fewer bytes wins, and then the one whose last
-  block is older. So one large block may be dropped where a small one would have needed copying.
-  Reading a block doesn't make it any safer, and nor does resizing it.
+- Dropping nothing needless comes first, and then copying least. A set of several victims needn't be
+  the very cheapest, and can copy far more than another would have. But the heap's way is never
+  worse, ties included, than one that drops a single block or slides no discardable one.
+- Dropping fewer bytes is the last tie. So one large block may be dropped where a small one would
+  have needed copying, or is newer. Resizing a block doesn't change its age.
 - For a resize, two more ties come before age. The way that leaves the block at its address wins,
-  and then a hole that's already large enough, which is the one that an allocation would get. A
-  way's last block is the highest that has to be slid or dropped before there's room.
+  and then a hole that's already large enough, which is the one that an allocation would get.
+- A way's last block is the highest that has to be slid or dropped before there's room.
 - The step by which a resize shares its spare bytes is the change in the space that the block takes
   up. If the block's old place adjoins the hole that it moves to, they count as one.
-- A stretch's first set of victims comes from the run of blocks that would be cheapest if all its
-  discardable ones went. From the lowest address up, each is spared if the stretch has enough without
-  it. If any was, a second set comes likewise from the cheapest run that takes in all of the holes.
-  The third is the best single block, and of two equal blocks in one run, that's the higher. A
-  resize tries the same sets, and counts the block's own space as part of the hole after it.
+- Four of a stretch's five sets of victims come from runs of blocks, which are judged as if all their
+  discardable ones went. From the lowest address up, each is then spared if the stretch has enough
+  without it. The runs are the best one; the cheapest that drops the fewest bytes; the same of those
+  that take in all of the holes; and the best that has none to spare. The fifth set is the best
+  single block, and of two equal blocks in one run, that's the higher. A resize tries the same sets,
+  and counts the block's own space as part of the hole after it.
 - Room for a duplicate is made as for an allocation in which the original isn't discardable. So the
   original may slide, which is counted and reported like any other move, and the call fails with
   `:no_room` if there would only be room with the original gone.

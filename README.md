@@ -66,6 +66,13 @@ A *stretch* is what lies between two pinned blocks, or one and an end of the hea
    never more than dropping any one block would need, but it doesn't try every set of several.
 4. If that wouldn't be enough either, it fails, and moves and drops nothing.
 
+Of two ways that copy the same, the one whose last block is older wins, and only then the one that
+drops fewer bytes. **The heap doesn't know which blocks you use.** A block's age counts from its
+allocation, however often you read it. Dropping nothing needless and copying least come before age,
+so a new block can still go before an old one. A cache can then keep missing while it holds blocks
+that nobody uses, if dropping those would need more copying. Free them, or pin or unmark the ones
+that you're using.
+
 Room for a duplicate is made in the same way, except that the original is never dropped, even if
 it's discardable. So a duplicate can fail where an allocation of that size would succeed.
 
@@ -168,9 +175,10 @@ would be a panic, and not a refusal or a damaged block. Most indexes and sums ar
   could have been kept once others had to go. tests/model.tests runs generated steps beside a plain
   model that tries every way to make room, in heaps of up to about 100 KB, with empty and freed
   handles among them.
-- Which stretch is chosen and which blocks are dropped, and that a tie goes to dropping fewer bytes,
-  and then to the older block. tests/stretches.tests compares the heap with a search through every
-  run, dropping each single block and each of the sets that NOTES.md describes.
+- Which stretch is chosen and which blocks are dropped, and that a tie goes to the older last block,
+  and then to dropping fewer bytes. tests/stretches.tests compares the heap with a search through
+  every run, dropping each single block and each of the sets that NOTES.md describes.
+  tests/cache.tests counts a cache's misses.
 - That a resize takes the way that copies least, drops nothing needless, is no worse than dropping
   any one block, stays at its address in a tie, and shares the spare bytes. The model checks these
   against every way to grow. tests/resize.tests has examples, which cover the other ties in

@@ -1,17 +1,20 @@
-// Follows the largest discardable block of a run, as both of its ends go forward.
+// Follows the largest or the smallest discardable block of a run, as both of its ends go forward.
 //
-// Searching the run again whenever that block leaves it would take quadratic time if the sizes
-// fall. So a search flags each block that would lead once those below it have left, and the next
-// search needn't come until the run has passed them all. The flags are in the table.
+// Searching the run again whenever that block leaves it would take quadratic time if the sizes are
+// in order. So a search flags each block that would lead once those below it have left, and the
+// next search needn't come until the run has passed them all. The flags are in the table, so only
+// one leader can be followed at a time.
 
 import ./entries { Region, Slot }
 
+pub type Extreme = largest | smallest
+
 // The flags are right up to `flagged_to`, and `recent` is the leader of the blocks after that.
-pub type Leader { pub readonly slot: Slot?, flagged_to: Slot, recent: Slot? }
+pub type Leader { extreme: Extreme, pub readonly slot: Slot?, flagged_to: Slot, recent: Slot? }
 
 // Starts with a run that has no blocks.
-pub fn Leader.new(anchor: Slot) -> Leader {
-  Leader { slot: none, flagged_to: anchor, recent: none }
+pub fn Leader.new(extreme: Extreme, anchor: Slot) -> Leader {
+  Leader { extreme, slot: none, flagged_to: anchor, recent: none }
 }
 
 // The run has taken in one more block.
@@ -59,5 +62,8 @@ fn Leader.successor(self, region: Region, anchor: Slot) -> Slot? {
 inline fn Leader.beats(self, region: Region, earlier: Slot?, later: Slot?) -> Bool {
   first = earlier else return false
   second = later else return true
-  region.footprint(first) > region.footprint(second)
+  match @extreme {
+    :largest => region.footprint(first) > region.footprint(second)
+    :smallest => region.footprint(first) < region.footprint(second)
+  }
 }

@@ -19,22 +19,24 @@ fn region_of(blocks: [u8]) -> Region {
 fn slot_at(position: Int) -> Slot { u32(entry_size * position) }
 
 // Each block joins the run, and then some of the earliest leave it.
-test "the leader is the last of the run's largest discardable blocks" (steps: List<(u8, u8)>) {
-  var region = region_of(steps.map(step => step.0)), leader = Leader(origin)
+test "the leader is the last of the run's largest or smallest blocks" (steps: List<(u8, u8)>) {
+  extreme = each(Extreme.all)
+  var region = region_of(steps.map(step => step.0)), leader = Leader(extreme, origin)
   var run = List<Slot>()
   for at, (_, leaving) in steps {
     last = slot_at(at + 1)
     run.push(last)
     leader.add(region, last)
-    expect leader.slot == plain_leader(region, run)
+    expect leader.slot == plain_leader(region, extreme, run)
     for _ in 0..min(Int(leaving) % 8 - 4, run.size) {
       leader.remove(edit region, run.remove(0), last)
-      expect leader.slot == plain_leader(region, run)
+      expect leader.slot == plain_leader(region, extreme, run)
     }
   }
 }
 
-fn plain_leader(region: Region, run: [Slot]) -> Slot? {
+fn plain_leader(region: Region, extreme: Extreme, run: [Slot]) -> Slot? {
   discardable = run.filter(slot => region.has_state(slot, :discardable))
-  try discardable.max_by(slot => (region.footprint(slot), slot))
+  sign = if extreme == :largest { 1 } else { -1 }
+  try discardable.max_by(slot => (sign * region.footprint(slot), slot))
 }

@@ -125,8 +125,7 @@ pub fn condemn_cheapest(edit region: Region, request: any Request) -> Run? {
     proof if is_valid { stretch_is_longest(entries, pin, found.next_pin, found.free) }
 
     // Sparing some of the candidates can only add to the copying.
-    if found.cheapest is some(candidates)
-        and candidates.copied <= (best?.run.copied else candidates.copied) {
+    if found.cheapest is some(candidates) and is_better(region, request, candidates, best?.run) {
       drop = plan_drop(edit region, pin, request, found.free, candidates)
       if is_better(region, request, drop.run, best?.run) { best = drop }
     }
@@ -149,8 +148,9 @@ pub fn condemn_cheapest(edit region: Region, request: any Request) -> Run? {
 // Chooses one stretch's victims, given the run that's cheapest if all of its discardable blocks go.
 //
 // Finding the very cheapest set that has no needless victim is a knapsack problem, so this tries
-// three. If some of that run's blocks are spared, holes from far away have to make up for them. It
-// may then be cheaper to take the victims from among the holes, or to drop one block elsewhere.
+// five. If some of that run's blocks are spared, holes from far away have to make up for them. It
+// may then be cheaper to find a run that has less or nothing to spare, to take the victims from
+// among the holes, or to drop one block elsewhere.
 fn plan_drop(
   edit region: Region,
   pin: Slot,
@@ -175,18 +175,66 @@ fn plan_drop(
   prove if is_valid { is_same(region, old region) }
   if dropped == candidates.dropped { return Drop { candidates, shortfall, run: candidates } }
 
-  among_holes = survey(region, pin, request, :discardable, min_holes: free).cheapest
-    else panic("the whole stretch is such a run")
-  first = try_drop(edit region, pin, request, candidates, shortfall)
-  second = try_drop(edit region, pin, request, among_holes, shortfall)
-  better = if is_better(region, request, second.run, first.run) { second } else { first }
+  // No way copies less than the candidates, and only a whole run can copy as little.
+  whole = best_whole_run(edit region, pin, request, shortfall)
+  if whole is some(run) and run.copied == candidates.copied {
+    return Drop { candidates: run, shortfall, run }
+  }
 
-  victim = best_lone_victim(edit region, pin, request) else return better
+  var best = try_drop(edit region, pin, request, candidates, shortfall)
+  for min_holes in [0, free] {
+    leanest = survey(region, pin, request, :discardable, min_holes, is_lean: true).cheapest
+      else panic("the whole stretch is such a run")
+    best = better_drop(edit region, pin, request, best, leanest)
+  }
+
+  if whole is some(run) { best = better_drop(edit region, pin, request, best, run) }
+
+  victim = best_lone_victim(edit region, pin, request) else return best
   proof if is_valid { one_block_is_a_run(entries, victim) }
   anchor = region.get(victim, :previous)
   alone = Run { anchor, last: victim, copied: 0, dropped: region.footprint(victim) }
-  third = try_drop(edit region, pin, request, alone, shortfall)
-  if is_better(region, request, third.run, better.run) { third } else { better }
+  better_drop(edit region, pin, request, best, alone)
+}
+
+// Returns the drop from these candidates if it beats `best`, and otherwise `best`.
+fn better_drop(
+  edit region: Region,
+  pin: Slot,
+  request: any Request,
+  best: Drop,
+  candidates: Run,
+) -> Drop {
+  drop = try_drop(edit region, pin, request, candidates, best.shortfall)
+  if is_better(region, request, drop.run, best.run) { drop } else { best }
+}
+
+// Returns the best run of a stretch that needs every one of its discardable blocks dropped. It goes
+// through the runs as `survey` does, and skips those whose smallest could be spared.
+fn best_whole_run(edit region: Region, pin: Slot, request: any Request, shortfall: Int) -> Run? {
+  var best: Run? = none, smallest = Leader(:smallest, pin), anchor = pin, last = pin
+  var holes = Int(region.get(pin, :hole)), blocks = 0, dropped = 0
+  loop {
+    last = region.get(last, :next)
+    if region.is_pinned(last) { return best }
+    holes += region.get(last, :hole)
+    blocks += region.footprint(last)
+    dropped += freed_by_dropping(region, last, :discardable)
+    smallest.add(region, last)
+
+    while holes + dropped >= request.need() and may_anchor(request.only_anchor(), anchor) {
+      if smallest.slot is some(slot) and dropped - region.footprint(slot) < shortfall {
+        run = run_for(region, request, anchor, last, blocks, dropped)
+        if is_better(region, request, run, best) { best = run }
+      }
+
+      holes -= region.get(anchor, :hole)
+      anchor = region.get(anchor, :next)
+      blocks -= region.footprint(anchor)
+      dropped -= freed_by_dropping(region, anchor, :discardable)
+      smallest.remove(edit region, anchor, last)
+    }
+  }
 }
 
 // Returns the block that's best to drop as a stretch's only victim, if any one is enough. It goes
@@ -197,7 +245,11 @@ fn best_lone_victim(edit region: Region, pin: Slot, request: any Request) -> Slo
 
   claim if is_valid { is_same(region, old region) and may_drop(entries, result) }
 
-  var best: Run? = none, victim: Slot? = none, largest = Leader(pin), anchor = pin, last = pin
+  var best: Run? = none
+  var victim: Slot? = none
+  var largest = Leader(:largest, pin)
+  var anchor = pin
+  var last = pin
   var holes = Int(region.get(pin, :hole)), blocks = 0
   loop {
     invariant if is_valid {
@@ -327,14 +379,16 @@ fn pardon(edit region: Region, run: Run) {
 }
 
 // Finds the cheapest run in the stretch that follows a pinned block, if it drops all of its blocks
-// that are in the state `victims`, and takes in at least `min_holes` bytes of holes. Both ends of
-// the run only go forward, so each block is looked at twice at most.
+// that are in the state `victims`, and takes in at least `min_holes` bytes of holes. If `is_lean`,
+// the first tie goes to dropping fewer bytes, which leaves less to spare. Both ends of the run only
+// go forward, so each block is looked at twice at most.
 inline fn survey(
   region: Region,
   pin: Slot,
   request: any Request,
   victims: State?,
   min_holes: Int = 0,
+  is_lean: Bool = false,
 ) -> Survey {
   spec entries = region.entries()
   spec only = request.only_anchor()
@@ -405,7 +459,7 @@ inline fn survey(
       }
 
       run = run_for(region, request, anchor, last, blocks, dropped)
-      if is_better(region, request, run, cheapest) { cheapest = run }
+      if is_better(region, request, run, cheapest, is_lean) { cheapest = run }
       holes -= region.get(anchor, :hole)
       anchor = region.get(anchor, :next)
       blocks -= region.footprint(anchor)
@@ -422,19 +476,26 @@ inline fn freed_by_dropping(region: Region, slot: Slot, victims: State?) -> Int 
   if victims is some(state) and region.has_state(slot, state) { region.footprint(slot) } else { 0 }
 }
 
-// The last tie goes to the older block. If it went by address, a full cache of equal blocks would
-// always drop the one that it had just made.
-fn is_better(region: Region, request: any Request, run: Run, other: Run?) -> Bool {
+// Age comes before the bytes that are dropped, and address doesn't count at all. Otherwise a full
+// cache could keep dropping the block that it had just made.
+fn is_better(
+  region: Region,
+  request: any Request,
+  run: Run,
+  other: Run?,
+  is_lean: Bool = false,
+) -> Bool {
   claim result or other is not none
 
   best = other else return true
   if run.copied != best.copied { return run.copied < best.copied }
-  if run.dropped != best.dropped { return run.dropped < best.dropped }
+  if is_lean and run.dropped != best.dropped { return run.dropped < best.dropped }
 
   // A growing block stays at its address only if it's the anchor.
   stays = request.growing() == run.anchor
   if stays != (request.growing() == best.anchor) { return stays }
-  region.serial(run.last) < region.serial(best.last)
+  if run.last != best.last { return region.serial(run.last) < region.serial(best.last) }
+  run.dropped < best.dropped
 }
 
 // The blocks are in order, and no one hole that may be used is enough.

@@ -73,14 +73,17 @@ test after_request {
   // The four blocks would need no copying if they all went, but one is enough.
   "1234aaaaaa...b5", 32 => "1234aaaaaab####, moved b, dropped 5"
 
-  // The stretch that copies least is chosen, and then the one that drops least.
+  // The stretch that copies least is chosen, and then the one whose last block is older.
   "1aa.P2b.", 16        => "1aa.Pb##, dropped 2, moved b"
   "12aa..P3b..", 24     => "12aa..Pb###, dropped 3, moved b"
-  "111P22", 16          => "111P##, dropped 2"
+  "111P22", 16          => "##.P22, dropped 1"
 
   // One block is enough and needs no copying, though an older pair looks as cheap.
   "12aaa.bbb33", 16     => "12aaa.bbb##, dropped 3"
   "12aaa.bbb33P4c5", 16 => "12aaa.bbb##P4c5, dropped 3"
+
+  // An older pair needs no copying either, though the oldest pair has a block to spare.
+  "1222a.b33445555", 32 => "1222a.b####5555, dropped 3, dropped 4"
 
   // Nothing is dropped for a request that fails anyway.
   "1.P2a.", 24          => "no_room"

@@ -49,12 +49,14 @@ fn main() {
     check(has_stamp(heap, handles[number], number), "a resize keeps every block's bytes")
   }
 
-  // The heap is full, and an allocation would drop this very block, as the oldest of its size.
+  // The heap is full, and an allocation would drop this very block, as the oldest that may go.
+  heap.set_discardable(handles[1], false)
   var changes = List<Change>()
   twin = heap.duplicate(handles[3], change => changes.push(change))
   check(changes == [Change.dropped(handles[5])], "the next oldest is dropped for a copy")
   check(has_stamp(heap, handles[3], 3) and has_stamp(heap, twin, 3), "both have the bytes")
   heap.free(twin)
+  heap.set_discardable(handles[1], true)
 
   whole = heap.allocate(count * block_size)
   check(heap.status(handles[count - 1]) == :empty, "the discardable blocks were dropped")

@@ -1,7 +1,8 @@
 // Caches, in heaps that are full of discardable blocks.
 
 import random
-import ../handleheap { Handle, HandleHeap }
+import ../handleheap { Change, Handle, HandleHeap }
+import ./scenes { Block, Scene }
 
 // Fills a heap with blocks that are never used again. Then uses the others in turn, allocating each
 // again if it's empty, and returns how often that was.
@@ -38,4 +39,30 @@ test "a few blocks that are in use each miss only once, whatever the sizes" (see
   used = List.filled_by(rng.between(2, 8), _ => Size(rng.between(0, 8 * limit)))
   unused = List.filled_by(rng.between(8, 40), _ => Size(8 * rng.between(limit, 2 * limit)))
   expect misses(unused, used, 100) == used.size
+}
+
+fn Scene.allocate(edit self, name: Str, size: Size) -> Text {
+  var changes = List<Change>()
+  handle = @heap.allocate(size, change => changes.push(change))
+  @blocks.push(Block { name, handle, contents: List.filled(size, u8(0)) })
+  changes.map(change => @describe(change)).join(", ")
+}
+
+test "the oldest blocks go in turn, though a new one is smaller" {
+  layout = List.filled_by(100, at => "discardable {at + 1} 4096").join(", ")
+  var scene = Scene(layout, spare_handles: 2)
+  expect scene.allocate("X", 4088) == "1 dropped" and scene.address("X") == 0
+  scene.heap.set_discardable(scene.handle("X"), true)
+  expect scene.allocate("Y", 4088) == "2 dropped"
+  expect scene.address("X") == 0 and scene.address("Y") == 4088
+}
+
+test "an older block goes before a smaller one" {
+  var scene = Scene("discardable A 64, B 8, discardable C 32", spare_handles: 1)
+  expect scene.allocate("X", 32) == "A dropped" and scene.address("X") == 0
+}
+
+test "copying less comes before age" {
+  var scene = Scene("discardable A 16, B 8, hole 8, pinned P 8, discardable C 24")
+  expect scene.allocate("X", 24) == "C dropped" and scene.address("X") == 40
 }

@@ -108,6 +108,9 @@ test duplicated {
   "hole 8, A 16, hole 8, pinned P 8, hole 8, B 8, hole 8"  => "B 8 from 48 to 40"
   "hole 8, A 16, hole 8, pinned P 8, hole 8, B 24, hole 8" => "A 16 from 8 to 0"
 
+  // An older block goes before a smaller one.
+  "discardable C 64, B 8, discardable D 32, pinned A 32"   => "C dropped"
+
   // It's never dropped, though an allocation would drop it in each of these.
   "discardable A 32"                                       => "no_room"
   "discardable A 32, discardable D 32"                     => "D dropped"

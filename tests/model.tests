@@ -162,40 +162,37 @@ fn Model.make_room(edit self, need: Int, candidates: [Block], changes: [Change])
   expect @least_copying(before.filter(block => not victims.has(block)), need) == copied
 }
 
-// What a resize costs, in NOTES.md's order of preference: the bytes that are copied, those that are
-// dropped, and whether the block itself moves.
-type Cost = (Int, Int, Bool)
+// What a resize costs, in NOTES.md's order of preference: the bytes that are copied, and whether
+// the block itself moves. stretches.tests and resize.tests check the later ties.
+type Cost = (Int, Bool)
 
 // Tries each address that a block could have among its neighbors.
-fn Stretch.costs_of_growing(self, at: Int, need: Int, dropped: Int) -> List<Cost> {
+fn Stretch.costs_of_growing(self, at: Int, need: Int) -> List<Cost> {
   block = @blocks[at]
   others = Stretch { ..self, blocks: @blocks[..at] + @blocks[at + 1..] }
   (others.gaps(need, at) + [block.address]).filter_map(address => {
     moves = address != block.address
     copied = try others.copying_for_gap(address, need, at)
-    (copied + if moves { block.footprint() } else { 0 }, dropped, moves)
+    (copied + if moves { block.footprint() } else { 0 }, moves)
   })
 }
 
 // Returns none if a block can't get this much room with these victims gone.
 fn Model.least_cost(self, block: Block, need: Int, victims: [Block]) -> Cost? {
   left = @blocks.filter(other => not victims.has(other))
-  dropped = victims.sum(victim => victim.footprint())
   var costs = List<Cost>()
   for stretch in @stretches(left) {
-    if stretch.blocks.find(block) is some(at) {
-      costs += stretch.costs_of_growing(at, need, dropped)
-    }
+    if stretch.blocks.find(block) is some(at) { costs += stretch.costs_of_growing(at, need) }
 
     if block.pins > 0
         and stretch.start == block.address + block.footprint()
         and stretch.copying_for_gap(stretch.start, need - block.footprint(), 0) is some(copied) {
-      costs.push((copied, dropped, false))
+      costs.push((copied, false))
     }
   }
 
   if block.pins == 0 and @least_copying(left, need) is some(copied) {
-    costs.push((copied + block.footprint(), dropped, true))
+    costs.push((copied + block.footprint(), true))
   }
 
   costs.min()
@@ -227,7 +224,7 @@ fn Model.resize(edit self, edit heap: HandleHeap, handle: Handle, size: Size) {
   }
 
   copied = @apply(changes)
-  expect (copied, least.1, heap.address(handle) != block.address) == least
+  expect (copied, heap.address(handle) != block.address) == least
   @blocks.sort_by(other => other.address)
   @refill(edit heap, handle, size)
   @expect_spare_bytes(handle, need - block.footprint(), changes)

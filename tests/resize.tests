@@ -152,6 +152,11 @@ test "blocks are dropped only if that meets the request" {
   expect scene.resize("B", 8) == "freed"
 }
 
+test "an older block is dropped for a resize before a smaller one" {
+  var scene = Scene("discardable A 64, pinned P 8, discardable C 32, pinned Q 8, G 16, pinned R 8")
+  expect scene.resize("G", 32) == "A dropped, G 16 from 112 to 16"
+}
+
 test resized {
   // The block's own space doesn't count twice.
   "discardable A 64, hole 8", 80                                   => "no_room"
@@ -163,8 +168,8 @@ test resized {
   "A 8, B 800, discardable C 16", 16                               => "A 8 from 0 to 808, C dropped"
   "A 8, B 80, discardable C 16, discardable D 16", 32              => "A 8 from 0 to 88, C dropped, D dropped"
 
-  // Dropping fewer bytes comes before staying at the address.
-  "discardable C 8, A 8, B 8, discardable D 16", 16                => "C dropped, A 8 from 8 to 0"
+  // Staying at the address comes before age, and before dropping fewer bytes.
+  "discardable C 8, A 8, B 8, discardable D 16", 16                => "B 8 from 16 to 32, D dropped"
   "discardable C 8, A 8, B 8, discardable D 8", 16                 => "B 8 from 16 to 24, D dropped"
 
   // A pinned block only drops what's above it, as far as the next pin.

@@ -2,7 +2,7 @@
 // choice between ways to make room, ties included, against a search through all of them.
 
 import random
-import ../handleheap { Handle, HandleHeap }
+import ../handleheap { Change, Handle, HandleHeap }
 
 type Kind = hole | kept | discardable
 
@@ -23,16 +23,19 @@ fn Way.add(edit self, piece: Piece, is_dropped: Bool) {
   @born = piece.born
 }
 
-// Returns what a request does in a full heap of these stretches, or none if it's refused.
-fn heaps_way(stretches: [List<Piece>], size: Size) -> Way? {
+// Returns what a request does in a full heap of these stretches, or none if it's refused. A resize
+// is of a block that's alone after the last pin, whose own move is left out.
+fn heaps_way(stretches: [List<Piece>], size: Size, is_resize: Bool = false) -> Way? {
   pieces = stretches.flat_map(stretch => stretch)
-  count = pieces.size + stretches.size + 1
-  room = pieces.sum(piece => piece.size) + 8 * stretches.size
+  count = pieces.size + stretches.size + 2
+  room = pieces.sum(piece => piece.size) + 8 * stretches.size + 8
   var heap = HandleHeap.new(32 * (count + 1) + room, count), placeholders = Map<Int, Handle>()
   for stretch in stretches {
     for piece in stretch { placeholders[piece.number] = heap.allocate(piece.size) }
     _ = heap.pin(heap.allocate(8))
   }
+
+  growing = heap.allocate(8)
 
   // The heap is full, so each block can only go where its placeholder was.
   var blocks = Map<Handle, Piece>()
@@ -46,16 +49,21 @@ fn heaps_way(stretches: [List<Piece>], size: Size) -> Way? {
     if piece.kind == :discardable { heap.set_discardable(handle, true) }
   }
 
-  var way = Way {}
-  _ = heap.allocate(size, change => {
+  var changes = List<Change>(), way = Way {}
+  if is_resize {
+    heap.resize(growing, size, change => changes.push(change)) catch :no_room { return none }
+  } else {
+    _ = heap.allocate(size, change => changes.push(change)) catch :no_room { return none }
+  }
+
+  for change in changes {
     handle = match change {
       :moved(move) => move.handle
       :dropped(victim) => victim
     }
 
+    if is_resize and handle == growing { continue }
     way.add(blocks.get(handle) else panic("the report names no block"), change is :dropped(_))
-  }) catch :no_room {
-    return none
   }
 
   way
@@ -88,8 +96,8 @@ fn runs(stretch: [Piece], need: Int, victims: [Piece], min_free: Int = 0) -> Lis
   ways
 }
 
-fn best_run(stretch: [Piece], need: Int, victims: [Piece], min_free: Int = 0) -> Way? {
-  try runs(stretch, need, victims, min_free).min_by(way => way.rank())
+fn best_run(stretch: [Piece], need: Int, victims: [Piece]) -> Way? {
+  try runs(stretch, need, victims).min_by(way => way.rank())
 }
 
 // The best run for each set of victims that's enough, and has none that could be kept.
@@ -107,23 +115,28 @@ fn lone_ways(stretch: [Piece], need: Int) -> List<Way> {
 }
 
 // Keeps each of a run's victims in turn, if the stretch has enough without it.
-fn after_sparing(stretch: [Piece], need: Int, run: Way) -> Way? {
+fn needed_victims(stretch: [Piece], need: Int, run: Way) -> List<Piece> {
   var victims = stretch.filter(piece => run.fates.has(:dropped(piece.number)))
   for piece in copy victims {
     if free(stretch) + total(victims) - piece.size >= need { victims.retain(kept => kept != piece) }
   }
 
-  best_run(stretch, need, victims)
+  victims
 }
 
-// The best of the three sets of victims that NOTES.md describes.
+// The best of the five sets of victims that NOTES.md describes.
 fn documented_way(stretch: [Piece], need: Int) -> Way? {
   discardable = of_kind(stretch, :discardable)
-  cheapest = try best_run(stretch, need, discardable)
-  first = try after_sparing(stretch, need, cheapest)
-  if first == cheapest { return first }
-  second = try after_sparing(stretch, need, try best_run(stretch, need, discardable, free(stretch)))
-  ways: List<Way> = [first, second]
+  all = runs(stretch, need, discardable)
+  var sources: List<Way> = [try all.min_by(run => run.rank())]
+  for min_free in [0, free(stretch)] {
+    choices = runs(stretch, need, discardable, min_free)
+    sources.push(try choices.min_by(run => (run.copied, run.dropped, run.born)))
+  }
+
+  whole = all.filter(run => total(needed_victims(stretch, need, run)) == run.dropped)
+  if whole.min_by(run => run.rank()) is some(run) { sources.push(run) }
+  ways = sources.filter_map(run => best_run(stretch, need, needed_victims(stretch, need, run)))
   try (ways + lone_ways(stretch, need).reversed()).min_by(way => way.rank())
 }
 
@@ -197,12 +210,13 @@ test "no way that slides only kept blocks is better than the heap's" (seed: u64)
   }
 }
 
-test "the victims are the best of each stretch's three sets" (seed: u64) {
+test "the victims are the best of each stretch's five sets" (seed: u64) {
   var rng = random.new(seed)
   stretches = random_stretches(edit rng, 10, each(1, 2, 5))
   need = most_free(stretches) + 8 * rng.between(1, 6)
   best = stretches.filter_map(stretch => documented_way(stretch, need)).min_by(way => way.rank())
   expect heaps_way(stretches, need) == best
+  if need > 8 { expect heaps_way(stretches, need, is_resize: true) == best }
 }
 
 test "no stretch would have copied less by itself" (seed: u64) {
