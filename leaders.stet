@@ -1,4 +1,4 @@
-// Follows the largest or the smallest discardable block of a run, as both of its ends go forward.
+// Finds the largest or the smallest discardable block of a run, as both of its ends go forward.
 //
 // Searching the run again whenever that block leaves it would take quadratic time if the sizes are
 // in order. So a search flags each block that would lead once those below it have left, and the
@@ -9,61 +9,66 @@ import ./entries { Region, Slot }
 
 pub type Extreme = largest | smallest
 
-// The flags are right up to `flagged_to`, and `recent` is the leader of the blocks after that.
-pub type Leader { extreme: Extreme, pub readonly slot: Slot?, flagged_to: Slot, recent: Slot? }
+// `front` leads the blocks up to `flagged_to`, and `back` leads those from there up to `seen_to`.
+pub type Leader { extreme: Extreme, front: Slot?, flagged_to: Slot, back: Slot?, seen_to: Slot }
 
-// Starts with a run that has no blocks.
 pub fn Leader.new(extreme: Extreme, anchor: Slot) -> Leader {
-  Leader { extreme, slot: none, flagged_to: anchor, recent: none }
+  Leader { extreme, front: none, flagged_to: anchor, back: none, seen_to: anchor }
 }
 
-// The run has taken in one more block.
-pub inline fn Leader.add(edit self, region: Region, last: Slot) {
-  if not region.has_state(last, :discardable) { return }
-  if not @beats(region, @slot, last) { @slot = last }
-  if not @beats(region, @recent, last) { @recent = last }
+// Returns the leader of the blocks after `anchor`, up to and including `last`. Neither may be lower
+// than it was in the last call.
+pub fn Leader.find(edit self, edit region: Region, anchor: Slot, last: Slot) -> Slot? {
+  if region.end(anchor) >= region.end(@flagged_to) {
+    front = @flag(edit region, anchor, last)
+    self = Leader { ..self, front, flagged_to: last, back: none, seen_to: last }
+  }
+
+  if @front is some(slot) and region.end(slot) <= region.end(anchor) {
+    @front = first_flagged(region, anchor, @flagged_to)
+  }
+
+  while @seen_to != last {
+    @seen_to = region.get(@seen_to, :next)
+    if region.has_state(@seen_to, :discardable) { @back = @pick(region, @back, @seen_to) }
+  }
+
+  @pick(region, @front, @back)
 }
 
-// The run's first block has become its anchor.
-pub inline fn Leader.remove(edit self, edit region: Region, anchor: Slot, last: Slot) {
-  if @slot != anchor { return }
-  if region.end(anchor) >= region.end(@flagged_to) { @flag(edit region, anchor, last) }
-  @slot = @successor(region, anchor)
-}
-
-fn Leader.flag(edit self, edit region: Region, anchor: Slot, last: Slot) {
-  var later: Slot? = none, slot = last
+// Flags each of a run's discardable blocks that beats all of the later ones, and returns the first.
+fn Leader.flag(self, edit region: Region, anchor: Slot, last: Slot) -> Slot? {
+  var leader: Slot? = none, slot = last
   while slot != anchor {
     if region.has_state(slot, :discardable) {
-      leads = @beats(region, slot, later)
-      region.set_flag(slot, leads)
-      if leads { later = slot }
+      leader = @pick(region, slot, leader)
+      region.set_flag(slot, leader == slot)
     }
 
     slot = region.get(slot, :previous)
   }
 
-  (@flagged_to, @recent) = (last, none)
+  leader
 }
 
-fn Leader.successor(self, region: Region, anchor: Slot) -> Slot? {
+fn first_flagged(region: Region, anchor: Slot, last: Slot) -> Slot? {
   var slot = anchor
-  while slot != @flagged_to {
+  while slot != last {
     slot = region.get(slot, :next)
-    if region.has_state(slot, :discardable) and region.has_flag(slot) {
-      return if @beats(region, slot, @recent) { slot } else { @recent }
-    }
+    if region.has_state(slot, :discardable) and region.has_flag(slot) { return slot }
   }
 
-  @recent
+  none
 }
 
 // A tie goes to the later block, which stays in the run for longer.
-inline fn Leader.beats(self, region: Region, earlier: Slot?, later: Slot?) -> Bool {
-  first = earlier else return false
-  second = later else return true
-  match @extreme {
+inline fn Leader.pick(self, region: Region, earlier: Slot?, later: Slot?) -> Slot? {
+  first = earlier else return later
+  second = later else return earlier
+  leads = match @extreme {
     :largest => region.footprint(first) > region.footprint(second)
     :smallest => region.footprint(first) < region.footprint(second)
   }
+
+  if leads { earlier } else { later }
 }

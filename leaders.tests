@@ -1,3 +1,4 @@
+import random
 import ./entries { entry_size, origin }
 
 // Blocks of 8 to 32 bytes, one after another. Their flags start with whatever a search left there.
@@ -18,20 +19,17 @@ fn region_of(blocks: [u8]) -> Region {
 
 fn slot_at(position: Int) -> Slot { u32(entry_size * position) }
 
-// Each block joins the run, and then some of the earliest leave it.
-test "the leader is the last of the run's largest or smallest blocks" (steps: List<(u8, u8)>) {
+// Each step moves both ends of the run forward, by up to a few blocks.
+test "the leader is the last of a run's largest or smallest blocks" (blocks: List<u8>, seed: u64) {
   extreme = each(Extreme.all)
-  var region = region_of(steps.map(step => step.0)), leader = Leader(extreme, origin)
-  var run = List<Slot>()
-  for at, (_, leaving) in steps {
-    last = slot_at(at + 1)
-    run.push(last)
-    leader.add(region, last)
-    expect leader.slot == plain_leader(region, extreme, run)
-    for _ in 0..min(Int(leaving) % 8 - 4, run.size) {
-      leader.remove(edit region, run.remove(0), last)
-      expect leader.slot == plain_leader(region, extreme, run)
-    }
+  var region = region_of(blocks), leader = Leader(extreme, origin), rng = random.new(seed)
+  var anchor = 0, last = 0
+  while anchor < blocks.size {
+    last = min(last + rng.below(4), blocks.size)
+    anchor = min(anchor + rng.below(3), last)
+    run = List.filled_by(last - anchor, at => slot_at(anchor + 1 + at))
+    expected = plain_leader(region, extreme, run)
+    expect leader.find(edit region, slot_at(anchor), slot_at(last)) == expected
   }
 }
 

@@ -220,19 +220,19 @@ fn best_whole_run(edit region: Region, pin: Slot, request: any Request, shortfal
     holes += region.get(last, :hole)
     blocks += region.footprint(last)
     dropped += freed_by_dropping(region, last, :discardable)
-    smallest.add(region, last)
 
     while holes + dropped >= request.need() and may_anchor(request.only_anchor(), anchor) {
-      if smallest.slot is some(slot) and dropped - region.footprint(slot) < shortfall {
-        run = run_for(region, request, anchor, last, blocks, dropped)
-        if is_better(region, request, run, best) { best = run }
+      run = run_for(region, request, anchor, last, blocks, dropped)
+      if is_better(region, request, run, best)
+          and smallest.find(edit region, anchor, last) is some(slot)
+          and dropped - region.footprint(slot) < shortfall {
+        best = run
       }
 
       holes -= region.get(anchor, :hole)
       anchor = region.get(anchor, :next)
       blocks -= region.footprint(anchor)
       dropped -= freed_by_dropping(region, anchor, :discardable)
-      smallest.remove(edit region, anchor, last)
     }
   }
 }
@@ -252,9 +252,7 @@ fn best_lone_victim(edit region: Region, pin: Slot, request: any Request) -> Slo
   var last = pin
   var holes = Int(region.get(pin, :hole)), blocks = 0
   loop {
-    invariant if is_valid {
-      is_run(entries, anchor, last) and is_pick(entries, anchor, last, largest.slot)
-    }
+    invariant if is_valid { is_run(entries, anchor, last) }
 
     // The victim may be behind the run by now, but it was once in it.
     invariant if is_valid { may_drop(entries, victim) }
@@ -263,14 +261,11 @@ fn best_lone_victim(edit region: Region, pin: Slot, request: any Request) -> Slo
     if region.is_pinned(last) { return victim }
     holes += region.get(last, :hole)
     blocks += region.footprint(last)
-    largest.add(region, last)
 
-    while largest.slot is some(slot)
+    while largest.find(edit region, anchor, last) is some(slot)
         and holes + region.footprint(slot) >= request.need()
         and may_anchor(request.only_anchor(), anchor) {
-      invariant if is_valid {
-        is_run(entries, anchor, last) and is_pick(entries, anchor, last, largest.slot)
-      }
+      invariant if is_valid { is_run(entries, anchor, last) }
 
       invariant if is_valid { may_drop(entries, victim) }
 
@@ -280,7 +275,6 @@ fn best_lone_victim(edit region: Region, pin: Slot, request: any Request) -> Slo
       holes -= region.get(anchor, :hole)
       anchor = region.get(anchor, :next)
       blocks -= region.footprint(anchor)
-      largest.remove(edit region, anchor, last)
     }
   }
 }
