@@ -11,11 +11,11 @@ fn check(condition: Bool, what: Str) {
   if not condition { panic("expected that {what}") }
 }
 
-// Discardable blocks of these sizes are followed by B 8 and a hole of 32,008. The call needs 8
-// bytes more than those have, so the last discardable block goes and B moves down.
+// Discardable blocks of these sizes are followed by B 8 and a hole of 32,008. The call needs a hole
+// of 8 bytes more than that, so the last discardable block goes and B moves down.
 fn time_one_drop(sizes: [Size], call: Call) -> Duration {
-  count = sizes.size + 3
-  var heap = HandleHeap.new(32 * (count + 1) + sizes.sum() + 8 + 32_008 + 32_016, count)
+  count = sizes.size + 4
+  var heap = HandleHeap.new(32 * (count + 1) + sizes.sum() + 8 + 32_008 + 32_016 + 8, count)
   var blocks = List<Handle>()
   for size in sizes { blocks.push(heap.allocate(size)) }
   for block in blocks { heap.set_discardable(block, true) }
@@ -23,19 +23,21 @@ fn time_one_drop(sizes: [Size], call: Call) -> Duration {
   hole = heap.allocate(32_008)
   original = heap.allocate(32_016)
   _ = heap.pin(original)
+  growing = heap.allocate(8)
   heap.free(hole)
 
   var changes = List<Change>()
   start = Clock.monotonic()
   match call {
     :allocate => _ = heap.allocate(32_016, change => changes.push(change))
-    :resize => heap.resize(b, 32_024, change => changes.push(change))
+    :resize => heap.resize(growing, 32_016, change => changes.push(change))
     :duplicate => _ = heap.duplicate(original, change => changes.push(change))
   }
 
   elapsed = Clock.monotonic() - start
   check(
-    changes is [:dropped(victim), :moved(move)]
+    changes is [:dropped(victim), :moved(move), ..]
+      and changes.size == (if call == :resize { 3 } else { 2 })
       and victim == blocks.last()
       and move.handle == b
       and move.from - move.to == sizes.last(),
