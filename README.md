@@ -98,8 +98,10 @@ only holes that fit are of nearly the size asked for. Making room looks at every
 times, whatever their sizes and order. So in a heap that stays full, twice as many blocks take four
 times as long to replace. The heap is meant for up to a few thousand blocks.
 
-A resize that moves nothing takes constant time, apart from zeroing. If a hole fits and the block
-isn't pinned, it looks only for that hole and at the nearest blocks. Any other looks at every block.
+A resize takes constant time, apart from zeroing, if the block's own space and the hole after it are
+enough. If pushing up its neighbors copies no more than its own size, or if a hole fits and it isn't
+pinned, it looks only at the nearest blocks and for that hole. Any other resize looks at every
+block, even one that only drops a neighbor and moves nothing.
 
 A duplicate costs an allocation and one copy of the bytes.
 
