@@ -104,9 +104,7 @@ pub fn Region.set_state(edit self, slot: Slot, state: State) {
 pub fn Region.has_flag(self, slot: Slot) -> Bool { @bytes[Int(slot) + flag_offset] != 0 }
 
 pub fn Region.set_flag(edit self, slot: Slot, flag: Bool) {
-  claim if is_slot((old self).entries(), slot) {
-    @entries() == (old self).entries() and @arena() == (old self).arena()
-  }
+  claim if is_slot((old self).entries(), slot) { @is_same(old self) }
 
   spec before = self
   @bytes[Int(slot) + flag_offset] = if flag { 1 } else { 0 }

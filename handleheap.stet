@@ -18,8 +18,8 @@ import ./holes { Holes }
 import ./layout {
   absorbed, absorbing_keeps_ring, emptied, emptying_keeps_apart, free_total, has_same_layout,
   is_apart, is_in_ring, is_relinked, is_resident, is_ring, is_vacant, is_write_to_block,
-  keeps_contents, lists_vacant, lowered, only_moves, same_layout_keeps_ring, vacating_keeps_list,
-  with_block, with_hole,
+  keeps_contents, lists_vacant, lowered, only_moves, same_layout_keeps_ring, shifted,
+  vacating_keeps_list, with_block, with_hole,
 }
 import ./plans { NewBlock, Run, has_no_victims, holds_victims, only_condemns }
 import ./stretches { has_no_hole, is_in_run, is_run, lacks_room, ring_is_in_order }
@@ -632,10 +632,13 @@ fn HandleHeap.slide_apart(edit self, growing: Slot, run: Run) -> Slot {
 
   @slide_up(growing, run.last, margin: 0)
   spec raised = self
-  proof if is_valid { lower_part_stays(before.entries(), @entries(), run, growing) }
+  proof if is_valid {
+    lower_part_stays(before.entries(), @entries(), @arena().size, run, growing)
+  }
+
   owner = @slide(Run { ..run, last: @region.get(growing, :previous) }, ignore)
   proof if is_valid {
-    parts_make_a_slide(before.entries(), raised.entries(), @entries(), run, growing)
+    parts_make_a_slide(before.entries(), raised.entries(), @entries(), @arena().size, run, growing)
   }
 
   owner
@@ -661,7 +664,7 @@ fn HandleHeap.slide_up(edit self, anchor: Slot, last: Slot, margin: Int) {
 
     spec start = self
     proof if is_valid {
-      sliding_up_goes_on(entries, @entries(), @arena().size, anchor, last, slot)
+      sliding_up_goes_on(entries, @entries(), @arena().size, anchor, last, slot, gap)
     }
 
     previous = @region.get(slot, :previous)
@@ -686,22 +689,25 @@ fn HandleHeap.shift(edit self, slot: Slot, distance: Int) {
   require distance % grain == 0 and distance <= @region.get(slot, :hole)
   require distance + @region.get(@region.get(slot, :previous), :hole) >= 0
   claim if is_valid {
-    @is_laid_out() and @entries() == layout.raised(entries, slot) and @has_contents_of(before)
+    @is_laid_out()
+      and @entries() == shifted(entries, slot, distance)
+      and only_moves(entries, @entries(), slot)
+      and @has_contents_of(before)
   }
 
-  proof if is_valid { layout.raising_keeps_ring(entries, @arena().size, slot) }
+  proof if is_valid {
+    layout.previous_is_resident(entries, @arena().size, slot)
+    layout.shifting_keeps_ring(entries, @arena().size, slot, distance)
+  }
+
   previous = @region.get(slot, :previous)
-  below = @holes.remove(edit @region, previous)
-  prove if is_valid { @has_contents_of(before) }
-  above = @holes.remove(edit @region, slot)
-  prove if is_valid {
-    @has_contents_of(before) and @may_copy(slot, entries[slot].address + distance)
-  }
-
+  below = @take_hole(previous)
+  above = @take_hole(slot)
+  prove if is_valid { @may_copy(slot, entries[slot].address + distance) }
   @copy_block(slot, @region.get(slot, :address) + distance)
   prove if is_valid { @has_contents_of(before) }
-  @holes.add(edit @region, previous, below + distance)
-  @holes.add(edit @region, slot, above - distance)
+  @give_hole(previous, below + distance)
+  @give_hole(slot, above - distance)
 }
 
 // Moves a block to `margin` bytes past the start of the hole that follows owner, wherever that is.
@@ -741,54 +747,62 @@ fn HandleHeap.move_past_others(edit self, slot: Slot, owner: Slot, margin: Int) 
   }
 
   proof if is_valid {
-    layout.transfer_keeps_ring(entries, @arena().size, slot, owner)
+    layout.transfer_keeps_ring(entries, @arena().size, slot, owner, margin)
   }
 
   previous = @region.get(slot, :previous)
   footprint = @region.footprint(slot)
-  below = @holes.remove(edit @region, previous)
-  prove if is_valid { @has_contents_of(before) }
-  above = @holes.remove(edit @region, slot)
-  prove if is_valid { @has_contents_of(before) }
-  hole = @holes.remove(edit @region, owner)
+  below = @take_hole(previous)
+  above = @take_hole(slot)
+  hole = @take_hole(owner)
   prove if is_valid {
-    @has_contents_of(before) and @may_copy(slot, entries[owner].end())
+    @has_contents_of(before) and @may_copy(slot, entries[owner].end() + margin)
   }
 
   @copy_block(slot, @region.end(owner) + margin)
   spec copied = @entries()
-  prove if is_valid { copied == layout.copied_to_hole(entries, slot, owner) }
+  prove if is_valid {
+    copied == layout.copied_to_hole(entries, slot, owner, margin)
+  }
+
   @region.unlink(slot)
   @region.link(slot, owner)
   proof if is_valid {
-    prove @entries() == linked(unlinked(copied, slot), slot, owner)
+    prove @entries() == layout.relinked(entries, slot, owner, margin)
     @holes.ignore_edit(copied, @entries(), @arena())
     prove @has_contents_of(before)
-  }
-
-  @holes.add(edit @region, previous, below + footprint + above)
-  prove if is_valid {
-    @holes.lists_all(@entries(), @arena()) and @has_contents_of(before)
-  }
-
-  spec left = self
-  spec wanted = with_hole(@entries(), slot, hole - footprint)
-  proof if is_valid {
-    prove is_resident(@entries(), slot), @entries()[slot].hole == 0
     prove below == entries[previous].hole, above == entries[slot].hole, hole == entries[owner].hole
-    prove footprint == entries[slot].footprint(), @arena().size == before.arena().size
-    prove @entries()
-      == with_hole(linked(unlinked(copied, slot), slot, owner), previous, below + footprint + above)
-    prove is_apart(wanted, @arena().size), is_ring(wanted, @arena().size)
-    prove only_moves(entries, wanted, slot), free_total(wanted) == free_total(entries)
+    prove footprint == entries[slot].footprint()
   }
 
-  @holes.add(edit @region, owner, margin)
-  @holes.add(edit @region, slot, hole - margin - footprint)
-  proof if is_valid {
-    prove @entries() == wanted, @holes.lists_all(wanted, @arena())
-    listing_keeps_contents(before, left, self, slot, hole - footprint)
+  @give_hole(previous, below + footprint + above)
+  @give_hole(owner, margin)
+  @give_hole(slot, hole - margin - footprint)
+}
+
+// These two say of the whole heap what `Holes.remove` and `Holes.add` do.
+inline fn HandleHeap.take_hole(edit self, owner: Slot) -> Int {
+  spec before = old self
+  spec entries = before.entries()
+
+  claim if before.holes.lists_all(entries, before.arena()) and is_resident(entries, owner) {
+    result == entries[owner].hole and @has_changed_hole(before, owner, 0)
   }
+
+  @holes.remove(edit @region, owner)
+}
+
+inline fn HandleHeap.give_hole(edit self, owner: Slot, size: Int) {
+  spec before = old self
+  spec entries = before.entries()
+  spec is_valid = before.holes.lists_all(entries, before.arena())
+    and is_resident(entries, owner)
+    and entries[owner].hole == 0
+    and is_apart(with_hole(entries, owner, size), before.arena().size)
+
+  claim if is_valid { @has_changed_hole(before, owner, size) }
+
+  @holes.add(edit @region, owner, size)
 }
 
 // Gives a block a new address, which mustn't be in any hole that's still listed.

@@ -3,8 +3,8 @@
 part proofs/layout
 
 import ./entries {
-  Entry, State, grain, has_neighbors, linked, no_slot, origin, rounded, same_outside, unlinked,
-  with_field,
+  Entry, State, grain, has_neighbors, is_slot, linked, no_slot, origin, rounded, same_outside,
+  unlinked, with_field,
 }
 
 pub spec fn is_resident(entries: [Entry], slot: Int) -> Bool {

@@ -5,7 +5,9 @@
 // next search needn't come until the run has passed them all. The flags are in the table, so only
 // one leader can be followed at a time.
 
-import ./entries { Region, Slot }
+import ./entries { Entry, Region, Slot, origin }
+import ./layout { is_resident }
+import ./stretches { is_in_order, is_in_run, is_run }
 
 pub type Extreme = largest | smallest
 
@@ -19,6 +21,16 @@ pub fn Leader.new(extreme: Extreme, anchor: Slot) -> Leader {
 // Returns the leader of the blocks after `anchor`, up to and including `last`. Neither may be lower
 // than it was in the last call.
 pub fn Leader.find(edit self, edit region: Region, anchor: Slot, last: Slot) -> Slot? {
+  spec entries = (old region).entries()
+  spec is_valid =
+    is_in_order(entries) and is_run(entries, anchor, last) and (old self).is_behind(entries, last)
+
+  claim if is_valid {
+    region.is_same(old region)
+      and @is_behind(entries, last)
+      and is_pick(entries, anchor, last, result)
+  }
+
   if region.end(anchor) >= region.end(@flagged_to) {
     front = @flag(edit region, anchor, last)
     self = Leader { ..self, front, flagged_to: last, back: none, seen_to: last }
@@ -29,6 +41,9 @@ pub fn Leader.find(edit self, edit region: Region, anchor: Slot, last: Slot) -> 
   }
 
   while @seen_to != last {
+    invariant if is_valid { @is_behind(entries, last) }
+
+    proof if is_valid { stretches.next_is_nearest(entries, @seen_to) }
     @seen_to = region.get(@seen_to, :next)
     if region.has_state(@seen_to, :discardable) { @back = @pick(region, @back, @seen_to) }
   }
@@ -38,8 +53,21 @@ pub fn Leader.find(edit self, edit region: Region, anchor: Slot, last: Slot) -> 
 
 // Flags each of a run's discardable blocks that beats all of the later ones, and returns the first.
 fn Leader.flag(self, edit region: Region, anchor: Slot, last: Slot) -> Slot? {
+  spec entries = (old region).entries()
+  spec is_valid = is_in_order(entries) and is_run(entries, anchor, last)
+
+  claim if is_valid {
+    region.is_same(old region) and is_pick(entries, anchor, last, result)
+  }
+
   var leader: Slot? = none, slot = last
   while slot != anchor {
+    invariant if is_valid {
+      region.is_same(old region)
+        and (slot == anchor or is_in_run(entries, anchor, last, slot))
+        and is_pick(entries, anchor, last, leader)
+    }
+
     if region.has_state(slot, :discardable) {
       leader = @pick(region, slot, leader)
       region.set_flag(slot, leader == slot)
@@ -52,8 +80,15 @@ fn Leader.flag(self, edit region: Region, anchor: Slot, last: Slot) -> Slot? {
 }
 
 fn first_flagged(region: Region, anchor: Slot, last: Slot) -> Slot? {
+  spec entries = region.entries()
+  spec is_valid = is_in_order(entries) and is_in_run(entries, anchor, last, last)
+
+  claim if is_valid { is_pick(entries, anchor, last, result) }
+
   var slot = anchor
   while slot != last {
+    invariant if is_valid { slot == anchor or is_in_run(entries, anchor, last, slot) }
+
     slot = region.get(slot, :next)
     if region.has_state(slot, :discardable) and region.has_flag(slot) { return slot }
   }
@@ -71,4 +106,20 @@ inline fn Leader.pick(self, region: Region, earlier: Slot?, later: Slot?) -> Slo
   }
 
   if leads { earlier } else { later }
+}
+
+// If there's a leader, it's one of this run's discardable blocks.
+pub spec fn is_pick(entries: [Entry], anchor: Int, last: Int, leader: Slot?) -> Bool {
+  slot = leader else return true
+  is_in_run(entries, anchor, last, slot) and entries[slot].is_in(:discardable)
+}
+
+// It has seen no block after `last`.
+pub spec fn Leader.is_behind(self, entries: [Entry], last: Int) -> Bool {
+  is_resident(entries, @flagged_to)
+    and is_resident(entries, @seen_to)
+    and is_resident(entries, last)
+    and entries[@flagged_to].end() <= entries[@seen_to].end() <= entries[last].end()
+    and is_pick(entries, origin, @flagged_to, @front)
+    and is_pick(entries, @flagged_to, @seen_to, @back)
 }

@@ -115,7 +115,7 @@ pub fn condemn_cheapest(edit region: Region, request: any Request) -> Run? {
   var best: Drop? = none, pin = origin
   loop {
     invariant if best is none { identical(region, before) }
-    invariant if is_valid { is_same(region, before) and is_pin(entries, pin) }
+    invariant if is_valid { region.is_same(before) and is_pin(entries, pin) }
     invariant if is_valid and best is some(drop) { is_sound(entries, only, drop) }
     invariant if is_valid and best is none {
       lacks_room_below(entries, request.need(), :discardable, only, entries[pin].end())
@@ -164,7 +164,7 @@ fn plan_drop(
     and is_allowed(only, candidates.anchor)
 
   claim if is_valid {
-    is_same(region, old region) and is_sound(entries, only, result)
+    region.is_same(old region) and is_sound(entries, only, result)
   }
 
   shortfall = request.need() - free
@@ -172,7 +172,7 @@ fn plan_drop(
   proof if is_valid { condemning_keeps_runs(entries, region.entries()) }
 
   pardon(edit region, candidates)
-  prove if is_valid { is_same(region, old region) }
+  prove if is_valid { region.is_same(old region) }
   if dropped == candidates.dropped { return Drop { candidates, shortfall, run: candidates } }
 
   // No way copies less than the candidates, and only a whole run can copy as little.
@@ -183,6 +183,10 @@ fn plan_drop(
 
   var best = try_drop(edit region, pin, request, candidates, shortfall)
   for min_holes in [0, free] {
+    invariant if is_valid {
+      region.is_same(old region) and is_sound(entries, only, best) and best.shortfall == shortfall
+    }
+
     leanest = survey(region, pin, request, :discardable, min_holes, is_lean: true).cheapest
       else panic("the whole stretch is such a run")
     best = better_drop(edit region, pin, request, best, leanest)
@@ -205,6 +209,16 @@ fn better_drop(
   best: Drop,
   candidates: Run,
 ) -> Drop {
+  spec entries = (old region).entries()
+  spec only = request.only_anchor()
+  spec is_valid = is_sound(entries, only, best)
+    and may_try(old region, pin, request.need(), only, candidates, request.need() - best.shortfall)
+
+  claim result.shortfall == best.shortfall
+  claim if is_valid {
+    region.is_same(old region) and is_sound(entries, only, result)
+  }
+
   drop = try_drop(edit region, pin, request, candidates, best.shortfall)
   if is_better(region, request, drop.run, best.run) { drop } else { best }
 }
@@ -212,16 +226,58 @@ fn better_drop(
 // Returns the best run of a stretch that needs every one of its discardable blocks dropped. It goes
 // through the runs as `survey` does, and skips those whose smallest could be spared.
 fn best_whole_run(edit region: Region, pin: Slot, request: any Request, shortfall: Int) -> Run? {
+  spec entries = (old region).entries()
+  spec only = request.only_anchor()
+  spec is_valid = is_crowded(old region, request.need(), only) and is_pin(entries, pin)
+
+  claim if is_valid {
+    region.is_same(old region) and may_choose(entries, only, result)
+  }
+
   var best: Run? = none, smallest = Leader(:smallest, pin), anchor = pin, last = pin
   var holes = Int(region.get(pin, :hole)), blocks = 0, dropped = 0
+  spec var free = holes
   loop {
+    invariant if is_valid {
+      region.is_same(old region)
+        and is_window(entries, pin, anchor, last, :discardable, free, holes, dropped)
+        and smallest.is_behind(entries, last)
+        and may_choose(entries, only, best)
+    }
+
+    proof if is_valid {
+      window_grows(entries, pin, anchor, last, :discardable, free, holes, dropped)
+    }
+
     last = region.get(last, :next)
     if region.is_pinned(last) { return best }
+    spec free += entries.get(last)?.hole else 0
     holes += region.get(last, :hole)
     blocks += region.footprint(last)
     dropped += freed_by_dropping(region, last, :discardable)
 
     while holes + dropped >= request.need() and may_anchor(request.only_anchor(), anchor) {
+      invariant if is_valid {
+        region.is_same(old region)
+          and is_window(entries, pin, anchor, last, :discardable, free, holes, dropped)
+          and smallest.is_behind(entries, last)
+          and may_choose(entries, only, best)
+      }
+
+      proof if is_valid {
+        window_shrinks(
+          entries,
+          request.need(),
+          pin,
+          anchor,
+          last,
+          :discardable,
+          free,
+          holes,
+          dropped,
+        )
+      }
+
       run = run_for(region, request, anchor, last, blocks, dropped)
       if is_better(region, request, run, best)
           and smallest.find(edit region, anchor, last) is some(slot)
@@ -243,7 +299,7 @@ fn best_lone_victim(edit region: Region, pin: Slot, request: any Request) -> Slo
   spec entries = (old region).entries()
   spec is_valid = is_in_order(entries) and is_pin(entries, pin)
 
-  claim if is_valid { is_same(region, old region) and may_drop(entries, result) }
+  claim if is_valid { region.is_same(old region) and may_drop(entries, result) }
 
   var best: Run? = none
   var victim: Slot? = none
@@ -252,7 +308,11 @@ fn best_lone_victim(edit region: Region, pin: Slot, request: any Request) -> Slo
   var last = pin
   var holes = Int(region.get(pin, :hole)), blocks = 0
   loop {
-    invariant if is_valid { is_run(entries, anchor, last) }
+    invariant if is_valid {
+      region.is_same(old region)
+        and is_run(entries, anchor, last)
+        and largest.is_behind(entries, last)
+    }
 
     // The victim may be behind the run by now, but it was once in it.
     invariant if is_valid { may_drop(entries, victim) }
@@ -265,7 +325,11 @@ fn best_lone_victim(edit region: Region, pin: Slot, request: any Request) -> Slo
     while largest.find(edit region, anchor, last) is some(slot)
         and holes + region.footprint(slot) >= request.need()
         and may_anchor(request.only_anchor(), anchor) {
-      invariant if is_valid { is_run(entries, anchor, last) }
+      invariant if is_valid {
+        region.is_same(old region)
+          and is_run(entries, anchor, last)
+          and largest.is_behind(entries, last)
+      }
 
       invariant if is_valid { may_drop(entries, victim) }
 
@@ -292,8 +356,9 @@ fn try_drop(
   spec is_valid =
     may_try(old region, pin, request.need(), only, candidates, request.need() - shortfall)
 
+  claim result.shortfall == shortfall
   claim if is_valid {
-    is_same(region, old region) and is_sound(entries, only, result)
+    region.is_same(old region) and is_sound(entries, only, result)
   }
 
   _total = condemn(edit region, candidates, shortfall)

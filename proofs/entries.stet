@@ -146,6 +146,10 @@ pub spec fn Region.arena(self) -> [u8] {
   range_list(0, @bytes.size).map(at => if at < @table_size { u8(0) } else { @bytes[at] })
 }
 
+pub spec fn Region.is_same(self, other: Region) -> Bool {
+  @entries() == other.entries() and @arena() == other.arena()
+}
+
 pub spec fn Region.is_edit_of(self, before: Region, slot: Int, entry: Entry) -> Bool {
   0 <= slot < before.entries().size
     and @entries() == before.entries().with_item_at(slot, entry)

@@ -278,34 +278,48 @@ pub proof fn lowering_keeps_ring(entries: [Entry], region_size: Int, slot: Int) 
   }
 }
 
-// The table once a block has moved up to the end of its hole, and the one before it has that hole.
-pub spec fn raised(entries: [Entry], slot: Int) -> [Entry] {
+// The table once a block has moved up into its hole, or down into the one before it.
+pub spec fn shifted(entries: [Entry], slot: Int, distance: Int) -> [Entry] {
   entry = entries.get(slot) else return entries
   previous = entries.get(entry.previous) else return entries
-  moved = Entry { ..entry, address: entry.address + entry.hole, hole: 0 }
-  with_hole(entries, entry.previous, previous.hole + entry.hole).with_item_at(slot, moved)
+  moved = Entry { ..entry, address: entry.address + distance, hole: entry.hole - distance }
+  with_hole(entries, entry.previous, previous.hole + distance).with_item_at(slot, moved)
 }
 
-pub proof fn raising_keeps_ring(entries: [Entry], region_size: Int, slot: Int) {
+pub proof fn shifting_keeps_ring(entries: [Entry], region_size: Int, slot: Int, distance: Int) {
   require is_ring(entries, region_size), is_resident(entries, slot), slot != origin
 
   entry = entries[slot]
-  after = raised(entries, slot)
+
+  require is_resident(entries, entry.previous), distance % grain == 0
+  require -entries[entry.previous].hole <= distance <= entry.hole
+
+  after = shifted(entries, slot, distance)
   unlisted = with_hole(with_hole(entries, entry.previous, 0), slot, 0)
-  copied = with_field(unlisted, slot, :address, entry.address + entry.hole)
-  claim is_resident(entries, entry.previous), entry.previous != slot
+  copied = with_field(unlisted, slot, :address, entry.address + distance)
+  left = with_hole(copied, entry.previous, entries[entry.previous].hole + distance)
+  claim entry.previous != slot, with_hole(left, slot, entry.hole - distance) == after
   claim is_ring(after, region_size), free_total(after) == free_total(entries)
-  claim is_apart(after, region_size), is_apart(copied, region_size)
+  claim is_apart(after, region_size), is_apart(left, region_size), is_apart(copied, region_size)
+  claim only_moves(entries, after, slot)
 
   prove is_in_ring(entries, region_size, slot)
   prove is_in_ring(entries, region_size, entry.previous), entry.previous != slot
   prove is_apart(after, region_size)
+  inner_is_apart(left, after, region_size)
   inner_is_apart(copied, after, region_size)
   prove every other, now in after {
     if now.is_resident() { is_in_ring(after, region_size, other) }
   } by {
     prove is_in_ring(entries, region_size, other)
   }
+}
+
+pub proof fn previous_is_resident(entries: [Entry], region_size: Int, slot: Int) {
+  require is_ring(entries, region_size), is_resident(entries, slot)
+  claim is_resident(entries, entries[slot].previous)
+
+  prove is_in_ring(entries, region_size, slot)
 }
 
 // The table once a block has grown into its hole, or given some of its memory to it.
@@ -343,8 +357,8 @@ pub spec fn only_moves(before: [Entry], after: [Entry], moved: Int) -> Bool {
   }
 }
 
-// A block goes to the start of `owner`'s hole, and leaves its memory to the hole before it.
-spec fn is_transfer(before: [Entry], after: [Entry], slot: Int, owner: Int) -> Bool {
+// A block goes `margin` bytes into `owner`'s hole, and leaves its memory to the hole before it.
+spec fn is_transfer(before: [Entry], after: [Entry], slot: Int, owner: Int, margin: Int) -> Bool {
   block = before.get(slot) else return false
   host = before.get(owner) else return false
   before.size == after.size and every other, was in before {
@@ -352,8 +366,8 @@ spec fn is_transfer(before: [Entry], after: [Entry], slot: Int, owner: Int) -> B
       == if other == slot {
         Entry {
           ..was,
-          address: host.end(),
-          hole: host.hole - block.footprint(),
+          address: host.end() + margin,
+          hole: host.hole - margin - block.footprint(),
           next: host.next,
           previous: owner,
         }
@@ -361,7 +375,7 @@ spec fn is_transfer(before: [Entry], after: [Entry], slot: Int, owner: Int) -> B
         Entry {
           ..was,
           hole: if other == owner {
-            0
+            margin
           } else if other == block.previous {
             was.hole + block.footprint() + block.hole
           } else {
@@ -386,13 +400,14 @@ spec fn is_transfer(before: [Entry], after: [Entry], slot: Int, owner: Int) -> B
   }
 }
 
-spec fn may_transfer(entries: [Entry], slot: Int, owner: Int) -> Bool {
+spec fn may_transfer(entries: [Entry], slot: Int, owner: Int, margin: Int) -> Bool {
   is_resident(entries, slot)
     and is_resident(entries, owner)
     and slot != origin
     and owner != slot
     and owner != entries[slot].previous
-    and entries[owner].hole >= entries[slot].footprint()
+    and margin % grain == 0
+    and 0 <= margin <= entries[owner].hole - entries[slot].footprint()
 }
 
 proof fn transfer_is_ring(
@@ -401,10 +416,11 @@ proof fn transfer_is_ring(
   region_size: Int,
   slot: Int,
   owner: Int,
+  margin: Int,
 ) {
   require is_ring(before, region_size),
-    may_transfer(before, slot, owner),
-    is_transfer(before, after, slot, owner)
+    may_transfer(before, slot, owner, margin),
+    is_transfer(before, after, slot, owner, margin)
   claim is_apart(after, region_size), is_ring(after, region_size), only_moves(before, after, slot)
 
   prove is_in_ring(before, region_size, slot), is_in_ring(before, region_size, owner)
@@ -420,16 +436,60 @@ proof fn transfer_is_ring(
 }
 
 // The table halfway through a transfer, when three holes are in no list and the ring is as it was.
-pub spec fn copied_to_hole(entries: [Entry], slot: Int, owner: Int) -> [Entry] {
+pub spec fn copied_to_hole(entries: [Entry], slot: Int, owner: Int, margin: Int) -> [Entry] {
   block = entries.get(slot) else return entries
   host = entries.get(owner) else return entries
   unlisted = with_hole(with_hole(with_hole(entries, block.previous, 0), slot, 0), owner, 0)
-  with_field(unlisted, slot, :address, host.end())
+  with_field(unlisted, slot, :address, host.end() + margin)
 }
 
 pub spec fn only_relinks(before: [Entry], after: [Entry]) -> Bool {
   before.size == after.size and every slot, now in after {
     now == Entry { ..before[slot], next: now.next, previous: now.previous }
+  }
+}
+
+// The block is to leave its place in the ring for a different one.
+spec fn may_relink(entries: [Entry], slot: Int, owner: Int) -> Bool {
+  block = entries.get(slot) else return false
+  host = entries.get(owner) else return false
+  has_neighbors(entries, slot)
+    and is_slot(entries, owner)
+    and is_slot(entries, host.next)
+    and is_slot(entries, host.previous)
+    and owner != slot
+    and owner != block.previous
+    and block.previous != slot
+    and block.next != slot
+    and host.next != slot
+    and host.next != block.next
+}
+
+spec fn is_relinking(before: [Entry], after: [Entry], slot: Int, owner: Int) -> Bool {
+  block = before.get(slot) else return false
+  host = before.get(owner) else return false
+  before.size == after.size and every other, was in before {
+    after[other] == Entry {
+      ..was,
+      next: if other == slot {
+        host.next
+      } else if other == owner {
+        slot
+      } else if other == block.previous {
+        block.next
+      } else {
+        was.next
+      },
+      previous: if other == slot {
+        owner
+      } else if other == host.next {
+        slot
+      } else if other == block.next {
+        block.previous
+      } else {
+        was.previous
+      },
+    }
   }
 }
 
@@ -441,38 +501,128 @@ proof fn relinking_keeps_holes(entries: [Entry], slot: Int, owner: Int) {
   prove only_relinks(entries, after)
 }
 
-pub proof fn transfer_keeps_ring(entries: [Entry], region_size: Int, slot: Int, owner: Int) {
-  require is_ring(entries, region_size), may_transfer(entries, slot, owner)
+proof fn relinking_sets_links(entries: [Entry], slot: Int, owner: Int) {
+  require may_relink(entries, slot, owner)
+  claim has_neighbors(unlinked(entries, slot), owner)
+  claim is_relinking(entries, linked(unlinked(entries, slot), slot, owner), slot, owner)
+}
+
+// `copied_to_hole`, entry by entry.
+spec fn is_copied(before: [Entry], after: [Entry], slot: Int, owner: Int, margin: Int) -> Bool {
+  block = before.get(slot) else return false
+  host = before.get(owner) else return false
+  before.size == after.size and every other, was in before {
+    after[other] == Entry {
+      ..was,
+      address: if other == slot { host.end() + margin } else { was.address },
+      hole: if other == slot or other == owner or other == block.previous { 0 } else { was.hole },
+    }
+  }
+}
+
+proof fn ring_may_relink(entries: [Entry], region_size: Int, slot: Int, owner: Int, margin: Int) {
+  require is_ring(entries, region_size), may_transfer(entries, slot, owner, margin)
+  claim may_relink(entries, slot, owner), is_resident(entries, entries[slot].previous)
+
+  prove is_in_ring(entries, region_size, slot), is_in_ring(entries, region_size, owner)
+}
+
+proof fn steps_make_a_transfer(
+  before: [Entry],
+  copied: [Entry],
+  bare: [Entry],
+  slot: Int,
+  owner: Int,
+  margin: Int,
+) {
+  require may_relink(before, slot, owner), is_copied(before, copied, slot, owner, margin)
+  require is_relinking(copied, bare, slot, owner)
+
+  block = before[slot]
+  vacated = before[block.previous].hole + block.footprint() + block.hole
+  spaced = with_hole(with_hole(bare, block.previous, vacated), owner, margin)
+  after = with_hole(spaced, slot, before[owner].hole - margin - block.footprint())
+  claim is_transfer(before, after, slot, owner, margin)
+}
+
+// The table once the ring has the block in its new place, with the three holes still in no list.
+pub spec fn relinked(entries: [Entry], slot: Int, owner: Int, margin: Int) -> [Entry] {
+  linked(unlinked(copied_to_hole(entries, slot, owner, margin), slot), slot, owner)
+}
+
+proof fn hole_changes_total(entries: [Entry], slot: Int, hole: Int) {
+  require 0 <= slot < entries.size
+  claim free_total(with_hole(entries, slot, hole))
+    == free_total(entries) - entries[slot].hole + hole
+}
+
+proof fn address_keeps_total(entries: [Entry], slot: Int, address: Int) {
+  claim free_total(with_field(entries, slot, :address, address)) == free_total(entries)
+}
+
+proof fn copying_unlists_holes(entries: [Entry], slot: Int, owner: Int, margin: Int) {
+  require may_relink(entries, slot, owner)
+
+  previous = entries[slot].previous
+  copied = copied_to_hole(entries, slot, owner, margin)
+  claim is_copied(entries, copied, slot, owner, margin), may_relink(copied, slot, owner)
+  claim free_total(copied)
+    == free_total(entries) - entries[previous].hole - entries[slot].hole - entries[owner].hole
+
+  first = with_hole(entries, previous, 0)
+  second = with_hole(first, slot, 0)
+  hole_changes_total(entries, previous, 0)
+  hole_changes_total(first, slot, 0)
+  hole_changes_total(second, owner, 0)
+  address_keeps_total(with_hole(second, owner, 0), slot, entries[owner].end() + margin)
+}
+
+pub proof fn transfer_keeps_ring(
+  entries: [Entry],
+  region_size: Int,
+  slot: Int,
+  owner: Int,
+  margin: Int,
+) {
+  require is_ring(entries, region_size), may_transfer(entries, slot, owner, margin)
 
   block = entries[slot]
-  copied = copied_to_hole(entries, slot, owner)
-  relinked = linked(unlinked(copied, slot), slot, owner)
-  left = with_hole(
-    relinked,
-    block.previous,
-    entries[block.previous].hole + block.footprint() + block.hole,
-  )
-  after = with_hole(left, slot, entries[owner].hole - block.footprint())
+  copied = copied_to_hole(entries, slot, owner, margin)
+  bare = relinked(entries, slot, owner, margin)
+  vacated = entries[block.previous].hole + block.footprint() + block.hole
+  rest = entries[owner].hole - margin - block.footprint()
+  left = with_hole(bare, block.previous, vacated)
+  spaced = with_hole(left, owner, margin)
+  after = with_hole(spaced, slot, rest)
   claim is_resident(entries, block.previous), block.previous != slot
   claim has_neighbors(copied, slot),
     has_neighbors(unlinked(copied, slot), owner),
-    only_relinks(copied, relinked)
-  claim is_apart(copied, region_size), is_apart(relinked, region_size), is_apart(left, region_size)
-  claim is_apart(after, region_size), is_ring(after, region_size), only_moves(entries, after, slot)
+    only_relinks(copied, bare)
+  claim is_resident(bare, block.previous), is_resident(left, owner), is_resident(spaced, slot)
+  claim bare[block.previous].hole == 0, left[owner].hole == 0, spaced[slot].hole == 0
+  claim is_apart(copied, region_size), is_apart(bare, region_size), is_apart(left, region_size)
+  claim is_apart(spaced, region_size), is_apart(after, region_size)
+  claim is_ring(after, region_size), only_moves(entries, after, slot)
   claim free_total(after) == free_total(entries)
 
-  prove is_in_ring(entries, region_size, slot), is_in_ring(entries, region_size, owner)
-  prove block.previous != slot,
-    block.next != slot,
-    entries[owner].next != slot,
-    entries[owner].next != block.next
+  ring_may_relink(entries, region_size, slot, owner, margin)
+  copying_unlists_holes(entries, slot, owner, margin)
   relinking_keeps_holes(copied, slot, owner)
-  transfer_is_ring(entries, after, region_size, slot, owner)
-  inner_is_apart(left, after, region_size)
-  inner_is_apart(relinked, left, region_size)
-  inner_is_apart(copied, relinked, region_size)
-  prove free_total(copied)
-    == free_total(entries) - entries[block.previous].hole - block.hole - entries[owner].hole
+  relinking_sets_links(copied, slot, owner)
+  prove is_resident(bare, block.previous), is_resident(left, owner), is_resident(spaced, slot)
+  prove bare[block.previous].hole == 0, left[owner].hole == 0, spaced[slot].hole == 0
+  prove free_total(after) == free_total(entries) by {
+    hole_changes_total(bare, block.previous, vacated)
+    hole_changes_total(left, owner, margin)
+    hole_changes_total(spaced, slot, rest)
+  }
+
+  steps_make_a_transfer(entries, copied, bare, slot, owner, margin)
+  transfer_is_ring(entries, after, region_size, slot, owner, margin)
+  inner_is_apart(spaced, after, region_size)
+  inner_is_apart(left, spaced, region_size)
+  inner_is_apart(bare, left, region_size)
+  inner_is_apart(copied, bare, region_size)
 }
 
 // Whether two tables differ in nothing that the ring or the lists of holes depend on.

@@ -11,6 +11,11 @@ spec fn counts_victims(entries: [Entry], run: Run, victims: State?) -> Bool {
     and run.dropped == total_in(entries, :victims(victims), run.anchor, run.last)
 }
 
+spec fn may_choose(entries: [Entry], only: Slot?, choice: Run?) -> Bool {
+  run = choice else return true
+  counts_victims(entries, run, :discardable) and is_allowed(only, run.anchor)
+}
+
 spec fn makes_room(entries: [Entry], run: Run, need: Int, victims: State?) -> Bool {
   counts_victims(entries, run, victims) and room_in(entries, run.anchor, run.last, victims) >= need
 }

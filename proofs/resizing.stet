@@ -23,16 +23,10 @@ proof fn copying_keeps_contents(before: HandleHeap, after: HandleHeap, slot: Int
   after.holes.ignore_write(after.entries(), slot, before.arena(), after.arena())
 }
 
-proof fn listing_keeps_contents(
-  before: HandleHeap,
-  start: HandleHeap,
-  after: HandleHeap,
-  owner: Int,
-  hole: Int,
-) {
-  require start.has_contents_of(before), after.entries() == with_hole(start.entries(), owner, hole)
-  require keeps_contents(after.entries(), start.arena(), after.arena())
-  claim after.has_contents_of(before)
+spec fn HandleHeap.has_changed_hole(self, before: HandleHeap, owner: Int, hole: Int) -> Bool {
+  @entries() == with_hole(before.entries(), owner, hole)
+    and @holes.lists_all(@entries(), @arena())
+    and @has_contents_of(before)
 }
 
 // What `set_size` does.
@@ -122,6 +116,7 @@ proof fn sliding_up_goes_on(
   anchor: Int,
   last: Int,
   slot: Int,
+  gap: Int,
 ) {
   require is_ring(before, region_size), is_ring(after, region_size), is_run(before, anchor, last)
   require is_in_run(before, anchor, last, slot), is_slid_up(before, after, slot, last)
@@ -134,8 +129,8 @@ proof fn sliding_up_goes_on(
   claim is_reached(before, anchor, last, previous)
   claim if after[slot].is_in(:condemned) {
     is_slid_up(before, absorbed(after, slot), previous, last)
-  } else {
-    is_slid_up(before, layout.raised(after, slot), previous, last)
+  } else if gap <= after[slot].hole {
+    is_slid_up(before, shifted(after, slot, after[slot].hole - gap), previous, last)
   }
 
   prove is_slid(before, after, slot, last), is_relinked(before[slot], after[slot])
@@ -154,8 +149,8 @@ proof fn sliding_up_goes_on(
     }
 
     prove is_slid_up(before, absorbed(after, slot), previous, last)
-  } else {
-    prove is_slid_up(before, layout.raised(after, slot), previous, last)
+  } else if gap <= after[slot].hole {
+    prove is_slid_up(before, shifted(after, slot, after[slot].hole - gap), previous, last)
   }
 }
 
@@ -211,35 +206,59 @@ proof fn releasing_keeps_contents(
   absorbing_keeps_ring(start.entries(), start.arena().size, slot)
 }
 
-spec fn has_slid_upper_part(before: [Entry], after: [Entry], run: Run, growing: Int) -> Bool {
-  is_run(before, run.anchor, run.last)
-    and is_reached(before, run.anchor, run.last, growing)
+spec fn has_slid_upper_part(
+  before: [Entry],
+  after: [Entry],
+  region_size: Int,
+  run: Run,
+  growing: Int,
+) -> Bool {
+  is_ring(before, region_size)
+    and is_run(before, run.anchor, run.last)
+    and is_in_run(before, run.anchor, run.last, growing)
     and is_slid_up(before, after, growing, run.last)
 }
 
-proof fn lower_part_stays(before: [Entry], after: [Entry], run: Run, growing: Int) {
-  require has_slid_upper_part(before, after, run, growing)
-  claim is_slid(before, after, growing, run.last)
+proof fn lower_part_stays(
+  before: [Entry],
+  after: [Entry],
+  region_size: Int,
+  run: Run,
+  growing: Int,
+) {
+  require has_slid_upper_part(before, after, region_size, run, growing)
+
+  below = before[growing].previous
+  claim is_slid(before, after, growing, run.last), after[growing].previous == below
   claim every slot in 0..before.size {
-    is_in_run(after, run.anchor, growing, slot) == is_in_run(before, run.anchor, growing, slot)
+    is_in_run(after, run.anchor, below, slot)
+      == (slot != growing and is_in_run(before, run.anchor, growing, slot))
   }
 
-  claim is_run(after, run.anchor, growing)
+  claim is_run(after, run.anchor, below)
+
+  run_takes_in_anchor(before, region_size, run.anchor, run.last, growing)
+  prove is_slid(before, after, growing, run.last)
+  prove is_relinked(before[below], after[below]), is_relinked(before[run.anchor], after[run.anchor])
 }
 
 proof fn parts_make_a_slide(
   before: [Entry],
   raised: [Entry],
   after: [Entry],
+  region_size: Int,
   run: Run,
   growing: Int,
 ) {
-  require has_slid_upper_part(before, raised, run, growing),
-    is_slid(raised, after, run.anchor, growing)
+  require has_slid_upper_part(before, raised, region_size, run, growing)
+  require not before[growing].is_in(:condemned)
+  require is_slid(raised, after, run.anchor, before[growing].previous)
   claim is_slid(before, after, run.anchor, run.last)
   claim every slot, entry in after {
     if entry.is_resident() { is_resident(raised, slot) }
   }
+
+  lower_part_stays(before, raised, region_size, run, growing)
 }
 
 // What making room may do to the blocks.

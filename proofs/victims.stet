@@ -3,10 +3,6 @@
 
 part of plans
 
-spec fn is_same(a: Region, b: Region) -> Bool {
-  a.entries() == b.entries() and a.arena() == b.arena()
-}
-
 spec fn is_reached(entries: [Entry], run: Run, slot: Int) -> Bool {
   is_resident(entries, run.anchor)
     and is_resident(entries, run.last)
@@ -230,12 +226,6 @@ proof fn run_needs_every_victim(
 spec fn may_drop(entries: [Entry], victim: Slot?) -> Bool {
   slot = victim else return true
   is_resident(entries, slot) and entries[slot].pins == 0 and entries[slot].is_in(:discardable)
-}
-
-// If there's a victim, it's one of this run's discardable blocks.
-spec fn is_pick(entries: [Entry], anchor: Int, last: Int, victim: Slot?) -> Bool {
-  slot = victim else return true
-  is_in_run(entries, anchor, last, slot) and entries[slot].is_in(:discardable)
 }
 
 proof fn one_block_is_a_run(entries: [Entry], slot: Slot) {
