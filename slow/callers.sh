@@ -1,0 +1,53 @@
+#!/bin/sh
+# Checks that a program whose own claims rely on the heap's can be proved and released.
+#
+# `stet add` leaves out proofs/found, so an importer has to find every proof again. Each program
+# here is a new project with an empty cache. Run this after any change to the code or its proofs.
+set -eu
+
+package=$(cd "$(dirname "$0")/.." && pwd)
+work=$(mktemp -d)
+trap 'rm -rf "$work"' EXIT
+
+# Takes a name, and what the release should print. The program comes from standard input.
+check() {
+  echo "$1"
+  mkdir "$work/$1"
+  cd "$work/$1"
+  export STET_CACHE="$work/$1.cache"
+  { stet new . tool empty && stet add "$package" mem/handleheap; } </dev/null >"$work/log" 2>&1 \
+    && cat >src/main.stet \
+    && { stet check --fix && stet prove && stet release; } >"$work/log" 2>&1 \
+    || { cat "$work/log"; exit 1; }
+  [ "$(out/main)" = "$2" ] || { echo "expected $2, but got $(out/main)"; exit 1; }
+}
+
+# Takes a name, a call, what it leaves unchanged of a pinned block, and the bytes that are then free.
+check_pinned() {
+  check "$1" "$4" <<END
+import mem/handleheap { Handle, HandleHeap }
+
+pub fn load(edit heap: HandleHeap, mine: Handle) {
+  proved require heap.is_valid() and heap.block(mine).pins > 0
+  claim heap.block(mine)$3 == (old heap).block(mine)$3
+
+  $2
+}
+
+fn main() {
+  var heap = HandleHeap.new(4096, 16)
+  mine = heap.allocate(16)
+  _ = heap.pin(mine)
+  load(edit heap, mine)
+  Console.print("{heap.free_bytes}")
+}
+END
+}
+
+for variant in plain reported; do
+  report=""
+  if [ $variant = reported ]; then report=', change => Console.print("{change is :moved(_)}")'; fi
+  check_pinned "allocate-$variant" "_ = heap.allocate(100$report)" "" 3432
+  check_pinned "duplicate-$variant" "_ = heap.duplicate(mine$report)" "" 3520
+  check_pinned "resize-$variant" "heap.resize(heap.allocate(8), 100$report)" .address 3432
+done
