@@ -51,3 +51,39 @@ for variant in plain reported; do
   check_pinned "duplicate-$variant" "_ = heap.duplicate(mine$report)" "" 3520
   check_pinned "resize-$variant" "heap.resize(heap.allocate(8), 100$report)" .address 3432
 done
+
+# This relies on every call that changes a heap, with reports that edit and that use a port.
+check every-call "1 3352" <<'END'
+import mem/handleheap { Change, Handle, HandleHeap }
+
+pub fn use_others(edit heap: HandleHeap, mine: Handle, edit changes: List<Change>) {
+  proved require heap.is_valid() and heap.block(mine).pins > 0
+  claim heap.block(mine) == (old heap).block(mine)
+
+  proof heap.knows_its_handles(mine)
+  first = heap.allocate(8, change => changes.push(change))
+  second = heap.duplicate(first, _ => Console.print("made room"))
+  _ = heap.pin(second)
+  heap.set_discardable(second, true)
+  heap.unpin(second)
+  heap.free(first)
+}
+
+pub fn grow(edit heap: HandleHeap, mine: Handle, size: Size) -> Int {
+  proved require heap.is_valid()
+  claim if succeeds { heap.block(mine).is_resized((old heap).block(mine), size) }
+
+  var moves = 0
+  heap.resize(mine, size, _ => { moves += 1 })
+  moves
+}
+
+fn main() {
+  var heap = HandleHeap.new(4096, 16), changes = List<Change>()
+  mine = heap.allocate(16)
+  _ = heap.pin(mine)
+  use_others(edit heap, mine, edit changes)
+  moves = grow(edit heap, mine, 192)
+  Console.print("{moves} {heap.free_bytes}")
+}
+END
