@@ -160,17 +160,22 @@ The claims are on the functions in handleheap.stet, and those about a series of 
 proved.stet. layout.stet, stretches.stet and the end of growth.stet define their terms, and proofs/
 has the lemmas.
 
+Your own claims can rely on these. Your project then proves the package's again, with your `report`,
+which takes about a minute the first time. slow/callers.sh has examples, and checks that each can be
+proved and released in a new project. Run it after you change the package.
+
 **Where the proofs stop:**
 - They're about calls that return. It isn't proved that no call panics or loops forever.
 - They take it that you use a handle only with the heap that it came from.
 - `allocate`, `duplicate` and `resize` are proved with no `report`, and with those that this
-  repository's programs pass. Your own `report` isn't covered, but it can't reach the heap during
-  the call.
+  repository's programs pass. Your own `report` isn't covered unless your claims rely on the call,
+  but it can't reach the heap during the call.
 
 **Checked on every call:** that the room which was found or made is enough for the new or resized
-block, and that a block which moves to a hole isn't sent to the one just after it. Neither is proved,
-and the proofs that blocks stay apart and keep their bytes rely on these checks. So a mistake there
-would be a panic, and not a refusal or a damaged block. Most indexes and sums are checked too.
+block, that a resize moves each block by a multiple of 8 and within its holes, and that a block which
+moves to a hole isn't sent to the one just after it. None of these is proved, and the proofs that
+blocks stay apart and keep their bytes rely on these checks. So a mistake there would be a panic, and
+not a refusal or a damaged block. Most indexes and sums are checked too.
 
 **Only tested:**
 - That a slide copies the least for the blocks that were dropped, and that none was dropped which

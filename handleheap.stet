@@ -751,33 +751,61 @@ fn HandleHeap.move_past_others(edit self, slot: Slot, owner: Slot, margin: Int) 
   }
 
   previous = @region.get(slot, :previous)
-  footprint = @region.footprint(slot)
-  below = @take_hole(previous)
-  above = @take_hole(slot)
-  hole = @take_hole(owner)
-  prove if is_valid {
-    @has_contents_of(before) and @may_copy(slot, entries[owner].end() + margin)
+  vacated = @region.get(previous, :hole) + @region.capacity(slot)
+  rest = @region.get(owner, :hole) - margin - @region.footprint(slot)
+  @copy_to_hole(slot, owner, margin)
+  spec moved = self
+  @give_hole(previous, vacated)
+  spec left = self
+  @give_hole(owner, margin)
+  spec spaced = self
+  @give_hole(slot, rest)
+  proof if is_valid {
+    contents_carry_over(before, moved, left)
+    contents_carry_over(before, left, spaced)
+    contents_carry_over(before, spaced, self)
+  }
+}
+
+// The first half of that, which takes away the holes that will change.
+fn HandleHeap.copy_to_hole(edit self, slot: Slot, owner: Slot, margin: Int) {
+  spec before = old self
+  spec entries = before.entries()
+  spec is_valid = before.is_laid_out() and layout.may_transfer(entries, slot, owner, margin)
+
+  claim if is_valid {
+    @entries() == layout.relinked(entries, slot, owner, margin)
+      and @holes.lists_all(@entries(), @arena())
+      and @has_contents_of(before)
   }
 
+  proof if is_valid {
+    layout.transfer_keeps_ring(entries, @arena().size, slot, owner, margin)
+  }
+
+  _ = @take_hole(@region.get(slot, :previous))
+  spec first = self
+  _ = @take_hole(slot)
+  spec second = self
+  _ = @take_hole(owner)
+  spec unlisted = self
+  prove if is_valid { @may_copy(slot, entries[owner].end() + margin) }
   @copy_block(slot, @region.end(owner) + margin)
-  spec copied = @entries()
+  spec copied = self
   prove if is_valid {
-    copied == layout.copied_to_hole(entries, slot, owner, margin)
+    @entries() == layout.copied_to_hole(entries, slot, owner, margin)
   }
 
   @region.unlink(slot)
   @region.link(slot, owner)
   proof if is_valid {
     prove @entries() == layout.relinked(entries, slot, owner, margin)
-    @holes.ignore_edit(copied, @entries(), @arena())
-    prove @has_contents_of(before)
-    prove below == entries[previous].hole, above == entries[slot].hole, hole == entries[owner].hole
-    prove footprint == entries[slot].footprint()
+    relinking_keeps_contents(copied, self)
+    contents_carry_over(before, first, second)
+    contents_carry_over(before, second, unlisted)
+    contents_carry_over(before, unlisted, copied)
+    contents_carry_over(before, copied, self)
   }
-
-  @give_hole(previous, below + footprint + above)
-  @give_hole(owner, margin)
-  @give_hole(slot, hole - margin - footprint)
 }
 
 // These two say of the whole heap what `Holes.remove` and `Holes.add` do.

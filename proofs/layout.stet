@@ -400,7 +400,7 @@ spec fn is_transfer(before: [Entry], after: [Entry], slot: Int, owner: Int, marg
   }
 }
 
-spec fn may_transfer(entries: [Entry], slot: Int, owner: Int, margin: Int) -> Bool {
+pub spec fn may_transfer(entries: [Entry], slot: Int, owner: Int, margin: Int) -> Bool {
   is_resident(entries, slot)
     and is_resident(entries, owner)
     and slot != origin

@@ -29,6 +29,24 @@ spec fn HandleHeap.has_changed_hole(self, before: HandleHeap, owner: Int, hole: 
     and @has_contents_of(before)
 }
 
+proof fn contents_carry_over(first: HandleHeap, second: HandleHeap, third: HandleHeap) {
+  require second.has_contents_of(first), third.has_contents_of(second)
+  require every slot, entry in third.entries() {
+    entry.is_resident() == second.entries()[slot].is_resident()
+  }
+
+  claim third.has_contents_of(first)
+}
+
+proof fn relinking_keeps_contents(before: HandleHeap, after: HandleHeap) {
+  require before.holes.lists_all(before.entries(), before.arena())
+  require layout.only_relinks(before.entries(), after.entries())
+  require identical(after.holes, before.holes), after.arena() == before.arena()
+  claim after.holes.lists_all(after.entries(), after.arena()), after.has_contents_of(before)
+
+  after.holes.ignore_edit(before.entries(), after.entries(), after.arena())
+}
+
 // What `set_size` does.
 spec fn HandleHeap.has_resized(self, before: HandleHeap, slot: Int, size: Int) -> Bool {
   is_resident(before.entries(), slot)

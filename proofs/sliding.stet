@@ -61,6 +61,8 @@ spec fn HandleHeap.is_sliding(
   owner: Int,
   gap: Int,
 ) -> Bool {
+  opaque
+
   whole = with_hole(@entries(), owner, gap)
   is_ring(before.entries(), before.arena().size)
     and is_ring(whole, @arena().size)
@@ -101,7 +103,15 @@ proof fn slide_starts(before: HandleHeap, after: HandleHeap, run: Run, gap: Int)
   claim after.is_sliding(before, run, run.anchor, run.anchor, gap)
 }
 
-proof fn passing_goes_on(
+// The run up to `next` has just one more block than the run up to `slot`, which is `next`.
+spec fn ends_one_later(entries: [Entry], anchor: Int, slot: Int, next: Int) -> Bool {
+  every other in 0..entries.size {
+    is_in_run(entries, anchor, next, other)
+      == (other == next or is_in_run(entries, anchor, slot, other))
+  }
+}
+
+proof fn passing_has_next(
   before: [Entry],
   after: [Entry],
   region_size: Int,
@@ -118,24 +128,82 @@ proof fn passing_goes_on(
     next != owner,
     after[next].pins == 0,
     after[next].previous == owner
-  claim after[next].address == after[owner].limit()
-  claim has_passed(before, absorbed(after, next), run, next, owner)
-    or not after[next].is_in(:condemned)
-  claim has_passed(before, lowered(after, next), run, next, next) or after[next].is_in(:condemned)
+  claim after[next].address == after[owner].limit(), has_neighbors(after, next)
+  claim is_in_run(before, run.anchor, run.last, next), before[slot].end() < before[next].end()
+  claim ends_one_later(before, run.anchor, slot, next), is_relinked(before[next], after[next])
+  claim after[next].next == before[next].next
 
+  unfold has_passed(before, after, run, slot, owner)
   ring_is_in_order(before, region_size)
   stretches.next_is_nearest(before, slot)
   prove is_in_run(before, run.anchor, run.last, next), next != origin
+  prove is_relinked(before[next], after[next])
   prove is_in_ring(after, region_size, owner), is_in_ring(after, region_size, next)
+}
 
-  prove every other in 0..before.size {
-    is_in_run(before, run.anchor, next, other)
-      == (other == next or is_in_run(before, run.anchor, slot, other))
+proof fn dropping_passes_one(
+  before: [Entry],
+  start: [Entry],
+  after: [Entry],
+  anchor: Int,
+  slot: Int,
+  next: Int,
+) {
+  require is_slid(before, start, anchor, slot), layout.only_drops(start, after, next)
+  require is_resident(before, next), before[next].is_in(:condemned)
+  require not is_in_run(before, anchor, slot, next), ends_one_later(before, anchor, slot, next)
+  claim is_slid(before, after, anchor, next)
+}
+
+proof fn passing_drops(
+  before: [Entry],
+  after: [Entry],
+  region_size: Int,
+  run: Run,
+  slot: Int,
+  owner: Int,
+) {
+  require is_ring(before, region_size), is_ring(after, region_size), is_resident(after, owner)
+  require has_passed(before, after, run, slot, owner), slot != run.last
+
+  next = after[owner].next
+
+  require is_resident(after, next), after[next].is_in(:condemned)
+
+  claim has_passed(before, absorbed(after, next), run, next, owner)
+
+  unfold has_passed(before, after, run, slot, owner)
+  passing_has_next(before, after, region_size, run, slot, owner)
+  absorbing_keeps_ring(after, region_size, next)
+  dropping_passes_one(before, after, absorbed(after, next), run.anchor, slot, next)
+  prove every other, now in absorbed(after, next) {
+    now.next == if other == owner { after[next].next } else { after[other].next }
   }
 
-  if after[next].is_in(:condemned) {
-    prove is_slid(before, absorbed(after, next), run.anchor, next)
-  }
+  unfold has_passed(before, absorbed(after, next), run, next, owner)
+}
+
+proof fn passing_moves(
+  before: [Entry],
+  after: [Entry],
+  region_size: Int,
+  run: Run,
+  slot: Int,
+  owner: Int,
+) {
+  require is_ring(before, region_size), is_ring(after, region_size), is_resident(after, owner)
+  require has_passed(before, after, run, slot, owner), slot != run.last
+
+  next = after[owner].next
+
+  require is_resident(after, next), not after[next].is_in(:condemned)
+
+  claim has_passed(before, lowered(after, next), run, next, next)
+
+  unfold has_passed(before, after, run, slot, owner)
+  passing_has_next(before, after, region_size, run, slot, owner)
+  prove is_slid(before, lowered(after, next), run.anchor, next)
+  unfold has_passed(before, lowered(after, next), run, next, next)
 }
 
 proof fn slide_has_next(
@@ -152,9 +220,10 @@ proof fn slide_has_next(
   next = entries[owner].next
   claim is_resident(entries, next), next != origin, has_neighbors(entries, next)
   claim entries[next].address - gap >= entries.size
+  claim is_resident(entries, owner), heap.holes.lists_all(entries, heap.arena())
 
   whole = with_hole(entries, owner, gap)
-  passing_goes_on(before.entries(), whole, heap.arena().size, run, slot, owner)
+  passing_has_next(before.entries(), whole, heap.arena().size, run, slot, owner)
 }
 
 proof fn gap_takes_in_victim(entries: [Entry], owner: Int, gap: Int, slot: Int) {
@@ -207,13 +276,17 @@ proof fn slide_drops(
 
   whole = with_hole(start.entries(), owner, gap)
   size = start.arena().size
-  passing_goes_on(before.entries(), whole, size, run, slot, owner)
+  unfold start.is_sliding(before, run, slot, owner, gap)
+  passing_has_next(before.entries(), whole, size, run, slot, owner)
+  passing_drops(before.entries(), whole, size, run, slot, owner)
   absorbing_keeps_ring(whole, size, next)
   emptying_keeps_apart(unlisted.entries(), size, next)
   after.holes.ignore_edit(unlisted.entries(), after.entries(), after.arena())
   gap_takes_in_victim(start.entries(), owner, gap, next)
   prove unlisted.has_contents_of(before)
   prove after.has_contents_of(before)
+  prove is_apart(absorbed(whole, next), size), is_resident(after.entries(), owner)
+  unfold after.is_sliding(before, run, next, owner, gap + entry.footprint() + entry.hole)
 }
 
 proof fn slide_moves(
@@ -243,7 +316,9 @@ proof fn slide_moves(
 
   whole = with_hole(start.entries(), owner, gap)
   size = start.arena().size
-  passing_goes_on(before.entries(), whole, size, run, slot, owner)
+  unfold start.is_sliding(before, run, slot, owner, gap)
+  passing_has_next(before.entries(), whole, size, run, slot, owner)
+  passing_moves(before.entries(), whole, size, run, slot, owner)
   layout.lowering_keeps_ring(whole, size, next)
   prove with_hole(after.entries(), next, gap + entry.hole) == lowered(whole, next)
   layout.inner_is_apart(after.entries(), lowered(whole, next), size)
@@ -260,6 +335,7 @@ proof fn slide_moves(
   )
   prove unlisted.has_contents_of(before)
   prove after.has_contents_of(before)
+  unfold after.is_sliding(before, run, next, next, gap + entry.hole)
 }
 
 proof fn slide_ends(
