@@ -106,9 +106,7 @@ pub fn Region.has_flag(self, slot: Slot) -> Bool { @bytes[Int(slot) + flag_offse
 pub fn Region.set_flag(edit self, slot: Slot, flag: Bool) {
   claim if is_slot((old self).entries(), slot) { @is_same(old self) }
 
-  spec before = self
   @bytes[Int(slot) + flag_offset] = if flag { 1 } else { 0 }
-  proof edits_one_entry(before, self, slot)
 }
 
 pub fn Region.serial(self, slot: Slot) -> u64 {

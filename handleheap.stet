@@ -696,7 +696,6 @@ fn HandleHeap.shift(edit self, slot: Slot, distance: Int) {
   }
 
   proof if is_valid {
-    layout.previous_is_resident(entries, @arena().size, slot)
     layout.shifting_keeps_ring(entries, @arena().size, slot, distance)
   }
 

@@ -43,7 +43,6 @@ pub fn Leader.find(edit self, edit region: Region, anchor: Slot, last: Slot) -> 
   while @seen_to != last {
     invariant if is_valid { @is_behind(entries, last) }
 
-    proof if is_valid { stretches.next_is_nearest(entries, @seen_to) }
     @seen_to = region.get(@seen_to, :next)
     if region.has_state(@seen_to, :discardable) { @back = @pick(region, @back, @seen_to) }
   }

@@ -315,13 +315,6 @@ pub proof fn shifting_keeps_ring(entries: [Entry], region_size: Int, slot: Int, 
   }
 }
 
-pub proof fn previous_is_resident(entries: [Entry], region_size: Int, slot: Int) {
-  require is_ring(entries, region_size), is_resident(entries, slot)
-  claim is_resident(entries, entries[slot].previous)
-
-  prove is_in_ring(entries, region_size, slot)
-}
-
 // The table once a block has grown into its hole, or given some of its memory to it.
 pub spec fn with_size(entries: [Entry], slot: Int, size: Int) -> [Entry] {
   entry = entries.get(slot) else return entries
@@ -523,8 +516,6 @@ spec fn is_copied(before: [Entry], after: [Entry], slot: Int, owner: Int, margin
 proof fn ring_may_relink(entries: [Entry], region_size: Int, slot: Int, owner: Int, margin: Int) {
   require is_ring(entries, region_size), may_transfer(entries, slot, owner, margin)
   claim may_relink(entries, slot, owner), is_resident(entries, entries[slot].previous)
-
-  prove is_in_ring(entries, region_size, slot), is_in_ring(entries, region_size, owner)
 }
 
 proof fn steps_make_a_transfer(
@@ -611,6 +602,8 @@ pub proof fn transfer_keeps_ring(
   relinking_sets_links(copied, slot, owner)
   prove is_resident(bare, block.previous), is_resident(left, owner), is_resident(spaced, slot)
   prove bare[block.previous].hole == 0, left[owner].hole == 0, spaced[slot].hole == 0
+
+  // The three holes that are given back add up to the three that were taken.
   prove free_total(after) == free_total(entries) by {
     hole_changes_total(bare, block.previous, vacated)
     hole_changes_total(left, owner, margin)

@@ -43,8 +43,6 @@ proof fn relinking_keeps_contents(before: HandleHeap, after: HandleHeap) {
   require layout.only_relinks(before.entries(), after.entries())
   require identical(after.holes, before.holes), after.arena() == before.arena()
   claim after.holes.lists_all(after.entries(), after.arena()), after.has_contents_of(before)
-
-  after.holes.ignore_edit(before.entries(), after.entries(), after.arena())
 }
 
 // What `set_size` does.
@@ -158,9 +156,10 @@ proof fn sliding_up_goes_on(
   run_takes_in_anchor(before, region_size, anchor, last, slot)
   if after[slot].is_in(:condemned) {
     absorbing_keeps_ring(after, region_size, slot)
+
+    // The dropped block joins those that have been dealt with.
     dropping_extends_slide(before, after, absorbed(after, slot), previous, slot, last)
     next = after[slot].next
-    prove is_in_ring(before, region_size, next)
     prove every other, now in absorbed(after, slot) {
       now.address == after[other].address
         and (other == next or now.previous == after[other].previous)
@@ -254,10 +253,6 @@ proof fn lower_part_stays(
   }
 
   claim is_run(after, run.anchor, below)
-
-  run_takes_in_anchor(before, region_size, run.anchor, run.last, growing)
-  prove is_slid(before, after, growing, run.last)
-  prove is_relinked(before[below], after[below]), is_relinked(before[run.anchor], after[run.anchor])
 }
 
 proof fn parts_make_a_slide(

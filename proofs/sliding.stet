@@ -133,11 +133,8 @@ proof fn passing_has_next(
   claim ends_one_later(before, run.anchor, slot, next), is_relinked(before[next], after[next])
   claim after[next].next == before[next].next
 
-  unfold has_passed(before, after, run, slot, owner)
   ring_is_in_order(before, region_size)
   stretches.next_is_nearest(before, slot)
-  prove is_in_run(before, run.anchor, run.last, next), next != origin
-  prove is_relinked(before[next], after[next])
   prove is_in_ring(after, region_size, owner), is_in_ring(after, region_size, next)
 }
 
@@ -200,10 +197,7 @@ proof fn passing_moves(
 
   claim has_passed(before, lowered(after, next), run, next, next)
 
-  unfold has_passed(before, after, run, slot, owner)
   passing_has_next(before, after, region_size, run, slot, owner)
-  prove is_slid(before, lowered(after, next), run.anchor, next)
-  unfold has_passed(before, lowered(after, next), run, next, next)
 }
 
 proof fn slide_has_next(
@@ -286,7 +280,6 @@ proof fn slide_drops(
   prove unlisted.has_contents_of(before)
   prove after.has_contents_of(before)
   prove is_apart(absorbed(whole, next), size), is_resident(after.entries(), owner)
-  unfold after.is_sliding(before, run, next, owner, gap + entry.footprint() + entry.hole)
 }
 
 proof fn slide_moves(
