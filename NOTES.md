@@ -1,7 +1,9 @@
 # Notes
 
 ## Open questions
-There are none.
+- Should the limit of 30 times the heap hold for any number of buffers that grow in turn? It does for
+  two, three and eight in the ticket's heaps, but not for five, seven or many more (see README.md).
+  No simple rule for the spare bytes that I tried met it while each call has to copy the least.
 
 ## Rules that must always hold
 1. A pinned block stays where it is. It's never moved, dropped or freed.

@@ -109,17 +109,25 @@ bench/main.stet frees and allocates blocks of 8 to 256 bytes. On one server core
 
 | Blocks | 60% full | 97% full, with sliding | Overfull, with dropping |
 |-:|-:|-:|-:|
-| 400 | 140 ns | 0.9 µs | 3.6 µs |
-| 8,000 | 170 ns | 16 µs | 67 µs |
-| 64,000 | 660 ns | 390 µs | 480 µs |
+| 400 | 90 ns | 0.6 µs | 2.1 µs |
+| 8,000 | 100 ns | 12 µs | 27 µs |
+| 64,000 | 470 ns | 190 µs | 180 µs |
 
 Resizing such blocks at random took:
 
 | Blocks | 60% full | 97% full, with sliding |
 |-:|-:|-:|
-| 400 | 120 ns | 2.5 µs |
-| 8,000 | 180 ns | 54 µs |
-| 64,000 | 530 ns | 590 µs |
+| 400 | 70 ns | 1.6 µs |
+| 8,000 | 100 ns | 34 µs |
+| 64,000 | 390 ns | 450 µs |
+
+Buffers that grow in turn are seldom copied, until the free bytes near them run out. Each call has to
+copy the least, so five or more can then pass the last few among themselves. Growing each by 64 until
+16 MiB was full copied this many times the heap's size:
+
+| Buffers | 1 | 2 | 3 | 4 | 5 | 6 | 7 | 8 | 9 to 16 |
+|-|-:|-:|-:|-:|-:|-:|-:|-:|-:|
+| Copied | 0 | 0.5 | 6 | 1.5 | 45 | 6 | 98 | 6 | 29 to 244 |
 
 ## What's proved, and what's tested
 **Proved,** of the real bytes of a region of any size, after any calls since `HandleHeap.new`:
@@ -188,8 +196,8 @@ not a refusal or a damaged block. Most indexes and sums are checked too.
   tests/cache.tests counts a cache's misses.
 - That a resize takes the way that copies least, drops nothing needless, is no worse than dropping
   any one block, stays at its address in a tie, and shares the spare bytes. The model checks these
-  against every way to grow. tests/resize.tests has examples, which cover the other ties in
-  NOTES.md, and tests/growing.tests adds up the copying of buffers that grow in turn.
+  against every way to grow. tests/stretches.tests and the examples in tests/resize.tests cover the
+  other ties in NOTES.md, and tests/growing.tests adds up the copying of buffers that grow in turn.
 - That a duplicate picks the same hole, and slides and drops the same blocks, as an allocation would
   if the original weren't discardable. tests/model.tests compares the two, and tests/duplicate.tests
   has examples.

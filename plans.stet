@@ -301,12 +301,8 @@ fn best_lone_victim(edit region: Region, pin: Slot, request: any Request) -> Slo
 
   claim if is_valid { region.is_same(old region) and may_drop(entries, result) }
 
-  var best: Run? = none
-  var victim: Slot? = none
-  var largest = Leader(:largest, pin)
-  var anchor = pin
-  var last = pin
-  var holes = Int(region.get(pin, :hole)), blocks = 0
+  var best: Run? = none, victim: Slot? = none, largest = Leader(:largest, pin)
+  var anchor = pin, last = pin, holes = Int(region.get(pin, :hole)), blocks = 0
   loop {
     invariant if is_valid {
       region.is_same(old region)
