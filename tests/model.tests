@@ -162,7 +162,7 @@ fn Model.make_room(edit self, need: Int, candidates: [Block], changes: [Change])
   expect @least_copying(before.filter(block => not victims.has(block)), need) == copied
 }
 
-// What a resize costs, in NOTES.md's order of preference: the bytes that are copied, and whether
+// What a resize costs, in README.md's order of preference: the bytes that are copied, and whether
 // the block itself moves. stretches.tests and resize.tests check the later ties.
 type Cost = (Int, Bool)
 

@@ -14,7 +14,7 @@ type Fate = moved(Int) | dropped(Int)
 // The counts are of bytes, and `born` is that of the last block to be moved or dropped.
 data Way { fates: List<Fate> = [], copied: Int = 0, dropped: Int = 0, born: Int = 0 }
 
-// NOTES.md's order of preference.
+// README.md's order of preference.
 fn Way.rank(self) -> (Int, Int, Int) { (@copied, @born, @dropped) }
 
 fn Way.add(edit self, piece: Piece, is_dropped: Bool) {
