@@ -1,8 +1,8 @@
 // Caches, in heaps that are full of discardable blocks.
 
 import random
-import ../handleheap { Change, Handle, HandleHeap }
-import ./scenes { Block, Scene }
+import ../handleheap { Handle, HandleHeap }
+import ./scenes { Scene }
 
 // Fills a heap with blocks that are never used again. Then uses the others in turn, allocating each
 // again if it's empty, and returns how often that was.
@@ -39,13 +39,6 @@ test "a few blocks that are in use each miss only once, whatever the sizes" (see
   used = List.filled_by(rng.between(2, 8), _ => Size(rng.between(0, 8 * limit)))
   unused = List.filled_by(rng.between(8, 40), _ => Size(8 * rng.between(limit, 2 * limit)))
   expect misses(unused, used, 100) == used.size
-}
-
-fn Scene.allocate(edit self, name: Str, size: Size) -> Text {
-  var changes = List<Change>()
-  handle = @heap.allocate(size, change => changes.push(change))
-  @blocks.push(Block { name, handle, contents: List.filled(size, u8(0)) })
-  changes.map(change => @describe(change)).join(", ")
 }
 
 test "the oldest blocks go in turn, though a new one is smaller" {

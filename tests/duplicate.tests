@@ -1,30 +1,6 @@
 // Examples of duplicating, in heaps that are laid out by hand.
 
-import ../handleheap { Change }
-import ./scenes { Block, Scene }
-
-// Returns the report or the failure, and checks every block's bytes. The new one is called "copy".
-fn Scene.duplicate(edit self, name: Str) -> Text {
-  handle = @handle(name)
-  memory = copy @heap.memory()
-  var changes = List<Change>()
-  twin = @heap.duplicate(handle, change => changes.push(change)) catch e {
-    expect changes.is_empty() and @heap.memory() == memory
-    return e.name
-  }
-
-  original = @blocks.first_where(block => block.name == name) else panic("it has a handle")
-  @blocks.push(Block { name: "copy", handle: twin, contents: original.contents })
-  expect @heap.status(handle) == :resident and @heap.status(twin) == :resident
-  @expect_contents()
-  changes.map(change => @describe(change)).join(", ")
-}
-
-fn Scene.expect_contents(self) {
-  for block in @blocks {
-    if @heap.bytes(block.handle) is some(bytes) { expect bytes == block.contents }
-  }
-}
+import ./scenes { Scene }
 
 test "a copy has the original's bytes, and keeps them whatever becomes of it" {
   var scene = Scene("A 13, hole 48", spare_handles: 1)

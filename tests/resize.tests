@@ -1,29 +1,6 @@
 // Examples of resizing, in heaps that are laid out by hand.
 
-import ../handleheap { Change }
 import ./scenes { Scene }
-
-// Returns the report or the failure, and checks every block's bytes.
-fn Scene.resize(edit self, name: Str, size: Size) -> Text {
-  handle = @handle(name)
-  memory = copy @heap.memory()
-  var changes = List<Change>()
-  @heap.resize(handle, size, change => changes.push(change)) catch e {
-    expect changes.is_empty() and @heap.memory() == memory
-    return e.name
-  }
-
-  for edit block in @blocks {
-    if block.name == name {
-      block.contents.truncate(size)
-      block.contents.grow_to(size, 0)
-    }
-
-    if @heap.bytes(block.handle) is some(bytes) { expect bytes == block.contents }
-  }
-
-  changes.map(change => @describe(change)).join(", ")
-}
 
 test "a block that's alone can take the whole heap, with no spare handle" {
   var scene = Scene("A 600, hole 400")
@@ -116,7 +93,7 @@ test "the blocks that are pushed up end in the middle of the spare bytes, which 
   expect scene.heap.free_bytes == 0
 }
 
-test "so does a block that moves, to within a whole step of its growth" {
+test "a moved or pushed block ends in the middle of the spare bytes, to within a step of growth" {
   (layout, report) = each(
     ("A 8, B 8, hole 56", "B 8 from 8 to 48"),
     ("hole 48, A 8, hole 8", "A 8 from 48 to 16"),
