@@ -36,6 +36,16 @@ test "a new block doesn't show what its memory last held" {
   expect heap.text(handle) == "\0\0\0\0\0\0\0\0"
 }
 
+test "a freed block's bytes stay in the region until they're used again" {
+  var heap = HandleHeap.new(88, 1)
+  first = heap.allocate(24)
+  if edit heap.bytes(first) is some(bytes) { bytes.fill(7) }
+  heap.free(first)
+  expect heap.memory().last_items(16) == List.filled(16, u8(7))
+  second = heap.allocate(24)
+  expect heap.bytes(second) == List.filled(24, u8(0))[..]
+}
+
 test "holes merge, in whatever order blocks are freed" {
   var heap = heap_with(24), handles = List<Handle>()
   for _ in 0..3 { handles.push(heap.allocate(8)) }
@@ -62,6 +72,13 @@ test "a region has to hold its table, and fit in 32 bits" {
   expect HandleHeap.new(63, each(1, 1 << 56)) fails :table_does_not_fit
   expect HandleHeap.new(64, 1) succeeds
   expect HandleHeap.new(1 << 32, 1) fails :region_too_large
+}
+
+test "a heap may have no handles, but its table still takes 32 bytes" {
+  var heap = HandleHeap.new(47, 0)
+  expect heap.free_bytes == 8
+  expect heap.allocate(0) fails :no_handles
+  expect HandleHeap.new(31, 0) fails :table_does_not_fit
 }
 
 test "a handle that's past the table finds nothing" {
@@ -166,4 +183,24 @@ test "a full cache of equal blocks drops the oldest" {
     heap.set_discardable(handles[count], true)
     if count >= 4 { expect changes == [Change.dropped(handles[count - 4])] }
   }
+}
+
+test "each error prints the same text, whichever call it comes from" {
+  texts = Map.of_pairs([
+    ("region_too_large", "a region has to be smaller than 4 GiB"),
+    ("table_does_not_fit", "the region is too small for a table of that many handles"),
+    ("no_room", "the heap can't make room for a block of that size"),
+    ("no_handles", "all of the heap's max_handles handles are in use"),
+    ("freed", "the block has been freed"),
+    ("empty", "the block has been dropped"),
+    ("pinned", "the block is pinned"),
+    ("not_pinned", "the block isn't pinned"),
+    ("too_many_pins", "the block already has 65535 pins"),
+  ])
+
+  for e in SetupError.all { expect texts.get(e.name) == "{e}" }
+  for e in AllocationError.all { expect texts.get(e.name) == "{e}" }
+  for e in ResizeError.all { expect texts.get(e.name) == "{e}" }
+  for e in DuplicateError.all { expect texts.get(e.name) == "{e}" }
+  for e in HandleError.all { expect texts.get(e.name) == "{e}" }
 }

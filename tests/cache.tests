@@ -1,7 +1,7 @@
 // Caches, in heaps that are full of discardable blocks.
 
 import random
-import ../handleheap { Handle, HandleHeap }
+import ../handleheap { Change, Handle, HandleHeap }
 import ./scenes { Scene }
 
 // Fills a heap with blocks that are never used again. Then uses the others in turn, allocating each
@@ -58,4 +58,43 @@ test "an older block goes before a smaller one" {
 test "copying less comes before age" {
   var scene = Scene("discardable A 16, B 8, hole 8, pinned P 8, discardable C 24")
   expect scene.allocate("X", 24) == "C dropped" and scene.address("X") == 40
+}
+
+test "a block keeps its age when it's resized, pinned or marked" {
+  var scene =
+    Scene("discardable A 8, pinned P 8, discardable B 16, pinned Q 8, hole 16", spare_handles: 1)
+  expect scene.resize("A", 16) == "A 8 from 0 to 40"
+  a = scene.handle("A")
+  _ = scene.heap.pin(a)
+  scene.heap.unpin(a)
+  scene.heap.set_discardable(a, true)
+  expect scene.allocate("X", 16) == "A dropped" and scene.address("X") == 40
+}
+
+test "a copy is as new as any other block, however old its original is" {
+  var scene = Scene("discardable A 16, discardable B 16, hole 16", spare_handles: 4)
+  expect scene.duplicate("A") == ""
+  scene.heap.set_discardable(scene.handle("copy"), true)
+  expect scene.allocate("X", 16) == "A dropped"
+  expect scene.allocate("Y", 16) == "B dropped"
+  expect scene.allocate("Z", 16) == "copy dropped"
+}
+
+test "empty handles fill the table until they're freed" {
+  var heap = HandleHeap.new(800, 16), handles = List<Handle>()
+  for count in 0..16 {
+    handles.push(heap.allocate(64))
+    heap.set_discardable(handles[count], true)
+  }
+
+  var changes = List<Change>()
+  expect heap.allocate(64, change => changes.push(change)) fails :no_handles
+  expect changes.is_empty()
+  for at, handle in handles {
+    expect heap.status(handle) == if at < 12 { :empty } else { :resident }
+  }
+
+  heap.free(handles[0])
+  _ = heap.allocate(64, change => changes.push(change))
+  expect changes == [Change.dropped(handles[12])]
 }

@@ -35,6 +35,16 @@ test "the original keeps its pins and its mark, and the copy has neither" {
   scene.expect_contents()
 }
 
+test "a block with all of the pins that it can have is still resized and duplicated" {
+  var scene = Scene("A 8, B 8, hole 24", spare_handles: 1)
+  a = scene.handle("A")
+  for _ in 0..65_535 { _ = scene.heap.pin(a) }
+  expect scene.resize("A", 16) == "B 8 from 8 to 24"
+  expect scene.duplicate("A") == "B 8 from 24 to 16" and scene.address("copy") == 24
+  expect scene.heap.pin(a) fails :too_many_pins
+  expect scene.heap.unpin(scene.handle("copy")) fails :not_pinned
+}
+
 test "blocks slide to make room for a copy" {
   var scene = Scene("A 32, hole 16, B 8, hole 16", spare_handles: 1)
   expect scene.duplicate("A") == "B 8 from 48 to 32" and scene.address("copy") == 40

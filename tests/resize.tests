@@ -120,6 +120,10 @@ test "spare bytes that come to less than two steps all lie just after the block"
   expect scene.resize("A", 80) == ""
 }
 
+test "the step is the change in the space that a block takes up, and not in its size" {
+  expect resized("A 13, pinned P 8, hole 64", 17) == "A 13 from 0 to 40"
+}
+
 test "blocks are dropped only if that meets the request" {
   var scene = Scene("discardable A 64, discardable B 32, C 16, hole 8")
   expect scene.resize("A", 112) == "no_room"
