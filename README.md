@@ -206,3 +206,13 @@ not a refusal or a damaged block. Most indexes and sums are checked too.
   these too.
 - That no order of the sizes makes a search slow. test/orders.stet times it in many layouts.
 - That calls end without a panic. test/largest.stet runs a million blocks in a region of 4 GiB.
+
+## Working on the package
+The checks are in four places.
+
+| Where | What belongs there | How to run it |
+|-|-|-|
+| NAME.tests, beside NAME.stet | Small tests of that one module, which can see its private names. | `stet test` |
+| tests/ | Tests of how the whole heap makes room, through its public calls alone. They're examples, or comparisons with slow models. To lay out a heap by hand, use the `Scene` in tests/scenes.tests. | `stet test` |
+| test/ | Scripts, which are built as programs because they need a real clock or 4 GiB of memory. | `stet test --scripts` |
+| slow/ | A script that takes minutes, so .ci/run leaves it out. Run it after you change the package. | `sh slow/callers.sh` |

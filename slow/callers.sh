@@ -10,7 +10,7 @@ work=$(mktemp -d)
 trap 'rm -rf "$work"' EXIT
 
 # Takes a name, and what the release should print. The program comes from standard input.
-check() {
+check_release() {
   echo "$1"
   mkdir "$work/$1"
   cd "$work/$1"
@@ -24,7 +24,7 @@ check() {
 
 # Takes a name, a call, what it leaves unchanged of a pinned block, and the bytes that are then free.
 check_pinned() {
-  check "$1" "$4" <<END
+  check_release "$1" "$4" <<END
 import mem/handleheap { Handle, HandleHeap }
 
 pub fn load(edit heap: HandleHeap, mine: Handle) {
@@ -53,7 +53,7 @@ for variant in plain reported; do
 done
 
 # This relies on every call that changes a heap, with reports that edit and that use a port.
-check every-call "1 3352" <<'END'
+check_release every-call "1 3352" <<'END'
 import mem/handleheap { Change, Handle, HandleHeap }
 
 pub fn use_others(edit heap: HandleHeap, mine: Handle, edit changes: List<Change>) {

@@ -1,13 +1,10 @@
 // Fills the largest region that there can be, where an address needs all of its 32 bits.
 import ../handleheap { Change, Handle, HandleHeap, max_region_size }
+import ./checks { check }
 
 const count = 1 << 20
 const table_size = 32 * (count + 3)
 const block_size = 4056
-
-fn check(condition: Bool, what: Str) {
-  if not condition { panic("expected that {what}") }
-}
 
 // Writes a number at both ends of a block.
 fn stamp(edit heap: HandleHeap, handle: Handle, number: Int) {

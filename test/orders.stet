@@ -2,14 +2,11 @@
 // so this is a script. It only compares times, and takes the least of several tries.
 import random
 import ../handleheap { Change, Handle, HandleHeap }
+import ./checks { check }
 
 const tries = 5
 
 type Call = allocate | resize | duplicate
-
-fn check(condition: Bool, what: Str) {
-  if not condition { panic("expected that {what}") }
-}
 
 // Discardable blocks of these sizes are followed by B 8 and a hole of 32,008. The call needs a hole
 // of 8 bytes more than that, so the last discardable block goes and B moves down.
