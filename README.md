@@ -44,7 +44,7 @@ fn main() {
 | `status(handle)` | Returns `:resident`, `:empty` if the block was dropped, or `:freed`. |
 | `free(handle)` | Gives back the block and the handle. An empty handle has to be freed too. A pinned block is refused. |
 | `pin(handle)`, `unpin(handle)` | Hold a block in place. `pin` returns its address. A block can have up to 65,535 pins. |
-| `set_discardable(handle, flag)` | Says whether the block may be dropped, which never happens while it's pinned. |
+| `set_discardable(handle, is_discardable)` | Says whether the block may be dropped, which never happens while it's pinned. |
 | `address(handle)`, `memory()` | Return a block's offset in the region, and the whole region to read. |
 | `free_bytes` | The bytes that no block takes up. |
 

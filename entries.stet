@@ -37,8 +37,8 @@ pub type State = kept | discardable | condemned | dropped
 const pins_offset = 20
 const state_offset = 22
 
-// A byte for a search's own use, which means nothing between calls.
-const flag_offset = 23
+// A scratch byte for the search in leaders.stet. It means nothing between calls.
+const search_flag_offset = 23
 
 // A number that only this block has ever had, or 0 if the entry is vacant.
 const serial_offset = 24
@@ -101,12 +101,14 @@ pub fn Region.set_state(edit self, slot: Slot, state: State) {
   @bytes[Int(slot) + state_offset] = u8(Int(state))
 }
 
-pub fn Region.has_flag(self, slot: Slot) -> Bool { @bytes[Int(slot) + flag_offset] != 0 }
+pub fn Region.has_search_flag(self, slot: Slot) -> Bool {
+  @bytes[Int(slot) + search_flag_offset] != 0
+}
 
-pub fn Region.set_flag(edit self, slot: Slot, flag: Bool) {
+pub fn Region.set_search_flag(edit self, slot: Slot, flag: Bool) {
   claim if is_slot((old self).entries(), slot) { @is_same(old self) }
 
-  @bytes[Int(slot) + flag_offset] = if flag { 1 } else { 0 }
+  @bytes[Int(slot) + search_flag_offset] = if flag { 1 } else { 0 }
 }
 
 pub fn Region.serial(self, slot: Slot) -> u64 {

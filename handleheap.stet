@@ -22,7 +22,7 @@ import ./layout {
   vacating_keeps_list, with_block, with_hole,
 }
 import ./plans { NewBlock, Run, has_no_victims, holds_victims, only_condemns }
-import ./stretches { has_no_hole, is_in_run, is_run, lacks_room, ring_is_in_order }
+import ./stretches { has_no_hole, is_in_run, is_reached, is_run, lacks_room, ring_is_in_order }
 
 pub type State = entries.State
 
@@ -443,7 +443,7 @@ fn HandleHeap.allocate_sparing(edit self, spared: Handle, size: Size, report: fn
 
   spec allocated = self
   if is_discardable { @region.set_state(slot, :discardable) }
-  proof if is_valid { flags_change_nothing_else(allocated, self, spared) }
+  proof if is_valid { pins_and_marks_change_nothing_else(allocated, self, spared) }
   added
 }
 
@@ -982,7 +982,7 @@ pub fn HandleHeap.pin(edit self, handle: Handle) -> Int fails HandleError {
   pins = @region.pins(slot)
   if pins == max_pins { fail :too_many_pins }
   @region.set_pins(slot, pins + 1)
-  proof if before.is_valid() { flags_change_nothing_else(before, self, handle) }
+  proof if before.is_valid() { pins_and_marks_change_nothing_else(before, self, handle) }
   @region.get(slot, :address)
 }
 
@@ -1001,7 +1001,7 @@ pub fn HandleHeap.unpin(edit self, handle: Handle) fails HandleError {
   pins = @region.pins(slot)
   if pins == 0 { fail :not_pinned }
   @region.set_pins(slot, pins - 1)
-  proof if before.is_valid() { flags_change_nothing_else(before, self, handle) }
+  proof if before.is_valid() { pins_and_marks_change_nothing_else(before, self, handle) }
 }
 
 // Says whether the heap may drop a block to make room, at any time when it isn't pinned.
@@ -1017,7 +1017,7 @@ pub fn HandleHeap.set_discardable(edit self, handle: Handle, is_discardable: Boo
   spec before = self
   slot = @resident_slot(handle)
   @region.set_state(slot, if is_discardable { :discardable } else { :kept })
-  proof if before.is_valid() { flags_change_nothing_else(before, self, handle) }
+  proof if before.is_valid() { pins_and_marks_change_nothing_else(before, self, handle) }
 }
 
 // Returns the whole region to read, for code that knows a pinned block only by its address.

@@ -7,7 +7,7 @@
 
 import ./entries { Entry, Region, Slot, origin }
 import ./layout { is_resident }
-import ./stretches { is_in_order, is_in_run, is_run }
+import ./stretches { is_in_order, is_in_run, is_reached, is_run }
 
 pub type Extreme = largest | smallest
 
@@ -63,13 +63,13 @@ fn Leader.flag(self, edit region: Region, anchor: Slot, last: Slot) -> Slot? {
   while slot != anchor {
     invariant if is_valid {
       region.is_same(old region)
-        and (slot == anchor or is_in_run(entries, anchor, last, slot))
+        and is_reached(entries, anchor, last, slot)
         and is_pick(entries, anchor, last, leader)
     }
 
     if region.has_state(slot, :discardable) {
       leader = @pick(region, slot, leader)
-      region.set_flag(slot, leader == slot)
+      region.set_search_flag(slot, leader == slot)
     }
 
     slot = region.get(slot, :previous)
@@ -86,10 +86,10 @@ fn first_flagged(region: Region, anchor: Slot, last: Slot) -> Slot? {
 
   var slot = anchor
   while slot != last {
-    invariant if is_valid { slot == anchor or is_in_run(entries, anchor, last, slot) }
+    invariant if is_valid { is_reached(entries, anchor, last, slot) }
 
     slot = region.get(slot, :next)
-    if region.has_state(slot, :discardable) and region.has_flag(slot) { return slot }
+    if region.has_state(slot, :discardable) and region.has_search_flag(slot) { return slot }
   }
 
   none

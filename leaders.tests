@@ -10,7 +10,7 @@ fn region_of(blocks: [u8]) -> Region {
     region.set(slot, :address, region.end(slot_at(at)))
     region.set(slot, :size, 8 * (Int(bits) % 4 + 1))
     region.set_state(slot, if bits % 5 == 0 { :kept } else { :discardable })
-    region.set_flag(slot, bits % 3 == 0)
+    region.set_search_flag(slot, bits % 3 == 0)
     region.link(slot, slot_at(at))
   }
 

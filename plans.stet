@@ -10,8 +10,8 @@ import ./entries { Entry, Region, Slot, State, no_slot, origin }
 import ./layout { has_same_layout, is_resident }
 import ./leaders { Leader }
 import ./stretches {
-  has_no_hole, is_allowed, is_in_order, is_in_run, is_run, is_stretch, lacks_room, lacks_room_below,
-  passes_a_stretch, room_in, total_in, total_up_to,
+  has_no_hole, is_allowed, is_in_order, is_in_run, is_reached, is_run, is_stretch, lacks_room,
+  lacks_room_below, passes_a_stretch, room_in, total_in, total_up_to,
 }
 
 // The blocks after `anchor`, up to and including `last`. The anchor stays, and those that aren't
@@ -424,7 +424,7 @@ fn pardon(edit region: Region, run: Run) {
   while slot != run.last {
     invariant if is_valid {
       region.arena() == before.arena()
-        and is_reached(entries, run, slot)
+        and is_reached(entries, run.anchor, run.last, slot)
         and is_pardoned(entries, region.entries(), run.anchor, slot)
     }
 

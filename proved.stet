@@ -51,7 +51,7 @@ fn make(edit heap: HandleHeap, call: Call) {
     :free(handle) => heap.free(handle) catch _ {}
     :pin(handle) => _ = heap.pin(handle) catch _ { return }
     :unpin(handle) => heap.unpin(handle) catch _ {}
-    :set_discardable(handle, flag) => heap.set_discardable(handle, flag) catch _ {}
+    :set_discardable(handle, mark) => heap.set_discardable(handle, mark) catch _ {}
     :write(handle, contents) => heap.overwrite(handle, contents)
   }
 }

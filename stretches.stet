@@ -48,6 +48,13 @@ pub spec fn is_in_run(entries: [Entry], anchor: Int, last: Int, slot: Int) -> Bo
     and entries[anchor].end() < entries[slot].end() <= entries[last].end()
 }
 
+// Where a walk along a run can be, in either direction: at its anchor, or at one of its blocks.
+pub spec fn is_reached(entries: [Entry], anchor: Int, last: Int, slot: Int) -> Bool {
+  is_resident(entries, anchor)
+    and is_resident(entries, last)
+    and (slot == anchor or is_in_run(entries, anchor, last, slot))
+}
+
 // None of the blocks after `anchor`, up to and including `last`, is pinned. There may be none.
 pub spec fn is_run(entries: [Entry], anchor: Int, last: Int) -> Bool {
   is_resident(entries, anchor)

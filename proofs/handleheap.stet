@@ -67,7 +67,7 @@ proof fn others_are_left(before: HandleHeap, after: HandleHeap, handle: Handle) 
   claim after.leaves_others(before, handle)
 }
 
-proof fn flags_change_nothing_else(before: HandleHeap, after: HandleHeap, handle: Handle) {
+proof fn pins_and_marks_change_nothing_else(before: HandleHeap, after: HandleHeap, handle: Handle) {
   require before.is_valid(), before.is_current(handle), is_resident(before.entries(), handle.slot)
   require identical(after, HandleHeap { ..before, region: after.region }),
     after.entries().size == before.entries().size
@@ -104,7 +104,7 @@ proof fn unmarking_keeps_room(before: HandleHeap, after: HandleHeap, handle: Han
   claim if before.can_slide_for(size) { after.can_slide_for(size) }
   claim after.can_drop_for(size) == before.can_drop_others_for(handle, size)
 
-  flags_change_nothing_else(before, after, handle)
+  pins_and_marks_change_nothing_else(before, after, handle)
   if not after.can_slide_for(size) {
     stretches.sliding_ignores_marks(after.entries(), before.entries(), rounded(size))
   }

@@ -99,10 +99,6 @@ proof fn resizing_keeps_contents(
   clearing_pads(unlisted, listed.arena(), after.arena(), was.address, was.size, size)
 }
 
-spec fn is_reached(entries: [Entry], anchor: Int, last: Int, slot: Int) -> Bool {
-  is_resident(entries, slot) and (slot == anchor or is_in_run(entries, anchor, last, slot))
-}
-
 proof fn among_is_reached(entries: [Entry], region_size: Int, run: Run, slot: Int) {
   require is_ring(entries, region_size),
     is_run(entries, run.anchor, run.last),

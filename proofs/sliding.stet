@@ -43,7 +43,7 @@ spec fn has_passed(before: [Entry], after: [Entry], run: Run, slot: Int, owner: 
   opaque
 
   is_run(before, run.anchor, run.last)
-    and (slot == run.anchor or is_in_run(before, run.anchor, run.last, slot))
+    and is_reached(before, run.anchor, run.last, slot)
     and is_slid(before, after, run.anchor, slot)
     and is_resident(before, owner)
     and before[owner].end() <= before[slot].end()

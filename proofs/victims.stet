@@ -3,12 +3,6 @@
 
 part of plans
 
-spec fn is_reached(entries: [Entry], run: Run, slot: Int) -> Bool {
-  is_resident(entries, run.anchor)
-    and is_resident(entries, run.last)
-    and (slot == run.anchor or is_in_run(entries, run.anchor, run.last, slot))
-}
-
 // The stretch after this pin has no more than `free` bytes of holes.
 spec fn has_at_most(entries: [Entry], pin: Int, free: Int) -> Bool {
   every last in 0..entries.size {
@@ -111,7 +105,7 @@ spec fn has_condemned(
   slot: Int,
   surplus: Int,
 ) -> Bool {
-  is_reached(before, candidates, slot)
+  is_reached(before, candidates.anchor, candidates.last, slot)
     and is_condemned_up_to(before, after, candidates, shortfall, slot)
     and are_victims_larger(after, surplus)
     and surplus == surplus_after(before, candidates, shortfall, slot)
