@@ -165,8 +165,8 @@ copy the least, so five or more can then pass the last few among themselves. Gro
   system's allocator, unless your `report` does.
 
 The claims are on the functions in handleheap.stet, and those about a series of calls are in
-proved.stet. layout.stet, stretches.stet and the end of growth.stet define their terms, and proofs/
-has the lemmas.
+proved.stet. heap/terms.stet, layout.stet, stretches.stet and the end of growth.stet define their
+terms, and proofs/ has the lemmas.
 
 Your own claims can rely on these. Your project then proves the package's again, with your `report`,
 which takes about a minute the first time. slow/callers.sh has examples, and checks that each can be

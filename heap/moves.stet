@@ -1,0 +1,310 @@
+// The steps that move blocks: first a whole run, and then one block.
+
+part of handleheap
+
+// Drops a run's condemned blocks and slides the others down to its anchor. Returns the owner of the
+// hole that this leaves.
+fn HandleHeap.slide(edit self, run: Run, report: fn(Change)) -> Slot {
+  spec before = old self
+  spec is_valid = before.is_laid_out() and is_run(before.entries(), run.anchor, run.last)
+
+  claim if is_valid {
+    @is_laid_out() and is_resident(@entries(), result) and @has_slid(before, run)
+  }
+
+  var owner = run.anchor, slot = run.anchor, gap = @holes.remove(edit @region, run.anchor)
+  proof if is_valid { slide_starts(before, self, run, gap) }
+  while slot != run.last {
+    invariant if is_valid { @is_sliding(before, run, slot, owner, gap) }
+
+    spec start = self
+    spec passed = slot
+    proof if is_valid { slide_has_next(before, start, run, passed, owner, gap) }
+    slot = @region.get(owner, :next)
+    hole = @holes.remove(edit @region, slot)
+    spec unlisted = self
+    if @region.has_state(slot, :condemned) {
+      spec old_gap = gap
+      gap += @drop(slot)
+      proof if is_valid {
+        slide_drops(before, start, unlisted, self, run, passed, owner, old_gap)
+      }
+
+      report(:dropped(@handle_of(slot)))
+    } else {
+      report(:moved(@move_down(slot, gap)))
+      proof if is_valid {
+        slide_moves(before, start, unlisted, self, run, passed, owner, gap)
+      }
+
+      owner = slot
+    }
+
+    gap += hole
+  }
+
+  spec slid = self
+  @holes.add(edit @region, owner, gap)
+  proof if is_valid { slide_ends(before, slid, self, run, owner, gap) }
+  owner
+}
+
+// Drops the condemned blocks after `anchor`, and slides the others up until they end `margin` bytes
+// short of the end of `last`'s hole.
+fn HandleHeap.slide_up(edit self, anchor: Slot, last: Slot, margin: Int) {
+  spec before = old self
+  spec entries = before.entries()
+  spec is_valid = before.is_laid_out() and is_run(entries, anchor, last)
+
+  claim if is_valid {
+    @is_laid_out() and is_slid_up(entries, @entries(), anchor, last) and @has_contents_of(before)
+  }
+
+  var slot = last, gap = margin
+  while slot != anchor {
+    invariant if is_valid { @is_laid_out() and @has_contents_of(before) }
+    invariant if is_valid {
+      is_reached(entries, anchor, last, slot) and is_slid_up(entries, @entries(), slot, last)
+    }
+
+    spec start = self
+    proof if is_valid {
+      sliding_up_goes_on(entries, @entries(), @arena().size, anchor, last, slot, gap)
+    }
+
+    previous = @region.get(slot, :previous)
+    if @region.has_state(slot, :condemned) {
+      @release(slot)
+      proof if is_valid { releasing_keeps_contents(before, start, self, slot) }
+    } else {
+      @shift(slot, Size(@region.get(slot, :hole) - gap))
+      gap = 0
+    }
+
+    slot = previous
+  }
+}
+
+// Drops a run's condemned blocks, and slides the others away from the growing one, which stays for
+// now. Returns the owner of the hole that this leaves below it.
+fn HandleHeap.slide_apart(edit self, growing: Slot, run: Run) -> Slot {
+  spec before = old self
+  spec is_valid = before.is_laid_out()
+    and is_run(before.entries(), run.anchor, run.last)
+    and is_in_run(before.entries(), run.anchor, run.last, growing)
+    and not before.entries()[growing].is_in(:condemned)
+
+  claim if is_valid {
+    @is_laid_out() and is_resident(@entries(), result) and @has_slid(before, run)
+  }
+
+  @slide_up(growing, run.last, margin: 0)
+  spec raised = self
+  proof if is_valid {
+    lower_part_stays(before.entries(), @entries(), @arena().size, run, growing)
+  }
+
+  owner = @slide(Run { ..run, last: @region.get(growing, :previous) }, ignore)
+  proof if is_valid {
+    parts_make_a_slide(before.entries(), raised.entries(), @entries(), @arena().size, run, growing)
+  }
+
+  owner
+}
+
+// Moves a block to `margin` bytes past the start of the hole that follows owner, wherever that is.
+fn HandleHeap.move_to_hole(edit self, slot: Slot, owner: Slot, margin: Int) {
+  spec before = old self
+  spec entries = before.entries()
+  spec is_valid = before.is_valid()
+    and is_resident(entries, slot)
+    and is_resident(entries, owner)
+    and entries[slot].pins == 0
+
+  claim if is_valid {
+    @is_laid_out() and only_moves(entries, @entries(), slot) and @has_contents_of(before)
+  }
+
+  if owner == @region.get(slot, :previous) {
+    @shift(slot, margin - @region.get(owner, :hole))
+  } else {
+    @move_past_others(slot, owner, margin)
+  }
+}
+
+// Moves a block up into its own hole, or by a negative distance down into the hole before it.
+fn HandleHeap.shift(edit self, slot: Slot, distance: Int) {
+  spec before = old self
+  spec entries = before.entries()
+  spec is_valid = before.is_laid_out() and is_resident(entries, slot) and slot != origin
+
+  require distance % grain == 0 and distance <= @region.get(slot, :hole)
+  require distance + @region.get(@region.get(slot, :previous), :hole) >= 0
+  claim if is_valid {
+    @is_laid_out()
+      and @entries() == shifted(entries, slot, distance)
+      and only_moves(entries, @entries(), slot)
+      and @has_contents_of(before)
+  }
+
+  proof if is_valid {
+    layout.shifting_keeps_ring(entries, @arena().size, slot, distance)
+  }
+
+  previous = @region.get(slot, :previous)
+  below = @take_hole(previous)
+  above = @take_hole(slot)
+  prove if is_valid { @may_copy(slot, entries[slot].address + distance) }
+  @copy_block(slot, @region.get(slot, :address) + distance)
+  prove if is_valid { @has_contents_of(before) }
+  @give_hole(previous, below + distance)
+  @give_hole(slot, above - distance)
+}
+
+// The same, where that changes the order of the blocks.
+fn HandleHeap.move_past_others(edit self, slot: Slot, owner: Slot, margin: Int) {
+  spec before = old self
+  spec entries = before.entries()
+  spec is_valid = before.is_laid_out()
+    and is_resident(entries, slot)
+    and is_resident(entries, owner)
+    and slot != origin
+    and owner != entries[slot].previous
+
+  require owner != slot and margin % grain == 0
+  require 0 <= margin <= @region.get(owner, :hole) - @region.footprint(slot)
+  claim if is_valid {
+    @is_laid_out() and only_moves(entries, @entries(), slot) and @has_contents_of(before)
+  }
+
+  proof if is_valid {
+    layout.transfer_keeps_ring(entries, @arena().size, slot, owner, margin)
+  }
+
+  previous = @region.get(slot, :previous)
+  vacated = @region.get(previous, :hole) + @region.capacity(slot)
+  rest = @region.get(owner, :hole) - margin - @region.footprint(slot)
+  @copy_to_hole(slot, owner, margin)
+  spec moved = self
+  @give_hole(previous, vacated)
+  spec left = self
+  @give_hole(owner, margin)
+  spec spaced = self
+  @give_hole(slot, rest)
+  proof if is_valid {
+    contents_carry_over(before, moved, left)
+    contents_carry_over(before, left, spaced)
+    contents_carry_over(before, spaced, self)
+  }
+}
+
+// The first half of that, which takes away the holes that will change.
+fn HandleHeap.copy_to_hole(edit self, slot: Slot, owner: Slot, margin: Int) {
+  spec before = old self
+  spec entries = before.entries()
+  spec is_valid = before.is_laid_out() and layout.may_transfer(entries, slot, owner, margin)
+
+  claim if is_valid {
+    @entries() == layout.relinked(entries, slot, owner, margin)
+      and @holes.lists_all(@entries(), @arena())
+      and @has_contents_of(before)
+  }
+
+  proof if is_valid {
+    layout.transfer_keeps_ring(entries, @arena().size, slot, owner, margin)
+  }
+
+  _ = @take_hole(@region.get(slot, :previous))
+  spec first = self
+  _ = @take_hole(slot)
+  spec second = self
+  _ = @take_hole(owner)
+  spec unlisted = self
+  prove if is_valid { @may_copy(slot, entries[owner].end() + margin) }
+  @copy_block(slot, @region.end(owner) + margin)
+  spec copied = self
+  prove if is_valid {
+    @entries() == layout.copied_to_hole(entries, slot, owner, margin)
+  }
+
+  @region.unlink(slot)
+  @region.link(slot, owner)
+  proof if is_valid {
+    prove @entries() == layout.relinked(entries, slot, owner, margin)
+    relinking_keeps_contents(copied, self)
+    contents_carry_over(before, first, second)
+    contents_carry_over(before, second, unlisted)
+    contents_carry_over(before, unlisted, copied)
+    contents_carry_over(before, copied, self)
+  }
+}
+
+// A block moves down, and never as far as its own entry.
+fn HandleHeap.move_down(edit self, slot: Slot, distance: Int) -> Move {
+  require not @region.is_pinned(slot)
+  require 0 < distance <= Int(@region.get(slot, :address)) - (Int(slot) + entry_size)
+  claim @memory()[result.to..result.to + result.size]
+    == (old self).memory()[result.from..result.from + result.size]
+  claim if is_resident(old @entries(), slot)
+      and slot != origin
+      and (old @entries())[slot].address - distance >= @entries().size {
+    @has_moved(old self, slot, distance)
+  }
+
+  from = Int(@region.get(slot, :address))
+  to = from - distance
+  size = @region.get(slot, :size)
+  @region.copy_bytes(from, to, footprint_of(size))
+  @region.set(slot, :address, to)
+  Move { handle: @handle_of(slot), size, from, to }
+}
+
+// Gives a block a new address, which mustn't be in any hole that's still listed.
+fn HandleHeap.copy_block(edit self, slot: Slot, to: Int) {
+  spec before = old self
+  spec wanted = with_field(before.entries(), slot, :address, to)
+  spec is_valid = before.may_copy(slot, to)
+
+  require not @region.is_pinned(slot)
+  claim if is_valid {
+    @entries() == wanted and @holes.lists_all(wanted, @arena()) and @has_contents_of(before)
+  }
+
+  @region.copy_bytes(@region.get(slot, :address), to, @region.footprint(slot))
+  @region.set(slot, :address, to)
+  proof if is_valid { copying_keeps_contents(before, self, slot, to) }
+}
+
+fn HandleHeap.move_of(self, slot: Slot, to: Int) -> Move {
+  Move {
+    handle: @handle_of(slot),
+    size: @region.get(slot, :size),
+    from: @region.get(slot, :address),
+    to,
+  }
+}
+
+// These two say of the whole heap what `Holes.remove` and `Holes.add` do.
+inline fn HandleHeap.take_hole(edit self, owner: Slot) -> Int {
+  spec before = old self
+  spec entries = before.entries()
+
+  claim if before.holes.lists_all(entries, before.arena()) and is_resident(entries, owner) {
+    result == entries[owner].hole and @has_changed_hole(before, owner, 0)
+  }
+
+  @holes.remove(edit @region, owner)
+}
+
+inline fn HandleHeap.give_hole(edit self, owner: Slot, size: Int) {
+  spec before = old self
+  spec entries = before.entries()
+  spec is_valid = before.holes.lists_all(entries, before.arena())
+    and is_resident(entries, owner)
+    and entries[owner].hole == 0
+    and is_apart(with_hole(entries, owner, size), before.arena().size)
+
+  claim if is_valid { @has_changed_hole(before, owner, size) }
+
+  @holes.add(edit @region, owner, size)
+}
