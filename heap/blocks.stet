@@ -159,20 +159,20 @@ fn HandleHeap.release(edit self, slot: Slot) {
   spec arena = @arena()
   proof if is_valid { absorbing_keeps_ring(entries, arena.size, slot) }
   previous = @region.get(slot, :previous)
-  before = @holes.remove(edit @region, previous)
-  after = @holes.remove(edit @region, slot)
+  below = @holes.remove(edit @region, previous)
+  above = @holes.remove(edit @region, slot)
   spec without_holes = @entries()
   spec unlisted = @arena()
   footprint = @drop(slot)
   proof if is_valid {
     emptying_keeps_apart(without_holes, arena.size, slot)
     @holes.ignore_edit(without_holes, @entries(), @arena())
-    prove with_hole(@entries(), previous, before + footprint + after) == absorbed(entries, slot)
+    prove with_hole(@entries(), previous, below + footprint + above) == absorbed(entries, slot)
     prove keeps_contents(without_holes, arena, unlisted)
     prove keeps_contents(absorbed(entries, slot), arena, unlisted)
   }
 
-  @holes.add(edit @region, previous, before + footprint + after)
+  @holes.add(edit @region, previous, below + footprint + above)
 }
 
 // Empties a block's handle, and returns the bytes that this frees.

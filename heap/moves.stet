@@ -4,6 +4,9 @@ part of handleheap
 
 // Drops a run's condemned blocks and slides the others down to its anchor. Returns the owner of the
 // hole that this leaves.
+//
+// For speed, this carries one growing hole along the run in `gap`, and lists it at the end. Calling
+// `release` and `shift`, as `slide_up` does, would list and unlist a hole again for every block.
 fn HandleHeap.slide(edit self, run: Run, report: fn(Change)) -> Slot {
   spec before = old self
   spec is_valid = before.is_laid_out() and is_run(before.entries(), run.anchor, run.last)
@@ -32,7 +35,9 @@ fn HandleHeap.slide(edit self, run: Run, report: fn(Change)) -> Slot {
 
       report(:dropped(@handle_of(slot)))
     } else {
-      report(:moved(@move_down(slot, gap)))
+      move = @move_of(slot, @region.get(slot, :address) - gap)
+      @copy_block(slot, move.to)
+      report(:moved(move))
       proof if is_valid {
         slide_moves(before, start, unlisted, self, run, passed, owner, gap)
       }
@@ -161,7 +166,8 @@ fn HandleHeap.shift(edit self, slot: Slot, distance: Int) {
   @give_hole(slot, above - distance)
 }
 
-// The same, where that changes the order of the blocks.
+// Moves a block to `margin` bytes past the start of a hole that isn't beside it, which changes the
+// order of the blocks. Its old place joins the holes that were on each side of it.
 fn HandleHeap.move_past_others(edit self, slot: Slot, owner: Slot, margin: Int) {
   spec before = old self
   spec entries = before.entries()
@@ -198,7 +204,9 @@ fn HandleHeap.move_past_others(edit self, slot: Slot, owner: Slot, margin: Int) 
   }
 }
 
-// The first half of that, which takes away the holes that will change.
+// Copies a block into `owner`'s hole, and puts it after `owner` in the ring. That changes three
+// holes: the two beside the block, and `owner`'s. This takes them away, and `move_past_others`
+// gives them back at their new sizes. They're two functions only to keep each one's proof short.
 fn HandleHeap.copy_to_hole(edit self, slot: Slot, owner: Slot, margin: Int) {
   spec before = old self
   spec entries = before.entries()
@@ -239,35 +247,25 @@ fn HandleHeap.copy_to_hole(edit self, slot: Slot, owner: Slot, margin: Int) {
   }
 }
 
-// A block moves down, and never as far as its own entry.
-fn HandleHeap.move_down(edit self, slot: Slot, distance: Int) -> Move {
-  require not @region.is_pinned(slot)
-  require 0 < distance <= Int(@region.get(slot, :address)) - (Int(slot) + entry_size)
-  claim @memory()[result.to..result.to + result.size]
-    == (old self).memory()[result.from..result.from + result.size]
-  claim if is_resident(old @entries(), slot)
-      and slot != origin
-      and (old @entries())[slot].address - distance >= @entries().size {
-    @has_moved(old self, slot, distance)
-  }
-
-  from = Int(@region.get(slot, :address))
-  to = from - distance
-  size = @region.get(slot, :size)
-  @region.copy_bytes(from, to, footprint_of(size))
-  @region.set(slot, :address, to)
-  Move { handle: @handle_of(slot), size, from, to }
-}
-
-// Gives a block a new address, which mustn't be in any hole that's still listed.
+// Copies a block to a new address, which mustn't be in any hole that's still listed. Every move
+// ends here, and it's the caller that mends the holes and the ring.
 fn HandleHeap.copy_block(edit self, slot: Slot, to: Int) {
   spec before = old self
-  spec wanted = with_field(before.entries(), slot, :address, to)
+  spec from = Int(before.region.get(slot, :address))
+  spec size = Int(before.region.get(slot, :size))
   spec is_valid = before.may_copy(slot, to)
 
   require not @region.is_pinned(slot)
+  require to != @region.get(slot, :address) and to >= Int(slot) + entry_size
+  claim @memory()[to..to + size] == before.memory()[from..from + size]
+  claim if is_resident(before.entries(), slot) and slot != origin and to >= @entries().size {
+    @has_moved(before, slot, from - to)
+  }
+
   claim if is_valid {
-    @entries() == wanted and @holes.lists_all(wanted, @arena()) and @has_contents_of(before)
+    @entries() == with_field(before.entries(), slot, :address, to)
+      and @holes.lists_all(@entries(), @arena())
+      and @has_contents_of(before)
   }
 
   @region.copy_bytes(@region.get(slot, :address), to, @region.footprint(slot))
@@ -275,6 +273,7 @@ fn HandleHeap.copy_block(edit self, slot: Slot, to: Int) {
   proof if is_valid { copying_keeps_contents(before, self, slot, to) }
 }
 
+// The report of a move that hasn't been made yet.
 fn HandleHeap.move_of(self, slot: Slot, to: Int) -> Move {
   Move {
     handle: @handle_of(slot),
@@ -284,7 +283,8 @@ fn HandleHeap.move_of(self, slot: Slot, to: Int) -> Move {
   }
 }
 
-// These two say of the whole heap what `Holes.remove` and `Holes.add` do.
+// These two are just `Holes.remove` and `Holes.add`. They're here for the proofs of the moves
+// above, which need to know what those calls do to the whole heap.
 inline fn HandleHeap.take_hole(edit self, owner: Slot) -> Int {
   spec before = old self
   spec entries = before.entries()

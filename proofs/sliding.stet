@@ -83,7 +83,7 @@ spec fn HandleHeap.has_unlisted(self, before: HandleHeap, slot: Int) -> Bool {
     and @free_bytes == before.free_bytes
 }
 
-// What `move_down` does.
+// What `copy_block` does.
 spec fn HandleHeap.has_moved(self, before: HandleHeap, slot: Int, distance: Int) -> Bool {
   entry = before.entries().get(slot) else return false
   @entries() == with_field(before.entries(), slot, :address, entry.address - distance)
