@@ -7,7 +7,7 @@ part proofs/growth
 
 import ./entries { Entry, Region, Slot, State, origin }
 import ./holes { Holes }
-import ./layout { free_total, is_resident }
+import ./layout { free_total, is_resident, with_hole }
 import ./plans { Request, Run, has_no_victims, holds_victims, only_condemns }
 import ./stretches { is_in_order, is_run, lacks_room }
 
@@ -53,27 +53,24 @@ pub fn plan(edit region: Region, holes: Holes, slot: Slot, need: Int) -> Run? {
     return Run { anchor: owner, last: owner, copied, dropped: 0 }
   }
 
-  // The search is an allocation's, in a table where the block's own space is part of its hole,
-  // and the block can't be dropped.
+  // The search is an allocation's, in a table where the block's own space is part of its hole.
   request = Growth { slot, footprint: need, is_pinned }
   hole = region.get(slot, :hole)
-  is_discardable = region.has_state(slot, :discardable)
   region.set(slot, :hole, region.capacity(slot))
-  if is_discardable { region.set_state(slot, :kept) }
+  spec searched = region.entries()
   proof if is_valid {
-    prove region.entries() == lent(entries, slot)
-    lending_keeps_order(entries, slot)
-    prove plans.is_crowded(region, need, request.only_anchor()), has_no_victims(region.entries())
+    lending_keeps_room(entries, searched, slot, need, request.only_anchor())
+    prove plans.is_crowded(region, need, request.only_anchor()), has_no_victims(searched)
   }
 
-  run = plans.cheapest_slide(region, request) else plans.condemn_cheapest(edit region, request)
+  run = plans.cheapest_slide(region, request)
+    else plans.condemn_sparing(edit region, request, spared: slot)
   spec planned = region.entries()
-  if is_discardable { region.set_state(slot, :discardable) }
   region.set(slot, :hole, hole)
   proof if is_valid and run is some(found) {
-    prove only_condemns(lent(entries, slot), planned), holds_victims(planned, found)
+    prove only_condemns(searched, planned), holds_victims(planned, found)
     prove region.entries() == planned.with_item_at(slot, entries[slot])
-    plan_outlasts_loan(entries, planned, slot, found)
+    plans.plan_outlasts_edit(entries, searched, planned, slot, found)
   }
 
   run
@@ -113,7 +110,8 @@ pub fn margin(region: Region, slot: Slot, need: Int, run: Run) -> Int {
   (room - need) / (2 * step) * step
 }
 
-// The table as the search sees it.
+// The table as the search for victims sees it: the block's space is in its hole, and it has no
+// mark.
 spec fn lent(entries: [Entry], slot: Int) -> [Entry] {
   entry = entries.get(slot) else return entries
   entries.with_item_at(slot, Entry { ..entry.without_mark(), hole: entry.footprint() + entry.hole })

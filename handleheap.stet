@@ -25,7 +25,7 @@ import ./layout {
   keeps_contents, lists_vacant, lowered, only_moves, same_layout_keeps_ring, shifted,
   vacating_keeps_list, with_block, with_hole,
 }
-import ./plans { NewBlock, Run, has_no_victims, holds_victims, only_condemns }
+import ./plans { NewBlock, Run, has_no_victims, holds_victims, only_condemns, unmarked }
 import ./stretches { has_no_hole, is_in_run, is_reached, is_run, lacks_room, ring_is_in_order }
 
 pub type State = entries.State
@@ -160,22 +160,7 @@ pub fn HandleHeap.allocate(edit self, size: Size, report: fn(Change) = ignore) -
   claim if is_valid { (fails :no_handles) == not before.has_vacant_entry() }
 
   if @first_vacant == no_slot { fail :no_handles }
-  need = footprint_of(size)
-  request = NewBlock { footprint: need }
-  proof if is_valid { ring_is_in_order(@entries(), @arena().size) }
-  var sliding: Run? = none
-  if need <= @free_bytes {
-    if @holes.find(@region, u32(need)) is some(owner) { return @place(size, owner) }
-    sliding = plans.cheapest_slide(@region, request)
-  }
-
-  proof if is_valid and need > @free_bytes { stretches.room_is_free(@entries(), need) }
-
-  run = sliding else plans.condemn_cheapest(edit @region, request) else fail :no_room
-  spec planned = self
-  proof if is_valid { plan_keeps_layout(before, planned) }
-  owner = @slide(run, report)
-  proof if is_valid { slide_keeps_blocks(before, planned, self, run) }
+  owner = @make_hole(size, spared: none, report) else fail :no_room
   @place(size, owner)
 }
 
@@ -382,7 +367,10 @@ pub fn HandleHeap.duplicate(edit self, handle: Handle, report: fn(Change) = igno
   slot = @slot_of(handle) else fail :freed
   if @region.has_state(slot, :dropped) { fail :empty }
   proof if is_valid { block_has_its_size(before, handle) }
-  twin = @allocate_sparing(handle, @region.get(slot, :size), report)
+  if @first_vacant == no_slot { fail :no_handles }
+  size = @region.get(slot, :size)
+  owner = @make_hole(size, spared: slot, report) else fail :no_room
+  twin = @place(size, owner)
   @copy_contents(handle, twin)
   twin
 }

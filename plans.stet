@@ -93,10 +93,53 @@ pub fn cheapest_slide(region: Region, request: any Request) -> Run? {
   }
 }
 
-// For when `cheapest_slide` has found nothing. Finds a way to drop in each stretch, and returns the
-// run of the one that copies least, with its victims condemned. If there's none, it changes
-// nothing.
-pub fn condemn_cheapest(edit region: Region, request: any Request) -> Run? {
+// For when `cheapest_slide` has found nothing. Returns the best run that drops blocks other than
+// `spared`, with its victims condemned. If there's none, it changes nothing.
+pub fn condemn_sparing(edit region: Region, request: any Request, spared: Slot?) -> Run? {
+  spec before = old region
+  spec entries = before.entries()
+  spec only = request.only_anchor()
+  spec is_valid = is_crowded(before, request.need(), only)
+    and has_no_victims(entries)
+    and is_resident(entries, spared else origin)
+
+  claim if result is none { identical(region, before) }
+  claim if is_valid and result is none {
+    lacks_room(unmarked(entries, spared), request.need(), :discardable, only)
+  }
+
+  claim if is_valid and result is some(run) {
+    region.arena() == before.arena()
+      and only_condemns(entries, region.entries())
+      and holds_victims(region.entries(), run)
+      and is_allowed(only, run.anchor)
+      and if spared is some(slot) { region.entries()[slot] == entries[slot] }
+  }
+
+  slot = spared else return condemn_cheapest(edit region, request)
+
+  // Its mark is taken off during the search, so that no loop has to test for it.
+  is_discardable = region.has_state(slot, :discardable)
+  if is_discardable { region.set_state(slot, :kept) }
+  proof if is_valid {
+    prove region.entries() == unmarked(entries, slot)
+    stretches.order_ignores_holes_and_marks(entries, region.entries())
+    prove is_crowded(region, request.need(), only), has_no_victims(region.entries())
+  }
+
+  run = condemn_cheapest(edit region, request)
+  spec planned = region.entries()
+  if is_discardable { region.set_state(slot, :discardable) }
+  proof if is_valid and run is some(found) {
+    prove region.entries() == planned.with_item_at(slot, entries[slot])
+    plan_outlasts_edit(entries, unmarked(entries, slot), planned, slot, found)
+  }
+
+  run
+}
+
+// Finds a way to drop in each stretch, and condemns the victims of the one that copies least.
+fn condemn_cheapest(edit region: Region, request: any Request) -> Run? {
   spec before = old region
   spec entries = before.entries()
   spec only = request.only_anchor()
@@ -562,6 +605,12 @@ pub spec fn is_crowded(region: Region, need: Int, only: Slot?) -> Bool {
 
 pub spec fn has_no_victims(entries: [Entry]) -> Bool {
   every entry in entries { not entry.is_in(:condemned) }
+}
+
+pub spec fn unmarked(entries: [Entry], spared: Slot?) -> [Entry] {
+  slot = spared else return entries
+  entry = entries.get(slot) else return entries
+  entries.with_item_at(slot, entry.without_mark())
 }
 
 // Nothing has changed, except that some blocks that were discardable and not pinned are condemned.

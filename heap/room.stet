@@ -2,44 +2,45 @@
 
 part of handleheap
 
-// Allocates as if one block weren't discardable.
-fn HandleHeap.allocate_sparing(edit self, spared: Handle, size: Size, report: fn(Change)) -> Handle
-    fails DuplicateError {
+// Returns the owner of a hole that fits a new block. If there's none, it slides blocks to make one,
+// or else drops some too, but never `spared`. If even that won't do, it changes nothing.
+inline fn HandleHeap.make_hole(edit self, size: Size, spared: Slot?, report: fn(Change)) -> Slot? {
   spec before = old self
-  spec was = before.block(spared)
-  spec is_valid = before.is_valid() and was.status == :resident
+  spec is_valid = before.is_valid() and is_resident(before.entries(), spared else origin)
 
-  claim if fails {
-    identical(self, before) and ((fails :no_room) or (fails :no_handles))
+  claim if result is none { identical(self, before) }
+  claim if is_valid and result is none {
+    lacks_room(unmarked(before.entries(), spared), rounded(size), :discardable, only: none)
   }
 
-  claim if is_valid and succeeds {
+  claim if is_valid and result is some(owner) {
     @is_valid()
-      and @has_new_block(before, result, size)
-      and @has_made_room(before, result, size)
-      and @block(spared).status == :resident
+      and @follows(before)
+      and @has_handles_of(before)
+      and is_resident(@entries(), owner)
+      and is_resident(@entries(), spared else origin)
   }
 
-  claim if is_valid and fails :no_room { not before.can_drop_others_for(spared, size) }
-  claim if is_valid { (fails :no_handles) == not before.has_vacant_entry() }
+  claim if is_valid and before.can_slide_for(size) { @drops_nothing(before) }
+  claim if is_valid and before.has_hole(size) { identical(self, before) }
 
-  slot = spared.slot
-  is_discardable = @region.has_state(slot, :discardable)
-  if is_discardable { @region.set_state(slot, :kept) }
-  spec unmarked = self
-  proof if is_valid { unmarking_keeps_room(before, unmarked, spared, size) }
-  added = @allocate(size, report) catch e {
-    if is_discardable { @region.set_state(slot, :discardable) }
-    match e {
-      :no_room => fail :no_room
-      :no_handles => fail :no_handles
-    }
+  need = footprint_of(size)
+  request = NewBlock { footprint: need }
+  proof if is_valid { ring_is_in_order(@entries(), @arena().size) }
+  var sliding: Run? = none
+  if need <= @free_bytes {
+    if @holes.find(@region, u32(need)) is some(owner) { return owner }
+    sliding = plans.cheapest_slide(@region, request)
   }
 
-  spec allocated = self
-  if is_discardable { @region.set_state(slot, :discardable) }
-  proof if is_valid { pins_and_marks_change_nothing_else(allocated, self, spared) }
-  added
+  proof if is_valid and need > @free_bytes { stretches.room_is_free(@entries(), need) }
+
+  run = sliding else plans.condemn_sparing(edit @region, request, spared) else return none
+  spec planned = self
+  proof if is_valid { plan_keeps_layout(before, planned) }
+  owner = @slide(run, report)
+  proof if is_valid { slide_keeps_blocks(before, planned, self, run) }
+  owner
 }
 
 // Moves and drops blocks so that the growing one and its hole come to at least `need` bytes.

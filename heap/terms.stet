@@ -148,9 +148,8 @@ pub spec fn HandleHeap.can_drop_for(self, size: Int) -> Bool {
 
 // The same, if one block isn't counted, whatever its mark.
 pub spec fn HandleHeap.can_drop_others_for(self, spared: Handle, size: Int) -> Bool {
-  entry = @entries().get(spared.slot) else return false
-  unmarked = @entries().with_item_at(spared.slot, entry.without_mark())
-  not lacks_room(unmarked, rounded(size), :discardable, only: none)
+  spared.slot < @entries().size
+    and not lacks_room(unmarked(@entries(), spared.slot), rounded(size), :discardable, only: none)
 }
 
 pub spec fn HandleHeap.fits_in_place(self, handle: Handle, size: Int) -> Bool {

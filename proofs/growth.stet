@@ -9,12 +9,25 @@ proof fn lending_keeps_order(entries: [Entry], slot: Int) {
   stretches.order_ignores_holes_and_marks(entries, lent(entries, slot))
 }
 
-proof fn plan_outlasts_loan(entries: [Entry], planned: [Entry], slot: Int, run: Run) {
-  require is_resident(entries, slot), only_condemns(lent(entries, slot), planned)
-  require holds_victims(planned, run)
+// `searched` still has the block's mark, which makes no difference to sliding.
+proof fn lending_keeps_room(
+  entries: [Entry],
+  searched: [Entry],
+  slot: Slot,
+  need: Int,
+  only: Slot?,
+) {
+  require is_in_order(entries), is_resident(entries, slot)
+  require searched == with_hole(entries, slot, entries[slot].footprint() + entries[slot].hole)
+  claim is_in_order(searched), plans.unmarked(searched, slot) == lent(entries, slot)
+  claim if lacks_room(searched, need, none, only) {
+    lacks_room(lent(entries, slot), need, none, only)
+  }
 
-  after = planned.with_item_at(slot, entries[slot])
-  claim only_condemns(entries, after), holds_victims(after, run)
+  stretches.order_ignores_holes_and_marks(entries, searched)
+  if lacks_room(searched, need, none, only) {
+    stretches.sliding_ignores_marks(searched, lent(entries, slot), need, only)
+  }
 }
 
 pub proof fn grows_by_all(entries: [Entry], slot: Slot, need: Int) {

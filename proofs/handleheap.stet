@@ -88,28 +88,6 @@ proof fn pins_and_marks_change_nothing_else(before: HandleHeap, after: HandleHea
   others_are_left(before, after, handle)
 }
 
-// Taking off a block's mark changes nothing that an allocation depends on, but what it may drop.
-proof fn unmarking_keeps_room(before: HandleHeap, after: HandleHeap, handle: Handle, size: Int) {
-  require before.is_valid(), before.block(handle).status == :resident
-  require identical(after, HandleHeap { ..before, region: after.region })
-  require after.region.is_edit_of(
-    before.region,
-    handle.slot,
-    before.entries()[handle.slot].without_mark(),
-  )
-  claim after.is_valid(), after.leaves_others(before, handle)
-  claim after.block(handle) == Block { ..before.block(handle), is_discardable: false }
-  claim after.has_vacant_entry() == before.has_vacant_entry()
-  claim after.has_hole(size) == before.has_hole(size)
-  claim if before.can_slide_for(size) { after.can_slide_for(size) }
-  claim after.can_drop_for(size) == before.can_drop_others_for(handle, size)
-
-  pins_and_marks_change_nothing_else(before, after, handle)
-  if not after.can_slide_for(size) {
-    stretches.sliding_ignores_marks(after.entries(), before.entries(), rounded(size))
-  }
-}
-
 // Whatever a caller does with what `bytes` lends, it comes to this. `bytes` returns a place, so it
 // can't have these claims itself.
 internal fn HandleHeap.overwrite(edit self, handle: Handle, contents: [u8]) {

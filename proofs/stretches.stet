@@ -179,14 +179,16 @@ pub proof fn same_holes_add_up(a: [Entry], b: [Entry], end: Int) {
   claim total_up_to(a, :holes, end) == total_up_to(b, :holes, end)
 }
 
-pub proof fn sliding_ignores_marks(a: [Entry], b: [Entry], need: Int) {
+pub proof fn sliding_ignores_marks(a: [Entry], b: [Entry], need: Int, only: Slot?) {
   require has_same_layout(a, b), every slot, entry in a { b[slot].pins == entry.pins }
-  require lacks_room(a, need, none, only: none)
-  claim lacks_room(b, need, none, only: none)
+  require lacks_room(a, need, none, only)
+  claim lacks_room(b, need, none, only)
 
   prove every anchor in 0..b.size {
     every last in 0..b.size {
-      if is_run(b, anchor, last) { room_in(b, anchor, last, none) < need }
+      if is_run(b, anchor, last) and is_allowed(only, anchor) {
+        room_in(b, anchor, last, none) < need
+      }
     }
   } by {
     prove is_run(a, anchor, last), room_in(a, anchor, last, none) < need
