@@ -8,7 +8,8 @@ part proofs/growth
 import ./entries { Entry, Region, Slot, State, origin }
 import ./holes { Holes }
 import ./layout { free_total, is_resident, with_hole }
-import ./plans { Request, Run, has_no_victims, holds_victims, only_condemns }
+import ./plans { has_no_victims, holds_victims, only_condemns }
+import ./runs { Request, Run, is_crowded }
 import ./stretches { is_in_order, is_run, lacks_room }
 
 data Growth { slot: Slot, footprint: Int, is_pinned: Bool }
@@ -60,7 +61,7 @@ pub fn plan(edit region: Region, holes: Holes, slot: Slot, need: Int) -> Run? {
   spec searched = region.entries()
   proof if is_valid {
     lending_keeps_room(entries, searched, slot, need, request.only_anchor())
-    prove plans.is_crowded(region, need, request.only_anchor()), has_no_victims(searched)
+    prove is_crowded(region, need, request.only_anchor()), has_no_victims(searched)
   }
 
   run = plans.cheapest_slide(region, request)

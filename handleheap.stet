@@ -25,7 +25,8 @@ import ./layout {
   keeps_contents, lists_vacant, lowered, only_moves, same_layout_keeps_ring, shifted,
   vacating_keeps_list, with_block, with_hole,
 }
-import ./plans { NewBlock, Run, has_no_victims, holds_victims, only_condemns, unmarked }
+import ./plans { has_no_victims, holds_victims, only_condemns, unmarked }
+import ./runs { NewBlock, Run }
 import ./stretches { has_no_hole, is_in_run, is_reached, is_run, lacks_room, ring_is_in_order }
 
 pub type State = entries.State

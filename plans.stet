@@ -1,58 +1,15 @@
-// Chooses which blocks to slide, or else to drop, when no hole is large enough.
-//
-// A stretch is the blocks and holes from one pinned block up to the next. Sliding a run of its
-// blocks together joins the holes around and between them, so the cheapest slide is the cheapest
-// run whose holes are enough. That's seldom the whole stretch.
+// Chooses which blocks to slide, or else to drop, when no hole is large enough. runs.stet finds the
+// runs that would do, and this compares them.
 
-part proofs/plans, proofs/victims
+part proofs/victims
 
 import ./entries { Entry, Region, Slot, State, no_slot, origin }
 import ./layout { has_same_layout, is_resident }
 import ./leaders { Leader }
+import ./runs { Request, Run, Window, counts_victims, is_between, is_crowded, is_pin, makes_room }
 import ./stretches {
   has_no_hole, is_allowed, is_in_order, is_in_run, is_reached, is_run, is_stretch, lacks_room,
   lacks_room_below, passes_a_stretch, room_in, total_in, total_up_to,
-}
-
-// The blocks after `anchor`, up to and including `last`. The anchor stays, and those that aren't
-// dropped slide down to it, or up if they're after a growing block. The two counts are of bytes.
-pub data Run { anchor: Slot, last: Slot, copied: Int, dropped: Int }
-
-// Asks for a hole of `need` bytes, for a new block or else for one that's growing. If that's
-// pinned, it's the only anchor that's any use. This is a trait so that an allocation's search is
-// compiled without the tests for a growing block, which would slow it by a fifth.
-pub trait Request {
-  need(self) -> Int
-  growing(self) -> Slot?
-  only_anchor(self) -> Slot?
-}
-
-pub data NewBlock { footprint: Int }
-
-pub NewBlock is Request {
-  fn need(self) -> Int { @footprint }
-  fn growing(self) -> Slot? { none }
-  fn only_anchor(self) -> Slot? { none }
-}
-
-inline fn may_anchor(only: Slot?, anchor: Slot) -> Bool { only is none or only == anchor }
-
-// `blocks` is the bytes of all of the run's blocks. A growing block that's elsewhere has to be
-// copied too.
-inline fn run_for(
-  region: Region,
-  request: any Request,
-  anchor: Slot,
-  last: Slot,
-  blocks: Int,
-  dropped: Int,
-) -> Run {
-  var copied = blocks - dropped
-  if request.growing() is some(slot) and not region.is_among(slot, anchor, last) {
-    copied += region.footprint(slot)
-  }
-
-  Run { anchor, last, copied, dropped }
 }
 
 // `free` is the size of all of the stretch's holes.
@@ -266,8 +223,8 @@ fn better_drop(
   if is_better(region, request, drop.run, best.run) { drop } else { best }
 }
 
-// Returns the best run of a stretch that needs every one of its discardable blocks dropped. It goes
-// through the runs as `survey` does, and skips those whose smallest could be spared.
+// Returns the best run of a stretch that needs every one of its discardable blocks dropped, which
+// it does if it needs the smallest.
 fn best_whole_run(edit region: Region, pin: Slot, request: any Request, shortfall: Int) -> Run? {
   spec entries = (old region).entries()
   spec only = request.only_anchor()
@@ -277,107 +234,54 @@ fn best_whole_run(edit region: Region, pin: Slot, request: any Request, shortfal
     region.is_same(old region) and may_choose(entries, only, result)
   }
 
-  var best: Run? = none, smallest = Leader(:smallest, pin), anchor = pin, last = pin
-  var holes = Int(region.get(pin, :hole)), blocks = 0, dropped = 0
-  spec var free = holes
-  loop {
+  var best: Run? = none, window = Window(region, pin, :discardable)
+  var smallest = Leader(:smallest, pin)
+  while window.next_run(region, request) is some(run) {
     invariant if is_valid {
       region.is_same(old region)
-        and is_window(entries, pin, anchor, last, :discardable, free, holes, dropped)
-        and smallest.is_behind(entries, last)
+        and window.is_true_to(entries)
+        and window.victims == :discardable
+        and smallest.is_behind(entries, window.last)
         and may_choose(entries, only, best)
     }
 
-    proof if is_valid {
-      window_grows(entries, pin, anchor, last, :discardable, free, holes, dropped)
-    }
-
-    last = region.get(last, :next)
-    if region.is_pinned(last) { return best }
-    spec free += entries.get(last)?.hole else 0
-    holes += region.get(last, :hole)
-    blocks += region.footprint(last)
-    dropped += freed_by_dropping(region, last, :discardable)
-
-    while holes + dropped >= request.need() and may_anchor(request.only_anchor(), anchor) {
-      invariant if is_valid {
-        region.is_same(old region)
-          and is_window(entries, pin, anchor, last, :discardable, free, holes, dropped)
-          and smallest.is_behind(entries, last)
-          and may_choose(entries, only, best)
-      }
-
-      proof if is_valid {
-        window_shrinks(
-          entries,
-          request.need(),
-          pin,
-          anchor,
-          last,
-          :discardable,
-          free,
-          holes,
-          dropped,
-        )
-      }
-
-      run = run_for(region, request, anchor, last, blocks, dropped)
-      if is_better(region, request, run, best)
-          and smallest.find(edit region, anchor, last) is some(slot)
-          and dropped - region.footprint(slot) < shortfall {
-        best = run
-      }
-
-      holes -= region.get(anchor, :hole)
-      anchor = region.get(anchor, :next)
-      blocks -= region.footprint(anchor)
-      dropped -= freed_by_dropping(region, anchor, :discardable)
+    if is_better(region, request, run, best)
+        and smallest.find(edit region, run.anchor, run.last) is some(slot)
+        and run.dropped - region.footprint(slot) < shortfall {
+      best = run
     }
   }
+
+  best
 }
 
-// Returns the block that's best to drop as a stretch's only victim, if any one is enough. It goes
-// through the runs as `survey` does, but counts just the largest discardable block of each.
+// Returns the block that's best to drop as a stretch's only victim, if any one is enough. Only the
+// largest discardable block of a run counts, so this has to move the window itself.
 fn best_lone_victim(edit region: Region, pin: Slot, request: any Request) -> Slot? {
   spec entries = (old region).entries()
   spec is_valid = is_in_order(entries) and is_pin(entries, pin)
 
   claim if is_valid { region.is_same(old region) and may_drop(entries, result) }
 
-  var best: Run? = none, victim: Slot? = none, largest = Leader(:largest, pin)
-  var anchor = pin, last = pin, holes = Int(region.get(pin, :hole)), blocks = 0
+  var best: Run? = none, victim: Slot? = none, window = Window(region, pin, victims: none)
+  var largest = Leader(:largest, pin)
   loop {
     invariant if is_valid {
       region.is_same(old region)
-        and is_run(entries, anchor, last)
-        and largest.is_behind(entries, last)
+        and window.is_true_to(entries)
+        and largest.is_behind(entries, window.last)
     }
 
-    // The victim may be behind the run by now, but it was once in it.
+    // The victim may be behind the window by now, but it was once in it.
     invariant if is_valid { may_drop(entries, victim) }
 
-    last = region.get(last, :next)
-    if region.is_pinned(last) { return victim }
-    holes += region.get(last, :hole)
-    blocks += region.footprint(last)
-
-    while largest.find(edit region, anchor, last) is some(slot)
-        and holes + region.footprint(slot) >= request.need()
-        and may_anchor(request.only_anchor(), anchor) {
-      invariant if is_valid {
-        region.is_same(old region)
-          and is_run(entries, anchor, last)
-          and largest.is_behind(entries, last)
-      }
-
-      invariant if is_valid { may_drop(entries, victim) }
-
-      dropped = region.footprint(slot)
-      run = run_for(region, request, anchor, last, blocks, dropped)
+    if largest.find(edit region, window.anchor, window.last) is some(slot)
+        and window.meets(request, victim: region.footprint(slot)) {
+      run = window.run(region, request, victim: region.footprint(slot))
       if is_better(region, request, run, best) { (best, victim) = (run, slot) }
-      holes -= region.get(anchor, :hole)
-      anchor = region.get(anchor, :next)
-      blocks -= region.footprint(anchor)
+      window.shrink(region)
+    } else if not window.grow(region) {
+      return victim
     }
   }
 }
@@ -478,14 +382,13 @@ fn pardon(edit region: Region, run: Run) {
 
 // Finds the cheapest run in the stretch that follows a pinned block, if it drops all of its blocks
 // that are in the state `victims`, and takes in at least `min_holes` bytes of holes. If `is_lean`,
-// the first tie goes to dropping fewer bytes, which leaves less to spare. Both ends of the run only
-// go forward, so each block is looked at twice at most.
+// the first tie goes to dropping fewer bytes, which leaves less to spare.
 inline fn survey(
   region: Region,
   pin: Slot,
   request: any Request,
   victims: State?,
-  min_holes: Int = 0,
+  min_holes: Int? = none,
   is_lean: Bool = false,
 ) -> Survey {
   spec entries = region.entries()
@@ -503,75 +406,27 @@ inline fn survey(
       and is_between(entries, run, pin, entries[result.next_pin].previous)
   }
 
-  claim if is_valid and result.cheapest is none and min_holes == 0 and is_allowed(only, pin) {
+  claim if is_valid and result.cheapest is none and min_holes is none and is_allowed(only, pin) {
     room_in(entries, pin, entries[result.next_pin].previous, victims) < request.need()
   }
 
-  var cheapest: Run? = none, anchor = pin, last = pin
-  var free = Int(region.get(pin, :hole))
-  var holes = free, blocks = 0, dropped = 0
-  loop {
+  var cheapest: Run? = none, window = Window(region, pin, victims)
+  while window.next_run(region, request, min_holes) is some(run) {
     invariant if is_valid {
-      is_window(entries, pin, anchor, last, victims, free, holes, dropped)
+      window.is_true_to(entries) and window.pin == pin and window.victims == victims
     }
 
-    invariant if is_valid and cheapest is some(run) {
-      makes_room(entries, run, request.need(), victims)
-        and is_allowed(only, run.anchor)
-        and is_between(entries, run, pin, last)
+    invariant if is_valid and cheapest is none { window.anchor == pin }
+    invariant if is_valid and cheapest is some(best) {
+      makes_room(entries, best, request.need(), victims)
+        and is_allowed(only, best.anchor)
+        and is_between(entries, best, pin, window.last)
     }
 
-    invariant if is_valid and cheapest is none and min_holes == 0 and is_allowed(only, pin) {
-      anchor == pin and holes + dropped < request.need()
-    }
-
-    proof if is_valid {
-      window_grows(entries, pin, anchor, last, victims, free, holes, dropped)
-    }
-
-    last = region.get(last, :next)
-    if region.is_pinned(last) { return Survey { cheapest, free, next_pin: last } }
-    free += region.get(last, :hole)
-    holes += region.get(last, :hole)
-    blocks += region.footprint(last)
-    dropped += freed_by_dropping(region, last, victims)
-
-    // No one hole is enough, so the anchor never passes the last block.
-    while holes + dropped >= request.need()
-        and holes >= min_holes
-        and may_anchor(request.only_anchor(), anchor) {
-      invariant if is_valid {
-        is_window(entries, pin, anchor, last, victims, free, holes, dropped)
-      }
-
-      invariant if is_valid and cheapest is some(run) {
-        makes_room(entries, run, request.need(), victims)
-          and is_allowed(only, run.anchor)
-          and is_between(entries, run, pin, last)
-      }
-
-      invariant if is_valid and cheapest is none and min_holes == 0 { anchor == pin }
-
-      proof if is_valid {
-        window_shrinks(entries, request.need(), pin, anchor, last, victims, free, holes, dropped)
-      }
-
-      run = run_for(region, request, anchor, last, blocks, dropped)
-      if is_better(region, request, run, cheapest, is_lean) { cheapest = run }
-      holes -= region.get(anchor, :hole)
-      anchor = region.get(anchor, :next)
-      blocks -= region.footprint(anchor)
-      dropped -= freed_by_dropping(region, anchor, victims)
-    }
-  }
-}
-
-inline fn freed_by_dropping(region: Region, slot: Slot, victims: State?) -> Int {
-  claim if is_resident(region.entries(), slot) {
-    result == stretches.weight(region.entries()[slot], :victims(victims))
+    if is_better(region, request, run, cheapest, is_lean) { cheapest = run }
   }
 
-  if victims is some(state) and region.has_state(slot, state) { region.footprint(slot) } else { 0 }
+  Survey { cheapest, free: window.free, next_pin: region.get(window.last, :next) }
 }
 
 // Age comes before the bytes that are dropped, and address doesn't count at all. Otherwise a full
@@ -594,13 +449,6 @@ fn is_better(
   if stays != (request.growing() == best.anchor) { return stays }
   if run.last != best.last { return region.serial(run.last) < region.serial(best.last) }
   run.dropped < best.dropped
-}
-
-// The blocks are in order, and no one hole that may be used is enough.
-pub spec fn is_crowded(region: Region, need: Int, only: Slot?) -> Bool {
-  is_in_order(region.entries())
-    and has_no_hole(region.entries(), need, only)
-    and is_pin(region.entries(), only else origin)
 }
 
 pub spec fn has_no_victims(entries: [Entry]) -> Bool {

@@ -3,6 +3,11 @@
 
 part of plans
 
+spec fn may_choose(entries: [Entry], only: Slot?, choice: Run?) -> Bool {
+  run = choice else return true
+  counts_victims(entries, run, :discardable) and is_allowed(only, run.anchor)
+}
+
 // The stretch after this pin has no more than `free` bytes of holes.
 spec fn has_at_most(entries: [Entry], pin: Int, free: Int) -> Bool {
   every last in 0..entries.size {
