@@ -15,9 +15,20 @@ import ./stretches {
 // `free` is the size of all of the stretch's holes.
 data Survey { cheapest: Run?, free: Int, next_pin: Slot }
 
-// A way to make room by dropping. `condemn` picks its victims from the discardable blocks of
-// `candidates`, and `run` is what has to slide then.
-data Drop { candidates: Run, shortfall: Int, run: Run }
+// The discardable blocks after `anchor`, up to and including `last`. `size` is all of their bytes.
+data Candidates { anchor: Slot, last: Slot, size: Int }
+
+fn candidates_in(run: Run) -> Candidates {
+  Candidates { anchor: run.anchor, last: run.last, size: run.dropped }
+}
+
+fn lone_candidate(region: Region, slot: Slot) -> Candidates {
+  Candidates { anchor: region.get(slot, :previous), last: slot, size: region.footprint(slot) }
+}
+
+// A way to make room by dropping. `condemn` picks victims from `candidates` to cover the bytes that
+// the stretch's holes are short by, and `run` is what has to slide then.
+data Drop { candidates: Candidates, shortfall: Int, run: Run }
 
 // Returns the run that meets a request with the least copying, in any stretch, and drops nothing.
 pub fn cheapest_slide(region: Region, request: any Request) -> Run? {
@@ -124,9 +135,9 @@ fn condemn_cheapest(edit region: Region, request: any Request) -> Run? {
     found = survey(region, pin, request, :discardable)
     proof if is_valid { stretch_is_longest(entries, pin, found.next_pin, found.free) }
 
-    // Sparing some of the candidates can only add to the copying.
-    if found.cheapest is some(candidates) and is_better(region, request, candidates, best?.run) {
-      drop = plan_drop(edit region, pin, request, found.free, candidates)
+    // Sparing some of the run's discardable blocks can only add to the copying.
+    if found.cheapest is some(run) and is_better(region, request, run, best?.run) {
+      drop = plan_drop(edit region, pin, request, found.free, run)
       if is_better(region, request, drop.run, best?.run) { best = drop }
     }
 
@@ -145,60 +156,64 @@ fn condemn_cheapest(edit region: Region, request: any Request) -> Run? {
   chosen.run
 }
 
-// Chooses one stretch's victims, given the run that's cheapest if all of its discardable blocks go.
+// Chooses one stretch's victims, given the run that's best if all of its discardable blocks go.
 //
 // Finding the very cheapest set that has no needless victim is a knapsack problem, so this tries
-// five. If some of that run's blocks are spared, holes from far away have to make up for them. It
-// may then be cheaper to find a run that has less or nothing to spare, to take the victims from
-// among the holes, or to drop one block elsewhere.
+// the five that NOTES.md lists, and the earlier of two equals wins. If some of the best run's
+// blocks are spared, holes from far away have to make up for them. It may then be cheaper to find a
+// run that has less or nothing to spare, to take the victims from among the holes, or to drop one
+// block elsewhere.
 fn plan_drop(
   edit region: Region,
   pin: Slot,
   request: any Request,
   free: Int,
-  candidates: Run,
+  best_run: Run,
 ) -> Drop {
   spec entries = (old region).entries()
   spec only = request.only_anchor()
-  spec is_valid = may_try(old region, pin, request.need(), only, candidates, free)
-    and is_allowed(only, candidates.anchor)
+  spec is_valid = may_try(old region, pin, request.need(), only, candidates_in(best_run), free)
+    and is_allowed(only, best_run.anchor)
 
   claim if is_valid {
     region.is_same(old region) and is_sound(entries, only, result)
   }
 
+  // No way copies less than the best run, so a tight run that copies as little saves trying the
+  // rest.
   shortfall = request.need() - free
-  dropped = condemn(edit region, candidates, shortfall)
+  candidates = candidates_in(best_run)
+  needed = condemn(edit region, candidates, shortfall)
   proof if is_valid { condemning_keeps_runs(entries, region.entries()) }
-
   pardon(edit region, candidates)
   prove if is_valid { region.is_same(old region) }
-  if dropped == candidates.dropped { return Drop { candidates, shortfall, run: candidates } }
+  if needed == candidates.size { return Drop { candidates, shortfall, run: best_run } }
 
-  // No way copies less than the candidates, and only a whole run can copy as little.
-  whole = best_whole_run(edit region, pin, request, shortfall)
-  if whole is some(run) and run.copied == candidates.copied {
-    return Drop { candidates: run, shortfall, run }
+  tight = best_tight_run(edit region, pin, request, shortfall)
+  if tight is some(run) and run.copied == best_run.copied {
+    return Drop { candidates: candidates_in(run), shortfall, run }
   }
 
+  // 1. The best run.
   var best = try_drop(edit region, pin, request, candidates, shortfall)
-  for min_holes in [0, free] {
-    invariant if is_valid {
-      region.is_same(old region) and is_sound(entries, only, best) and best.shortfall == shortfall
-    }
 
-    leanest = survey(region, pin, request, :discardable, min_holes, is_lean: true).cheapest
-      else panic("the whole stretch is such a run")
-    best = better_drop(edit region, pin, request, best, leanest)
+  // 2. The leanest run.
+  leanest = leanest_run(region, pin, request, min_holes: 0)
+  best = better_drop(edit region, pin, request, best, candidates_in(leanest))
+
+  // 3. The leanest run that takes in all of the holes.
+  with_all_holes = leanest_run(region, pin, request, min_holes: free)
+  best = better_drop(edit region, pin, request, best, candidates_in(with_all_holes))
+
+  // 4. The best tight run.
+  if tight is some(run) {
+    best = better_drop(edit region, pin, request, best, candidates_in(run))
   }
 
-  if whole is some(run) { best = better_drop(edit region, pin, request, best, run) }
-
+  // 5. The best single block.
   victim = best_lone_victim(edit region, pin, request) else return best
   proof if is_valid { one_block_is_a_run(entries, victim) }
-  anchor = region.get(victim, :previous)
-  alone = Run { anchor, last: victim, copied: 0, dropped: region.footprint(victim) }
-  better_drop(edit region, pin, request, best, alone)
+  better_drop(edit region, pin, request, best, lone_candidate(region, victim))
 }
 
 // Returns the drop from these candidates if it beats `best`, and otherwise `best`.
@@ -207,7 +222,7 @@ fn better_drop(
   pin: Slot,
   request: any Request,
   best: Drop,
-  candidates: Run,
+  candidates: Candidates,
 ) -> Drop {
   spec entries = (old region).entries()
   spec only = request.only_anchor()
@@ -223,9 +238,30 @@ fn better_drop(
   if is_better(region, request, drop.run, best.run) { drop } else { best }
 }
 
-// Returns the best run of a stretch that needs every one of its discardable blocks dropped, which
-// it does if it needs the smallest.
-fn best_whole_run(edit region: Region, pin: Slot, request: any Request, shortfall: Int) -> Run? {
+// Returns the leanest of a stretch's runs that take in at least `min_holes` bytes of holes.
+fn leanest_run(region: Region, pin: Slot, request: any Request, min_holes: Int) -> Run {
+  spec entries = region.entries()
+  spec only = request.only_anchor()
+  spec is_valid = is_crowded(region, request.need(), only) and is_pin(entries, pin)
+
+  claim if is_valid { may_choose(entries, only, result) }
+
+  var leanest: Run? = none, window = Window(region, pin, :discardable)
+  while window.next_run(region, request, min_holes) is some(run) {
+    invariant if is_valid {
+      window.is_true_to(entries)
+        and window.victims == :discardable
+        and may_choose(entries, only, leanest)
+    }
+
+    if is_leaner(region, request, run, leanest) { leanest = run }
+  }
+
+  leanest else panic("the whole stretch is such a run")
+}
+
+// A run is tight if none of its discardable blocks could be spared, not even the smallest.
+fn best_tight_run(edit region: Region, pin: Slot, request: any Request, shortfall: Int) -> Run? {
   spec entries = (old region).entries()
   spec only = request.only_anchor()
   spec is_valid = is_crowded(old region, request.need(), only) and is_pin(entries, pin)
@@ -291,7 +327,7 @@ fn try_drop(
   edit region: Region,
   pin: Slot,
   request: any Request,
-  candidates: Run,
+  candidates: Candidates,
   shortfall: Int,
 ) -> Drop {
   spec entries = (old region).entries()
@@ -316,14 +352,13 @@ fn try_drop(
   Drop { candidates, shortfall, run }
 }
 
-// Condemns enough of a run's discardable blocks to cover the stretch's shortfall, and returns their
+// Condemns enough of the candidates to cover the stretch's shortfall, and returns their
 // bytes. Each victim is larger than the surplus that's left, so none of them could have been kept.
-fn condemn(edit region: Region, candidates: Run, shortfall: Int) -> Int {
+fn condemn(edit region: Region, candidates: Candidates, shortfall: Int) -> Int {
   spec before = old region
   spec entries = before.entries()
-  spec is_valid = is_in_order(entries)
-    and has_no_victims(entries)
-    and counts_victims(entries, candidates, :discardable)
+  spec is_valid =
+    is_in_order(entries) and has_no_victims(entries) and candidates.is_true_to(entries)
 
   claim if is_valid {
     region.arena() == before.arena()
@@ -337,7 +372,7 @@ fn condemn(edit region: Region, candidates: Run, shortfall: Int) -> Int {
     stretches.no_state_adds_nothing(entries, :condemned, no_slot)
   }
 
-  var surplus = candidates.dropped - shortfall, slot = candidates.anchor
+  var surplus = candidates.size - shortfall, slot = candidates.anchor
   while slot != candidates.last {
     invariant if is_valid {
       region.arena() == before.arena()
@@ -357,22 +392,23 @@ fn condemn(edit region: Region, candidates: Run, shortfall: Int) -> Int {
   shortfall + surplus
 }
 
-fn pardon(edit region: Region, run: Run) {
+// Undoes `condemn`.
+fn pardon(edit region: Region, candidates: Candidates) {
   spec before = old region
   spec entries = before.entries()
-  spec is_valid = is_in_order(entries) and is_run(entries, run.anchor, run.last)
+  spec is_valid = is_in_order(entries) and is_run(entries, candidates.anchor, candidates.last)
 
   claim if is_valid {
     region.arena() == before.arena()
-      and is_pardoned(entries, region.entries(), run.anchor, run.last)
+      and is_pardoned(entries, region.entries(), candidates.anchor, candidates.last)
   }
 
-  var slot = run.anchor
-  while slot != run.last {
+  var slot = candidates.anchor
+  while slot != candidates.last {
     invariant if is_valid {
       region.arena() == before.arena()
-        and is_reached(entries, run.anchor, run.last, slot)
-        and is_pardoned(entries, region.entries(), run.anchor, slot)
+        and is_reached(entries, candidates.anchor, candidates.last, slot)
+        and is_pardoned(entries, region.entries(), candidates.anchor, slot)
     }
 
     slot = region.get(slot, :next)
@@ -380,17 +416,9 @@ fn pardon(edit region: Region, run: Run) {
   }
 }
 
-// Finds the cheapest run in the stretch that follows a pinned block, if it drops all of its blocks
-// that are in the state `victims`, and takes in at least `min_holes` bytes of holes. If `is_lean`,
-// the first tie goes to dropping fewer bytes, which leaves less to spare.
-inline fn survey(
-  region: Region,
-  pin: Slot,
-  request: any Request,
-  victims: State?,
-  min_holes: Int? = none,
-  is_lean: Bool = false,
-) -> Survey {
+// Finds the best run in the stretch that follows a pinned block, if it drops all of its blocks that
+// are in the state `victims`.
+inline fn survey(region: Region, pin: Slot, request: any Request, victims: State?) -> Survey {
   spec entries = region.entries()
   spec only = request.only_anchor()
   spec is_valid = is_crowded(region, request.need(), only) and is_pin(entries, pin)
@@ -406,12 +434,12 @@ inline fn survey(
       and is_between(entries, run, pin, entries[result.next_pin].previous)
   }
 
-  claim if is_valid and result.cheapest is none and min_holes is none and is_allowed(only, pin) {
+  claim if is_valid and result.cheapest is none and is_allowed(only, pin) {
     room_in(entries, pin, entries[result.next_pin].previous, victims) < request.need()
   }
 
   var cheapest: Run? = none, window = Window(region, pin, victims)
-  while window.next_run(region, request, min_holes) is some(run) {
+  while window.next_run(region, request) is some(run) {
     invariant if is_valid {
       window.is_true_to(entries) and window.pin == pin and window.victims == victims
     }
@@ -423,32 +451,36 @@ inline fn survey(
         and is_between(entries, best, pin, window.last)
     }
 
-    if is_better(region, request, run, cheapest, is_lean) { cheapest = run }
+    if is_better(region, request, run, cheapest) { cheapest = run }
   }
 
   Survey { cheapest, free: window.free, next_pin: region.get(window.last, :next) }
 }
 
-// Age comes before the bytes that are dropped, and address doesn't count at all. Otherwise a full
-// cache could keep dropping the block that it had just made.
-fn is_better(
-  region: Region,
-  request: any Request,
-  run: Run,
-  other: Run?,
-  is_lean: Bool = false,
-) -> Bool {
+// The order in which ways to make room are preferred. Age comes before the bytes that are dropped,
+// and address doesn't count at all. Otherwise a full cache could keep dropping the block that it
+// had just made.
+fn is_better(region: Region, request: any Request, run: Run, other: Run?) -> Bool {
   claim result or other is not none
 
   best = other else return true
   if run.copied != best.copied { return run.copied < best.copied }
-  if is_lean and run.dropped != best.dropped { return run.dropped < best.dropped }
 
   // A growing block stays at its address only if it's the anchor.
   stays = request.growing() == run.anchor
   if stays != (request.growing() == best.anchor) { return stays }
   if run.last != best.last { return region.serial(run.last) < region.serial(best.last) }
   run.dropped < best.dropped
+}
+
+// Of two runs that copy the same, the leaner drops fewer bytes, which leaves less to spare. This
+// only picks candidates, and the ways that come of them are still compared by `is_better`.
+fn is_leaner(region: Region, request: any Request, run: Run, other: Run?) -> Bool {
+  if other is some(best) and run.copied == best.copied and run.dropped != best.dropped {
+    return run.dropped < best.dropped
+  }
+
+  is_better(region, request, run, other)
 }
 
 pub spec fn has_no_victims(entries: [Entry]) -> Bool {

@@ -63,15 +63,15 @@ spec fn HandleHeap.is_sliding(
 ) -> Bool {
   opaque
 
-  whole = with_hole(@entries(), owner, gap)
+  restored = with_hole(@entries(), owner, gap)
   is_ring(before.entries(), before.arena().size)
-    and is_ring(whole, @arena().size)
-    and is_apart(whole, @arena().size)
+    and is_ring(restored, @arena().size)
+    and is_apart(restored, @arena().size)
     and is_resident(@entries(), owner)
     and @entries()[owner].hole == 0
     and @holes.lists_all(@entries(), @arena())
-    and @free_bytes == free_total(whole)
-    and has_passed(before.entries(), whole, run, slot, owner)
+    and @free_bytes == free_total(restored)
+    and has_passed(before.entries(), restored, run, slot, owner)
     and @has_contents_of(before)
 }
 
@@ -216,8 +216,8 @@ proof fn slide_has_next(
   claim entries[next].address - gap >= entries.size
   claim is_resident(entries, owner), heap.holes.lists_all(entries, heap.arena())
 
-  whole = with_hole(entries, owner, gap)
-  passing_has_next(before.entries(), whole, heap.arena().size, run, slot, owner)
+  restored = with_hole(entries, owner, gap)
+  passing_has_next(before.entries(), restored, heap.arena().size, run, slot, owner)
 }
 
 proof fn gap_takes_in_victim(entries: [Entry], owner: Int, gap: Int, slot: Int) {
@@ -268,18 +268,18 @@ proof fn slide_drops(
 
   claim after.is_sliding(before, run, next, owner, gap + entry.footprint() + entry.hole)
 
-  whole = with_hole(start.entries(), owner, gap)
+  restored = with_hole(start.entries(), owner, gap)
   size = start.arena().size
   unfold start.is_sliding(before, run, slot, owner, gap)
-  passing_has_next(before.entries(), whole, size, run, slot, owner)
-  passing_drops(before.entries(), whole, size, run, slot, owner)
-  absorbing_keeps_ring(whole, size, next)
+  passing_has_next(before.entries(), restored, size, run, slot, owner)
+  passing_drops(before.entries(), restored, size, run, slot, owner)
+  absorbing_keeps_ring(restored, size, next)
   emptying_keeps_apart(unlisted.entries(), size, next)
   after.holes.ignore_edit(unlisted.entries(), after.entries(), after.arena())
   gap_takes_in_victim(start.entries(), owner, gap, next)
   prove unlisted.has_contents_of(before)
   prove after.has_contents_of(before)
-  prove is_apart(absorbed(whole, next), size), is_resident(after.entries(), owner)
+  prove is_apart(absorbed(restored, next), size), is_resident(after.entries(), owner)
 }
 
 proof fn slide_moves(
@@ -307,14 +307,14 @@ proof fn slide_moves(
 
   claim after.is_sliding(before, run, next, next, gap + entry.hole)
 
-  whole = with_hole(start.entries(), owner, gap)
+  restored = with_hole(start.entries(), owner, gap)
   size = start.arena().size
   unfold start.is_sliding(before, run, slot, owner, gap)
-  passing_has_next(before.entries(), whole, size, run, slot, owner)
-  passing_moves(before.entries(), whole, size, run, slot, owner)
-  layout.lowering_keeps_ring(whole, size, next)
-  prove with_hole(after.entries(), next, gap + entry.hole) == lowered(whole, next)
-  layout.inner_is_apart(after.entries(), lowered(whole, next), size)
+  passing_has_next(before.entries(), restored, size, run, slot, owner)
+  passing_moves(before.entries(), restored, size, run, slot, owner)
+  layout.lowering_keeps_ring(restored, size, next)
+  prove with_hole(after.entries(), next, gap + entry.hole) == lowered(restored, next)
+  layout.inner_is_apart(after.entries(), lowered(restored, next), size)
   after.holes.ignore_edit(unlisted.entries(), after.entries(), unlisted.arena())
   after.holes.ignore_write(after.entries(), next, unlisted.arena(), after.arena())
   layout.write_spares_other_blocks(after.entries(), next, unlisted.arena(), after.arena())

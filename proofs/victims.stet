@@ -3,6 +3,11 @@
 
 part of plans
 
+spec fn Candidates.is_true_to(self, entries: [Entry]) -> Bool {
+  is_run(entries, @anchor, @last)
+    and @size == total_in(entries, :victims(:discardable), @anchor, @last)
+}
+
 spec fn may_choose(entries: [Entry], only: Slot?, choice: Run?) -> Bool {
   run = choice else return true
   counts_victims(entries, run, :discardable) and is_allowed(only, run.anchor)
@@ -20,24 +25,24 @@ spec fn may_try(
   pin: Int,
   need: Int,
   only: Slot?,
-  candidates: Run,
+  candidates: Candidates,
   free: Int,
 ) -> Bool {
   is_crowded(region, need, only)
     and has_no_victims(region.entries())
     and is_pin(region.entries(), pin)
-    and counts_victims(region.entries(), candidates, :discardable)
+    and candidates.is_true_to(region.entries())
     and has_at_most(region.entries(), pin, free)
 }
 
 // What's left of the surplus once `condemn` has passed this block.
-spec fn surplus_after(entries: [Entry], candidates: Run, shortfall: Int, slot: Int) -> Int {
+spec fn surplus_after(entries: [Entry], candidates: Candidates, shortfall: Int, slot: Int) -> Int {
   opaque
 
   decreases max((entries.get(slot) else Entry {}).end(), 0)
 
   entry = entries.get(slot) else return 0
-  if slot == candidates.anchor { return candidates.dropped - shortfall }
+  if slot == candidates.anchor { return candidates.size - shortfall }
   previous = entries.get(entry.previous) else return 0
   if not (0 <= previous.end() < entry.end()) { return 0 }
   surplus = surplus_after(entries, candidates, shortfall, entry.previous)
@@ -48,7 +53,7 @@ spec fn surplus_after(entries: [Entry], candidates: Run, shortfall: Int, slot: I
   }
 }
 
-spec fn is_victim(entries: [Entry], candidates: Run, shortfall: Int, slot: Int) -> Bool {
+spec fn is_victim(entries: [Entry], candidates: Candidates, shortfall: Int, slot: Int) -> Bool {
   is_in_run(entries, candidates.anchor, candidates.last, slot)
     and entries[slot].is_in(:discardable)
     and entries[slot].footprint()
@@ -56,7 +61,7 @@ spec fn is_victim(entries: [Entry], candidates: Run, shortfall: Int, slot: Int) 
 }
 
 spec fn is_sound(entries: [Entry], only: Slot?, drop: Drop) -> Bool {
-  counts_victims(entries, drop.candidates, :discardable)
+  drop.candidates.is_true_to(entries)
     and is_allowed(only, drop.run.anchor)
     and is_run(entries, drop.run.anchor, drop.run.last)
     and every slot in 0..entries.size {
@@ -69,7 +74,7 @@ spec fn is_sound(entries: [Entry], only: Slot?, drop: Drop) -> Bool {
 spec fn is_condemned_up_to(
   before: [Entry],
   after: [Entry],
-  candidates: Run,
+  candidates: Candidates,
   shortfall: Int,
   last: Int,
 ) -> Bool {
@@ -105,7 +110,7 @@ spec fn are_victims_larger(entries: [Entry], surplus: Int) -> Bool {
 spec fn has_condemned(
   before: [Entry],
   after: [Entry],
-  candidates: Run,
+  candidates: Candidates,
   shortfall: Int,
   slot: Int,
   surplus: Int,
@@ -114,15 +119,14 @@ spec fn has_condemned(
     and is_condemned_up_to(before, after, candidates, shortfall, slot)
     and are_victims_larger(after, surplus)
     and surplus == surplus_after(before, candidates, shortfall, slot)
-    and total_up_to(after, :victims(:condemned), no_slot)
-        + (candidates.dropped - shortfall - surplus)
+    and total_up_to(after, :victims(:condemned), no_slot) + (candidates.size - shortfall - surplus)
       == total_in(before, :victims(:discardable), candidates.anchor, slot)
 }
 
 proof fn condemning_goes_on(
   before: [Entry],
   after: [Entry],
-  candidates: Run,
+  candidates: Candidates,
   shortfall: Int,
   slot: Int,
   surplus: Int,

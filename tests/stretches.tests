@@ -134,8 +134,8 @@ fn documented_way(stretch: [Piece], need: Int) -> Way? {
     sources.push(try choices.min_by(run => (run.copied, run.dropped, run.born)))
   }
 
-  whole = all.filter(run => total(needed_victims(stretch, need, run)) == run.dropped)
-  if whole.min_by(run => run.rank()) is some(run) { sources.push(run) }
+  tight = all.filter(run => total(needed_victims(stretch, need, run)) == run.dropped)
+  if tight.min_by(run => run.rank()) is some(run) { sources.push(run) }
   ways = sources.filter_map(run => best_run(stretch, need, needed_victims(stretch, need, run)))
   try (ways + lone_ways(stretch, need).reversed()).min_by(way => way.rank())
 }
