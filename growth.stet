@@ -1,7 +1,4 @@
 // Chooses how to make room for a block that outgrows its own space and the hole after it.
-//
-// Either way of growing is a run. If the run takes in the block's hole, the block grows among its
-// neighbors. Otherwise it moves to the hole that the run makes.
 
 part proofs/growth
 
@@ -11,6 +8,16 @@ import ./layout { free_total, is_resident, with_hole }
 import ./plans { has_no_victims, holds_victims, only_condemns }
 import ./runs { Request, Run, is_crowded }
 import ./stretches { is_in_order, is_run, lacks_room }
+
+// Each way of growing is a run, and they differ in where the growing block is.
+pub type Way =
+  // It's the anchor. It stays where it is, and the run's blocks slide up.
+  | push_up
+  // It's one of the run's blocks. Those after it slide up, and those before it slide down. Then it
+  // moves down too.
+  | spread_out
+  // It's outside the run. The run's blocks slide down, and it moves to the hole that they leave.
+  | move_away
 
 data Growth { slot: Slot, footprint: Int, is_pinned: Bool }
 
@@ -47,11 +54,11 @@ pub fn plan(edit region: Region, holes: Holes, slot: Slot, need: Int) -> Run? {
     result is not none and has_no_victims(region.entries())
   }
 
-  copied = region.footprint(slot)
-  if push_up(region, slot, need, copied) is some(run) { return run }
+  own = region.footprint(slot)
+  if short_push_up(region, slot, need, limit: own) is some(run) { return run }
   is_pinned = region.is_pinned(slot)
   if not is_pinned and u32.of(need) is some(size) and holes.find(region, size) is some(owner) {
-    return Run { anchor: owner, last: owner, copied, dropped: 0 }
+    return Run { anchor: owner, last: owner, slid: 0, dropped: 0, fetched: own }
   }
 
   // The search is an allocation's, in a table where the block's own space is part of its hole.
@@ -79,7 +86,7 @@ pub fn plan(edit region: Region, holes: Holes, slot: Slot, need: Int) -> Run? {
 
 // Returns the shortest run that lets a block grow where it is, if that copies no more than `limit`.
 // Any other way copies the block itself, so this saves looking at every block.
-fn push_up(region: Region, slot: Slot, need: Int, limit: Int) -> Run? {
+fn short_push_up(region: Region, slot: Slot, need: Int, limit: Int) -> Run? {
   spec entries = region.entries()
   spec is_valid = is_in_order(entries) and is_resident(entries, slot)
 
@@ -87,28 +94,36 @@ fn push_up(region: Region, slot: Slot, need: Int, limit: Int) -> Run? {
     run.anchor == slot and is_run(entries, slot, run.last)
   }
 
-  var last = slot, room = region.capacity(slot), copied = 0
+  var last = slot, room = region.capacity(slot), slid = 0
   while room < need {
     last = region.get(last, :next)
-    copied += region.footprint(last)
-    if region.is_pinned(last) or copied > limit { return none }
+    slid += region.footprint(last)
+    if region.is_pinned(last) or slid > limit { return none }
     room += region.get(last, :hole)
   }
 
-  Run { anchor: slot, last, copied, dropped: 0 }
+  Run { anchor: slot, last, slid, dropped: 0 }
+}
+
+pub fn way_of(region: Region, slot: Slot, run: Run) -> Way {
+  if slot == run.anchor { return :push_up }
+  if region.is_among(slot, run.anchor, run.last) { :spread_out } else { :move_away }
 }
 
 // Returns half of the bytes that a run leaves spare once the block has grown. They go just before
 // the block if it moves, and otherwise just after the blocks that it pushes up. If it had all of
 // them, the next block to grow would have none, and would have to take them back.
-pub fn margin(region: Region, slot: Slot, need: Int, run: Run) -> Int {
-  // `copied` counts the block itself, unless it's the anchor, whose space is before the run.
-  var room = region.limit(run.last) - region.end(run.anchor) - run.copied + region.footprint(slot)
-  if region.get(run.last, :next) == slot { room += region.capacity(slot) }
+pub fn margin(region: Region, slot: Slot, need: Int, run: Run, way: Way) -> Int {
+  freed = region.limit(run.last) - region.end(run.anchor) - run.slid
+  own = match way {
+    :push_up | :spread_out => region.footprint(slot)
+    // Its old place only counts if that adjoins the new hole.
+    :move_away => if region.get(run.last, :next) == slot { region.capacity(slot) } else { 0 }
+  }
 
   // Less than a whole step would be no use to a neighbor that grows alike, and just split a hole.
   step = need - region.footprint(slot)
-  (room - need) / (2 * step) * step
+  (freed + own - need) / (2 * step) * step
 }
 
 // The table as the search for victims sees it: the block's space is in its hole, and it has no

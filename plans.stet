@@ -190,7 +190,7 @@ fn plan_drop(
   if needed == candidates.size { return Drop { candidates, shortfall, run: best_run } }
 
   tight = best_tight_run(edit region, pin, request, shortfall)
-  if tight is some(run) and run.copied == best_run.copied {
+  if tight is some(run) and run.copied() == best_run.copied() {
     return Drop { candidates: candidates_in(run), shortfall, run }
   }
 
@@ -464,7 +464,7 @@ fn is_better(region: Region, request: any Request, run: Run, other: Run?) -> Boo
   claim result or other is not none
 
   best = other else return true
-  if run.copied != best.copied { return run.copied < best.copied }
+  if run.copied() != best.copied() { return run.copied() < best.copied() }
 
   // A growing block stays at its address only if it's the anchor.
   stays = request.growing() == run.anchor
@@ -476,7 +476,7 @@ fn is_better(region: Region, request: any Request, run: Run, other: Run?) -> Boo
 // Of two runs that copy the same, the leaner drops fewer bytes, which leaves less to spare. This
 // only picks candidates, and the ways that come of them are still compared by `is_better`.
 fn is_leaner(region: Region, request: any Request, run: Run, other: Run?) -> Bool {
-  if other is some(best) and run.copied == best.copied and run.dropped != best.dropped {
+  if other is some(best) and run.copied() == best.copied() and run.dropped != best.dropped {
     return run.dropped < best.dropped
   }
 

@@ -11,8 +11,17 @@ import ./layout { is_resident }
 import ./stretches { has_no_hole, is_allowed, is_in_order, is_run, is_stretch, room_in, total_in }
 
 // The blocks after `anchor`, up to and including `last`. The anchor stays, and those that aren't
-// dropped slide down to it, or up if they're after a growing block. The two counts are of bytes.
-pub data Run { anchor: Slot, last: Slot, copied: Int, dropped: Int }
+// dropped slide down to it, or up if they're after a growing block. The counts are of bytes.
+pub data Run {
+  anchor: Slot,
+  last: Slot,
+  slid: Int,
+  dropped: Int,
+  // A growing block that isn't the anchor or one of the run's has to be fetched from elsewhere.
+  fetched: Int = 0,
+}
+
+pub inline fn Run.copied(self) -> Int { @slid + @fetched }
 
 // Asks for a hole of `need` bytes, for a new block or else for one that's growing. If that's
 // pinned, it's the only anchor that's any use. This is a trait so that an allocation's search is
@@ -100,14 +109,13 @@ pub inline fn Window.meets(self, request: any Request, victim: Int = 0) -> Bool 
   @holes + @dropped + victim >= request.need() and (only is none or only == @anchor)
 }
 
-// A growing block that's elsewhere has to be copied too.
 pub inline fn Window.run(self, region: Region, request: any Request, victim: Int = 0) -> Run {
-  var copied = @kept - victim
+  var fetched = 0
   if request.growing() is some(slot) and not region.is_among(slot, @anchor, @last) {
-    copied += region.footprint(slot)
+    fetched = region.footprint(slot)
   }
 
-  Run { anchor: @anchor, last: @last, copied, dropped: @dropped + victim }
+  Run { anchor: @anchor, last: @last, slid: @kept - victim, dropped: @dropped + victim, fetched }
 }
 
 // Takes in the next block, or returns false if that's the pin which ends the stretch.

@@ -35,6 +35,7 @@ fn HandleHeap.slide(edit self, run: Run, report: fn(Change)) -> Slot {
 
       report(:dropped(@handle_of(slot)))
     } else {
+      if gap == 0 { panic("a run has no block that would stay where it is") }
       move = @move_of(slot, @region.get(slot, :address) - gap)
       @copy_block(slot, move.to)
       report(:moved(move))
@@ -54,9 +55,9 @@ fn HandleHeap.slide(edit self, run: Run, report: fn(Change)) -> Slot {
   owner
 }
 
-// Drops the condemned blocks after `anchor`, and slides the others up until they end `margin` bytes
-// short of the end of `last`'s hole.
-fn HandleHeap.slide_up(edit self, anchor: Slot, last: Slot, margin: Int) {
+// Drops the condemned blocks after `anchor`, up to `last`, and slides the others up together until
+// they end at `upper_end`.
+fn HandleHeap.slide_up(edit self, anchor: Slot, last: Slot, upper_end: Int) {
   spec before = old self
   spec entries = before.entries()
   spec is_valid = before.is_laid_out() and is_run(entries, anchor, last)
@@ -65,7 +66,7 @@ fn HandleHeap.slide_up(edit self, anchor: Slot, last: Slot, margin: Int) {
     @is_laid_out() and is_slid_up(entries, @entries(), anchor, last) and @has_contents_of(before)
   }
 
-  var slot = last, gap = margin
+  var slot = last, gap = @region.limit(last) - upper_end
   while slot != anchor {
     invariant if is_valid { @is_laid_out() and @has_contents_of(before) }
     invariant if is_valid {
@@ -92,7 +93,7 @@ fn HandleHeap.slide_up(edit self, anchor: Slot, last: Slot, margin: Int) {
 
 // Drops a run's condemned blocks, and slides the others away from the growing one, which stays for
 // now. Returns the owner of the hole that this leaves below it.
-fn HandleHeap.slide_apart(edit self, growing: Slot, run: Run) -> Slot {
+fn HandleHeap.slide_apart(edit self, growing: Slot, run: Run, upper_end: Int) -> Slot {
   spec before = old self
   spec is_valid = before.is_laid_out()
     and is_run(before.entries(), run.anchor, run.last)
@@ -103,7 +104,7 @@ fn HandleHeap.slide_apart(edit self, growing: Slot, run: Run) -> Slot {
     @is_laid_out() and is_resident(@entries(), result) and @has_slid(before, run)
   }
 
-  @slide_up(growing, run.last, margin: 0)
+  @slide_up(growing, run.last, upper_end)
   spec raised = self
   proof if is_valid {
     lower_part_stays(before.entries(), @entries(), @arena().size, run, growing)
@@ -117,23 +118,20 @@ fn HandleHeap.slide_apart(edit self, growing: Slot, run: Run) -> Slot {
   owner
 }
 
-// Moves a block to `margin` bytes past the start of the hole that follows owner, wherever that is.
-fn HandleHeap.move_to_hole(edit self, slot: Slot, owner: Slot, margin: Int) {
+// Moves a block to an address in the hole that follows owner, wherever that is.
+fn HandleHeap.move_to_hole(edit self, slot: Slot, owner: Slot, to: Int) {
   spec before = old self
   spec entries = before.entries()
-  spec is_valid = before.is_valid()
-    and is_resident(entries, slot)
-    and is_resident(entries, owner)
-    and entries[slot].pins == 0
+  spec is_valid = before.is_laid_out() and before.may_move(slot) and is_resident(entries, owner)
 
   claim if is_valid {
     @is_laid_out() and only_moves(entries, @entries(), slot) and @has_contents_of(before)
   }
 
   if owner == @region.get(slot, :previous) {
-    @shift(slot, margin - @region.get(owner, :hole))
+    @shift(slot, to - @region.get(slot, :address))
   } else {
-    @move_past_others(slot, owner, margin)
+    @move_past_others(slot, owner, margin: to - @region.end(owner))
   }
 }
 
@@ -256,8 +254,10 @@ fn HandleHeap.copy_block(edit self, slot: Slot, to: Int) {
   spec is_valid = before.may_copy(slot, to)
 
   require not @region.is_pinned(slot)
-  require to != @region.get(slot, :address) and to >= Int(slot) + entry_size
-  claim @memory()[to..to + size] == before.memory()[from..from + size]
+  claim if to >= Int(slot) + entry_size {
+    @memory()[to..to + size] == before.memory()[from..from + size]
+  }
+
   claim if is_resident(before.entries(), slot) and slot != origin and to >= @entries().size {
     @has_moved(before, slot, from - to)
   }

@@ -39,7 +39,11 @@ inline fn HandleHeap.make_hole(edit self, size: Size, spared: Slot?, report: fn(
   spec planned = self
   proof if is_valid { plan_keeps_layout(before, planned) }
   owner = @slide(run, report)
-  proof if is_valid { slide_keeps_blocks(before, planned, self, run) }
+  proof if is_valid {
+    slide_rearranges(planned, self, run)
+    rearranging_keeps_blocks(before, planned, self)
+  }
+
   owner
 }
 
@@ -66,42 +70,97 @@ fn HandleHeap.make_room_after(edit self, growing: Slot, need: Int, report: fn(Ch
   run = growth.plan(edit @region, @holes, growing, need) else fail :no_room
   spec planned = self
   proof if is_valid { plan_keeps_layout(before, planned) }
-  margin = growth.margin(@region, growing, need, run)
-  @report_growth(growing, run, margin, report)
-  if growing == run.anchor {
-    @slide_up(growing, run.last, margin)
-    proof if is_valid { slide_keeps_blocks(before, planned, self, run) }
-    return
+  way = growth.way_of(@region, growing, run)
+  margin = growth.margin(@region, growing, need, run, way)
+  proof if is_valid and way == :spread_out {
+    among_is_reached(@entries(), @arena().size, run, growing)
   }
 
-  is_among = @region.is_among(growing, run.anchor, run.last)
-  proof if is_valid and is_among { among_is_reached(@entries(), @arena().size, run, growing) }
-  owner = if is_among { @slide_apart(growing, run) } else { @slide(run, ignore) }
-  spec slid = self
-  proof if is_valid {
-    slide_keeps_blocks(before, planned, slid, run)
-    prove is_resident(@entries(), growing), @entries()[growing].pins == 0
+  match way {
+    :push_up => @push_up(run, margin, report)
+    :spread_out => @spread_out(growing, run, margin, report)
+    :move_away => @move_away(growing, run, margin, report)
   }
 
-  @move_to_hole(growing, owner, margin)
-  proof if is_valid { move_keeps_blocks(before, slid, self, growing) }
+  proof if is_valid { rearranging_keeps_blocks(before, planned, self) }
 }
 
-// Reports what `make_room_after` is about to do. That can't report as it goes, since it doesn't
-// move the blocks in the order of their addresses.
-fn HandleHeap.report_growth(self, growing: Slot, run: Run, margin: Int, report: fn(Change)) {
+// The three ways to grow follow. None can report as it goes, since it doesn't move the blocks in
+// the order of their addresses. So each works out its addresses once, and gives the same ones first
+// to the report and then to the moves. That only takes the growing block's address and one end of
+// each group of blocks, because a slide leaves no hole within a group.
+
+// This ends with: the growing block, its new hole, the upper blocks, the margin.
+fn HandleHeap.push_up(edit self, run: Run, margin: Int, report: fn(Change)) {
+  spec before = old self
+  spec is_valid = before.may_slide(run)
+
+  claim if is_valid { @has_rearranged(before) }
+
+  upper_end = @region.limit(run.last) - margin
+  _ = @report_slide(run.anchor, run.last, upper_end - run.slid, report)
+
+  @slide_up(run.anchor, run.last, upper_end)
+  proof if is_valid { slide_rearranges(before, self, run) }
+}
+
+// This ends with: the lower blocks, the margin, the growing block, its new hole, the upper blocks.
+fn HandleHeap.spread_out(edit self, growing: Slot, run: Run, margin: Int, report: fn(Change)) {
+  spec before = old self
+  spec is_valid = before.may_slide(run)
+    and before.may_move(growing)
+    and is_in_run(before.entries(), run.anchor, run.last, growing)
+
+  claim if is_valid { @has_rearranged(before) }
+
+  lower_start = @region.end(run.anchor)
+  lower = @report_slide(run.anchor, @region.get(growing, :previous), lower_start, report)
+  address = lower_start + lower + margin
+  report(:moved(@move_of(growing, address)))
+  upper = run.slid - lower - @region.footprint(growing)
+  upper_end = @region.limit(run.last)
+  _ = @report_slide(growing, run.last, upper_end - upper, report)
+
+  owner = @slide_apart(growing, run, upper_end)
+  spec slid = self
+  proof if is_valid { slide_rearranges(before, slid, run) }
+  @move_to_hole(growing, owner, address)
+  proof if is_valid { move_rearranges(before, slid, self, growing) }
+}
+
+// This ends with: the run's blocks, the margin, the growing block, its new hole.
+fn HandleHeap.move_away(edit self, growing: Slot, run: Run, margin: Int, report: fn(Change)) {
+  spec before = old self
+  spec is_valid = before.may_slide(run) and before.may_move(growing)
+
+  claim if is_valid { @has_rearranged(before) }
+
   start = @region.end(run.anchor)
+  address = start + run.slid + margin
+  is_below = @region.end(growing) < start
+  if is_below { report(:moved(@move_of(growing, address))) }
+  _ = @report_slide(run.anchor, run.last, start, report)
+  if not is_below { report(:moved(@move_of(growing, address))) }
 
-  // If the growing block is outside the run, it's the last to be copied into it.
-  arrival = start + run.copied - @region.footprint(growing) + margin
-  if @region.end(growing) < start { report(:moved(@move_of(growing, arrival))) }
+  owner = @slide(run, ignore)
+  spec slid = self
+  proof if is_valid { slide_rearranges(before, slid, run) }
+  @move_to_hole(growing, owner, address)
+  proof if is_valid { move_rearranges(before, slid, self, growing) }
+}
 
-  var slot = run.anchor, to = start
-  while slot != run.last {
-    // All of the run's free bytes but the margin end up just after the growing block.
-    if slot == growing { to += @region.limit(run.last) - start - run.copied - margin }
+// Reports a slide that will pack the blocks after `anchor`, up to `last`, from the address `start`.
+// Returns the bytes that they'll take up.
+inline fn HandleHeap.report_slide(
+  self,
+  anchor: Slot,
+  last: Slot,
+  start: Int,
+  report: fn(Change),
+) -> Int {
+  var slot = anchor, to = start
+  while slot != last {
     slot = @region.get(slot, :next)
-    if slot == growing { to += margin }
     if @region.has_state(slot, :condemned) {
       report(:dropped(@handle_of(slot)))
     } else {
@@ -110,5 +169,5 @@ fn HandleHeap.report_growth(self, growing: Slot, run: Run, margin: Int, report: 
     }
   }
 
-  if @region.end(growing) > @region.end(run.last) { report(:moved(@move_of(growing, arrival))) }
+  to - start
 }

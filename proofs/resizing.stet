@@ -286,17 +286,17 @@ spec fn HandleHeap.has_handles_of(self, before: HandleHeap) -> Bool {
   @first_vacant == before.first_vacant and @vacant == before.vacant and @serial == before.serial
 }
 
-proof fn move_keeps_blocks(before: HandleHeap, slid: HandleHeap, after: HandleHeap, slot: Int) {
-  require slid.is_valid(),
-    slid.follows(before),
-    is_resident(slid.entries(), slot),
-    slid.entries()[slot].pins == 0
-  require after.is_laid_out(), after.has_contents_of(slid), after.has_handles_of(slid)
-  require only_moves(slid.entries(), after.entries(), slot)
-  claim after.is_valid(), after.follows(before)
-  claim if slid.drops_nothing(before) { after.drops_nothing(before) }
+spec fn HandleHeap.may_move(self, slot: Int) -> Bool {
+  is_resident(@entries(), slot)
+    and @entries()[slot].pins == 0
+    and not @entries()[slot].is_in(:condemned)
+}
 
-  layout.vacant_list_stays(slid.entries(), after.entries(), slid.first_vacant, slid.vacant)
+proof fn move_rearranges(before: HandleHeap, slid: HandleHeap, after: HandleHeap, slot: Int) {
+  require before.may_move(slot), slid.has_rearranged(before)
+  require after.is_laid_out(), after.has_contents_of(slid)
+  require only_moves(slid.entries(), after.entries(), slot)
+  claim after.has_rearranged(before)
 }
 
 proof fn block_has_its_size(heap: HandleHeap, handle: Handle) {

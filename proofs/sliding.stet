@@ -355,12 +355,44 @@ proof fn plan_keeps_layout(before: HandleHeap, planned: HandleHeap) {
   keeps_layout(before, planned)
 }
 
-// A plan and its slide together, as the handles see them.
-proof fn slide_keeps_blocks(before: HandleHeap, planned: HandleHeap, after: HandleHeap, run: Run) {
+spec fn HandleHeap.may_slide(self, run: Run) -> Bool {
+  @is_laid_out() and holds_victims(@entries(), run)
+}
+
+// Every condemned block has been dropped, and any other that isn't pinned may have moved.
+spec fn is_rearranged(before: [Entry], after: [Entry]) -> Bool {
+  before.size == after.size and every slot, was in before {
+    now = after[slot]
+    expected = if was.is_in(:condemned) { was.with_state(:dropped) } else { was }
+    if was.is_resident() {
+      now == Entry {
+        ..expected,
+        address: if was.pins == 0 { now.address } else { was.address },
+        hole: now.hole,
+        next: now.next,
+        previous: now.previous,
+      }
+    } else {
+      now == was
+    }
+  }
+}
+
+spec fn HandleHeap.has_rearranged(self, before: HandleHeap) -> Bool {
+  @is_laid_out() and is_rearranged(before.entries(), @entries()) and @has_contents_of(before)
+}
+
+proof fn slide_rearranges(before: HandleHeap, after: HandleHeap, run: Run) {
+  require before.may_slide(run), after.is_laid_out(), after.has_slid(before, run)
+  claim after.has_rearranged(before)
+}
+
+// A plan and its moves together, as the handles see them.
+proof fn rearranging_keeps_blocks(before: HandleHeap, planned: HandleHeap, after: HandleHeap) {
   require before.is_valid(),
     only_condemns(before.entries(), planned.entries()),
     planned.arena() == before.arena()
-  require holds_victims(planned.entries(), run), after.is_laid_out(), after.has_slid(planned, run)
+  require after.has_rearranged(planned)
   require after.first_vacant == before.first_vacant,
     after.vacant == before.vacant,
     after.serial == before.serial
