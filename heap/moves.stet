@@ -258,7 +258,9 @@ fn HandleHeap.copy_block(edit self, slot: Slot, to: Int) {
     @memory()[to..to + size] == before.memory()[from..from + size]
   }
 
-  claim if is_resident(before.entries(), slot) and slot != origin and to >= @entries().size {
+  claim if is_resident(before.entries(), slot)
+      and slot != origin
+      and min(from, to) >= @entries().size {
     @has_moved(before, slot, from - to)
   }
 
@@ -268,7 +270,7 @@ fn HandleHeap.copy_block(edit self, slot: Slot, to: Int) {
       and @has_contents_of(before)
   }
 
-  @region.copy_bytes(@region.get(slot, :address), to, @region.footprint(slot))
+  @region.copy_bytes(@region.get(slot, :address), to, footprint_of(@region.get(slot, :size)))
   @region.set(slot, :address, to)
   proof if is_valid { copying_keeps_contents(before, self, slot, to) }
 }

@@ -2,13 +2,6 @@
 
 part of growth
 
-proof fn lending_keeps_order(entries: [Entry], slot: Int) {
-  require is_in_order(entries), is_resident(entries, slot)
-  claim is_in_order(lent(entries, slot))
-
-  stretches.order_ignores_holes_and_marks(entries, lent(entries, slot))
-}
-
 // `searched` still has the block's mark, which makes no difference to sliding.
 proof fn lending_keeps_room(
   entries: [Entry],
