@@ -78,7 +78,6 @@ pub fn plan(edit region: Region, holes: Holes, slot: Slot, need: Int) -> Run? {
   proof if is_valid and run is some(found) {
     prove only_condemns(searched, planned), holds_victims(planned, found)
     prove region.entries() == planned.with_item_at(slot, entries[slot])
-    plans.plan_outlasts_edit(entries, searched, planned, slot, found)
   }
 
   run

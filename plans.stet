@@ -90,7 +90,6 @@ pub fn condemn_sparing(edit region: Region, request: any Request, spared: Slot?)
   is_discardable = region.has_state(slot, :discardable)
   if is_discardable { region.set_state(slot, :kept) }
   proof if is_valid {
-    prove region.entries() == unmarked(entries, slot)
     stretches.order_ignores_holes_and_marks(entries, region.entries())
     prove is_crowded(region, request.need(), only), has_no_victims(region.entries())
   }
@@ -100,7 +99,7 @@ pub fn condemn_sparing(edit region: Region, request: any Request, spared: Slot?)
   if is_discardable { region.set_state(slot, :discardable) }
   proof if is_valid and run is some(found) {
     prove region.entries() == planned.with_item_at(slot, entries[slot])
-    plan_outlasts_edit(entries, unmarked(entries, slot), planned, slot, found)
+    plan_outlasts_unmarking(entries, planned, slot, found)
   }
 
   run
@@ -122,7 +121,6 @@ fn condemn_cheapest(edit region: Region, request: any Request) -> Run? {
       and is_allowed(only, run.anchor)
   }
 
-  proof if is_valid { stretches.origin_is_first(entries) }
   var best: Drop? = none, pin = origin
   loop {
     invariant if best is none { identical(region, before) }

@@ -72,9 +72,6 @@ fn HandleHeap.make_room_after(edit self, growing: Slot, need: Int, report: fn(Ch
   proof if is_valid { plan_keeps_layout(before, planned) }
   way = growth.way_of(@region, growing, run)
   margin = growth.margin(@region, growing, need, run, way)
-  proof if is_valid and way == :spread_out {
-    among_is_reached(@entries(), @arena().size, run, growing)
-  }
 
   match way {
     :push_up => @push_up(run, margin, report)

@@ -99,14 +99,6 @@ proof fn resizing_keeps_contents(
   clearing_pads(unlisted, listed.arena(), after.arena(), was.address, was.size, size)
 }
 
-proof fn among_is_reached(entries: [Entry], region_size: Int, run: Run, slot: Int) {
-  require is_ring(entries, region_size),
-    is_run(entries, run.anchor, run.last),
-    is_resident(entries, slot)
-  require entries[run.anchor].end() <= entries[slot].end() <= entries[run.last].end()
-  claim is_reached(entries, run.anchor, run.last, slot)
-}
-
 // The blocks after `anchor` have slid, none of them down, and the way back from it is as it was.
 spec fn is_slid_up(before: [Entry], after: [Entry], anchor: Int, last: Int) -> Bool {
   opaque

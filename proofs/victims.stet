@@ -239,19 +239,10 @@ proof fn one_block_is_a_run(entries: [Entry], slot: Slot) {
   claim total_in(entries, :victims(:discardable), anchor, slot) == entries[slot].footprint()
 }
 
-// A search may be given a table in which one block has another hole or no mark. If it spares that
-// block, its plan is still good once the block's entry has been put back.
-pub proof fn plan_outlasts_edit(
-  entries: [Entry],
-  edited: [Entry],
-  planned: [Entry],
-  slot: Int,
-  run: Run,
-) {
-  require is_resident(entries, slot), is_resident(edited, slot), not entries[slot].is_in(:condemned)
-  require edited == entries.with_item_at(slot, edited[slot])
-  require edited[slot].end() == entries[slot].end(), edited[slot].pins == entries[slot].pins
-  require only_condemns(edited, planned), holds_victims(planned, run)
+// A plan that was made without a block's mark is still good once the mark has been put back.
+proof fn plan_outlasts_unmarking(entries: [Entry], planned: [Entry], slot: Slot, run: Run) {
+  require is_resident(entries, slot), not entries[slot].is_in(:condemned)
+  require only_condemns(unmarked(entries, slot), planned), holds_victims(planned, run)
 
   after = planned.with_item_at(slot, entries[slot])
   claim only_condemns(entries, after), holds_victims(after, run)
