@@ -41,18 +41,19 @@ pub NewBlock is Request {
 }
 
 // A run that a search moves along the stretch after `pin`. Both of its ends only go forward, so
-// each block is looked at twice at most. The four counts are of bytes.
+// each block is looked at twice at most. The four counts are of bytes. Its steps are `inline` so
+// that each search is compiled for its own `victims` and `min_holes`.
 pub type Window {
   pub readonly pin: Slot,
   // The blocks in this state count as dropped.
   pub readonly victims: State?,
   pub readonly anchor: Slot,
   pub readonly last: Slot,
-  // The anchor's hole is one of these.
+  // The holes from the anchor's up to the last block's.
   pub readonly holes: Int,
   pub readonly kept: Int,
   pub readonly dropped: Int,
-  // All of the holes from the pin's up to the last block's.
+  // The holes from the pin's up to the last block's.
   pub readonly free: Int,
 }
 
@@ -109,6 +110,7 @@ pub inline fn Window.meets(self, request: any Request, victim: Int = 0) -> Bool 
   @holes + @dropped + victim >= request.need() and (only is none or only == @anchor)
 }
 
+// The run that the window is on now. `victim` is as for `meets`.
 pub inline fn Window.run(self, region: Region, request: any Request, victim: Int = 0) -> Run {
   var fetched = 0
   if request.growing() is some(slot) and not region.is_among(slot, @anchor, @last) {

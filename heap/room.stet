@@ -72,7 +72,6 @@ fn HandleHeap.make_room_after(edit self, growing: Slot, need: Int, report: fn(Ch
   proof if is_valid { plan_keeps_layout(before, planned) }
   way = growth.way_of(@region, growing, run)
   margin = growth.margin(@region, growing, need, run, way)
-
   match way {
     :push_up => @push_up(run, margin, report)
     :spread_out => @spread_out(growing, run, margin, report)
@@ -82,12 +81,15 @@ fn HandleHeap.make_room_after(edit self, growing: Slot, need: Int, report: fn(Ch
   proof if is_valid { rearranging_keeps_blocks(before, planned, self) }
 }
 
-// The three ways to grow follow. None can report as it goes, since it doesn't move the blocks in
-// the order of their addresses. So each works out its addresses once, and gives the same ones first
-// to the report and then to the moves. That only takes the growing block's address and one end of
-// each group of blocks, because a slide leaves no hole within a group.
+// The three ways to grow follow. A run's lower blocks are those before the growing one, and its
+// upper blocks are those after it.
+//
+// No way can report as it goes, since none moves the blocks in the order of their addresses. The
+// report and the moves agree because each way works out its addresses once, and uses them for both.
+// It needs only the growing block's address and one end of each group of blocks, since a slide
+// leaves no hole within a group. The lower blocks always start where the anchor ends.
 
-// This ends with: the growing block, its new hole, the upper blocks, the margin.
+// Leaves the growing block, then its new hole, the upper blocks and the margin.
 fn HandleHeap.push_up(edit self, run: Run, margin: Int, report: fn(Change)) {
   spec before = old self
   spec is_valid = before.may_slide(run)
@@ -101,7 +103,7 @@ fn HandleHeap.push_up(edit self, run: Run, margin: Int, report: fn(Change)) {
   proof if is_valid { slide_rearranges(before, self, run) }
 }
 
-// This ends with: the lower blocks, the margin, the growing block, its new hole, the upper blocks.
+// Leaves the lower blocks, then the margin, the growing block, its new hole and the upper blocks.
 fn HandleHeap.spread_out(edit self, growing: Slot, run: Run, margin: Int, report: fn(Change)) {
   spec before = old self
   spec is_valid = before.may_slide(run)
@@ -111,12 +113,12 @@ fn HandleHeap.spread_out(edit self, growing: Slot, run: Run, margin: Int, report
   claim if is_valid { @has_rearranged(before) }
 
   lower_start = @region.end(run.anchor)
-  lower = @report_slide(run.anchor, @region.get(growing, :previous), lower_start, report)
-  address = lower_start + lower + margin
+  lower_size = @report_slide(run.anchor, @region.get(growing, :previous), lower_start, report)
+  address = lower_start + lower_size + margin
   report(:moved(@move_of(growing, address)))
-  upper = run.slid - lower - @region.footprint(growing)
+  upper_size = run.slid - lower_size - @region.footprint(growing)
   upper_end = @region.limit(run.last)
-  _ = @report_slide(growing, run.last, upper_end - upper, report)
+  _ = @report_slide(growing, run.last, upper_end - upper_size, report)
 
   owner = @slide_apart(growing, run, upper_end)
   spec slid = self
@@ -125,7 +127,7 @@ fn HandleHeap.spread_out(edit self, growing: Slot, run: Run, margin: Int, report
   proof if is_valid { move_rearranges(before, slid, self, growing) }
 }
 
-// This ends with: the run's blocks, the margin, the growing block, its new hole.
+// Leaves the run's blocks, then the margin, the growing block and its new hole.
 fn HandleHeap.move_away(edit self, growing: Slot, run: Run, margin: Int, report: fn(Change)) {
   spec before = old self
   spec is_valid = before.may_slide(run) and before.may_move(growing)
