@@ -1,5 +1,6 @@
 #!/bin/sh
-# Checks that a program whose own claims rely on the heap's can be proved and released.
+# Checks that a program whose own claims rely on the heap's can be proved and released, and
+# that README.md's example prints what it says.
 #
 # `stet add` leaves out proofs/found, so an importer has to find every proof again. Each program
 # here is a new project with an empty cache. Run this after any change to the code or its proofs.
@@ -43,6 +44,13 @@ fn main() {
 }
 END
 }
+
+# Prints the lines of README.md's code block in this language.
+readme_block() {
+  sed -n "/^\`\`\`$1\$/,/^\`\`\`\$/p" "$package/README.md" | sed '1d;$d'
+}
+
+readme_block stet | check_release readme "$(readme_block text)"
 
 for variant in plain reported; do
   report=""
