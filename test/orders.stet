@@ -4,7 +4,7 @@ import random
 import ../handleheap { Change, Handle, HandleHeap }
 import ./checks { check }
 
-const tries = 5
+const tries = 20
 
 type Call = allocate | resize | duplicate
 
@@ -98,6 +98,17 @@ fn time_search(edit heap: HandleHeap, size: Size) -> Duration {
   (reported else Clock.monotonic()) - start
 }
 
+// One refusal takes only a few microseconds, which is too few for the clock to measure.
+fn time_ten_refusals(edit heap: HandleHeap) -> Duration {
+  start = Clock.monotonic()
+  for _ in 0..10 {
+    _ = heap.allocate(heap.memory().size) catch :no_room { continue }
+    panic("a block can't be as large as its region")
+  }
+
+  Clock.monotonic() - start
+}
+
 // A refusal looks at each block once, so no search should take very many times as long.
 fn compare_layouts_with_a_refusal() {
   var rng = random.new(1), worst = 0
@@ -110,14 +121,14 @@ fn compare_layouts_with_a_refusal() {
     }
 
     shortfall = 8 << rng.below(19)
-    var refusal = 1h, search = 1h
+    var ten_refusals = 1h, search = 1h
     for _ in 0..tries {
       var heap = layout.heap()
-      refusal = min(refusal, time_search(edit heap, heap.memory().size))
+      ten_refusals = min(ten_refusals, time_ten_refusals(edit heap))
       search = min(search, time_search(edit heap, heap.free_bytes + shortfall))
     }
 
-    ratio = search.micros() / max(refusal.micros(), 1)
+    ratio = 10 * search.micros() / max(ten_refusals.micros(), 1)
     worst = max(worst, ratio)
     check(ratio <= 60, "{layout} is searched in linear time, {shortfall} bytes short")
   }
